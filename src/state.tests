@@ -1,0 +1,17 @@
+// These tests break each rule in `State.rules` on purpose. The routes never do, so nothing else
+// would notice if a rule were weakened or removed.
+
+// Returns whether the rules let `user_id` make this edit. The user called "guru" is a teacher.
+fn is_allowed(before: State, user_id: Str, make_edit: fn(edit State)) -> Bool {
+  role = if user_id == "guru" { teacher_role } else { 0 }
+  var after = copy before, tx = saved_state.fake_tx(user_id, Moment.epoch(), role)
+  make_edit(edit after)
+  saved_state.run_rules(before, after, edit tx)
+  tx.broken_rule is none
+}
+
+test "only a teacher enrolls apprentices" {
+  pema = Apprentice { name: "pema" }
+  expect is_allowed(State {}, "guru", state => state.apprentices.put("pema", pema))
+  expect not is_allowed(State {}, "pema", state => state.apprentices.put("pema", pema))
+}
