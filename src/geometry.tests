@@ -1,0 +1,48 @@
+fn at(x: Int, y: Int) -> Point { Point { x: Fraction(x), y: Fraction(y) } }
+
+fn line(x: Int, y: Int, end_x: Int, end_y: Int) -> Segment {
+  Segment { start: at(x, y), end: at(end_x, end_y) }
+}
+
+test "a third of the way is exact" {
+  (top, bottom) = (Place.horizontal(Fraction(1)), Place.horizontal(Fraction(11)))
+  expect top.toward(bottom, Fraction(1, 3)) == :horizontal(Fraction(13, 3))
+  expect Place.point(at(0, 9)).toward(:point(at(6, 0)), Fraction(1, 3)) == :point(at(2, 6))
+  expect top.toward(:vertical(Fraction(1)), Fraction(1, 3)) is none
+}
+
+test "a mirror image is as far beyond the axis" {
+  (upright, level) = (Place.vertical(Fraction(10)), Place.horizontal(Fraction(10)))
+  expect Place.vertical(Fraction(7)).mirrored(upright) == :vertical(Fraction(13))
+  expect Place.point(at(1, 2)).mirrored(level) == :point(at(1, 18))
+  expect Place.segment(line(1, 2, 3, 4)).mirrored(upright) == :segment(line(19, 2, 17, 4))
+  expect level.mirrored(upright) is none and level.mirrored(:point(at(1, 2))) is none
+}
+
+test "lines cross only where they're both ruled" {
+  expect line(0, 0, 1, 1).crossing(line(0, 1, 2, 0))
+    == Point { x: Fraction(2, 3), y: Fraction(2, 3) }
+  expect line(0, 0, 4, 4).crossing(line(4, 4, 8, 0)) == at(4, 4)
+  expect line(0, 0, 4, 4).crossing(each(line(1, 0, 5, 4), line(0, 0, 4, 4), line(5, 0, 5, 9)))
+    is none
+}
+
+test "a crossing lies on both lines" (ends: [u8; 8]) {
+  first = line(ends[0], ends[1], ends[2], ends[3])
+  second = line(ends[4], ends[5], ends[6], ends[7])
+  expect first.crossing(second) == second.crossing(first)
+  if first.crossing(second) is some(point) {
+    expect first.passes_near(point, Fraction(0)) and second.passes_near(point, Fraction(0))
+  }
+}
+
+test "nearness is measured at right angles to the line" {
+  expect line(0, 0, 8, 6).passes_near(at(1, 7), Fraction(5))
+  expect not line(0, 0, 8, 6).passes_near(at(1, 7), Fraction(49, 10))
+  expect not line(0, 0, 0, 0).passes_near(at(3, 4), Fraction(49, 10))
+}
+
+test "the frame's edges are inside it" {
+  expect Place.segment(line(0, 0, 4, 9)).is_inside(at(4, 9))
+  expect not Place.point(each(at(5, 1), at(1, 10), at(-1, 1))).is_inside(at(4, 9))
+}
