@@ -1,0 +1,118 @@
+// The ways in which a teacher can define a line or a point from earlier ones.
+import json { Json }
+import ./fraction { Fraction }
+import ./geometry { Place, Point, Segment }
+
+pub type Name = Text
+  where 1 <= it.char_count() <= 60 and not it.is_blank(), "must have 1 to 60 characters"
+
+pub type Amount = Fraction where it.is_positive(), "must be more than 0"
+
+// A length in the school's own units, such as 1 tala and 4 angula.
+pub type Length = Map<Name, Amount> where not it.is_empty(), "must name a unit"
+
+// The rectangle that a construction fills, from the origin to `corner`. `units` has the size of
+// each unit, on the same scale.
+pub data Frame { units: Map<Name, Amount>, corner: Point }
+
+pub type Side = top | bottom | left | right
+pub type Direction = up | down | left | right
+
+pub data Edge { side: Side }
+pub data Offset { from: Name, direction: Direction, distance: Length }
+pub data Between { from: Name, to: Name, part: Amount }
+pub data Mirror { of: Name, across: Name }
+pub data Crossing { of: Name, over: Name }
+pub data Join { from: Name, to: Name }
+pub data Through { through: Name }
+
+pub type Rule =
+  | edge(Edge)
+  | offset(Offset)
+  | between(Between)
+  | mirror(Mirror)
+  | crossing(Crossing)
+  | join(Join)
+  | horizontal(Through)
+  | vertical(Through)
+
+pub Rule is Json { tag = :member("kind") }
+
+// Why a rule gives no place.
+pub table Flaw    | reason: Literal {
+  unknown_unit    | "uses a unit that isn't one of this construction's"
+  wrong_direction | "must move a horizontal line up or down, a vertical line left or right, or a point"
+  not_alike       | "must lie between two points, two horizontal lines or two vertical lines"
+  not_between     | "must have a part that's less than 1"
+  wrong_axis      | "must mirror left to right across a vertical line, or top to bottom across a horizontal one"
+  no_crossing     | "must name two lines that cross at one point"
+  not_two_points  | "must join two points that are apart"
+  not_a_point     | "must pass through a point"
+}
+
+// The names of the steps that this one is built from.
+pub fn Rule.sources(self) -> List<Name> {
+  match self {
+    :edge(_) => []
+    :offset(Offset { from, .. }) => [from]
+    :between(Between { from, to, .. }) | :join(Join { from, to }) => [from, to]
+    :mirror(Mirror { of, across }) => [of, across]
+    :crossing(Crossing { of, over }) => [of, over]
+    :horizontal(Through { through }) | :vertical(Through { through }) => [through]
+  }
+}
+
+pub fn size_of(length: Length, units: Map<Name, Amount>) -> Fraction {
+  var total = Fraction(0)
+  for unit, amount in length {
+    size = units.get(unit) else fail Flaw.unknown_unit
+    total = total.plus(amount.times(size))
+  }
+
+  total
+}
+
+// Where this rule leads from `sources`, which are the places of its `sources()`.
+pub fn Rule.place(self, frame: Frame, sources: [Place]) -> Place {
+  match self {
+    :edge(Edge { side }) => match side {
+      :top => :horizontal(Fraction(0))
+      :bottom => :horizontal(frame.corner.y)
+      :left => :vertical(Fraction(0))
+      :right => :vertical(frame.corner.x)
+    }
+    :offset(Offset { direction, distance, .. }) =>
+      moved(sources[0], direction, size_of(distance, frame.units))
+    :between(Between { part, .. }) => {
+      if Fraction(1).is_at_most(part) { fail Flaw.not_between }
+      sources[0].toward(sources[1], part) else fail Flaw.not_alike
+    }
+    :mirror(_) => sources[0].mirrored(sources[1]) else fail Flaw.wrong_axis
+    :crossing(_) => :point(crossing(frame, sources[0], sources[1]) else fail Flaw.no_crossing)
+    :join(_) => match sources {
+      [:point(start), :point(end)] => :segment(Segment { start, end })
+      else => fail Flaw.not_two_points
+    }
+    :horizontal(_) => :horizontal(point_at(sources[0]).y)
+    :vertical(_) => :vertical(point_at(sources[0]).x)
+  }
+}
+
+fn moved(from: Place, direction: Direction, distance: Fraction) -> Place {
+  match (direction, from) {
+    (:up, :horizontal(_) | :point(_)) => from.map(x => x, y => y.minus(distance))
+    (:down, :horizontal(_) | :point(_)) => from.map(x => x, y => y.plus(distance))
+    (:left, :vertical(_) | :point(_)) => from.map(x => x.minus(distance), y => y)
+    (:right, :vertical(_) | :point(_)) => from.map(x => x.plus(distance), y => y)
+    else => fail Flaw.wrong_direction
+  }
+}
+
+fn crossing(frame: Frame, first: Place, second: Place) -> Point? {
+  (try first.as_segment(frame.corner)).crossing(try second.as_segment(frame.corner))
+}
+
+fn point_at(place: Place) -> Point {
+  :point(point) = place else fail Flaw.not_a_point
+  point
+}
