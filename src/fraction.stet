@@ -1,4 +1,4 @@
-// Exact fractions of any size. Only `round` loses anything.
+// Exact fractions of any size. Only `round_to_tenths` loses anything.
 import big { Integer }
 
 // Always in lowest terms, so `==` compares values.
@@ -96,11 +96,11 @@ pub fn Fraction.bit_length(self) -> Int {
   max(@numerator.magnitude.bit_length(), @denominator.magnitude.bit_length())
 }
 
-// Returns the nearest whole number, or none if that doesn't fit in an Int.
-pub fn Fraction.round(self) -> Int? {
-  claim if result is some(n) { -@bottom() <= 2 * (n * @bottom() - @top()) <= @bottom() }
+// Returns the nearest number of tenths, or none if that doesn't fit in an Int.
+pub fn Fraction.round_to_tenths(self) -> Int? {
+  claim if result is some(n) { -@bottom() <= 2 * (n * @bottom() - 10 * @top()) <= @bottom() }
 
-  (try @numerator.div_rounded(@denominator, :half_up)).to_int()
+  (try @numerator.mul_int(10).div_rounded(@denominator, :half_up)).to_int()
 }
 
 // Written as a painter would: "3", "1/8" or "4 1/2".

@@ -6,7 +6,7 @@ expect Fraction(1, 3).plus(Fraction(1, 3)).plus(Fraction(1, 3)) == Fraction(1)
 expect Fraction(1, 2).minus(Fraction(2, 3)) == Fraction(1, -6)
 expect Fraction(2, 3).times(Fraction(9, 4)) == Fraction(3, 2)
 expect Fraction(2, 3).over(Fraction(-4, 9)) == Fraction(-3, 2)
-expect Fraction(5, 2).round() == 3 and Fraction(7, 3).round() == 2
+expect Fraction(1, 4).round_to_tenths() == 3 and Fraction(7, 3).round_to_tenths() == 23
 
 test "a fraction is read in the ways that a teacher writes one" {
   expect Fraction.read(each("4 1/2", "9/2", "18/4", "4.5", "4.50")) == Fraction(9, 2)

@@ -1,0 +1,52 @@
+fn corner(x: Int, y: Int) -> Point { Point { x: Fraction(x), y: Fraction(y) } }
+
+test "the frame is as large as fits, and centered" {
+  wide = Layout(Canvas { width_mm: 500, height_mm: 340, margin_mm: 20 }, corner(40, 60))
+  expect wide.mm_per_unit == Fraction(5)
+  expect wide.position(:point(corner(0, 0))) == Position { x: 150, y: 20 }
+  expect wide.position(:point(corner(40, 60))) == Position { x: 350, y: 320 }
+
+  tall = Layout(Canvas { width_mm: 100, height_mm: 900 }, corner(30, 60))
+  expect tall.mm_per_unit == Fraction(10, 3)
+  expect tall.position(:horizontal(Fraction(0))) == Position { y: 350 }
+}
+
+test "a position is scaled from the exact place, so rounding doesn't add up" {
+  layout = Layout(Canvas { width_mm: 1000, height_mm: 1000 }, corner(300, 300))
+  expect layout.distance(Fraction(1)) == 3.3
+  expect layout.position(:horizontal(Fraction(299))) == Position { y: 996.7 }
+}
+
+type Units = Int where 1 <= it <= 1_000_000_000
+
+test "every frame fits its canvas, and touches two opposite margins" (
+  canvas: Canvas,
+  x: Units,
+  y: Units,
+) {
+  Position { x: some(left), y: some(top), x2: some(right), y2: some(bottom) } = Layout(
+    canvas,
+    corner(x, y),
+  ).position(:segment(Segment { start: corner(0, 0), end: corner(x, y) }))
+    else panic("a segment has four readings")
+  margin = canvas.margin_mm
+  expect left >= margin and right <= canvas.width_mm - margin
+  expect top >= margin and bottom <= canvas.height_mm - margin
+  expect left == margin or top == margin
+}
+
+test "a measurement needs the readings that its place has, and has to be on the canvas" {
+  layout = Layout(Canvas { width_mm: 100, height_mm: 200, margin_mm: 10 }, corner(8, 18))
+  line = Place.horizontal(Fraction(1))
+  expect layout.place(Position { y: 25.1 }, line) == :horizontal(Fraction(151, 100))
+  expect layout.place(Position { y: 0 }, line) == :horizontal(Fraction(-1))
+  expect layout.place(Position { y: 200.1 }, line) fails BadReading.off_canvas
+  wrong = each(Position {}, Position { x: 5 }, Position { x: 5, y: 5 })
+  expect layout.place(wrong, line) fails BadReading.wrong_readings
+}
+
+test "a canvas needs room inside its margins" {
+  text =
+    each(`{"width_mm": 0, "height_mm": 5}`, `{"width_mm": 90, "height_mm": 20, "margin_mm": 10}`)
+  expect json.decode<Canvas>(text) fails json.Error { .. }
+}
