@@ -3,7 +3,7 @@ import json { Json }
 import ./fraction { Fraction }
 import ./geometry { Place, Point, Segment }
 
-type Tenths = Decimal(1)
+pub type Tenths = Decimal(1)
 
 // The largest festival scrolls are some 50 meters long.
 pub type Mm = Tenths where 0 <= it <= 100_000
