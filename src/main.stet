@@ -10,10 +10,12 @@ import server/http
 import server/members
 import server/saved_state
 import ./accounts
+import ./construction_routes
 import ./state { database, teacher_role }
 
 fn add_routes(edit router: http.Router<Text>) {
   accounts.add_routes(edit router)
+  construction_routes.add_routes(edit router)
   router.health("/healthz", () => true)
 }
 

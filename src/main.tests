@@ -3,6 +3,7 @@ import json
 import server/access_test { Customer }
 import server/request_search
 import server/scenarios { Reply, TestClient, anonymous, as_user, kill, start }
+import ./samples { face_json }
 
 fn with_server(scenario: fn()) {
   scenarios.run(main, settings: ["TEACHER_NAME=guru", "TEACHER_PASSWORD=guru password"], scenario)
@@ -35,10 +36,47 @@ test "only the teacher enrolls apprentices, and they outlast a crash" with scena
   })
 }
 
+fn enter_face(teacher: TestClient) -> Text {
+  teacher.post("/constructions", face_json).text_at("id")
+}
+
+test "proportions come only from the teacher, and are kept exactly" with scenarios {
+  with_server(() => {
+    guru = log_in("guru")
+    pema = enroll(guru, "pema")
+    expect pema.get("/constructions").int_at("items.size") == 0
+    expect pema.post("/constructions", face_json).status() == 403
+    face = enter_face(guru)
+
+    kill()
+    start([])
+    expect pema.get("/constructions").int_at("items.0.steps") == 13
+    expect pema.get("/constructions/{face}").status() == 403
+    entered = guru.get("/constructions/{face}")
+    expect entered.text_at("steps.6.rule.part") == "1/3"
+    expect guru.post("/constructions", entered.body).status() == 201
+
+    refused = guru.post("/constructions", face_json.replace(`"to": "chin"`, `"to": "nose"`))
+    expect refused.status() == 400 and refused.text_at("field") == "steps[6]"
+  })
+}
+
+test "the teacher retires a construction" with scenarios {
+  with_server(() => {
+    guru = log_in("guru")
+    (pema, face) = (enroll(guru, "pema"), enter_face(guru))
+    expect pema.post("/constructions/{face}/retire", "").status() == 403
+    expect guru.post("/constructions/unknown/retire", "").status() == 404
+    expect guru.post("/constructions/{face}/retire", "").status() == 204
+    expect pema.get("/constructions").json_at("items.0.is_retired") == "true"
+  })
+}
+
 // Each apprentice is a customer, and the teacher serves them all.
 fn set_up_customer(name: Str) -> Customer {
   guru = log_in("guru")
   (apprentice, spare) = (enroll(guru, name), log_in(name))
+  _ = enter_face(guru)
   Customer {
     people: [apprentice],
     staff: [guru],

@@ -4,7 +4,7 @@ import json
 import ./canvas { Canvas }
 import ./construction { Construction, Draft }
 
-pub const face_json = embed "../examples/face.json"
+pub const face_json: Str = embed "../examples/face.json"
 
 pub fn face() -> Construction { Construction(json.decode<Draft>(face_json)) }
 

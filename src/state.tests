@@ -1,5 +1,6 @@
 // These tests break each rule in `State.rules` on purpose. The routes never do, so nothing else
 // would notice if a rule were weakened or removed.
+import ./samples { face }
 
 // Returns whether the rules let `user_id` make this edit. The user called "guru" is a teacher.
 fn is_allowed(before: State, user_id: Str, make_edit: fn(edit State)) -> Bool {
@@ -14,4 +15,24 @@ test "only a teacher enrolls apprentices" {
   pema = Apprentice { name: "pema" }
   expect is_allowed(State {}, "guru", state => state.apprentices.put("pema", pema))
   expect not is_allowed(State {}, "pema", state => state.apprentices.put("pema", pema))
+}
+
+fn with_face() -> State {
+  var state = State {}
+  state.constructions.put("face", face())
+  state
+}
+
+test "only a teacher enters or retires a construction" {
+  user = each("guru", "pema", "")
+  expect is_allowed(State {}, user, state => state.constructions.put("face", face()))
+    == (user == "guru")
+  expect is_allowed(with_face(), user, state => state.retired.put("face", Moment.epoch()))
+    == (user == "guru")
+}
+
+test "a construction never changes" {
+  looser = Construction(construction.Draft { ..face().draft, tolerance_mm: 5 })
+  expect not is_allowed(with_face(), "guru", state => state.constructions.put("face", looser))
+  expect not is_allowed(with_face(), "guru", state => state.constructions.remove("face"))
 }
