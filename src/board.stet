@@ -1,0 +1,216 @@
+// How far a grid has come, what to do next, and what a redraw covers. This module knows which step
+// is built from which, and no geometry.
+import server/store
+import ./canvas { Position }
+import ./construction { Construction }
+
+// An `erased` step was drawn once, and waits to be redrawn. A `drawn` one isn't measured yet.
+pub type Mark = blank | erased | drawn | in_place(Position) | misplaced(Position)
+
+pub fn Mark.is_on_canvas(self) -> Bool { self is not :blank and self is not :erased }
+
+pub fn Mark.position(self) -> Position? {
+  match self {
+    :in_place(position) | :misplaced(position) => position
+    :blank | :erased | :drawn => none
+  }
+}
+
+pub data Link { sources: List<Size>, is_checked: Bool }
+
+pub type Board { pub readonly links: List<Link>, pub readonly marks: List<Mark> }
+  claim @marks.size == @links.size
+  claim is_ordered(@links)
+
+  // Nothing is left on the canvas without what it was built from.
+  claim every step, link in @links {
+    if @marks[step].is_on_canvas() {
+      every source in link.sources { @marks[source].is_on_canvas() }
+    }
+  }
+
+pub Board is store.Row
+pub Board is Equal
+
+fn is_ordered(links: [Link]) -> Bool {
+  every step, link in links { link.sources.all(source => source < step) }
+}
+
+// Whether `step` is `base`, or was built from it through any number of other steps.
+pub spec fn rests_on(links: [Link], step: Int, base: Int) -> Bool {
+  decreases max(step, 0)
+
+  step == base
+    or (0 <= step < links.size
+      and any source in links[step].sources { source < step and rests_on(links, source, base) })
+}
+
+pub fn Board.new(construction: Construction) -> Board {
+  links = List.filled_by(construction.targets.size, step => Link {
+    sources: construction.targets[step].sources,
+    is_checked: construction.draft.steps[step].check,
+  })
+
+  Board { marks: List.filled(links.size, Mark.blank), links }
+}
+
+// A `check` is a measurement that the teacher asked for, or one of those that end the grid. A
+// `trace` is one that follows an error back.
+pub type Task = draw(Size) | check(Size) | trace(Size) | redraw(Size) | finished
+
+pub fn Board.task(self) -> Task {
+  claim (result is :finished) == @is_finished()
+  claim if result is :draw(step) {
+    step < @marks.size
+      and not @marks[step].is_on_canvas()
+      and (every earlier in 0..step { @marks[earlier].is_on_canvas() })
+      and (every mark in @marks { mark is not :misplaced(_) })
+  }
+
+  claim if result is :check(step) | :trace(step) { step < @marks.size and @marks[step] is :drawn }
+
+  // The line to redraw is misplaced, and all that it was built from has been measured in place.
+  claim if result is :redraw(step) {
+    step < @marks.size and @marks[step] is :misplaced(_) and every base in 0..step {
+      if rests_on(@links, step, base) { @marks[base] is :in_place(_) }
+    }
+  }
+
+  claim if result is :redraw(step) {
+    every earlier in 0..step { @marks[earlier] is not :misplaced(_) }
+  }
+
+  // No error is judged until all that it could have come from has been measured.
+  claim if result is :redraw(_) {
+    every step, mark in @marks {
+      if mark is :misplaced(_) {
+        every base in 0..step {
+          if rests_on(@links, step, base) { @marks[base].position() is not none }
+        }
+      }
+    }
+  }
+
+  if @marks.find_where(mark => mark is :misplaced(_)) is some(first) {
+    return if @unmeasured_suspect() is some(step) { :trace(step) } else { :redraw(first) }
+  }
+
+  for step, mark in @marks {
+    if mark is :drawn and @links[step].is_checked { return :check(step) }
+  }
+
+  if @marks.find_where(mark => not mark.is_on_canvas()) is some(step) { return :draw(step) }
+  if @marks.find_where(mark => mark is :drawn) is some(step) { return :check(step) }
+  :finished
+}
+
+pub fn Board.is_finished(self) -> Bool { @marks.all(mark => mark is :in_place(_)) }
+
+// Returns the latest unmeasured step that a misplaced one rests on. It doesn't stop at a step
+// that's in place, since halfway between a misplaced line and a good one can be within tolerance.
+fn Board.unmeasured_suspect(self) -> Size? {
+  claim if result is some(step) { step < @marks.size and @marks[step] is :drawn }
+  claim if result is none {
+    every step, mark in @marks {
+      if mark is :misplaced(_) {
+        every base in 0..step {
+          if rests_on(@links, step, base) { @marks[base].position() is not none }
+        }
+      }
+    }
+  }
+
+  var is_suspect = @marks.map(mark => mark is :misplaced(_))
+  for step in reverse 0..@marks.size {
+    invariant is_suspect.size == @marks.size
+    invariant every at, mark in @marks {
+      if mark is :misplaced(_) { is_suspect[at] }
+    }
+
+    invariant every done in step..@marks.size {
+      if is_suspect[done] {
+        @marks[done] is not :drawn and @links[done].sources.all(source => is_suspect[source])
+      }
+    }
+
+    invariant every at, mark in @marks {
+      if is_suspect[at] { mark.is_on_canvas() }
+    }
+
+    if not is_suspect[step] { continue }
+    if @marks[step] is :drawn { return step }
+    for source in @links[step].sources { is_suspect[source] = true }
+  }
+
+  prove every step in 0..@marks.size {
+    every base in 0..step {
+      if is_suspect[step] and rests_on(@links, step, base) { is_suspect[base] }
+    }
+  } by {
+    reaches_bases(@links, is_suspect, step, base)
+  }
+
+  none
+}
+
+// A set of steps that has each one's sources has all that they rest on.
+proof fn reaches_bases(links: [Link], chosen: [Bool], step: Int, base: Int) {
+  require chosen.size == links.size, 0 <= step < links.size, 0 <= base < links.size
+  require every at, link in links {
+    if chosen[at] {
+      every source in link.sources { source < at and chosen[source] }
+    }
+  }
+
+  claim if chosen[step] and rests_on(links, step, base) { chosen[base] }
+  decreases step
+
+  prove every source in links[step].sources {
+    if source < step and chosen[source] and rests_on(links, source, base) { chosen[base] }
+  } by {
+    if source < step { reaches_bases(links, chosen, source, base) }
+  }
+}
+
+// Returns false unless drawing this step is the next task.
+pub fn Board.draw(edit self, step: Size) -> Bool {
+  if @task() != :draw(step) { return false }
+  @marks[step] = :drawn
+  true
+}
+
+// Any step that's on the canvas may be measured, or measured again. Returns false for another.
+pub fn Board.measure(edit self, step: Size, position: Position, is_in_place: Bool) -> Bool {
+  if not @marks[step].is_on_canvas() { return false }
+  @marks[step] = if is_in_place { :in_place(position) } else { :misplaced(position) }
+  true
+}
+
+// For each step, whether a redraw of `faulty` covers it.
+pub fn Board.covered_by(self, faulty: Size) -> List<Bool> {
+  claim result.size == @marks.size
+  claim every step, is_covered in result {
+    is_covered == (@marks[step].is_on_canvas() and rests_on(@links, step, faulty))
+  }
+
+  var covered = List<Bool>()
+  for step, link in @links {
+    is_affected = step == faulty or link.sources.any(source => covered[source])
+    covered.push(is_affected and @marks[step].is_on_canvas())
+  }
+
+  covered
+}
+
+// Erases the faulty step and what was built from it, and leaves every other step as it is.
+pub fn Board.erase(edit self, faulty: Size) {
+  claim identical(@links, old @links)
+  claim every step, mark in old @marks {
+    @marks[step]
+      == if mark.is_on_canvas() and rests_on(@links, step, faulty) { Mark.erased } else { mark }
+  }
+
+  covered = @covered_by(faulty)
+  @marks =
+    List.filled_by(covered.size, step => if covered[step] { Mark.erased } else { @marks[step] })
+}
