@@ -73,10 +73,6 @@ pub fn Fraction.over(self, divisor: Fraction) -> Fraction {
   reduced(@numerator.mul(divisor.denominator), @denominator.mul(divisor.numerator))
 }
 
-pub fn Fraction.abs(self) -> Fraction {
-  Fraction { numerator: @numerator.abs(), denominator: @denominator }
-}
-
 pub fn Fraction.is_zero(self) -> Bool { @numerator.is_zero() }
 
 pub fn Fraction.is_positive(self) -> Bool { @numerator.sign() > 0 }
@@ -89,6 +85,17 @@ pub fn Fraction.is_at_most(self, other: Fraction) -> Bool {
 
 pub fn Fraction.is_between(self, low: Fraction, high: Fraction) -> Bool {
   low.is_at_most(self) and @is_at_most(high)
+}
+
+// Whether the two are at most `distance` apart.
+pub fn Fraction.is_near(self, other: Fraction, distance: Fraction) -> Bool {
+  claim result
+    == ((@top() * other.bottom() - other.top() * @bottom()).abs() * distance.bottom()
+      <= distance.top() * (@bottom() * other.bottom()))
+
+  gap = @numerator.mul(other.denominator).sub(other.numerator.mul(@denominator)).abs()
+  limit = distance.numerator.mul(@denominator.mul(other.denominator))
+  gap.mul(distance.denominator).compare(limit) <= 0
 }
 
 // The number of bits in the longer of its two terms.

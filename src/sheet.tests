@@ -1,0 +1,73 @@
+import ./canvas { Mm }
+import ./samples { face, face_canvas }
+
+type Judgment = in_place | own_error | explained
+
+// Judges a step of the sample, given where it and its sources were measured.
+fn judge(name: Str, position: Position, sources: [Position]) -> Judgment {
+  sample = face()
+  sheet = Sheet.on(sample, face_canvas)
+  step = sample.find_step(name) else panic("the sample has this step")
+  places = List.filled_by(
+    sources.size,
+    at => sheet.measured_place(sample.targets[step].sources[at], sources[at]),
+  )
+  measured = sheet.measured_place(step, position)
+  if sheet.has_own_error(step, measured, places) { return :own_error }
+  if sheet.is_in_place(step, measured) { :in_place } else { :explained }
+}
+
+fn level(y: Mm) -> Position { Position { y } }
+fn point(x: Mm, y: Mm) -> Position { Position { x, y } }
+
+test "the tolerance includes its limit, and is measured from the exact place" {
+  expect judge("hairline", level(each(104, 106)), [level(20)]) == :in_place
+  expect judge("hairline", level(each(103.9, 106.1)), [level(20)]) == :own_error
+
+  // The brow belongs at 146 2/3, which is shown as 146.7.
+  expect judge("brow", level(145.7), [level(105), level(230)]) == :in_place
+  expect judge("brow", level(147.7), [level(105), level(230)]) == :own_error
+}
+
+test "a line that follows a misplaced one has no error of its own" {
+  expect judge("chin", level(235), [level(110)]) == :explained
+  expect judge("brow", level(156.7), [level(105), level(260)]) == :explained
+}
+
+test "a second slip on top of an inherited error is the line's own" {
+  expect judge("chin", level(each(232, 240)), [level(110)]) == :own_error
+}
+
+test "a line that's where it belongs has no error, whatever it was built from" {
+  expect judge("chin", level(230), [level(110)]) == :in_place
+}
+
+test "errors that are each within tolerance aren't blamed on the line where they add up" {
+  expect judge("chin", level(231.8), [level(105.9)]) == :explained
+}
+
+test "each reading is explained by itself" {
+  points = [point(85, 110), point(140, 230)]
+  expect judge("jaw", Position { x: 80, y: 110, x2: 140, y2: 230 }, points) == :explained
+  expect judge("jaw", Position { x: 85, y: 110, x2: 143, y2: 230 }, points) == :own_error
+}
+
+test "a crossing has to be on both lines" {
+  lines = [Position { x: 85 }, level(110)]
+  expect judge("temple", each(point(85, 110), point(80, 110)), lines) == :explained
+  expect judge("temple", each(point(85, 113), point(88, 110)), lines) == :own_error
+}
+
+test "a shallow crossing isn't blamed for the ruler's rounding, or for lines that don't meet" {
+  // This jaw is nearly level, so a tenth of a millimeter moves the crossing by 30 mm.
+  jaw = Position { x: 200, y: 146.6, x2: 140, y2: each(146.6, 146.8) }
+  expect judge("eye corner", point(195, 146.7), [jaw, level(146.7)]) == :explained
+}
+
+test "on any canvas, a step that's measured as it's displayed is in place" (canvas: Canvas) {
+  strictest = Construction(construction.Draft { ..face().draft, tolerance_mm: 0.2 })
+  sheet = Sheet.on(strictest, canvas)
+  for step in 0..strictest.targets.size {
+    expect sheet.is_in_place(step, sheet.measured_place(step, sheet.should_be(step)))
+  }
+}
