@@ -1,4 +1,5 @@
 // Scaling a construction to a canvas. This is the only module that rounds.
+import error
 import json { Json }
 import ./fraction { Fraction }
 import ./geometry { Place, Point, Segment }
@@ -89,12 +90,19 @@ pub fn Layout.position(self, place: Place) -> Position {
   )
 }
 
-pub type BadReading = wrong_readings | off_canvas
+fn bad_position(take reason: error.Sentence, code: error.Sentence) -> error.Error {
+  error.with_field(error.bad_request(reason, code), "position")
+}
 
-// Takes a measured position back to the construction's units, with nothing rounded.
+// Takes a measured position back to the construction's units, with nothing rounded. Fails with a
+// 400 if such a place can't have been measured there.
 pub fn Layout.place(self, position: Position, like: Place) -> Place {
-  on_canvas = position.place(like) else fail BadReading.wrong_readings
-  if not on_canvas.is_inside(@far_corner) { fail BadReading.off_canvas }
+  on_canvas = position.place(like)
+    else fail bad_position("must have just the readings that this step needs", "wrong_readings")
+  if not on_canvas.is_inside(@far_corner) {
+    fail bad_position("must be on the canvas", "off_canvas")
+  }
+
   on_canvas.map(
     x => x.minus(@origin.x).over(@mm_per_unit),
     y => y.minus(@origin.y).over(@mm_per_unit),

@@ -40,9 +40,9 @@ test "a measurement needs the readings that its place has, and has to be on the 
   line = Place.horizontal(Fraction(1))
   expect layout.place(Position { y: 25.1 }, line) == :horizontal(Fraction(151, 100))
   expect layout.place(Position { y: 0 }, line) == :horizontal(Fraction(-1))
-  expect layout.place(Position { y: 200.1 }, line) fails BadReading.off_canvas
+  expect layout.place(Position { y: 200.1 }, line) fails error.Error { code: "off_canvas", .. }
   wrong = each(Position {}, Position { x: 5 }, Position { x: 5, y: 5 })
-  expect layout.place(wrong, line) fails BadReading.wrong_readings
+  expect layout.place(wrong, line) fails error.Error { code: "wrong_readings", .. }
 }
 
 test "a canvas needs room inside its margins" {

@@ -120,7 +120,8 @@ fn check_precision(number: Fraction, field: Str) {
   }
 }
 
-// Returns the index of the step that has this name.
-pub fn Construction.find_step(self, name: Str) -> Size? {
+// Returns the index of the step that a request names, or fails with a 400.
+pub fn Construction.step_named(self, name: Str) -> Size {
   @draft.steps.find_where(step => step.name == name)
+    else fail error.with_field(error.bad_request("isn't a step of this construction"), "step")
 }

@@ -8,14 +8,22 @@ import server/auth
 import server/config
 import server/http
 import server/members
+import server/private_rows
 import server/saved_state
+import ./access
 import ./accounts
 import ./construction_routes
+import ./grid_routes
 import ./state { database, teacher_role }
+
+// An apprentice's stored work is only opened for them or a teacher. That takes this claim and those
+// in access.stet, and it trusts sign-in.
+claim never uses private_rows.read_as except [access.Viewer.open]
 
 fn add_routes(edit router: http.Router<Text>) {
   accounts.add_routes(edit router)
   construction_routes.add_routes(edit router)
+  grid_routes.add_routes(edit router)
   router.health("/healthz", () => true)
 }
 

@@ -3,7 +3,8 @@ import json
 import server/access_test { Customer }
 import server/request_search
 import server/scenarios { Reply, TestClient, anonymous, as_user, kill, start }
-import ./samples { face_json }
+import ./canvas { Position }
+import ./samples { face_canvas, face_json }
 
 fn with_server(scenario: fn()) {
   scenarios.run(main, settings: ["TEACHER_NAME=guru", "TEACHER_PASSWORD=guru password"], scenario)
@@ -69,6 +70,103 @@ test "the teacher retires a construction" with scenarios {
     expect guru.post("/constructions/unknown/retire", "").status() == 404
     expect guru.post("/constructions/{face}/retire", "").status() == 204
     expect pema.get("/constructions").json_at("items.0.is_retired") == "true"
+  })
+}
+
+// Begins a grid on the sample's canvas, and returns its path.
+fn begin_grid(apprentice: TestClient, construction: Str) -> Text {
+  body = json.object().put("construction", construction).put("canvas", face_canvas).finish()
+  "/grids/{apprentice.post("/grids", body).text_at("id")}"
+}
+
+fn naming(step: Str) -> Text { json.object().put("step", step).finish() }
+
+fn measuring(step: Str, position: Position) -> Text {
+  json.object().put("step", step).put("position", position).finish()
+}
+
+// Where each step of the sample belongs on its canvas, worked out by hand.
+table true_position(step: Str) -> Position {
+  "top"        => Position { y: 20 }
+  "left"       => Position { x: 20 }
+  "axis"       => Position { x: 140 }
+  "hairline"   => Position { y: 105 }
+  "chin"       => Position { y: 230 }
+  "cheek"      => Position { x: 80 }
+  "brow"       => Position { y: 146.7 }
+  "temple"     => Position { x: 80, y: 105 }
+  "chin tip"   => Position { x: 140, y: 230 }
+  "jaw"        => Position { x: 80, y: 105, x2: 140, y2: 230 }
+  "other jaw"  => Position { x: 200, y: 105, x2: 140, y2: 230 }
+  "eye corner" => Position { x: 180, y: 146.7 }
+  "eye line"   => Position { x: 180 }
+  else         => panic("the sample has no such step")
+}
+
+// Draws and measures until there's some other task, and returns the reply that has it. The steps in
+// `wrong` measure as given there, and the others are true.
+fn work(apprentice: TestClient, grid: Str, wrong: [(Str, Position)] = []) -> Reply {
+  var reply = apprentice.get(grid)
+  while reply.text_at("task.action") is "draw" | "measure" {
+    step = reply.text_at("task.step")
+    position = wrong.first_where(pair => pair.0 == step)?.1 else true_position(step)
+    reply = if reply.text_at("task.action") == "draw" {
+      apprentice.post("{grid}/drawn", naming(step))
+    } else {
+      apprentice.post("{grid}/measurements", measuring(step, position))
+    }
+  }
+
+  reply
+}
+
+test "an apprentice is led through a grid one step at a time" with scenarios {
+  with_server(() => {
+    guru = log_in("guru")
+    pema = enroll(guru, "pema")
+    grid = begin_grid(pema, enter_face(guru))
+    expect pema.get(grid).text_at("task.step") == "top" and not pema.get(grid).contains("axis")
+    expect pema.post("{grid}/drawn", naming("left")).text_at("error") == "out_of_turn"
+    expect pema.post("{grid}/drawn", naming("nose")).status() == 400
+    expect pema.post("{grid}/measurements", measuring("top", Position { y: 20 })).status() == 409
+    expect pema.post("{grid}/drawn", naming("top")).text_at("task.step") == "left"
+    expect pema.post("{grid}/drawn", naming("left")).text_at("task.note")
+      == "Snap this line with the chalk string."
+    expect pema.post("{grid}/drawn", naming("axis")).json_at("task")
+      == `{"action":"measure","step":"axis","readings":["x"],"reason":"check"}`
+    expect pema.post("{grid}/measurements", measuring("axis", Position { y: 140 })).status() == 400
+    expect pema.post("{grid}/measurements", measuring("axis", Position { x: 281 })).status() == 400
+
+    kill()
+    start([])
+    expect work(pema, grid).text_at("stage") == "with_teacher"
+    expect guru.get(grid).int_at("lines.size") == 13
+    expect pema.post("{grid}/measurements", measuring("top", Position { y: 25 })).text_at("error")
+      == "finished"
+  })
+}
+
+test "another apprentice can't find a grid, and the teacher can't draw on it" with scenarios {
+  with_server(() => {
+    guru = log_in("guru")
+    grid = begin_grid(enroll(guru, "pema"), enter_face(guru))
+    dawa = enroll(guru, "dawa")
+    expect dawa.get(grid).status() == 404
+      and dawa.post("{grid}/drawn", naming("top")).status() == 404
+    expect guru.get(grid).status() == 200
+      and guru.post("{grid}/drawn", naming("top")).status() == 403
+  })
+}
+
+test "a retired construction's grids can be finished, and no more begun" with scenarios {
+  with_server(() => {
+    guru = log_in("guru")
+    (pema, face) = (enroll(guru, "pema"), enter_face(guru))
+    grid = begin_grid(pema, face)
+    expect guru.post("/constructions/{face}/retire", "").status() == 204
+    expect work(pema, grid).text_at("stage") == "with_teacher"
+    another = json.object().put("construction", face).put("canvas", face_canvas).finish()
+    expect pema.post("/grids", another).text_at("error") == "retired"
   })
 }
 

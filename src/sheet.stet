@@ -15,7 +15,7 @@ pub fn Sheet.name(self, step: Size) -> Str { @construction.draft.steps[step].nam
 // Where the step belongs, for display. Nothing is judged against this, since it's rounded.
 pub fn Sheet.should_be(self, step: Size) -> Position { @layout.position(@true_place(step)) }
 
-// Fails with a BadReading if the step can't have been measured there.
+// Fails with a 400 if the step can't have been measured there.
 pub fn Sheet.measured_place(self, step: Size, position: Position) -> Place {
   @layout.place(position, like: @true_place(step))
 }

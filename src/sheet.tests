@@ -7,7 +7,7 @@ type Judgment = in_place | own_error | explained
 fn judge(name: Str, position: Position, sources: [Position]) -> Judgment {
   sample = face()
   sheet = Sheet.on(sample, face_canvas)
-  step = sample.find_step(name) else panic("the sample has this step")
+  step = sample.step_named(name)
   places = List.filled_by(
     sources.size,
     at => sheet.measured_place(sample.targets[step].sources[at], sources[at]),

@@ -1,7 +1,9 @@
 // The stored data, and the rules that every change to it has to pass.
+import server/private_rows { Private }
 import server/saved_state { Tx }
 import server/store
 import ./construction { Construction }
+import ./grid { Grid }
 
 // Apprentices have role 0.
 pub const teacher_role = 1
@@ -14,9 +16,17 @@ pub type State {
 
   // The constructions on which no new grid may begin, and since when.
   pub retired: store.Table<Text, Moment> = store.Table(),
+
+  // An apprentice's work can only be read through access.stet.
+  pub grids: store.Table<Text, Private<Grid>> = store.Table(),
 }
 
 pub State is store.Tables
+
+// For an id that's stored in another row.
+pub fn State.construction(self, id: Str) -> Construction {
+  @constructions.get(id) else panic("a construction is never removed")
+}
 
 pub const database = saved_state.Database<State>.new()
 
@@ -25,7 +35,7 @@ pub State is saved_state.Stored {
 
   fn rules(before: State, after: State, edit tx: Tx) {
     // A new table won't compile until it's listed here.
-    State { apprentices, constructions, retired } = after
+    State { apprentices, constructions, retired, grids } = after
     is_teacher = tx.role >= teacher_role
 
     enrolled_by_teacher = apprentices.all_changes(before.apprentices, (_, _, _) => is_teacher)
@@ -37,5 +47,9 @@ pub State is saved_state.Stored {
 
     is_fixed = constructions.all_old_rows(before.constructions, _ => false)
     tx.guard_rule("a construction never changes", is_fixed)
+
+    own_grids = grids.all_old_rows(before.grids, row => row.owner == tx.user_id)
+      and grids.all_new_values(before.grids, row => row.owner, owner => owner == tx.user_id)
+    tx.guard_rule("only its apprentice draws on a grid", own_grids)
   }
 }

@@ -1,6 +1,6 @@
 // These tests break each rule in `State.rules` on purpose. The routes never do, so nothing else
 // would notice if a rule were weakened or removed.
-import ./samples { face }
+import ./samples { face, face_canvas }
 
 // Returns whether the rules let `user_id` make this edit. The user called "guru" is a teacher.
 fn is_allowed(before: State, user_id: Str, make_edit: fn(edit State)) -> Bool {
@@ -35,4 +35,29 @@ test "a construction never changes" {
   looser = Construction(construction.Draft { ..face().draft, tolerance_mm: 5 })
   expect not is_allowed(with_face(), "guru", state => state.constructions.put("face", looser))
   expect not is_allowed(with_face(), "guru", state => state.constructions.remove("face"))
+}
+
+fn new_grid() -> Grid { Grid("face", face(), face_canvas) }
+
+fn with_grid(grid: Grid) -> State {
+  var state = with_face()
+  state.grids.put("g", Private("pema", grid))
+  state
+}
+
+// Returns whether the rules let `user_id` replace Pema's grid.
+fn may_change(user_id: Str, before: Grid, after: Grid) -> Bool {
+  is_allowed(with_grid(before), user_id, state => state.grids.put("g", Private("pema", after)))
+}
+
+test "only its apprentice draws on a grid" {
+  user = each("pema", "dawa", "guru")
+  var begun = new_grid()
+  begun.draw(0)
+  expect may_change(user, new_grid(), begun) == (user == "pema")
+  expect not is_allowed(
+    with_grid(begun),
+    user,
+    state => state.grids.put("g", Private("dawa", begun)),
+  )
 }

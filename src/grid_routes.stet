@@ -1,0 +1,73 @@
+// The routes by which an apprentice draws a grid.
+import error
+import json { Json }
+import server/http { Created, Request, Response, SignedIn }
+import server/private_rows { Private }
+import server/saved_state { Tx }
+import server/verbs { Verbs }
+import ./access
+import ./canvas { Canvas, Position }
+import ./grid { Grid }
+import ./rule { Name }
+import ./sheet { Sheet }
+import ./state { database, State }
+import ./views
+
+pub fn add_routes(edit router: http.Router<Text>) {
+  router.write("POST /grids", begin)
+  router.read("GET /grids/:id", show)
+  router.write("POST /grids/:id/drawn", draw)
+  router.write("POST /grids/:id/measurements", measure)
+}
+
+data NewGrid is Json { construction: Text, canvas: Canvas }
+
+fn begin(caller: SignedIn<Text>, request: Request, new: NewGrid) -> Response {
+  database.write(request, caller, (state, tx) => {
+    construction = error.found(state.constructions.get(new.construction))
+    if state.retired.has(new.construction) {
+      fail error.conflict("the teacher has retired this construction", code: "retired")
+    }
+
+    (id, grid) = (tx.new_id(), Grid(new.construction, construction, new.canvas))
+    state.grids.insert(id, Private(tx.user_id, grid))
+    Created(views.progress(id, Sheet.on(construction, grid.canvas), grid)).respond()
+  })
+}
+
+fn show(caller: SignedIn<Text>, request: Request, id: Str) -> views.Detail {
+  database.read(request, state => {
+    grid = access.viewer_for(caller).open(error.found(state.grids.get(id)))
+    construction = state.construction(grid.construction_id)
+    views.detail(id, Sheet.on(construction, grid.canvas), grid)
+  })
+}
+
+// Each change names its step, so that a request that's sent twice can't do the next one too.
+data OneStep is Json { step: Name }
+
+fn draw(caller: SignedIn<Text>, request: Request, id: Str, done: OneStep) -> Response {
+  database.write(request, caller, (state, tx) => {
+    var grid = access.own_grid(state, access.writer_for(tx), id)
+    construction = state.construction(grid.construction_id)
+    grid.draw(construction.step_named(done.step))
+    save(edit state, tx, id, Sheet.on(construction, grid.canvas), grid)
+  })
+}
+
+data Measurement is Json { step: Name, position: Position }
+
+fn measure(caller: SignedIn<Text>, request: Request, id: Str, taken: Measurement) -> Response {
+  database.write(request, caller, (state, tx) => {
+    var grid = access.own_grid(state, access.writer_for(tx), id)
+    construction = state.construction(grid.construction_id)
+    sheet = Sheet.on(construction, grid.canvas)
+    grid.measure(sheet, construction.step_named(taken.step), taken.position, tx.now)
+    save(edit state, tx, id, sheet, grid)
+  })
+}
+
+fn save(edit state: State, tx: Tx, id: Str, sheet: Sheet, grid: Grid) -> Response {
+  state.grids.put(id, Private(tx.user_id, grid))
+  http.json_of(200, views.progress(id, sheet, grid))
+}

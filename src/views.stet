@@ -1,0 +1,94 @@
+// What a client is shown of a grid. Steps go by their names, and positions are in millimeters.
+import json { Json }
+import ./canvas { Canvas, Position }
+import ./grid { Grid, Stage }
+import ./instructions
+import ./sheet { Sheet }
+
+// `should_be` is only given for a step that's being redrawn, so that a first check is unprompted.
+pub data Draw { step: Text, number: Int, instruction: Text, note: Text, should_be: Position? }
+
+pub type Reason = check | trace
+pub data Measure { step: Text, readings: List<Text>, reason: Reason }
+pub data Faulty { step: Text }
+
+pub type Task = draw(Draw) | measure(Measure) | redraw(Faulty) | wait_for_teacher
+pub Task is Json { tag = :member("action") }
+
+fn task(sheet: Sheet, grid: Grid) -> Task {
+  match grid.board.task() {
+    :draw(step) => :draw(Draw {
+      step: sheet.name(step),
+      number: step + 1,
+      instruction: instructions.for_step(sheet, step),
+      note: sheet.construction.draft.steps[step].note,
+      should_be: if grid.board.marks[step] is :erased { sheet.should_be(step) } else { none },
+    })
+    :check(step) => measure(sheet, step, :check)
+    :trace(step) => measure(sheet, step, :trace)
+    :redraw(step) => :redraw(Faulty { step: sheet.name(step) })
+    :finished => :wait_for_teacher
+  }
+}
+
+fn measure(sheet: Sheet, step: Size, reason: Reason) -> Task {
+  readings = canvas.readings_for(sheet.construction.targets[step].place)
+  :measure(Measure { step: sheet.name(step), readings, reason })
+}
+
+table stage_name(stage: Stage) -> Str {
+  :drawing         => "drawing"
+  :with_teacher(_) => "with_teacher"
+}
+
+// The reply to every change to a grid.
+pub data Progress is Json { id: Text, stage: Text, task: Task }
+
+pub fn progress(id: Str, sheet: Sheet, grid: Grid) -> Progress {
+  Progress { id, stage: stage_name(grid.stage), task: task(sheet, grid) }
+}
+
+pub type LineState = unmeasured | in_place | misplaced
+pub data Line { step: Text, state: LineState, measured: Position?, should_be: Position? }
+
+pub data Detail is Json {
+  id: Text,
+  construction: Text,
+  title: Text,
+  steps: Int,
+  canvas: Canvas,
+  stage: Text,
+  task: Task,
+  lines: List<Line>,
+}
+
+pub fn detail(id: Str, sheet: Sheet, grid: Grid) -> Detail {
+  var lines = List<Line>()
+  for step, mark in grid.board.marks {
+    state: LineState = match mark {
+      :blank | :erased => continue
+      :drawn => :unmeasured
+      :in_place(_) => :in_place
+      :misplaced(_) => :misplaced
+    }
+
+    measured = mark.position()
+    lines.push(Line {
+      step: sheet.name(step),
+      state,
+      measured,
+      should_be: measured.map(_ => sheet.should_be(step)),
+    })
+  }
+
+  Detail {
+    id,
+    construction: grid.construction_id,
+    title: sheet.construction.draft.title,
+    steps: grid.board.marks.size,
+    canvas: grid.canvas,
+    stage: stage_name(grid.stage),
+    task: task(sheet, grid),
+    lines,
+  }
+}
