@@ -4,6 +4,7 @@ import server/store
 import ./board { Board }
 import ./canvas { Canvas, Position }
 import ./construction { Construction }
+import ./diagnosis { Finding }
 import ./sheet { Sheet }
 
 pub type Stage = drawing | with_teacher(Moment)
@@ -40,6 +41,18 @@ pub fn Grid.measure(edit self, sheet: Sheet, step: Size, position: Position, now
   }
 
   if @board.is_finished() { @stage = :with_teacher(now) }
+}
+
+// The record of a redraw, with a finding for each step that was erased.
+pub data Redraw { at: Moment, faulty: Size, findings: List<Finding> }
+
+// Erases the first misplaced line and what was built from it. Until the apprentice agrees to this,
+// they can still correct a measurement that they mistyped.
+pub fn Grid.redraw(edit self, sheet: Sheet, faulty: Size, now: Moment) -> Redraw {
+  if @board.task() != :redraw(faulty) { fail out_of_turn() }
+  findings = diagnosis.findings(sheet, @board, faulty)
+  @board.erase(faulty)
+  Redraw { at: now, faulty, findings }
 }
 
 fn out_of_turn() -> error.Error {

@@ -8,6 +8,7 @@ import server/verbs { Verbs }
 import ./access
 import ./canvas { Canvas, Position }
 import ./grid { Grid }
+import ./paging { Page, Wanted }
 import ./rule { Name }
 import ./sheet { Sheet }
 import ./state { database, State }
@@ -18,6 +19,8 @@ pub fn add_routes(edit router: http.Router<Text>) {
   router.read("GET /grids/:id", show)
   router.write("POST /grids/:id/drawn", draw)
   router.write("POST /grids/:id/measurements", measure)
+  router.write("POST /grids/:id/redraws", redraw)
+  router.read("GET /grids/:id/redraws", list_redraws)
 }
 
 data NewGrid is Json { construction: Text, canvas: Canvas }
@@ -64,6 +67,37 @@ fn measure(caller: SignedIn<Text>, request: Request, id: Str, taken: Measurement
     sheet = Sheet.on(construction, grid.canvas)
     grid.measure(sheet, construction.step_named(taken.step), taken.position, tx.now)
     save(edit state, tx, id, sheet, grid)
+  })
+}
+
+fn redraw(caller: SignedIn<Text>, request: Request, id: Str, faulty: OneStep) -> Response {
+  database.write(request, caller, (state, tx) => {
+    var grid = access.own_grid(state, access.writer_for(tx), id)
+    construction = state.construction(grid.construction_id)
+    sheet = Sheet.on(construction, grid.canvas)
+    done = grid.redraw(sheet, construction.step_named(faulty.step), tx.now)
+    state.add_redraw(id, tx.user_id, done)
+    save(edit state, tx, id, sheet, grid)
+  })
+}
+
+// The latest comes first.
+fn list_redraws(
+  caller: SignedIn<Text>,
+  request: Request,
+  id: Str,
+  wanted: Wanted,
+) -> Page<views.PastRedraw> {
+  database.read(request, state => {
+    viewer = access.viewer_for(caller)
+    grid = viewer.open(error.found(state.grids.get(id)))
+    construction = state.construction(grid.construction_id)
+    sheet = Sheet.on(construction, grid.canvas)
+    page = state.redraws.all().under(id).reversed().page(wanted.from, wanted.limit, (_, stored) => {
+      views.past_redraw(sheet, viewer.open(stored))
+    })
+
+    Page { items: page.items, next: page.next }
   })
 }
 

@@ -170,6 +170,67 @@ test "a retired construction's grids can be finished, and no more begun" with sc
   })
 }
 
+// The hairline is 5 mm low, and the chin and the brow are built faithfully from it.
+fn low_hairline() -> List<(Str, Position)> {
+  [
+    ("hairline", Position { y: 110 }),
+    ("chin", Position { y: 235 }),
+    ("brow", Position { y: 151.7 }),
+  ]
+}
+
+// The steps and verdicts of a reply's list, as in "chin: fresh, brow: inherited".
+fn verdicts(reply: Reply, list: Str) -> Text {
+  List
+    .filled_by(reply.int_at("{list}.size"), at => {
+      "{reply.text_at("{list}.{at}.step")}: {reply.text_at("{list}.{at}.verdict")}"
+    })
+    .join(", ")
+}
+
+test "an error at the brow is traced to the hairline, and the cheek isn't redrawn" with scenarios {
+  with_server(() => {
+    guru = log_in("guru")
+    pema = enroll(guru, "pema")
+    grid = begin_grid(pema, enter_face(guru))
+    traced = work(pema, grid, low_hairline())
+    expect traced.text_at("task.action") == "redraw" and traced.text_at("task.step") == "hairline"
+    expect verdicts(traced, "task.erase") == "hairline: fresh, chin: inherited, brow: inherited"
+    expect pema.post("{grid}/drawn", naming("temple")).status() == 409
+    expect pema.post("{grid}/redraws", naming("brow")).status() == 409
+
+    again = pema.post("{grid}/redraws", naming("hairline"))
+    expect again.text_at("task.step") == "hairline"
+      and again.json_at("task.should_be") == `{"y":105.0}`
+    expect pema.get(grid).int_at("lines.size") == 4
+    expect pema.get(grid).text_at("lines.3.step") == "cheek"
+    expect work(pema, grid).text_at("stage") == "with_teacher"
+    expect verdicts(guru.get("{grid}/redraws"), "items.0.erased") == verdicts(traced, "task.erase")
+  })
+}
+
+test "small errors that add up are redrawn as drift" with scenarios {
+  with_server(() => {
+    guru = log_in("guru")
+    pema = enroll(guru, "pema")
+    grid = begin_grid(pema, enter_face(guru))
+    traced = work(pema, grid, [("left", Position { x: 20.9 }), ("axis", Position { x: 141.8 })])
+    expect verdicts(traced, "task.erase") == "axis: drifted"
+  })
+}
+
+test "a mistyped measurement can be corrected, and then nothing is redrawn" with scenarios {
+  with_server(() => {
+    guru = log_in("guru")
+    pema = enroll(guru, "pema")
+    grid = begin_grid(pema, enter_face(guru))
+    expect work(pema, grid, [("axis", Position { x: 14 })]).text_at("task.action") == "redraw"
+    corrected = pema.post("{grid}/measurements", measuring("axis", Position { x: 140 }))
+    expect corrected.text_at("task.step") == "hairline"
+    expect pema.get("{grid}/redraws").int_at("items.size") == 0
+  })
+}
+
 // Each apprentice is a customer, and the teacher serves them all.
 fn set_up_customer(name: Str) -> Customer {
   guru = log_in("guru")

@@ -3,7 +3,7 @@ import server/private_rows { Private }
 import server/saved_state { Tx }
 import server/store
 import ./construction { Construction }
-import ./grid { Grid }
+import ./grid { Grid, Redraw }
 
 // Apprentices have role 0.
 pub const teacher_role = 1
@@ -19,6 +19,7 @@ pub type State {
 
   // An apprentice's work can only be read through access.stet.
   pub grids: store.Table<Text, Private<Grid>> = store.Table(),
+  pub redraws: store.Table<(Text, Int), Private<Redraw>> = store.Table(),  // by grid and number
 }
 
 pub State is store.Tables
@@ -28,6 +29,10 @@ pub fn State.construction(self, id: Str) -> Construction {
   @constructions.get(id) else panic("a construction is never removed")
 }
 
+pub fn State.add_redraw(edit self, grid_id: Str, owner: Str, take redraw: Redraw) {
+  @redraws.insert((grid_id, @redraws.count_under(grid_id)), Private(owner, redraw))
+}
+
 pub const database = saved_state.Database<State>.new()
 
 pub State is saved_state.Stored {
@@ -35,7 +40,7 @@ pub State is saved_state.Stored {
 
   fn rules(before: State, after: State, edit tx: Tx) {
     // A new table won't compile until it's listed here.
-    State { apprentices, constructions, retired, grids } = after
+    State { apprentices, constructions, retired, grids, redraws } = after
     is_teacher = tx.role >= teacher_role
 
     enrolled_by_teacher = apprentices.all_changes(before.apprentices, (_, _, _) => is_teacher)
@@ -51,5 +56,11 @@ pub State is saved_state.Stored {
     own_grids = grids.all_old_rows(before.grids, row => row.owner == tx.user_id)
       and grids.all_new_values(before.grids, row => row.owner, owner => owner == tx.user_id)
     tx.guard_rule("only its apprentice draws on a grid", own_grids)
+
+    history_is_kept = redraws.all_changes(before.redraws, ((grid_id, _), was, now) => {
+      was is none and now?.owner == grids.get(grid_id)?.owner
+    })
+
+    tx.guard_rule("a redraw belongs to its grid's apprentice, and never changes", history_is_kept)
   }
 }

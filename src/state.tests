@@ -61,3 +61,12 @@ test "only its apprentice draws on a grid" {
     state => state.grids.put("g", Private("dawa", begun)),
   )
 }
+
+test "a redraw belongs to its grid's apprentice, and never changes" {
+  redraw = Redraw { at: Moment.epoch(), faulty: 0, findings: [] }
+  var state = with_grid(new_grid())
+  expect is_allowed(state, "pema", next => next.add_redraw("g", "pema", redraw))
+  expect not is_allowed(state, "dawa", next => next.add_redraw("g", "dawa", redraw))
+  state.add_redraw("g", "pema", redraw)
+  expect not is_allowed(state, "pema", next => next.redraws.remove(("g", 0)))
+}

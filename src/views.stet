@@ -1,7 +1,8 @@
 // What a client is shown of a grid. Steps go by their names, and positions are in millimeters.
 import json { Json }
 import ./canvas { Canvas, Position }
-import ./grid { Grid, Stage }
+import ./diagnosis { Finding, Verdict }
+import ./grid { Grid, Redraw, Stage }
 import ./instructions
 import ./sheet { Sheet }
 
@@ -10,7 +11,16 @@ pub data Draw { step: Text, number: Int, instruction: Text, note: Text, should_b
 
 pub type Reason = check | trace
 pub data Measure { step: Text, readings: List<Text>, reason: Reason }
-pub data Faulty { step: Text }
+
+// `step` is the first misplaced line, and `erase` has it and all that was built from it.
+pub data Faulty { step: Text, erase: List<Erased> }
+pub data Erased { step: Text, verdict: Verdict, measured: Position?, should_be: Position }
+
+fn erased(sheet: Sheet, findings: [Finding]) -> List<Erased> {
+  findings.map((Finding { step, verdict, measured }) => {
+    Erased { step: sheet.name(step), verdict, measured, should_be: sheet.should_be(step) }
+  })
+}
 
 pub type Task = draw(Draw) | measure(Measure) | redraw(Faulty) | wait_for_teacher
 pub Task is Json { tag = :member("action") }
@@ -26,7 +36,10 @@ fn task(sheet: Sheet, grid: Grid) -> Task {
     })
     :check(step) => measure(sheet, step, :check)
     :trace(step) => measure(sheet, step, :trace)
-    :redraw(step) => :redraw(Faulty { step: sheet.name(step) })
+    :redraw(step) => :redraw(Faulty {
+      step: sheet.name(step),
+      erase: erased(sheet, diagnosis.findings(sheet, grid.board, step)),
+    })
     :finished => :wait_for_teacher
   }
 }
@@ -90,5 +103,15 @@ pub fn detail(id: Str, sheet: Sheet, grid: Grid) -> Detail {
     stage: stage_name(grid.stage),
     task: task(sheet, grid),
     lines,
+  }
+}
+
+pub data PastRedraw is Json { at: Moment, step: Text, erased: List<Erased> }
+
+pub fn past_redraw(sheet: Sheet, redraw: Redraw) -> PastRedraw {
+  PastRedraw {
+    at: redraw.at,
+    step: sheet.name(redraw.faulty),
+    erased: erased(sheet, redraw.findings),
   }
 }
