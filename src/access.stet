@@ -37,3 +37,9 @@ pub fn own_grid(state: State, viewer: Viewer, id: Str) -> Grid {
   if stored.owner != viewer.id { fail error.forbidden("only its apprentice draws on a grid") }
   opened
 }
+
+// Returns a grid to approve or send back.
+pub fn grid_to_review(viewer: Viewer, stored: Private<Grid>) -> Grid {
+  if not viewer.is_teacher { fail error.forbidden("only a teacher reviews a grid") }
+  viewer.open(stored)
+}

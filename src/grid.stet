@@ -3,11 +3,12 @@ import error
 import server/store
 import ./board { Board }
 import ./canvas { Canvas, Position }
-import ./construction { Construction }
+import ./construction { Construction, Note }
 import ./diagnosis { Finding }
 import ./sheet { Sheet }
 
-pub type Stage = drawing | with_teacher(Moment)
+pub data Approval { teacher_id: Text, at: Moment }
+pub type Stage = drawing | with_teacher(Moment) | approved(Approval)
 
 pub type Grid {
   pub readonly construction_id: Text,
@@ -18,10 +19,20 @@ pub type Grid {
   // The teacher gets every grid that's finished, and no other.
   claim (@stage is not :drawing) == @board.is_finished()
 
+  // Nothing but `approve` approves a grid, and nothing changes one afterward.
+  claim every method except [approve] {
+    if @stage is :approved(_) { (old @stage) is :approved(_) }
+  }
+  claim every method {
+    if (old @stage) is :approved(_) { fails and identical(self, old self) }
+  }
+
 pub Grid is store.Row
 pub Grid is Equal
 
 pub fn Grid.new(construction_id: Str, construction: Construction, canvas: Canvas) -> Grid {
+  claim result.stage is :drawing
+
   Grid { construction_id, canvas, board: Board(construction) }
 }
 
@@ -43,8 +54,9 @@ pub fn Grid.measure(edit self, sheet: Sheet, step: Size, position: Position, now
   if @board.is_finished() { @stage = :with_teacher(now) }
 }
 
-// The record of a redraw, with a finding for each step that was erased.
-pub data Redraw { at: Moment, faulty: Size, findings: List<Finding> }
+// The record of a redraw, with a finding for each step that was erased. It has a `teacher_note`
+// if the teacher sent the grid back.
+pub data Redraw { at: Moment, faulty: Size, findings: List<Finding>, teacher_note: Note? = none }
 
 // Erases the first misplaced line and what was built from it. Until the apprentice agrees to this,
 // they can still correct a measurement that they mistyped.
@@ -53,6 +65,28 @@ pub fn Grid.redraw(edit self, sheet: Sheet, faulty: Size, now: Moment) -> Redraw
   findings = diagnosis.findings(sheet, @board, faulty)
   @board.erase(faulty)
   Redraw { at: now, faulty, findings }
+}
+
+pub fn Grid.approve(edit self, teacher_id: Str, now: Moment) {
+  @expect_review()
+  @stage = :approved(Approval { teacher_id, at: now })
+}
+
+// The teacher may see a fault that the measurements didn't show. That's redrawn like any other.
+pub fn Grid.send_back(edit self, sheet: Sheet, faulty: Size, note: Note, now: Moment) -> Redraw {
+  require faulty < @board.marks.size
+
+  @expect_review()
+  findings = diagnosis.findings(sheet, @board, faulty)
+  @board.erase(faulty)
+  @stage = :drawing
+  Redraw { at: now, faulty, findings, teacher_note: note }
+}
+
+fn Grid.expect_review(self) {
+  if @stage is not :with_teacher(_) {
+    fail error.conflict("this grid isn't waiting for the teacher", code: "not_waiting")
+  }
 }
 
 fn out_of_turn() -> error.Error {

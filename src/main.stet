@@ -13,17 +13,23 @@ import server/saved_state
 import ./access
 import ./accounts
 import ./construction_routes
+import ./grid
 import ./grid_routes
+import ./review_routes
 import ./state { database, teacher_role }
 
 // An apprentice's stored work is only opened for them or a teacher. That takes this claim and those
 // in access.stet, and it trusts sign-in.
-claim never uses private_rows.read_as except [access.Viewer.open]
+claim never uses private_rows.read_as except [access.Viewer.open, state.State.rules]
+
+// Only the teacher's route approves a grid. `State.rules` checks the role again at every change.
+claim never uses grid.Grid.approve except [review_routes.approve]
 
 fn add_routes(edit router: http.Router<Text>) {
   accounts.add_routes(edit router)
   construction_routes.add_routes(edit router)
   grid_routes.add_routes(edit router)
+  review_routes.add_routes(edit router)
   router.health("/healthz", () => true)
 }
 

@@ -3,12 +3,22 @@ import server/private_rows { Private }
 import server/saved_state { Tx }
 import server/store
 import ./construction { Construction }
-import ./grid { Grid, Redraw }
+import ./grid { Grid, Redraw, Stage }
 
 // Apprentices have role 0.
 pub const teacher_role = 1
 
 pub data Apprentice { name: Text }
+
+pub data GridIndexes { waiting_since: store.Index<Moment> }
+
+pub GridIndexes is store.Indexes<Text, Private<Grid>> {
+  fn add_keys(edit self, _id: Text, stored: Private<Grid>) {
+    if stored.read_for_index(@waiting_since).stage is :with_teacher(since) {
+      @waiting_since.add(since)
+    }
+  }
+}
 
 pub type State {
   pub apprentices: store.Table<Text, Apprentice> = store.Table(),  // by member id
@@ -18,7 +28,7 @@ pub type State {
   pub retired: store.Table<Text, Moment> = store.Table(),
 
   // An apprentice's work can only be read through access.stet.
-  pub grids: store.Table<Text, Private<Grid>> = store.Table(),
+  pub grids: store.Table<Text, Private<Grid>, store.InMemory, GridIndexes> = store.Table(),
   pub redraws: store.Table<(Text, Int), Private<Redraw>> = store.Table(),  // by grid and number
 }
 
@@ -27,6 +37,11 @@ pub State is store.Tables
 // For an id that's stored in another row.
 pub fn State.construction(self, id: Str) -> Construction {
   @constructions.get(id) else panic("a construction is never removed")
+}
+
+pub fn State.title(self, id: Str) -> Text {
+  @constructions.read(id, found => copy found.draft.title)
+    else panic("a construction is never removed")
 }
 
 pub fn State.add_redraw(edit self, grid_id: Str, owner: Str, take redraw: Redraw) {
@@ -53,9 +68,22 @@ pub State is saved_state.Stored {
     is_fixed = constructions.all_old_rows(before.constructions, _ => false)
     tx.guard_rule("a construction never changes", is_fixed)
 
-    own_grids = grids.all_old_rows(before.grids, row => row.owner == tx.user_id)
-      and grids.all_new_values(before.grids, row => row.owner, owner => owner == tx.user_id)
-    tx.guard_rule("only its apprentice draws on a grid", own_grids)
+    own_grids = grids.all_changes(before.grids, (_, was, now) => {
+      owner = was?.owner else tx.user_id
+      is_review = is_teacher and is_with_teacher(was)
+      now?.owner == owner and (owner == tx.user_id or is_review)
+    })
+
+    tx.guard_rule("only its apprentice changes a grid, until it's with the teacher", own_grids)
+
+    approved_by_teacher = grids.all_changes(before.grids, (_, was, now) => {
+      not is_approved(now) or (is_teacher and is_with_teacher(was))
+    })
+
+    tx.guard_rule("only a teacher approves a grid, once it's finished", approved_by_teacher)
+
+    approval_stands = grids.all_changes(before.grids, (_, was, _) => not is_approved(was))
+    tx.guard_rule("an approved grid never changes", approval_stands)
 
     history_is_kept = redraws.all_changes(before.redraws, ((grid_id, _), was, now) => {
       was is none and now?.owner == grids.get(grid_id)?.owner
@@ -63,4 +91,13 @@ pub State is saved_state.Stored {
 
     tx.guard_rule("a redraw belongs to its grid's apprentice, and never changes", history_is_kept)
   }
+}
+
+fn is_with_teacher(row: Private<Grid>?) -> Bool { stage_of(row) is some(:with_teacher(_)) }
+fn is_approved(row: Private<Grid>?) -> Bool { stage_of(row) is some(:approved(_)) }
+
+// The rules need this of every apprentice's grid, so it gives away nothing else.
+fn stage_of(row: Private<Grid>?) -> Stage? {
+  stored = try row
+  stored.read(private_rows.read_as(stored.owner))?.stage
 }

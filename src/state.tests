@@ -1,5 +1,6 @@
 // These tests break each rule in `State.rules` on purpose. The routes never do, so nothing else
 // would notice if a rule were weakened or removed.
+import ./sheet { Sheet }
 import ./samples { face, face_canvas }
 
 // Returns whether the rules let `user_id` make this edit. The user called "guru" is a teacher.
@@ -69,4 +70,39 @@ test "a redraw belongs to its grid's apprentice, and never changes" {
   expect not is_allowed(state, "dawa", next => next.add_redraw("g", "dawa", redraw))
   state.add_redraw("g", "pema", redraw)
   expect not is_allowed(state, "pema", next => next.redraws.remove(("g", 0)))
+}
+
+fn finished_grid() -> Grid {
+  sample = face()
+  sheet = Sheet.on(sample, face_canvas)
+  var grid = new_grid()
+  for step in 0..sample.targets.size {
+    grid.draw(step)
+    grid.measure(sheet, step, sheet.should_be(step), Moment.epoch())
+  }
+
+  grid
+}
+
+fn approved_grid() -> Grid {
+  var grid = finished_grid()
+  grid.approve("guru", Moment.epoch())
+  grid
+}
+
+test "only a teacher approves a grid, once it's finished" {
+  user = each("pema", "dawa", "guru", "")
+  expect may_change(user, finished_grid(), approved_grid()) == (user == "guru")
+  expect not may_change(user, new_grid(), approved_grid())
+  expect not is_allowed(
+    with_face(),
+    user,
+    state => state.grids.put("g", Private(user, approved_grid())),
+  )
+}
+
+test "an approved grid never changes" {
+  user = each("pema", "guru")
+  expect not may_change(user, approved_grid(), finished_grid())
+  expect not is_allowed(with_grid(approved_grid()), user, state => state.grids.remove("g"))
 }

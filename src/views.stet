@@ -5,6 +5,7 @@ import ./diagnosis { Finding, Verdict }
 import ./grid { Grid, Redraw, Stage }
 import ./instructions
 import ./sheet { Sheet }
+import ./state { State }
 
 // `should_be` is only given for a step that's being redrawn, so that a first check is unprompted.
 pub data Draw { step: Text, number: Int, instruction: Text, note: Text, should_be: Position? }
@@ -22,10 +23,12 @@ fn erased(sheet: Sheet, findings: [Finding]) -> List<Erased> {
   })
 }
 
-pub type Task = draw(Draw) | measure(Measure) | redraw(Faulty) | wait_for_teacher
+pub type Task = draw(Draw) | measure(Measure) | redraw(Faulty) | wait_for_teacher | begin_figure
 pub Task is Json { tag = :member("action") }
 
 fn task(sheet: Sheet, grid: Grid) -> Task {
+  claim (result is :begin_figure) == (grid.stage is :approved(_))
+
   match grid.board.task() {
     :draw(step) => :draw(Draw {
       step: sheet.name(step),
@@ -40,7 +43,7 @@ fn task(sheet: Sheet, grid: Grid) -> Task {
       step: sheet.name(step),
       erase: erased(sheet, diagnosis.findings(sheet, grid.board, step)),
     })
-    :finished => :wait_for_teacher
+    :finished => if grid.stage is :approved(_) { :begin_figure } else { :wait_for_teacher }
   }
 }
 
@@ -52,6 +55,7 @@ fn measure(sheet: Sheet, step: Size, reason: Reason) -> Task {
 table stage_name(stage: Stage) -> Str {
   :drawing         => "drawing"
   :with_teacher(_) => "with_teacher"
+  :approved(_)     => "approved"
 }
 
 // The reply to every change to a grid.
@@ -106,12 +110,34 @@ pub fn detail(id: Str, sheet: Sheet, grid: Grid) -> Detail {
   }
 }
 
-pub data PastRedraw is Json { at: Moment, step: Text, erased: List<Erased> }
+pub data PastRedraw is Json { at: Moment, step: Text, erased: List<Erased>, teacher_note: Text? }
 
 pub fn past_redraw(sheet: Sheet, redraw: Redraw) -> PastRedraw {
   PastRedraw {
     at: redraw.at,
     step: sheet.name(redraw.faulty),
     erased: erased(sheet, redraw.findings),
+    teacher_note: redraw.teacher_note,
+  }
+}
+
+// `apprentice` is left out of a grid that a teacher drew, to try a construction.
+pub data Summary is Json {
+  id: Text,
+  apprentice_id: Text,
+  apprentice: Text?,
+  title: Text,
+  stage: Text,
+  redraws: Int,
+}
+
+pub fn summary(state: State, id: Str, owner: Str, grid: Grid) -> Summary {
+  Summary {
+    id,
+    apprentice_id: owner,
+    apprentice: state.apprentices.get(owner)?.name,
+    title: state.title(grid.construction_id),
+    stage: stage_name(grid.stage),
+    redraws: state.redraws.count_under(id),
   }
 }
