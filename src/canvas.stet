@@ -79,6 +79,13 @@ pub fn Layout.new(canvas: Canvas, corner: Point) -> Layout {
   Layout { far_corner, origin, mm_per_unit }
 }
 
+// The same frame at `part` of its size, with its top left corner where it was.
+pub fn Layout.shrunk(self, part: Fraction) -> Layout {
+  require part.is_positive() and part.is_at_most(Fraction(1))
+
+  Layout { ..self, mm_per_unit: @mm_per_unit.times(part) }
+}
+
 pub fn Layout.distance(self, length: Fraction) -> Mm { displayed(length.times(@mm_per_unit)) }
 
 pub fn Layout.position(self, place: Place) -> Position {
