@@ -5,10 +5,11 @@ import server/http { Created, Request, Response, SignedIn }
 import server/private_rows { Private }
 import server/saved_state { Tx }
 import server/verbs { Verbs }
-import ./access
+import ./access { Viewer }
 import ./canvas { Canvas, Position }
 import ./grid { Grid }
 import ./paging { Page, Wanted }
+import ./practice { Skill }
 import ./rule { Name }
 import ./sheet { Sheet }
 import ./state { database, State }
@@ -72,13 +73,30 @@ fn measure(caller: SignedIn<Text>, request: Request, id: Str, taken: Measurement
 
 fn redraw(caller: SignedIn<Text>, request: Request, id: Str, faulty: OneStep) -> Response {
   database.write(request, caller, (state, tx) => {
-    var grid = access.own_grid(state, access.writer_for(tx), id)
+    viewer = access.writer_for(tx)
+    var grid = access.own_grid(state, viewer, id)
     construction = state.construction(grid.construction_id)
     sheet = Sheet.on(construction, grid.canvas)
     done = grid.redraw(sheet, construction.step_named(faulty.step), tx.now)
+    for finding in done.findings {
+      if finding.verdict is :fresh { count_mistake(edit state, viewer, grid, finding.step) }
+    }
+
     state.add_redraw(id, tx.user_id, done)
     save(edit state, tx, id, sheet, grid)
   })
+}
+
+fn count_mistake(edit state: State, viewer: Viewer, grid: Grid, step: Size) {
+  key = (viewer.id, grid.construction_id, step)
+  var skill = if state.skills.get(key) is some(stored) {
+    viewer.open(stored)
+  } else {
+    Skill(grid.canvas)
+  }
+
+  skill.add_mistake(grid.canvas)
+  state.skills.put(key, Private(viewer.id, skill))
 }
 
 // The latest comes first.

@@ -15,6 +15,7 @@ import ./accounts
 import ./construction_routes
 import ./grid
 import ./grid_routes
+import ./practice_routes
 import ./review_routes
 import ./state { database, teacher_role }
 
@@ -30,6 +31,7 @@ fn add_routes(edit router: http.Router<Text>) {
   construction_routes.add_routes(edit router)
   grid_routes.add_routes(edit router)
   review_routes.add_routes(edit router)
+  practice_routes.add_routes(edit router)
   router.health("/healthz", () => true)
 }
 

@@ -299,6 +299,68 @@ test "when a grid is approved and sent back at once, only one of those happens" 
   })
 }
 
+fn misplace_hairline(apprentice: TestClient, grid: Str) {
+  _ = work(apprentice, grid, low_hairline())
+  expect apprentice.post("{grid}/redraws", naming("hairline")).status() == 200
+}
+
+fn drilling(construction: Str, round: Int, position: Position) -> Text {
+  json.object()
+    .put("construction", construction)
+    .put("step", "hairline")
+    .put("round", round)
+    .put("position", position)
+    .finish()
+}
+
+test "practice is set on a step with two mistakes, and not on those that inherited them"
+    with scenarios {
+  with_server(() => {
+    guru = log_in("guru")
+    (pema, dawa, face) = (enroll(guru, "pema"), enroll(guru, "dawa"), enter_face(guru))
+    misplace_hairline(pema, begin_grid(pema, face))
+    misplace_hairline(dawa, begin_grid(dawa, face))
+    expect pema.get("/practice").int_at("items.size") == 0
+
+    misplace_hairline(pema, begin_grid(pema, face))
+    set = pema.get("/practice")
+    expect set.int_at("items.size") == 1 and set.int_at("items.0.mistakes") == 2
+    expect set.json_at("items.0.given") == `[{"step":"top","position":{"y":20.0}}]`
+    expect set.text_at("items.0.instruction")
+      == "Rule a horizontal line 8 1/2 angula (76.5 mm) below 'top'."
+    expect dawa.get("/practice").int_at("items.size") == 0
+    pema_id = anonymous().post("/login", credentials("pema")).text_at("id")
+    expect guru.get("/apprentices/{pema_id}/practice").body == set.body
+
+    // The rounds are at nine, eight, seven and six tenths of the canvas's scale.
+    missed = pema.post("/practice", drilling(face, 1, Position { y: 105 }))
+    expect missed.json_at("is_accurate") == "false" and missed.json_at("should_be") == `{"y":96.5}`
+    expect pema.post("/practice", drilling(face, 1, Position { y: 96.5 })).status() == 409
+    expect pema.post("/practice", drilling(face, 2, Position { y: 88 })).int_at("next.drills_left")
+      == 2
+    expect pema.post("/practice", drilling(face, 3, Position { y: 79.5 }))
+        .int_at("next.drills_left")
+      == 1
+    expect not pema.post("/practice", drilling(face, 4, Position { y: 71 })).contains("drills_left")
+    expect pema.get("/practice").int_at("items.size") == 0
+  })
+}
+
+test "a redraw that's sent twice at once counts one mistake" with scenarios {
+  with_server(() => {
+    guru = log_in("guru")
+    pema = enroll(guru, "pema")
+    grid = begin_grid(pema, enter_face(guru))
+    _ = work(pema, grid, low_hairline())
+    statuses = simulate(
+      only: [],
+      () => tasks.map_index(2, _ => pema.post("{grid}/redraws", naming("hairline")).status()),
+    )
+    expect statuses.sorted() == [200, 409]
+    expect pema.get("/practice").int_at("items.size") == 0
+  })
+}
+
 // Each apprentice is a customer, and the teacher serves them all.
 fn set_up_customer(name: Str) -> Customer {
   guru = log_in("guru")

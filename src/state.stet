@@ -4,6 +4,7 @@ import server/saved_state { Tx }
 import server/store
 import ./construction { Construction }
 import ./grid { Grid, Redraw, Stage }
+import ./practice { Skill }
 
 // Apprentices have role 0.
 pub const teacher_role = 1
@@ -30,6 +31,9 @@ pub type State {
   // An apprentice's work can only be read through access.stet.
   pub grids: store.Table<Text, Private<Grid>, store.InMemory, GridIndexes> = store.Table(),
   pub redraws: store.Table<(Text, Int), Private<Redraw>> = store.Table(),  // by grid and number
+
+  // By apprentice, construction and step. There's a row once a step has had a mistake.
+  pub skills: store.Table<(Text, Text, Int), Private<Skill>> = store.Table(),
 }
 
 pub State is store.Tables
@@ -55,7 +59,7 @@ pub State is saved_state.Stored {
 
   fn rules(before: State, after: State, edit tx: Tx) {
     // A new table won't compile until it's listed here.
-    State { apprentices, constructions, retired, grids, redraws } = after
+    State { apprentices, constructions, retired, grids, redraws, skills } = after
     is_teacher = tx.role >= teacher_role
 
     enrolled_by_teacher = apprentices.all_changes(before.apprentices, (_, _, _) => is_teacher)
@@ -90,14 +94,35 @@ pub State is saved_state.Stored {
     })
 
     tx.guard_rule("a redraw belongs to its grid's apprentice, and never changes", history_is_kept)
+
+    own_skills = skills.all_changes(before.skills, ((owner, _, _), _, now) => {
+      owner == tx.user_id and now?.owner == owner
+    })
+
+    tx.guard_rule("only its apprentice changes a record of practice", own_skills)
+
+    only_fresh = skills.total_change(before.skills, mistakes_in)
+      == redraws.total_change(before.redraws, fresh_errors_in)
+    tx.guard_rule("each fresh error counts as one mistake, and nothing else does", only_fresh)
   }
 }
 
 fn is_with_teacher(row: Private<Grid>?) -> Bool { stage_of(row) is some(:with_teacher(_)) }
 fn is_approved(row: Private<Grid>?) -> Bool { stage_of(row) is some(:approved(_)) }
 
-// The rules need this of every apprentice's grid, so it gives away nothing else.
+// The rules read every apprentice's rows, through these few helpers that give away nothing else.
 fn stage_of(row: Private<Grid>?) -> Stage? {
   stored = try row
   stored.read(private_rows.read_as(stored.owner))?.stage
+}
+
+fn mistakes_in(stored: Private<Skill>) -> Int {
+  stored.read(private_rows.read_as(stored.owner))?.mistakes
+    else panic("a row can be read as its owner")
+}
+
+fn fresh_errors_in(stored: Private<Redraw>) -> Int {
+  redraw =
+    stored.read(private_rows.read_as(stored.owner)) else panic("a row can be read as its owner")
+  redraw.findings.count(finding => finding.verdict is :fresh)
 }

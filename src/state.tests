@@ -1,5 +1,6 @@
 // These tests break each rule in `State.rules` on purpose. The routes never do, so nothing else
 // would notice if a rule were weakened or removed.
+import ./diagnosis { Finding, Verdict }
 import ./sheet { Sheet }
 import ./samples { face, face_canvas }
 
@@ -105,4 +106,24 @@ test "an approved grid never changes" {
   user = each("pema", "guru")
   expect not may_change(user, approved_grid(), finished_grid())
   expect not is_allowed(with_grid(approved_grid()), user, state => state.grids.remove("g"))
+}
+
+test "only its apprentice changes a record of practice" {
+  (user, owner) = (each("pema", "dawa", "guru"), each("pema", "dawa"))
+  row = Private(owner, Skill(face_canvas))
+  expect is_allowed(with_face(), user, state => state.skills.put(("pema", "face", 0), row))
+    == (user == "pema" and owner == "pema")
+}
+
+test "each fresh error counts as one mistake, and nothing else does" {
+  (verdict, counted) = (each(Verdict.all), each(0..3))
+  var skill = Skill(face_canvas)
+  for _ in 0..counted { skill.add_mistake(face_canvas) }
+  findings: List<Finding> = [Finding { step: 0, verdict, measured: none }]
+  allowed = is_allowed(with_grid(new_grid()), "pema", state => {
+    state.add_redraw("g", "pema", Redraw { at: Moment.epoch(), faulty: 0, findings })
+    state.skills.put(("pema", "face", 0), Private("pema", skill))
+  })
+
+  expect allowed == (counted == if verdict is :fresh { 1 } else { 0 })
 }
