@@ -1,7 +1,7 @@
 // The routes by which an apprentice draws a grid.
 import error
 import json { Json }
-import server/http { Created, Request, Response, SignedIn }
+import server/http { Created, Request, Response, SignedIn, Staff }
 import server/private_rows { Private }
 import server/saved_state { Tx }
 import server/verbs { Verbs }
@@ -17,6 +17,8 @@ import ./views
 
 pub fn add_routes(edit router: http.Router<Text>) {
   router.write("POST /grids", begin)
+  router.read("GET /grids", list_own)
+  router.read("GET /apprentices/:id/grids", list_for_teacher)
   router.read("GET /grids/:id", show)
   router.write("POST /grids/:id/drawn", draw)
   router.write("POST /grids/:id/measurements", measure)
@@ -36,6 +38,34 @@ fn begin(caller: SignedIn<Text>, request: Request, new: NewGrid) -> Response {
     (id, grid) = (tx.new_id(), Grid(new.construction, construction, new.canvas))
     state.grids.insert(id, Private(tx.user_id, grid))
     Created(views.progress(id, Sheet.on(construction, grid.canvas), grid)).respond()
+  })
+}
+
+// The latest comes first.
+fn grids_of(state: State, viewer: Viewer, owner: Str, wanted: Wanted) -> Page<views.Summary> {
+  rows = state.grids.all_with_key(it => it.owner, owner).reversed()
+  page = rows.page(
+    wanted.from,
+    wanted.limit,
+    (id, stored) => views.summary(state, id, owner, viewer.open(stored)),
+  )
+  Page { items: page.items, next: page.next }
+}
+
+fn list_own(caller: SignedIn<Text>, request: Request, wanted: Wanted) -> Page<views.Summary> {
+  database.read(request, state => grids_of(state, access.viewer_for(caller), caller.id, wanted))
+}
+
+fn list_for_teacher(
+  teacher: Staff<Text>,
+  request: Request,
+  id: Str,
+  wanted: Wanted,
+) -> Page<views.Summary> {
+  viewer = access.viewer_for(http.caller_of_staff(teacher))
+  database.read(request, state => {
+    if not state.apprentices.has(id) { fail error.not_found() }
+    grids_of(state, viewer, id, wanted)
   })
 }
 

@@ -361,6 +361,21 @@ test "a redraw that's sent twice at once counts one mistake" with scenarios {
   })
 }
 
+test "an apprentice's grids are listed for them and the teacher, latest first" with scenarios {
+  with_server(() => {
+    guru = log_in("guru")
+    (pema, dawa, face) = (enroll(guru, "pema"), enroll(guru, "dawa"), enter_face(guru))
+    (first, second) = (begin_grid(pema, face), begin_grid(pema, face))
+    page = pema.get("/grids?limit=1")
+    expect page.int_at("items.size") == 1 and second.ends_with(page.text_at("items.0.id"))
+    expect first.ends_with(pema.get("/grids?from={page.text_at("next")}").text_at("items.0.id"))
+    expect dawa.get("/grids").int_at("items.size") == 0
+
+    path = "/apprentices/{page.text_at("items.0.apprentice_id")}/grids"
+    expect guru.get(path).body == pema.get("/grids").body and dawa.get(path).status() == 403
+  })
+}
+
 // Each apprentice is a customer, and the teacher serves them all.
 fn set_up_customer(name: Str) -> Customer {
   guru = log_in("guru")

@@ -9,12 +9,16 @@ import ./practice { Skill }
 // Apprentices have role 0.
 pub const teacher_role = 1
 
+pub const max_grids = 2_000    // for each apprentice
+pub const max_redraws = 1_000  // for each grid
+
 pub data Apprentice { name: Text }
 
-pub data GridIndexes { waiting_since: store.Index<Moment> }
+pub data GridIndexes { owner: store.Index<Text>, waiting_since: store.Index<Moment> }
 
 pub GridIndexes is store.Indexes<Text, Private<Grid>> {
   fn add_keys(edit self, _id: Text, stored: Private<Grid>) {
+    @owner.add(stored.owner)
     if stored.read_for_index(@waiting_since).stage is :with_teacher(since) {
       @waiting_since.add(since)
     }
@@ -104,6 +108,21 @@ pub State is saved_state.Stored {
     only_fresh = skills.total_change(before.skills, mistakes_in)
       == redraws.total_change(before.redraws, fresh_errors_in)
     tx.guard_rule("each fresh error counts as one mistake, and nothing else does", only_fresh)
+
+    // A request may break these two. They have a message, so that it gets a 409.
+    few_grids = grids.all_new_values(
+      before.grids,
+      row => row.owner,
+      owner => grids.count_by(it => it.owner, owner) <= max_grids,
+    )
+    tx.guard_rule("the quota of grids", few_grids, message: "You have too many grids.")
+
+    few_redraws = redraws.all_changes(before.redraws, ((_, number), _, _) => number < max_redraws)
+    tx.guard_rule(
+      "the quota of redraws",
+      few_redraws,
+      message: "This grid has had too many redraws. Begin another.",
+    )
   }
 }
 

@@ -127,3 +127,23 @@ test "each fresh error counts as one mistake, and nothing else does" {
 
   expect allowed == (counted == if verdict is :fresh { 1 } else { 0 })
 }
+
+test "an apprentice has a quota of grids" {
+  (count, grid) = (each(max_grids, max_grids + 1), new_grid())
+  allowed = is_allowed(with_face(), "pema", state => {
+    for id in 0..count { state.grids.put("{id}", Private("pema", grid)) }
+  })
+
+  expect allowed == (count == max_grids)
+}
+
+test "a grid has a quota of redraws" {
+  count = each(max_redraws, max_redraws + 1)
+  allowed = is_allowed(with_grid(new_grid()), "pema", state => {
+    for _ in 0..count {
+      state.add_redraw("g", "pema", Redraw { at: Moment.epoch(), faulty: 0, findings: [] })
+    }
+  })
+
+  expect allowed == (count == max_redraws)
+}
