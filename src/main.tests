@@ -38,6 +38,38 @@ test "only the teacher enrolls apprentices, and they outlast a crash" with scena
   })
 }
 
+test "an apprentice changes their password, and the teacher resets a forgotten one" with scenarios {
+  with_server(() => {
+    guru = log_in("guru")
+    pema = enroll(guru, "pema")
+    expect pema.post("/password", `{"password":"a wrong guess","new_password":"lapis lazuli"}`)
+        .status()
+      == 403
+    expect pema.post("/password", `{"password":"pema password","new_password":"lapis lazuli"}`)
+        .status()
+      == 200
+    expect anonymous().post("/login", credentials("pema")).status() == 401
+
+    id = guru.get("/apprentices").text_at("items.0.id")
+    expect guru.post("/apprentices/{id}/password", `{"password":"pema password"}`).status() == 204
+    expect anonymous().post("/login", credentials("pema")).status() == 200
+  })
+}
+
+test "an apprentice who has left is shut out, and their work is kept" with scenarios {
+  with_server(() => {
+    guru = log_in("guru")
+    pema = enroll(guru, "pema")
+    grid = begin_grid(pema, enter_face(guru))
+    id = guru.get("/apprentices").text_at("items.0.id")
+    expect pema.delete("/apprentices/{id}").status() == 403
+    expect guru.delete("/apprentices/{id}").status() == 204
+    expect pema.get(grid).status() == 401 and guru.get(grid).status() == 200
+    expect anonymous().post("/login", credentials("pema")).status() == 403
+    expect guru.get("/apprentices").json_at("items.0.has_left") == "true"
+  })
+}
+
 fn enter_face(teacher: TestClient) -> Text {
   teacher.post("/constructions", face_json).text_at("id")
 }

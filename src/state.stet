@@ -12,7 +12,7 @@ pub const teacher_role = 1
 pub const max_grids = 2_000    // for each apprentice
 pub const max_redraws = 1_000  // for each grid
 
-pub data Apprentice { name: Text }
+pub data Apprentice { name: Text, has_left: Bool = false }
 
 pub data GridIndexes { owner: store.Index<Text>, waiting_since: store.Index<Moment> }
 
