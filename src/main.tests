@@ -4,7 +4,7 @@ import tasks
 import server/access_test { Customer }
 import server/request_search
 import server/scenarios { Reply, TestClient, anonymous, as_user, kill, start, wait }
-import ./canvas { Position }
+import ./canvas { Mm, Position }
 import ./samples { face_canvas, face_json }
 
 fn with_server(scenario: fn()) {
@@ -408,17 +408,86 @@ test "an apprentice's grids are listed for them and the teacher, latest first" w
   })
 }
 
-// Each apprentice is a customer, and the teacher serves them all.
+// This runs many times, each with a different fault: a crash, a power loss, a full disk or a failed
+// sync, at each write and sync in turn.
+test "whatever fails, an approval that was acknowledged is kept, and a retried redraw counts once"
+    with scenarios {
+  with_server(() => {
+    guru = log_in("guru")
+    (pema, face) = (enroll(guru, "pema"), enter_face(guru))
+    (finished, faulty) = (begin_grid(pema, face), begin_grid(pema, face))
+    _ = work(pema, finished)
+    misplace_hairline(pema, faulty)
+    _ = work(pema, faulty, low_hairline())
+
+    retrying = pema.with_header("idempotency-key", "redraw")
+    approval = simulate(() => {
+      _ = retrying.post("{faulty}/redraws", naming("hairline"))
+      guru.post("{finished}/approve", "")
+    })
+
+    if approval.end is :status(200) { expect pema.get(finished).text_at("stage") == "approved" }
+    expect retrying.post("{faulty}/redraws", naming("hairline")).status() == 200
+    expect pema.get("{faulty}/redraws").int_at("items.size") == 2
+    expect pema.get("/practice").int_at("items.0.mistakes") == 2
+  })
+}
+
+// A construction of one line, so that a few requests take a grid through every stage.
+const one_line = """
+  \{"title": "One line", "units": \{"tala": 1}, "width": \{"tala": 2}, "height": \{"tala": 2},
+   "tolerance_mm": 1, "steps": [\{"name": "hairline", "rule": \{"kind": "edge", "side": "top"}}]}
+  """
+
+fn draw_one_line(apprentice: TestClient, grid: Str, y: Mm) {
+  expect apprentice.post("{grid}/drawn", naming("hairline")).status() == 200
+  expect apprentice.post("{grid}/measurements", measuring("hairline", Position { y })).status()
+    == 200
+}
+
+// Each apprentice is a customer, and the teacher serves them all. They end with a weak step, an
+// approved grid, one that's with the teacher and one that's just begun.
 fn set_up_customer(name: Str) -> Customer {
   guru = log_in("guru")
   (apprentice, spare) = (enroll(guru, name), log_in(name))
-  _ = enter_face(guru)
+  construction = guru.post("/constructions", one_line).text_at("id")
+  grid = begin_grid(apprentice, construction)
+  for _ in 0..2 {
+    draw_one_line(apprentice, grid, 60)
+    expect apprentice.post("{grid}/redraws", naming("hairline")).status() == 200
+  }
+
+  expect apprentice.post("/practice", drilling(construction, 1, Position { y: 50 })).status() == 200
+  draw_one_line(apprentice, grid, 50)
+  objection = json.object().put("step", "hairline").put("note", "Again, {name}.").finish()
+  expect guru.post("{grid}/send-back", objection).status() == 200
+  draw_one_line(apprentice, grid, 50)
+  expect guru.post("{grid}/approve", "").status() == 200
+  draw_one_line(apprentice, begin_grid(apprentice, construction), 50)
+  _ = begin_grid(apprentice, construction)
+
   Customer {
     people: [apprentice],
     staff: [guru],
-    staff_only: ["/apprentices/*"],
+    staff_only: [
+      "/apprentices/*",
+      "POST /constructions/*",
+      "/constructions/:id",
+      "/reviews",
+      "/grids/:id/approve",
+      "/grids/:id/send-back",
+    ],
     leavers: [(spare, spare.new_request("POST", "/logout", ""))],
   }
+}
+
+// Constructions belong to the whole school, so anyone there may list one or begin a grid on it.
+test "each route keeps apprentices apart" with scenarios {
+  set_time_limit(5m)
+  access_test.run(with_server, set_up_customer, [
+    :shared_reply("GET /constructions"),
+    :shared_input("POST /grids", "construction"),
+  ])
 }
 
 // This sends thousands of generated requests, and fails if one breaks a rule in state.stet, causes
