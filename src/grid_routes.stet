@@ -71,9 +71,11 @@ fn list_for_teacher(
 
 fn show(caller: SignedIn<Text>, request: Request, id: Str) -> views.Detail {
   database.read(request, state => {
-    grid = access.viewer_for(caller).open(error.found(state.grids.get(id)))
+    viewer = access.viewer_for(caller)
+    grid = viewer.open(error.found(state.grids.get(id)))
+    last_redraw = state.last_redraw(id).map(stored => viewer.open(stored))
     construction = state.construction(grid.construction_id)
-    views.detail(id, Sheet.on(construction, grid.canvas), grid)
+    views.detail(id, Sheet.on(construction, grid.canvas), grid, last_redraw)
   })
 }
 

@@ -301,6 +301,7 @@ test "a line that the teacher sends back is redrawn with what was built from it"
 
     history = pema.get("{grid}/redraws")
     expect history.text_at("items.0.teacher_note") == "It sags."
+    expect pema.get(grid).json_at("last_redraw") == history.json_at("items.0")
     expect verdicts(history, "items.0.erased")
       == "brow: in_place, eye corner: in_place, eye line: in_place"
     expect pema.get(grid).text_at("task.step") == "brow"

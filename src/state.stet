@@ -56,6 +56,10 @@ pub fn State.add_redraw(edit self, grid_id: Str, owner: Str, take redraw: Redraw
   @redraws.insert((grid_id, @redraws.count_under(grid_id)), Private(owner, redraw))
 }
 
+pub fn State.last_redraw(self, grid_id: Str) -> Private<Redraw>? {
+  @redraws.get((grid_id, @redraws.count_under(grid_id) - 1))
+}
+
 pub const database = saved_state.Database<State>.new()
 
 pub State is saved_state.Stored {

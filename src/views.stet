@@ -77,9 +77,10 @@ pub data Detail is Json {
   stage: Text,
   task: Task,
   lines: List<Line>,
+  last_redraw: PastRedraw?,
 }
 
-pub fn detail(id: Str, sheet: Sheet, grid: Grid) -> Detail {
+pub fn detail(id: Str, sheet: Sheet, grid: Grid, last_redraw: Redraw?) -> Detail {
   var lines = List<Line>()
   for step, mark in grid.board.marks {
     state: LineState = match mark {
@@ -107,6 +108,7 @@ pub fn detail(id: Str, sheet: Sheet, grid: Grid) -> Detail {
     stage: stage_name(grid.stage),
     task: task(sheet, grid),
     lines,
+    last_redraw: last_redraw.map(redraw => past_redraw(sheet, redraw)),
   }
 }
 
