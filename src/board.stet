@@ -46,6 +46,9 @@ pub spec fn rests_on(links: [Link], step: Int, base: Int) -> Bool {
 }
 
 pub fn Board.new(construction: Construction) -> Board {
+  claim result.links.size == construction.targets.size
+  claim every step, link in result.links { link.sources == construction.targets[step].sources }
+
   links = List.filled_by(construction.targets.size, step => Link {
     sources: construction.targets[step].sources,
     is_checked: construction.draft.steps[step].check,
@@ -202,13 +205,17 @@ pub fn Board.covered_by(self, faulty: Size) -> List<Bool> {
   covered
 }
 
-// Erases the faulty step and what was built from it, and leaves every other step as it is.
-pub fn Board.erase(edit self, faulty: Size) {
-  claim identical(@links, old @links)
-  claim every step, mark in old @marks {
+// Whether this is `before` with the faulty step and what was built from it erased, and every other
+// step as it was.
+pub spec fn Board.is_erased_from(self, before: Board, faulty: Int) -> Bool {
+  identical(@links, before.links) and every step, mark in before.marks {
     @marks[step]
       == if mark.is_on_canvas() and rests_on(@links, step, faulty) { Mark.erased } else { mark }
   }
+}
+
+pub fn Board.erase(edit self, faulty: Size) {
+  claim @is_erased_from(old self, faulty)
 
   covered = @covered_by(faulty)
   @marks =

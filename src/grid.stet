@@ -61,6 +61,10 @@ pub data Redraw { at: Moment, faulty: Size, findings: List<Finding>, teacher_not
 // Erases the first misplaced line and what was built from it. Until the apprentice agrees to this,
 // they can still correct a measurement that they mistyped.
 pub fn Grid.redraw(edit self, sheet: Sheet, faulty: Size, now: Moment) -> Redraw {
+  claim if succeeds {
+    (old @board).task() == :redraw(faulty) and @board.is_erased_from(old @board, faulty)
+  }
+
   if @board.task() != :redraw(faulty) { fail out_of_turn() }
   findings = diagnosis.findings(sheet, @board, faulty)
   @board.erase(faulty)
@@ -75,6 +79,7 @@ pub fn Grid.approve(edit self, teacher_id: Str, now: Moment) {
 // The teacher may see a fault that the measurements didn't show. That's redrawn like any other.
 pub fn Grid.send_back(edit self, sheet: Sheet, faulty: Size, note: Note, now: Moment) -> Redraw {
   require faulty < @board.marks.size
+  claim if succeeds { @board.is_erased_from(old @board, faulty) }
 
   @expect_review()
   findings = diagnosis.findings(sheet, @board, faulty)
