@@ -20,3 +20,32 @@
 7. No other apprentice sees or changes my work.
 
 ## Other rules
+- A server holds one school. Every teacher sees all of its work, and may draw a grid to try a
+  construction. Nobody signs up by themselves.
+- An apprentice who is removed can't log in again, and their work is kept.
+- A teacher sets an apprentice's first password and can reset it, and so could log in as them.
+- Apprentices can't read a whole construction. They get it a step at a time.
+- To correct a construction, enter it again and retire the old one. Grids and drills on the old one
+  carry on, and mistakes on the two are counted apart.
+- Every step has to lie within the width and height. Two lines cross only where both are ruled, so
+  a joining line isn't extended.
+- The frame is scaled evenly, as large as the margins allow, and centered. A canvas has no margin
+  unless one is given.
+- The tolerance applies to each reading, includes its limit, and is at least 0.2 mm.
+- Steps that the teacher didn't mark for a check are measured at the end. The last good measurement
+  sends the grid to the teacher.
+- After a failed check, everything that the line was built from is measured, latest first. Nothing
+  more is drawn until the error has been dealt with. Unrelated errors get a redraw each.
+- Any drawn line may be measured, or measured again, until the grid is finished. So a typing slip can
+  be corrected, and mistakes are only counted when the apprentice confirms the redraw. The service
+  takes measurements on trust.
+- A line that's where it belongs is no mistake, even if its source is misplaced, but it's redrawn with
+  that source. A line that adds its own slip to an inherited error is a fresh mistake.
+- A line's true position is shown only once it's been measured, or is to be redrawn.
+- A step is weak after two fresh mistakes, on any of an apprentice's grids. Three accurate drills in
+  a row clear it, and it then takes two more. A missed drill or another mistake restarts the three,
+  but a missed drill isn't a mistake. Drills use the canvas of the latest mistake, at a scale that
+  changes each round.
+- Limits: 500 steps and 20 units in a construction, 60 characters in a name, 500 in a note and 40 in
+  a number, 128 bits in each term of a position's fraction, 100 m for a canvas, 2,000 grids for an
+  apprentice and 1,000 redraws for a grid. Going over one is refused, and never rounded or cut.
