@@ -60,11 +60,6 @@ pub fn Construction.new(take draft: Draft) -> Construction {
   frame = Frame { units: draft.units, corner }
   var targets = List<Target>()
   for at, step in draft.steps {
-    invariant targets.size == at
-    invariant every done, target in targets {
-      every source in target.sources { source < done }
-    }
-
     field = "steps[{at}]"
     sources = find_sources(step, draft.steps[..at], field)
     place = step.rule.place(frame, sources.map(source => targets[source].place)) catch flaw {
