@@ -446,6 +446,25 @@ fn draw_one_line(apprentice: TestClient, grid: Str, y: Mm) {
     == 200
 }
 
+test "a correction and a redraw that arrive at once don't both happen" with scenarios {
+  with_server(() => {
+    guru = log_in("guru")
+    grid = begin_grid(guru, guru.post("/constructions", one_line).text_at("id"))
+    draw_one_line(guru, grid, 60)
+    calls = [
+      ("measurements", measuring("hairline", Position { y: 50 })),
+      ("redraws", naming("hairline")),
+    ]
+    statuses = simulate(
+      only: [],
+      () => tasks.map_index(2, at => guru.post("{grid}/{calls[at].0}", calls[at].1).status()),
+    )
+    expect statuses.sorted() == [200, 409]
+    expect guru.get(grid).text_at("stage")
+      == if statuses[0] == 200 { "with_teacher" } else { "drawing" }
+  })
+}
+
 // Each apprentice is a customer, and the teacher serves them all. They end with a weak step, an
 // approved grid, one that's with the teacher and one that's just begun.
 fn set_up_customer(name: Str) -> Customer {
@@ -494,5 +513,6 @@ test "each route keeps apprentices apart" with scenarios {
 // This sends thousands of generated requests, and fails if one breaks a rule in state.stet, causes
 // a panic or gets a 500.
 test "no sequence of requests breaks a rule" (seed: request_search.Seed) with scenarios {
+  set_time_limit(5m)
   request_search.run(with_server, seed, set_up_customer)
 }
