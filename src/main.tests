@@ -5,7 +5,7 @@ import server/access_test { Customer }
 import server/request_search
 import server/scenarios { Reply, TestClient, anonymous, as_user, kill, start, wait }
 import ./canvas { Mm, Position }
-import ./samples { face_canvas, face_json }
+import ./samples { cheeks_json, face_canvas, face_json }
 
 fn with_server(scenario: fn()) {
   scenarios.run(main, settings: ["TEACHER_NAME=guru", "TEACHER_PASSWORD=guru password"], scenario)
@@ -118,22 +118,23 @@ fn measuring(step: Str, position: Position) -> Text {
   json.object().put("step", step).put("position", position).finish()
 }
 
-// Where each step of the sample belongs on its canvas, worked out by hand.
+// Where each step of the samples belongs on their canvas, worked out by hand.
 table true_position(step: Str) -> Position {
-  "top"        => Position { y: 20 }
-  "left"       => Position { x: 20 }
-  "axis"       => Position { x: 140 }
-  "hairline"   => Position { y: 105 }
-  "chin"       => Position { y: 230 }
-  "cheek"      => Position { x: 80 }
-  "brow"       => Position { y: 146.7 }
-  "temple"     => Position { x: 80, y: 105 }
-  "chin tip"   => Position { x: 140, y: 230 }
-  "jaw"        => Position { x: 80, y: 105, x2: 140, y2: 230 }
-  "other jaw"  => Position { x: 200, y: 105, x2: 140, y2: 230 }
-  "eye corner" => Position { x: 180, y: 146.7 }
-  "eye line"   => Position { x: 180 }
-  else         => panic("the sample has no such step")
+  "top"         => Position { y: 20 }
+  "left"        => Position { x: 20 }
+  "axis"        => Position { x: 140 }
+  "hairline"    => Position { y: 105 }
+  "chin"        => Position { y: 230 }
+  "cheek"       => Position { x: 80 }
+  "other cheek" => Position { x: 200 }
+  "brow"        => Position { y: 146.7 }
+  "temple"      => Position { x: 80, y: 105 }
+  "chin tip"    => Position { x: 140, y: 230 }
+  "jaw"         => Position { x: 80, y: 105, x2: 140, y2: 230 }
+  "other jaw"   => Position { x: 200, y: 105, x2: 140, y2: 230 }
+  "eye corner"  => Position { x: 180, y: 146.7 }
+  "eye line"    => Position { x: 180 }
+  else          => panic("the samples have no such step")
 }
 
 // Draws and measures until there's some other task, and returns the reply that has it. The steps in
@@ -249,6 +250,40 @@ test "small errors that add up are redrawn as drift" with scenarios {
     grid = begin_grid(pema, enter_face(guru))
     traced = work(pema, grid, [("left", Position { x: 20.9 }), ("axis", Position { x: 141.8 })])
     expect verdicts(traced, "task.erase") == "axis: drifted"
+  })
+}
+
+// The axis is within tolerance, and the mirror doubles its error.
+fn drifted_cheek() -> List<(Str, Position)> {
+  [("axis", Position { x: 140.6 }), ("other cheek", Position { x: 201.2 })]
+}
+
+const other_cheek_by_place = "Rule a vertical line 200.0 mm from the left of the canvas."
+
+fn enter_cheeks(teacher: TestClient) -> Text {
+  teacher.post("/constructions", cheeks_json).text_at("id")
+}
+
+// Confirms a redraw, and returns the instruction that comes next.
+fn rub_out(apprentice: TestClient, grid: Str, step: Str) -> Text {
+  apprentice.post("{grid}/redraws", naming(step)).text_at("task.instruction")
+}
+
+test "a drifted line is redrawn at its true place, and the grid reaches the teacher"
+    with scenarios {
+  with_server(() => {
+    guru = log_in("guru")
+    pema = enroll(guru, "pema")
+    grid = begin_grid(pema, enter_cheeks(guru))
+    expect verdicts(work(pema, grid, drifted_cheek()), "task.erase") == "other cheek: drifted"
+    expect rub_out(pema, grid, "other cheek") == other_cheek_by_place
+
+    kill()
+    start([])
+    expect pema.get(grid).text_at("task.instruction") == other_cheek_by_place
+    expect work(pema, grid).text_at("stage") == "with_teacher"
+    expect pema.get("{grid}/redraws").int_at("items.size") == 1
+    expect verdicts(pema.get(grid), "last_redraw.erased") == "other cheek: drifted"
   })
 }
 
