@@ -8,16 +8,27 @@
 - **Does a line that the teacher sends back count as a mistake?** Here it doesn't. Its measurements
   were in tolerance, so the service can't tell whether its error was fresh or inherited.
 - **Should unfinished practice hold a grid back?** Here it doesn't. The teacher sees it, and decides.
+- **Should the limit of 1,000 redraws give way to rule 8?** Here it doesn't, since it bounds what one
+  grid stores. Exact work needs fewer than two more redraws for each step, but a grid that has used
+  up its redraws can't have another, and the apprentice has to begin again.
+- **What if an instruction can't be followed?** Lines within tolerance can lead off a canvas with
+  little margin, or just fail to meet. Here rule 8 doesn't cover that, and the line is judged
+  wherever it's put. On a canvas 240 mm wide, with 1 mm of tolerance, a mirror image that belongs at
+  238.8 can be led to 241.7. Ruled at the edge instead, it's `fresh`, so it's counted and keeps its
+  instruction. The way out is to draw it at `should_be`. Mending this would change a verdict, or the
+  instruction of a step that hasn't drifted.
 
 ## Rules that must always hold
 1. Every proportion that I'm given comes from my teacher, and doesn't change while I draw.
 2. Proportions stay exact fractions. They're rounded once, to be displayed.
 3. An error is traced to the first misplaced line, and I redraw just that line and what I built
    from it.
-4. An error that a line inherited never counts as a new mistake.
+4. An error that a line inherited never counts as a new mistake, and nor does drift.
 5. My grid reaches the teacher only when every line of it has been measured in place.
 6. Only the teacher approves moving on to the figure, and an approval is never lost.
 7. No other apprentice sees or changes my work.
+8. Whatever I've drawn so far, if I follow each instruction exactly from now on, my grid reaches the
+   teacher.
 
 ## Other rules
 - A server holds one school. Every teacher sees all of its work, and may draw a grid to try a
@@ -41,6 +52,8 @@
   takes measurements on trust.
 - A line that's where it belongs is no mistake, even if its source is misplaced, but it's redrawn with
   that source. A line that adds its own slip to an inherited error is a fresh mistake.
+- A step that's given by its true place is still judged by its rule, and is still rubbed out with its
+  sources. A grid that was saved without a record of its drifted steps begins one at its next drift.
 - A line's true position is shown only once it's been measured, or is to be redrawn.
 - A step is weak after two fresh mistakes, on any of an apprentice's grids. Three accurate drills in
   a row clear it, and it then takes two more. A missed drill or another mistake restarts the three,

@@ -15,6 +15,10 @@ pub type Grid {
   pub readonly canvas: Canvas,
   pub readonly board: Board,
   pub readonly stage: Stage = :drawing,
+
+  // The steps that have been redrawn for drift. Their rules would lead to the same error again, so
+  // they're given by their true places.
+  pub readonly drifted: Set<Size> = Set(),
 }
   // The teacher gets every grid that's finished, and no other.
   claim (@stage is not :drawing) == @board.is_finished()
@@ -27,11 +31,13 @@ pub type Grid {
     if (old @stage) is :approved(_) { fails and identical(self, old self) }
   }
 
+  claim every method except [redraw] { identical(@drifted, old @drifted) }
+
 pub Grid is store.Row
 pub Grid is Equal
 
 pub fn Grid.new(construction_id: Str, construction: Construction, canvas: Canvas) -> Grid {
-  claim result.stage is :drawing
+  claim result.stage is :drawing and result.drifted.is_empty()
 
   Grid { construction_id, canvas, board: Board(construction) }
 }
@@ -65,8 +71,20 @@ pub fn Grid.redraw(edit self, sheet: Sheet, faulty: Size, now: Moment) -> Redraw
     (old @board).task() == :redraw(faulty) and @board.is_erased_from(old @board, faulty)
   }
 
+  // The steps that drifted are remembered, and none is ever forgotten.
+  claim every step: Size {
+    @drifted.has(step)
+      == ((old @drifted).has(step)
+        or (succeeds
+          and result.findings.any(found => found.step == step and found.verdict is :drifted)))
+  }
+
   if @board.task() != :redraw(faulty) { fail out_of_turn() }
   findings = diagnosis.findings(sheet, @board, faulty)
+  for finding in findings {
+    if finding.verdict is :drifted { @drifted.add(finding.step) }
+  }
+
   @board.erase(faulty)
   Redraw { at: now, faulty, findings }
 }

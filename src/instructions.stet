@@ -4,17 +4,13 @@ import ./geometry { Place }
 import ./rule { Between, Crossing, Direction, Join, Length, Mirror, Offset, Through }
 import ./sheet { Sheet }
 
-// Only edges and offsets are given in millimeters. Any other distance depends on where the sources
-// really are, and following it from a misplaced one would look like a fresh mistake.
+// Gives the step by its rule. Only edges and offsets have millimeters. Any other distance depends
+// on where the sources really are, and following it from a misplaced one would look like a mistake.
 pub fn for_step(sheet: Sheet, step: Size) -> Text {
   place = sheet.construction.targets[step].place
   action = action_for(place)
   match sheet.construction.draft.steps[step].rule {
-    :edge(_) => match sheet.should_be(step) {
-      Position { y: some(y), .. } => "{action} {y} mm from the top of the canvas."
-      Position { x: some(x), .. } => "{action} {x} mm from the left of the canvas."
-      else => panic("an edge is a horizontal or vertical line")
-    }
+    :edge(_) => by_true_place(sheet, step)
     :offset(Offset { from, direction, distance }) =>
       "{action} {scaled(sheet, distance)} {relation(direction)} '{from}'."
     :between(Between { from, to, part }) => "{action} {part} of the way from '{from}' to '{to}'."
@@ -23,6 +19,21 @@ pub fn for_step(sheet: Sheet, step: Size) -> Text {
     :join(Join { from, to }) => "{action} from '{from}' to '{to}'."
     :horizontal(Through { through }) | :vertical(Through { through }) =>
       "{action} through '{through}'."
+  }
+}
+
+// Gives the step from the canvas's own edges, so that no error in another line can move it.
+pub fn by_true_place(sheet: Sheet, step: Size) -> Text {
+  action = action_for(sheet.construction.targets[step].place)
+  match sheet.should_be(step) {
+    Position { x: some(x), y: some(y), x2: some(x2), y2: some(y2) } =>
+      "{action} from the point {x} mm from the left and {y} mm from the top of the canvas"
+        + " to the point {x2} mm from the left and {y2} mm from the top."
+    Position { x: some(x), y: some(y), .. } =>
+      "{action} {x} mm from the left and {y} mm from the top of the canvas."
+    Position { x: some(x), .. } => "{action} {x} mm from the left of the canvas."
+    Position { y: some(y), .. } => "{action} {y} mm from the top of the canvas."
+    else => panic("a place has at least one reading")
   }
 }
 

@@ -250,6 +250,8 @@ test "small errors that add up are redrawn as drift" with scenarios {
     grid = begin_grid(pema, enter_face(guru))
     traced = work(pema, grid, [("left", Position { x: 20.9 }), ("axis", Position { x: 141.8 })])
     expect verdicts(traced, "task.erase") == "axis: drifted"
+    expect pema.post("{grid}/redraws", naming("axis")).text_at("task.note")
+      == "Snap this line with the chalk string."
   })
 }
 
@@ -284,6 +286,106 @@ test "a drifted line is redrawn at its true place, and the grid reaches the teac
     expect work(pema, grid).text_at("stage") == "with_teacher"
     expect pema.get("{grid}/redraws").int_at("items.size") == 1
     expect verdicts(pema.get(grid), "last_redraw.erased") == "other cheek: drifted"
+  })
+}
+
+fn redraw_drifted_cheek(apprentice: TestClient, grid: Str) {
+  _ = work(apprentice, grid, drifted_cheek())
+  expect rub_out(apprentice, grid, "other cheek") == other_cheek_by_place
+}
+
+// Draws a step, and returns the instruction that comes next.
+fn draw_step(apprentice: TestClient, grid: Str, step: Str) -> Text {
+  apprentice.post("{grid}/drawn", naming(step)).text_at("task.instruction")
+}
+
+test "a drifted line keeps its true place when the teacher sends back its source" with scenarios {
+  with_server(() => {
+    guru = log_in("guru")
+    pema = enroll(guru, "pema")
+    grid = begin_grid(pema, enter_cheeks(guru))
+    redraw_drifted_cheek(pema, grid)
+    _ = work(pema, grid)
+    expect guru.post("{grid}/send-back", naming("cheek")).text_at("task.instruction")
+      == "Rule a vertical line 6 angula (60.0 mm) left of 'axis'."
+    expect draw_step(pema, grid, "cheek") == other_cheek_by_place
+  })
+}
+
+test "a drifted line keeps its true place after a mistake, and other grids and drills keep its rule"
+    with scenarios {
+  with_server(() => {
+    guru = log_in("guru")
+    (pema, cheeks) = (enroll(guru, "pema"), enter_cheeks(guru))
+    (grid, other) = (begin_grid(pema, cheeks), begin_grid(pema, cheeks))
+    slip: List<(Str, Position)> = [("other cheek", Position { x: 204 })]
+    redraw_drifted_cheek(pema, grid)
+    expect verdicts(work(pema, grid, slip), "task.erase") == "other cheek: fresh"
+    expect rub_out(pema, grid, "other cheek") == other_cheek_by_place
+    expect pema.get("/practice").int_at("items.size") == 0
+
+    by_rule = "Rule a vertical line that mirrors 'cheek' across 'axis'."
+    for step in ["left", "axis"] { _ = draw_step(pema, other, step) }
+    expect draw_step(pema, other, "cheek") == by_rule
+    expect verdicts(work(pema, other, slip), "task.erase") == "other cheek: fresh"
+    expect rub_out(pema, other, "other cheek") == by_rule
+    drills = pema.get("/practice")
+    expect drills.int_at("items.0.mistakes") == 2
+      and drills.text_at("items.0.instruction") == by_rule
+  })
+}
+
+test "a line that inherited a drift keeps its rule" with scenarios {
+  with_server(() => {
+    guru = log_in("guru")
+    pema = enroll(guru, "pema")
+    grid = begin_grid(pema, enter_face(guru))
+    traced = work(pema, grid, [
+      ("top", Position { y: 20.8 }),
+      ("hairline", Position { y: 106.4 }),
+      ("chin", Position { y: 231.4 }),
+      ("brow", Position { y: 148.1 }),
+    ])
+    expect verdicts(traced, "task.erase") == "hairline: drifted, chin: inherited, brow: inherited"
+    expect rub_out(pema, grid, "hairline")
+      == "Rule a horizontal line 105.0 mm from the top of the canvas."
+    expect draw_step(pema, grid, "hairline")
+      == "Rule a horizontal line 1 tala 4 yava (125.0 mm) below 'hairline'."
+  })
+}
+
+test "a drifted point is given by its true place" with scenarios {
+  with_server(() => {
+    guru = log_in("guru")
+    pema = enroll(guru, "pema")
+    grid = begin_grid(pema, enter_face(guru))
+    traced =
+      work(pema, grid, [("cheek", Position { x: 80.8 }), ("temple", Position { x: 81.4, y: 105 })])
+    expect traced.text_at("task.erase.0.verdict") == "drifted"
+    expect rub_out(pema, grid, "temple")
+      == "Mark a point 80.0 mm from the left and 105.0 mm from the top of the canvas."
+  })
+}
+
+test "a drifted joining line is given by the true places of its ends" with scenarios {
+  with_server(() => {
+    guru = log_in("guru")
+    pema = enroll(guru, "pema")
+    grid = begin_grid(pema, enter_face(guru))
+    traced = work(pema, grid, [
+      ("axis", Position { x: 140.8 }),
+      ("chin tip", Position { x: 140.8, y: 230 }),
+      ("jaw", Position { x: 80, y: 105, x2: 140.8, y2: 230 }),
+      ("other jaw", Position { x: 201.6, y: 105, x2: 140.8, y2: 230 }),
+      ("eye corner", Position { x: 181.3, y: 146.7 }),
+      ("eye line", Position { x: 181.3 }),
+    ])
+    expect verdicts(traced, "task.erase")
+      == "other jaw: drifted, eye corner: inherited, eye line: inherited"
+    expect rub_out(pema, grid, "other jaw")
+      == "Rule a line from the point 200.0 mm from the left and 105.0 mm from the top of the canvas"
+        + " to the point 140.0 mm from the left and 230.0 mm from the top."
+    expect draw_step(pema, grid, "other jaw") == "Mark a point where 'other jaw' crosses 'brow'."
   })
 }
 

@@ -33,7 +33,11 @@ fn task(sheet: Sheet, grid: Grid) -> Task {
     :draw(step) => :draw(Draw {
       step: sheet.name(step),
       number: step + 1,
-      instruction: instructions.for_step(sheet, step),
+      instruction: if grid.drifted.has(step) {
+        instructions.by_true_place(sheet, step)
+      } else {
+        instructions.for_step(sheet, step)
+      },
       note: sheet.construction.draft.steps[step].note,
       should_be: if grid.board.marks[step] is :erased { sheet.should_be(step) } else { none },
     })
