@@ -1,13 +1,6 @@
 # Notes
 
 ## Open questions for the owner
-- **When is a step weak?** The spec doesn't say. Here it takes two fresh mistakes on that step, and
-  three accurate drills in a row clear it.
-- **Does drift count as a mistake?** Lines that are each within tolerance can add up to one that
-  isn't. Here that line is redrawn, but it isn't counted, because its error was inherited.
-- **Does a line that the teacher sends back count as a mistake?** Here it doesn't. Its measurements
-  were in tolerance, so the service can't tell whether its error was fresh or inherited.
-- **Should unfinished practice hold a grid back?** Here it doesn't. The teacher sees it, and decides.
 - **Should the limit of 1,000 redraws give way to rule 8?** Here it doesn't, since it bounds what one
   grid stores. Exact work needs fewer than two more redraws for each step, but a grid that has used
   up its redraws can't have another, and the apprentice has to begin again.
@@ -54,11 +47,13 @@
   that source. A line that adds its own slip to an inherited error is a fresh mistake.
 - A step that's given by its true place is still judged by its rule, and is still rubbed out with its
   sources. A grid that was saved without a record of its drifted steps begins one at its next drift.
+- A line that the teacher sends back isn't a mistake.
 - A line's true position is shown only once it's been measured, or is to be redrawn.
 - A step is weak after two fresh mistakes, on any of an apprentice's grids. Three accurate drills in
   a row clear it, and it then takes two more. A missed drill or another mistake restarts the three,
   but a missed drill isn't a mistake. Drills use the canvas of the latest mistake, at a scale that
   changes each round.
+- Unfinished practice doesn't hold a grid back. The teacher sees it, and decides.
 - Limits: 500 steps and 20 units in a construction, 60 characters in a name, 500 in a note and 40 in
   a number, 128 bits in each term of a position's fraction, 100 m for a canvas, 2,000 grids for an
   apprentice and 1,000 redraws for a grid. Going over one is refused, and never rounded or cut.
