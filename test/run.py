@@ -3,6 +3,7 @@
 
 The construction has the most steps, the longest notes and nearly the longest fractions. Its first
 line is misplaced, and nothing is checked until the end, so that nearly all of it is redrawn.
+A second construction is as long, and nearly every step of it drifts.
 """
 import http.client
 import json
@@ -121,6 +122,39 @@ def measure_all(token, grid, drawn):
     return task
 
 
+def drift_every_mirror(guru, pema, draft):
+    """The axis is 0.2 mm out, which is within tolerance, and every mirror image doubles that."""
+    rules = {
+        "left": {"kind": "edge", "side": "left"},
+        "axis": {"kind": "offset", "from": "left", "direction": "right", "distance": {"angula": 30}},
+    }
+    mirrors = [f"mirror {n}" for n in range(len(rules), MAX_STEPS)]
+    rules.update(dict.fromkeys(mirrors, {"kind": "mirror", "of": "left", "across": "axis"}))
+    steps = [{"name": name, "rule": rule} for name, rule in rules.items()]
+    construction = call(guru, "POST", "/constructions", {**draft, "steps": steps}, 201)["id"]
+    new = {"construction": construction, "canvas": {"width_mm": 120, "height_mm": 120}}
+    grid = "/grids/" + call(pema, "POST", "/grids", new, 201)["id"]
+    leads_to = {
+        "Rule a vertical line 0.0 mm from the left of the canvas.": 0,
+        "Rule a vertical line 30 angula (30.0 mm) right of 'left'.": 30.2,
+        "Rule a vertical line that mirrors 'left' across 'axis'.": 60.4,
+        "Rule a vertical line 60.0 mm from the left of the canvas.": 60,
+    }
+
+    drawn, task = {}, call(pema, "GET", grid)["task"]
+    while task["action"] != "wait_for_teacher":
+        step = task["step"]
+        if task["action"] == "draw":
+            drawn[step] = {"x": leads_to[task["instruction"]]}
+            task = call(pema, "POST", f"{grid}/drawn", {"step": step})["task"]
+        elif task["action"] == "measure":
+            task = call(pema, "POST", f"{grid}/measurements", {"step": step, "position": drawn[step]})["task"]
+        else:
+            assert [(line["step"], line["verdict"]) for line in task["erase"]] == [(mirrors.pop(0), "drifted")]
+            task = call(pema, "POST", f"{grid}/redraws", {"step": step})["task"]
+    assert not mirrors
+
+
 RULES = largest_rules()
 truth = {}
 for name, rule in RULES.items():
@@ -182,6 +216,8 @@ try:
         weak += [drill["step"] for drill in page["items"]]
         cursor = page["next"]
     assert weak == [step for step in RULES if step != "left"]
+
+    drift_every_mirror(guru, pema, draft)
 
     server.terminate()
     assert server.wait(30) == 0
