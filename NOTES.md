@@ -45,8 +45,8 @@
   takes measurements on trust.
 - A line that's where it belongs is no mistake, even if its source is misplaced, but it's redrawn with
   that source. A line that adds its own slip to an inherited error is a fresh mistake.
-- A step that's given by its true place is still judged by its rule, and is still rubbed out with its
-  sources. A grid that was saved without a record of its drifted steps begins one at its next drift.
+- A step that's given by its true place is judged like any other, and is rubbed out with its
+  sources. On a grid that an earlier release saved, a step is only given that way from its next drift.
 - A line that the teacher sends back isn't a mistake.
 - A line's true position is shown only once it's been measured, or is to be redrawn.
 - A step is weak after two fresh mistakes, on any of an apprentice's grids. Three accurate drills in
