@@ -29,6 +29,8 @@ pub type Board { pub readonly links: List<Link>, pub readonly marks: List<Mark> 
     }
   }
 
+  claim every method { identical(@links, old @links) }
+
 pub Board is store.Row
 pub Board is Equal
 
@@ -48,6 +50,8 @@ pub spec fn rests_on(links: [Link], step: Int, base: Int) -> Bool {
 pub fn Board.new(construction: Construction) -> Board {
   claim result.links.size == construction.targets.size
   claim every step, link in result.links { link.sources == construction.targets[step].sources }
+  claim every step, link in result.links { link.is_checked == construction.draft.steps[step].check }
+  claim every mark in result.marks { mark is :blank }
 
   links = List.filled_by(construction.targets.size, step => Link {
     sources: construction.targets[step].sources,
@@ -68,6 +72,11 @@ pub fn Board.task(self) -> Task {
       and not @marks[step].is_on_canvas()
       and (every earlier in 0..step { @marks[earlier].is_on_canvas() })
       and (every mark in @marks { mark is not :misplaced(_) })
+  }
+
+  // Nothing more is drawn while a check that the teacher asked for is still to be made.
+  claim if result is :draw(_) {
+    every step, mark in @marks { not (mark is :drawn and @links[step].is_checked) }
   }
 
   claim if result is :check(step) | :trace(step) { step < @marks.size and @marks[step] is :drawn }
@@ -177,6 +186,9 @@ proof fn reaches_bases(links: [Link], chosen: [Bool], step: Int, base: Int) {
 
 // Returns false unless drawing this step is the next task.
 pub fn Board.draw(edit self, step: Size) -> Bool {
+  claim result == ((old self).task() == :draw(step))
+  claim @marks == if result { (old @marks).with_item_at(step, :drawn) } else { old @marks }
+
   if @task() != :draw(step) { return false }
   @marks[step] = :drawn
   true
@@ -184,6 +196,10 @@ pub fn Board.draw(edit self, step: Size) -> Bool {
 
 // Any step that's on the canvas may be measured, or measured again. Returns false for another.
 pub fn Board.measure(edit self, step: Size, position: Position, is_in_place: Bool) -> Bool {
+  spec mark = if is_in_place { Mark.in_place(position) } else { Mark.misplaced(position) }
+  claim result == (old @marks)[step].is_on_canvas()
+  claim @marks == if result { (old @marks).with_item_at(step, mark) } else { old @marks }
+
   if not @marks[step].is_on_canvas() { return false }
   @marks[step] = if is_in_place { :in_place(position) } else { :misplaced(position) }
   true

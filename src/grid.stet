@@ -1,7 +1,7 @@
 // One apprentice's drawing of one construction. Each method's `sheet` has to be this grid's own.
 import error
 import server/store
-import ./board { Board }
+import ./board { Board, Mark }
 import ./canvas { Canvas, Position }
 import ./construction { Construction, Note }
 import ./diagnosis { Finding }
@@ -33,21 +33,45 @@ pub type Grid {
 
   claim every method except [redraw] { identical(@drifted, old @drifted) }
 
+  // A grid keeps its construction and its canvas, and a change that's refused changes nothing.
+  claim every method {
+    @construction_id == old @construction_id and @canvas == old @canvas
+  }
+  claim every method { succeeds or identical(self, old self) }
+
 pub Grid is store.Row
 pub Grid is Equal
 
 pub fn Grid.new(construction_id: Str, construction: Construction, canvas: Canvas) -> Grid {
   claim result.stage is :drawing and result.drifted.is_empty()
+  claim result.construction_id == construction_id and result.canvas == canvas
 
   Grid { construction_id, canvas, board: Board(construction) }
 }
 
 pub fn Grid.draw(edit self, step: Size) {
+  claim succeeds == ((old @board).task() == :draw(step))
+  claim if succeeds {
+    @board.marks == (old @board.marks).with_item_at(step, :drawn)
+  }
+
   if not @board.draw(step) { fail out_of_turn() }
 }
 
 // The measurement that finishes the grid also sends it to the teacher.
 pub fn Grid.measure(edit self, sheet: Sheet, step: Size, position: Position, now: Moment) {
+  claim succeeds
+    == ((old @stage) is :drawing
+      and sheet.measured_place(step, position) succeeds
+      and (old @board.marks)[step].is_on_canvas())
+
+  // Only this step's mark changes. It keeps the readings, and says how they were judged.
+  claim if succeeds {
+    is_in_place = sheet.is_in_place(step, sheet.measured_place(step, position))
+    mark: Mark = if is_in_place { :in_place(position) } else { :misplaced(position) }
+    @board.marks == (old @board.marks).with_item_at(step, mark)
+  }
+
   if @stage is not :drawing {
     fail error.conflict("this grid is finished", code: "finished")
   }
@@ -90,6 +114,10 @@ pub fn Grid.redraw(edit self, sheet: Sheet, faulty: Size, now: Moment) -> Redraw
 }
 
 pub fn Grid.approve(edit self, teacher_id: Str, now: Moment) {
+  claim succeeds == ((old @stage) is :with_teacher(_))
+  claim if succeeds { @stage == :approved(Approval { teacher_id, at: now }) }
+  claim identical(@board, old @board)
+
   @expect_review()
   @stage = :approved(Approval { teacher_id, at: now })
 }
