@@ -47,6 +47,10 @@ pub spec fn rests_on(links: [Link], step: Int, base: Int) -> Bool {
       and any source in links[step].sources { source < step and rests_on(links, source, base) })
 }
 
+pub spec fn Board.is_on_canvas(self, step: Int) -> Bool {
+  0 <= step < @marks.size and @marks[step].is_on_canvas()
+}
+
 pub fn Board.new(construction: Construction) -> Board {
   claim result.links.size == construction.targets.size
   claim every step, link in result.links { link.sources == construction.targets[step].sources }

@@ -1,5 +1,5 @@
 // What a redraw covers, and which of its errors are mistakes.
-import ./board { Board }
+import ./board { Board, rests_on }
 import ./canvas { Position }
 import ./geometry { Place }
 import ./sheet { Sheet }
@@ -10,8 +10,22 @@ pub type Verdict = unmeasured | in_place | fresh | inherited | drifted
 
 pub data Finding { step: Size, verdict: Verdict, measured: Position? }
 
+// Whether `found` lists just the steps that `before` has on the canvas and `after` doesn't, once
+// each and in order.
+pub spec fn lists_erased(found: [Finding], before: Board, after: Board) -> Bool {
+  found.map(finding => Int(finding.step)) == range_list(0, before.marks.size)
+    .filter(step => before.is_on_canvas(step) and not after.is_on_canvas(step))
+}
+
 // Returns a finding for each step that a redraw of `faulty` covers. Tracing has to be complete.
 pub fn findings(sheet: Sheet, board: Board, faulty: Size) -> List<Finding> {
+  claim result.map(finding => Int(finding.step)) == range_list(0, board.marks.size)
+    .filter(step => board.is_on_canvas(step) and rests_on(board.links, step, faulty))
+  claim every finding in result {
+    finding.measured == board.marks[finding.step].position()
+      and finding.verdict == verdict(sheet, board, finding.step, faulty)
+  }
+
   var found = List<Finding>()
   for step, is_covered in board.covered_by(faulty) {
     if not is_covered { continue }
@@ -28,6 +42,11 @@ pub fn findings(sheet: Sheet, board: Board, faulty: Size) -> List<Finding> {
 fn verdict(sheet: Sheet, board: Board, step: Size, faulty: Size) -> Verdict {
   claim (result is :fresh)
     == (board.marks[step] is :misplaced(_) and has_own_error(sheet, board, step))
+  claim (result is :in_place) == (board.marks[step] is :in_place(_))
+  claim (result is :unmeasured) == (board.marks[step].position() is none)
+
+  // Only the first misplaced line can have drifted, and it has nothing to inherit.
+  claim if step == faulty { result is not :inherited } else { result is not :drifted }
 
   match board.marks[step] {
     :blank | :erased | :drawn => :unmeasured

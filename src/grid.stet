@@ -91,8 +91,13 @@ pub data Redraw { at: Moment, faulty: Size, findings: List<Finding>, teacher_not
 // Erases the first misplaced line and what was built from it. Until the apprentice agrees to this,
 // they can still correct a measurement that they mistyped.
 pub fn Grid.redraw(edit self, sheet: Sheet, faulty: Size, now: Moment) -> Redraw {
+  claim succeeds == ((old @board).task() == :redraw(faulty))
+  claim if succeeds { @board.is_erased_from(old @board, faulty) }
+
+  // The record has just the lines that were erased, as they were judged beforehand.
+  claim if succeeds { diagnosis.lists_erased(result.findings, old @board, @board) }
   claim if succeeds {
-    (old @board).task() == :redraw(faulty) and @board.is_erased_from(old @board, faulty)
+    result.faulty == faulty and result.findings == diagnosis.findings(sheet, old @board, faulty)
   }
 
   // The steps that drifted are remembered, and none is ever forgotten.
@@ -105,7 +110,13 @@ pub fn Grid.redraw(edit self, sheet: Sheet, faulty: Size, now: Moment) -> Redraw
 
   if @board.task() != :redraw(faulty) { fail out_of_turn() }
   findings = diagnosis.findings(sheet, @board, faulty)
-  for finding in findings {
+  for at, finding in findings {
+    invariant every step: Size {
+      @drifted.has(step)
+        == ((old @drifted).has(step)
+          or findings[..at].any(found => found.step == step and found.verdict is :drifted))
+    }
+
     if finding.verdict is :drifted { @drifted.add(finding.step) }
   }
 
@@ -125,7 +136,14 @@ pub fn Grid.approve(edit self, teacher_id: Str, now: Moment) {
 // The teacher may see a fault that the measurements didn't show. That's redrawn like any other.
 pub fn Grid.send_back(edit self, sheet: Sheet, faulty: Size, note: Note, now: Moment) -> Redraw {
   require faulty < @board.marks.size
+  claim succeeds == ((old @stage) is :with_teacher(_))
   claim if succeeds { @board.is_erased_from(old @board, faulty) }
+
+  // The record has just the lines that were erased, and none of them is a mistake.
+  claim if succeeds { diagnosis.lists_erased(result.findings, old @board, @board) }
+  claim if succeeds {
+    result.faulty == faulty and result.findings.all(finding => finding.verdict is :in_place)
+  }
 
   @expect_review()
   findings = diagnosis.findings(sheet, @board, faulty)

@@ -18,6 +18,15 @@ pub data Faulty { step: Text, erase: List<Erased> }
 pub data Erased { step: Text, verdict: Verdict, measured: Position?, should_be: Position }
 
 fn erased(sheet: Sheet, findings: [Finding]) -> List<Erased> {
+  claim result.size == findings.size
+  claim every at, line in result {
+    Finding { step, verdict, measured } = findings[at]
+    line.step == sheet.name(step)
+      and line.verdict == verdict
+      and line.measured == measured
+      and line.should_be == sheet.should_be(step)
+  }
+
   findings.map((Finding { step, verdict, measured }) => {
     Erased { step: sheet.name(step), verdict, measured, should_be: sheet.should_be(step) }
   })
@@ -28,6 +37,16 @@ pub Task is Json { tag = :member("action") }
 
 fn task(sheet: Sheet, grid: Grid) -> Task {
   claim (result is :begin_figure) == (grid.stage is :approved(_))
+  claim (result is :wait_for_teacher) == (grid.stage is :with_teacher(_))
+
+  // The lines to rub out are the ones that `Grid.redraw` will erase and record.
+  claim if grid.board.task() is :redraw(faulty) {
+    result is :redraw(told)
+      and told.step == sheet.name(faulty)
+      and told.erase == erased(sheet, diagnosis.findings(sheet, grid.board, faulty))
+  } else {
+    result is not :redraw(_)
+  }
 
   match grid.board.task() {
     :draw(step) => :draw(Draw {
@@ -119,6 +138,8 @@ pub fn detail(id: Str, sheet: Sheet, grid: Grid, last_redraw: Redraw?) -> Detail
 pub data PastRedraw is Json { at: Moment, step: Text, erased: List<Erased>, teacher_note: Text? }
 
 pub fn past_redraw(sheet: Sheet, redraw: Redraw) -> PastRedraw {
+  claim result.step == sheet.name(redraw.faulty) and result.erased == erased(sheet, redraw.findings)
+
   PastRedraw {
     at: redraw.at,
     step: sheet.name(redraw.faulty),
