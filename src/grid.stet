@@ -88,6 +88,8 @@ pub fn Grid.measure(edit self, sheet: Sheet, step: Size, position: Position, now
 // if the teacher sent the grid back.
 pub data Redraw { at: Moment, faulty: Size, findings: List<Finding>, teacher_note: Note? = none }
 
+pub fn Redraw.mistakes(self) -> Int { @findings.count(finding => finding.verdict is :fresh) }
+
 // Erases the first misplaced line and what was built from it. Until the apprentice agrees to this,
 // they can still correct a measurement that they mistyped.
 pub fn Grid.redraw(edit self, sheet: Sheet, faulty: Size, now: Moment) -> Redraw {
@@ -144,6 +146,8 @@ pub fn Grid.send_back(edit self, sheet: Sheet, faulty: Size, note: Note, now: Mo
   claim if succeeds {
     result.faulty == faulty and result.findings.all(finding => finding.verdict is :in_place)
   }
+
+  claim if succeeds { result.mistakes() == 0 }
 
   @expect_review()
   findings = diagnosis.findings(sheet, @board, faulty)

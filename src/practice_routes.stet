@@ -2,7 +2,6 @@
 import error
 import json { Json }
 import server/http { Request, Response, SignedIn, Staff }
-import server/private_rows { Private }
 import server/verbs { Verbs }
 import ./access { Viewer }
 import ./canvas { Canvas, Position }
@@ -11,7 +10,7 @@ import ./instructions
 import ./paging { Page, Wanted }
 import ./practice { Skill }
 import ./rule { Name }
-import ./state { database, State }
+import ./state { database, skill_row, State }
 
 pub fn add_routes(edit router: http.Router<Text>) {
   router.read("GET /practice", list_own)
@@ -96,7 +95,7 @@ fn attempt(caller: SignedIn<Text>, request: Request, tried: Attempt) -> Response
     var skill = access.writer_for(tx).open(error.found(state.skills.get(key)))
     sheet = skill.drill_sheet(construction)
     is_accurate = skill.attempt(sheet, step, tried.round, tried.position)
-    state.skills.put(key, Private(tx.user_id, skill))
+    state.skills.put(key, skill_row(tx.user_id, skill))
 
     next = if skill.is_weak() {
       some(drill(tried.construction, construction, step, skill))

@@ -2,14 +2,13 @@
 import error
 import json { Json }
 import server/http { Request, Response, Staff }
-import server/private_rows { Private }
 import server/verbs { Verbs }
 import ./access
 import ./construction { Note }
 import ./paging { Page, Wanted }
 import ./rule { Name }
 import ./sheet { Sheet }
-import ./state { database }
+import ./state { database, grid_row }
 import ./views
 
 pub fn add_routes(edit router: http.Router<Text>) {
@@ -37,7 +36,7 @@ fn approve(teacher: Staff<Text>, request: Request, id: Str) -> Response {
     stored = error.found(state.grids.get(id))
     var grid = access.grid_to_review(access.writer_for(tx), stored)
     grid.approve(tx.user_id, tx.now)
-    state.grids.put(id, Private(stored.owner, grid))
+    state.grids.put(id, grid_row(stored.owner, grid))
     construction = state.construction(grid.construction_id)
     http.json_of(200, views.progress(id, Sheet.on(construction, grid.canvas), grid))
   })
@@ -53,7 +52,7 @@ fn send_back(teacher: Staff<Text>, request: Request, id: Str, objection: Objecti
     sheet = Sheet.on(construction, grid.canvas)
     redraw = grid.send_back(sheet, construction.step_named(objection.step), objection.note, tx.now)
     state.add_redraw(id, stored.owner, redraw)
-    state.grids.put(id, Private(stored.owner, grid))
+    state.grids.put(id, grid_row(stored.owner, grid))
     http.json_of(200, views.progress(id, sheet, grid))
   })
 }

@@ -52,8 +52,27 @@ pub fn State.title(self, id: Str) -> Text {
     else panic("a construction is never removed")
 }
 
+// Routes make their rows by these three, whose claims tell the rules' proofs what's inside.
+pub fn grid_row(owner: Str, take grid: Grid) -> Private<Grid> {
+  claim result.owner == owner and is_approved(result) == ((old grid).stage is :approved(_))
+
+  Private(owner, grid)
+}
+
+pub fn skill_row(owner: Str, skill: Skill) -> Private<Skill> {
+  claim result.owner == owner and mistakes_in(result) == skill.mistakes
+
+  Private(owner, skill)
+}
+
+fn redraw_row(owner: Str, take redraw: Redraw) -> Private<Redraw> {
+  claim result.owner == owner and fresh_errors_in(result) == (old redraw).mistakes()
+
+  Private(owner, redraw)
+}
+
 pub fn State.add_redraw(edit self, grid_id: Str, owner: Str, take redraw: Redraw) {
-  @redraws.insert((grid_id, @redraws.count_under(grid_id)), Private(owner, redraw))
+  @redraws.insert((grid_id, @redraws.count_under(grid_id)), redraw_row(owner, redraw))
 }
 
 pub fn State.last_redraw(self, grid_id: Str) -> Private<Redraw>? {
@@ -71,14 +90,19 @@ pub State is saved_state.Stored {
     is_teacher = tx.role >= teacher_role
 
     enrolled_by_teacher = apprentices.all_changes(before.apprentices, (_, _, _) => is_teacher)
-    tx.guard_rule("only a teacher enrolls apprentices", enrolled_by_teacher)
+    kept_enrolled_by_teacher =
+      tx.keeps_rule("only a teacher enrolls apprentices", enrolled_by_teacher)
+    proved require kept_enrolled_by_teacher
 
     from_teacher = constructions.all_changes(before.constructions, (_, _, _) => is_teacher)
       and retired.all_changes(before.retired, (_, _, _) => is_teacher)
-    tx.guard_rule("only a teacher enters or retires a construction", from_teacher)
+    kept_from_teacher =
+      tx.keeps_rule("only a teacher enters or retires a construction", from_teacher)
+    proved require kept_from_teacher
 
     is_fixed = constructions.all_old_rows(before.constructions, _ => false)
-    tx.guard_rule("a construction never changes", is_fixed)
+    kept_is_fixed = tx.keeps_rule("a construction never changes", is_fixed)
+    proved require kept_is_fixed
 
     own_grids = grids.all_changes(before.grids, (_, was, now) => {
       owner = was?.owner else tx.user_id
@@ -86,32 +110,42 @@ pub State is saved_state.Stored {
       now?.owner == owner and (owner == tx.user_id or is_review)
     })
 
-    tx.guard_rule("only its apprentice changes a grid, until it's with the teacher", own_grids)
+    kept_own_grids =
+      tx.keeps_rule("only its apprentice changes a grid, until it's with the teacher", own_grids)
+    proved require kept_own_grids
 
     approved_by_teacher = grids.all_changes(before.grids, (_, was, now) => {
       not is_approved(now) or (is_teacher and is_with_teacher(was))
     })
 
-    tx.guard_rule("only a teacher approves a grid, once it's finished", approved_by_teacher)
+    kept_approved_by_teacher =
+      tx.keeps_rule("only a teacher approves a grid, once it's finished", approved_by_teacher)
+    proved require kept_approved_by_teacher
 
     approval_stands = grids.all_changes(before.grids, (_, was, _) => not is_approved(was))
-    tx.guard_rule("an approved grid never changes", approval_stands)
+    kept_approval_stands = tx.keeps_rule("an approved grid never changes", approval_stands)
+    proved require kept_approval_stands
 
     history_is_kept = redraws.all_changes(before.redraws, ((grid_id, _), was, now) => {
       was is none and now?.owner == grids.get(grid_id)?.owner
     })
 
-    tx.guard_rule("a redraw belongs to its grid's apprentice, and never changes", history_is_kept)
+    kept_history_is_kept =
+      tx.keeps_rule("a redraw belongs to its grid's apprentice, and never changes", history_is_kept)
+    proved require kept_history_is_kept
 
     own_skills = skills.all_changes(before.skills, ((owner, _, _), _, now) => {
       owner == tx.user_id and now?.owner == owner
     })
 
-    tx.guard_rule("only its apprentice changes a record of practice", own_skills)
+    kept_own_skills = tx.keeps_rule("only its apprentice changes a record of practice", own_skills)
+    proved require kept_own_skills
 
     only_fresh = skills.total_change(before.skills, mistakes_in)
       == redraws.total_change(before.redraws, fresh_errors_in)
-    tx.guard_rule("each fresh error counts as one mistake, and nothing else does", only_fresh)
+    kept_only_fresh =
+      tx.keeps_rule("each fresh error counts as one mistake, and nothing else does", only_fresh)
+    proved require kept_only_fresh
 
     // A request may break these two. They have a message, so that it gets a 409.
     few_grids = grids.all_new_values(
@@ -139,7 +173,7 @@ fn stage_of(row: Private<Grid>?) -> Stage? {
   stored.read(private_rows.read_as(stored.owner))?.stage
 }
 
-fn mistakes_in(stored: Private<Skill>) -> Int {
+pub fn mistakes_in(stored: Private<Skill>) -> Int {
   stored.read(private_rows.read_as(stored.owner))?.mistakes
     else panic("a row can be read as its owner")
 }
@@ -147,5 +181,5 @@ fn mistakes_in(stored: Private<Skill>) -> Int {
 fn fresh_errors_in(stored: Private<Redraw>) -> Int {
   redraw =
     stored.read(private_rows.read_as(stored.owner)) else panic("a row can be read as its owner")
-  redraw.findings.count(finding => finding.verdict is :fresh)
+  redraw.mistakes()
 }
