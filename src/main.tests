@@ -4,6 +4,7 @@ import tasks
 import server/access_test { Customer }
 import server/request_search
 import server/scenarios { Reply, TestClient, anonymous, as_user, kill, start, wait }
+import server/two_worlds
 import ./canvas { Mm, Position }
 import ./samples { cheeks_json, face_canvas, face_json }
 
@@ -106,10 +107,13 @@ test "the teacher retires a construction" with scenarios {
   })
 }
 
+fn new_grid(construction: Str) -> Text {
+  json.object().put("construction", construction).put("canvas", face_canvas).finish()
+}
+
 // Begins a grid on the sample's canvas, and returns its path.
 fn begin_grid(apprentice: TestClient, construction: Str) -> Text {
-  body = json.object().put("construction", construction).put("canvas", face_canvas).finish()
-  "/grids/{apprentice.post("/grids", body).text_at("id")}"
+  "/grids/{apprentice.post("/grids", new_grid(construction)).text_at("id")}"
 }
 
 fn naming(step: Str) -> Text { json.object().put("step", step).finish() }
@@ -199,8 +203,7 @@ test "a retired construction's grids can be finished, and no more begun" with sc
     grid = begin_grid(pema, face)
     expect guru.post("/constructions/{face}/retire", "").status() == 204
     expect work(pema, grid).text_at("stage") == "with_teacher"
-    another = json.object().put("construction", face).put("canvas", face_canvas).finish()
-    expect pema.post("/grids", another).text_at("error") == "retired"
+    expect pema.post("/grids", new_grid(face)).text_at("error") == "retired"
   })
 }
 
@@ -602,12 +605,8 @@ test "a correction and a redraw that arrive at once don't both happen" with scen
   })
 }
 
-// Each apprentice is a customer, and the teacher serves them all. They end with a weak step, an
-// approved grid, one that's with the teacher and one that's just begun.
-fn set_up_customer(name: Str) -> Customer {
-  guru = log_in("guru")
-  (apprentice, spare) = (enroll(guru, name), log_in(name))
-  construction = guru.post("/constructions", one_line).text_at("id")
+// Gives the apprentice a weak step and a drill on it, and a grid that's with the teacher.
+fn work_on_one_line(apprentice: TestClient, construction: Str) -> Text {
   grid = begin_grid(apprentice, construction)
   for _ in 0..2 {
     draw_one_line(apprentice, grid, 60)
@@ -616,6 +615,16 @@ fn set_up_customer(name: Str) -> Customer {
 
   expect apprentice.post("/practice", drilling(construction, 1, Position { y: 50 })).status() == 200
   draw_one_line(apprentice, grid, 50)
+  grid
+}
+
+// Each apprentice is a customer, and the teacher serves them all. They end with a weak step, an
+// approved grid, one that's with the teacher and one that's just begun.
+fn set_up_customer(name: Str) -> Customer {
+  guru = log_in("guru")
+  (apprentice, spare) = (enroll(guru, name), log_in(name))
+  construction = guru.post("/constructions", one_line).text_at("id")
+  grid = work_on_one_line(apprentice, construction)
   objection = json.object().put("step", "hairline").put("note", "Again, {name}.").finish()
   expect guru.post("{grid}/send-back", objection).status() == 200
   draw_one_line(apprentice, grid, 50)
@@ -645,6 +654,55 @@ test "each route keeps apprentices apart" with scenarios {
     :shared_reply("GET /constructions"),
     :shared_input("POST /grids", "construction"),
   ])
+}
+
+// The scene is played with Pema's work and without it, and Dawa has to be sent the same bytes. Dawa
+// works on the same step of the same construction, both before and afterward.
+test "an apprentice can't tell whether another has done any work" with scenarios {
+  set_time_limit(5m)
+  two_worlds.run(with_server, worlds => {
+    guru = log_in("guru")
+    (pema, dawa) = (enroll(guru, "pema"), enroll(guru, "dawa"))
+    construction = guru.post("/constructions", one_line).text_at("id")
+    draw_one_line(dawa, begin_grid(dawa, construction), 60)
+    _ = worlds.secretly(owner: pema, outsiders: [dawa, anonymous()], () => {
+      expect guru.post("{work_on_one_line(pema, construction)}/approve", "").status() == 200
+      pema.post("/grids", new_grid(construction))
+    })
+
+    _ = work_on_one_line(dawa, construction)
+    worlds.also_get(["/grids?limit=1", "/practice?limit=1"])
+  })
+}
+
+// Here Pema's grid has the same id in both worlds, so Dawa's requests for it are compared too.
+test "an apprentice can't tell how another's grid went" with scenarios {
+  set_time_limit(5m)
+  two_worlds.run(with_server, worlds => {
+    guru = log_in("guru")
+    (pema, dawa) = (enroll(guru, "pema"), enroll(guru, "dawa"))
+    construction = guru.post("/constructions", one_line).text_at("id")
+    grid = begin_grid(pema, construction)
+    _ = worlds.secretly_either(
+      owner: pema,
+      outsiders: [dawa, anonymous()],
+      () => {
+        draw_one_line(pema, grid, 60)
+        pema.post("{grid}/redraws", naming("hairline"))
+      },
+      () => {
+        draw_one_line(pema, grid, 50)
+        guru.post("{grid}/approve", "")
+      },
+    )
+
+    _ = work_on_one_line(dawa, construction)
+    for action in ["drawn", "redraws", "send-back"] {
+      _ = dawa.post("{grid}/{action}", naming("hairline"))
+    }
+
+    _ = dawa.post("{grid}/measurements", measuring("hairline", Position { y: 50 }))
+  })
 }
 
 // This sends thousands of generated requests, and fails if one breaks a rule in state.stet, causes
