@@ -51,6 +51,27 @@ pub Construction is Equal
 // Fails with a 400 that names the first field at fault.
 pub fn Construction.new(take draft: Draft) -> Construction {
   claim if succeeds { identical(result.draft, old draft) }
+  claim if succeeds {
+    identical(result.frame.units, result.draft.units)
+      and result.frame.corner.x == rule.size_of(result.draft.width, result.draft.units)
+      and result.frame.corner.y == rule.size_of(result.draft.height, result.draft.units)
+  }
+
+  // No two steps share a name, and a step's sources are the steps that its rule names, in order.
+  claim if succeeds {
+    steps = result.draft.steps
+    every at, step in steps {
+      steps[..at].all(other => other.name != step.name)
+        and are_named(result.targets[at].sources, step.rule.sources(), steps)
+    }
+  }
+
+  // Each step is where its rule leads from those steps.
+  claim if succeeds {
+    every at, target in result.targets {
+      follows_rule(result.draft.steps[at].rule, result.frame, target, result.targets)
+    }
+  }
 
   corner = Point {
     x: side_length(draft, draft.width, "width"),
@@ -60,6 +81,12 @@ pub fn Construction.new(take draft: Draft) -> Construction {
   frame = Frame { units: draft.units, corner }
   var targets = List<Target>()
   for at, step in draft.steps {
+    invariant targets.size == at
+    invariant every done, target in targets {
+      target.sources.all(source => source < done)
+        and follows_rule(draft.steps[done].rule, frame, target, targets)
+    }
+
     field = "steps[{at}]"
     sources = find_sources(step, draft.steps[..at], field)
     place = step.rule.place(frame, sources.map(source => targets[source].place)) catch flaw {
@@ -73,6 +100,11 @@ pub fn Construction.new(take draft: Draft) -> Construction {
   Construction { draft, frame, targets }
 }
 
+spec fn follows_rule(rule: Rule, frame: Frame, target: Target, targets: [Target]) -> Bool {
+  rule.place(frame, target.sources.map(source => targets[source].place)) returns place
+    and place == target.place
+}
+
 fn invalid(field: Str, take reason: error.Sentence) -> error.Error {
   error.with_field(error.bad_request(reason, code: "bad_construction"), field)
 }
@@ -83,10 +115,20 @@ fn side_length(draft: Draft, length: Length, field: Str) -> Fraction {
   size
 }
 
+spec fn are_named(sources: [Size], names: [Name], steps: [Step]) -> Bool {
+  sources.size == names.size
+    and every at, source in sources { source < steps.size and steps[source].name == names[at] }
+}
+
 fn find_sources(step: Step, earlier: [Step], field: Str) -> List<Size> {
   claim if succeeds {
     every source in result { source < earlier.size }
   }
+
+  claim if succeeds { are_named(result, step.rule.sources(), earlier) }
+  claim succeeds
+    == (earlier.all(other => other.name != step.name)
+      and step.rule.sources().all(name => earlier.any(other => other.name == name)))
 
   if earlier.any(other => other.name == step.name) {
     fail invalid(field, "has the name of an earlier step")
@@ -117,6 +159,11 @@ fn check_precision(number: Fraction, field: Str) {
 
 // Returns the index of the step that a request names, or fails with a 400.
 pub fn Construction.step_named(self, name: Str) -> Size {
+  claim succeeds == @draft.steps.any(step => step.name == name)
+  claim if succeeds {
+    result < @draft.steps.size and @draft.steps[result].name == name
+  }
+
   @draft.steps.find_where(step => step.name == name)
     else fail error.with_field(error.bad_request("isn't a step of this construction"), "step")
 }
