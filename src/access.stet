@@ -4,7 +4,7 @@ import server/http
 import server/private_rows { Private }
 import server/saved_state { Tx }
 import ./grid { Grid }
-import ./state { State, teacher_role }
+import ./state { holds_grid, State, teacher_role }
 
 // Who is asking.
 pub check Viewer { pub readonly id: Text, is_teacher: Bool }
@@ -32,6 +32,10 @@ pub fn Viewer.open<T: Copy + Owned>(self, stored: Private<T>) -> T {
 
 // Returns a grid to draw on, which even a teacher can't do for someone else.
 pub fn own_grid(state: State, viewer: Viewer, id: Str) -> Grid {
+  claim if succeeds {
+    holds_grid(state.grids.row(id), result) and state.grids.row(id)?.owner == viewer.id
+  }
+
   stored = error.found(state.grids.get(id))
   opened = viewer.open(stored)
   if stored.owner != viewer.id { fail error.forbidden("only its apprentice draws on a grid") }
@@ -40,6 +44,8 @@ pub fn own_grid(state: State, viewer: Viewer, id: Str) -> Grid {
 
 // Returns a grid to approve or send back.
 pub fn grid_to_review(viewer: Viewer, stored: Private<Grid>) -> Grid {
+  claim if succeeds { holds_grid(stored, result) and viewer.is_teacher }
+
   if not viewer.is_teacher { fail error.forbidden("only a teacher reviews a grid") }
   viewer.open(stored)
 }

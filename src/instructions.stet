@@ -24,6 +24,19 @@ pub fn for_step(sheet: Sheet, step: Size) -> Text {
 
 // Gives the step from the canvas's own edges, so that no error in another line can move it.
 pub fn by_true_place(sheet: Sheet, step: Size) -> Text {
+  claim match (sheet.construction.targets[step].place, sheet.should_be(step)) {
+    (:horizontal(_), Position { y: some(y), .. }) =>
+      result == "Rule a horizontal line {y} mm from the top of the canvas."
+    (:vertical(_), Position { x: some(x), .. }) =>
+      result == "Rule a vertical line {x} mm from the left of the canvas."
+    (:point(_), Position { x: some(x), y: some(y), .. }) =>
+      result == "Mark a point {x} mm from the left and {y} mm from the top of the canvas."
+    (:segment(_), Position { x: some(x), y: some(y), x2: some(x2), y2: some(y2) }) => result
+      == "Rule a line from the point {x} mm from the left and {y} mm from the top of the canvas"
+        + " to the point {x2} mm from the left and {y2} mm from the top."
+    else => false
+  }
+
   action = action_for(sheet.construction.targets[step].place)
   match sheet.should_be(step) {
     Position { x: some(x), y: some(y), x2: some(x2), y2: some(y2) } =>

@@ -2,6 +2,7 @@
 import server/private_rows { Private }
 import server/saved_state { Tx }
 import server/store
+import ./canvas { Canvas }
 import ./construction { Construction }
 import ./grid { Grid, Redraw, Stage }
 import ./practice { Skill }
@@ -52,9 +53,14 @@ pub fn State.title(self, id: Str) -> Text {
     else panic("a construction is never removed")
 }
 
+// Whether the row agrees with this grid in all that the rules read.
+pub spec fn holds_grid(row: Private<Grid>?, grid: Grid) -> Bool {
+  stage_of(row) == grid.stage and basis_of(row) == (grid.construction_id, grid.canvas)
+}
+
 // Routes make their rows by these three, whose claims tell the rules' proofs what's inside.
 pub fn grid_row(owner: Str, take grid: Grid) -> Private<Grid> {
-  claim result.owner == owner and is_approved(result) == ((old grid).stage is :approved(_))
+  claim result.owner == owner and holds_grid(result, old grid)
 
   Private(owner, grid)
 }
@@ -122,6 +128,14 @@ pub State is saved_state.Stored {
       tx.keeps_rule("only a teacher approves a grid, once it's finished", approved_by_teacher)
     proved require kept_approved_by_teacher
 
+    same_proportions = grids.all_changes(before.grids, (_, was, now) => {
+      was is none or basis_of(now) == basis_of(was)
+    })
+
+    kept_same_proportions =
+      tx.keeps_rule("a grid keeps its construction and its canvas", same_proportions)
+    proved require kept_same_proportions
+
     approval_stands = grids.all_changes(before.grids, (_, was, _) => not is_approved(was))
     kept_approval_stands = tx.keeps_rule("an approved grid never changes", approval_stands)
     proved require kept_approval_stands
@@ -171,6 +185,12 @@ fn is_approved(row: Private<Grid>?) -> Bool { stage_of(row) is some(:approved(_)
 fn stage_of(row: Private<Grid>?) -> Stage? {
   stored = try row
   stored.read(private_rows.read_as(stored.owner))?.stage
+}
+
+fn basis_of(row: Private<Grid>?) -> (Text, Canvas)? {
+  stored = try row
+  grid = try stored.read(private_rows.read_as(stored.owner))
+  (grid.construction_id, grid.canvas)
 }
 
 pub fn mistakes_in(stored: Private<Skill>) -> Int {

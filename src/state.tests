@@ -64,6 +64,12 @@ test "only its apprentice draws on a grid" {
   )
 }
 
+test "a grid keeps its construction and its canvas" {
+  wider = Canvas { ..face_canvas, width_mm: 300 }
+  expect not may_change("pema", new_grid(), Grid("face", face(), wider))
+  expect not may_change("pema", new_grid(), Grid("another face", face(), face_canvas))
+}
+
 test "a redraw belongs to its grid's apprentice, and never changes" {
   redraw = Redraw { at: Moment.epoch(), faulty: 0, findings: [] }
   var state = with_grid(new_grid())

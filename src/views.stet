@@ -39,6 +39,22 @@ fn task(sheet: Sheet, grid: Grid) -> Task {
   claim (result is :begin_figure) == (grid.stage is :approved(_))
   claim (result is :wait_for_teacher) == (grid.stage is :with_teacher(_))
 
+  // A step that has drifted on this grid is given by its true place. Any other is given by its
+  // rule, whatever else has happened on the grid.
+  claim if grid.board.task() is :draw(step) {
+    result is :draw(told)
+      and told.step == sheet.name(step)
+      and (if grid.drifted.has(step) {
+        told.instruction == instructions.by_true_place(sheet, step)
+      })
+      and (if not grid.drifted.has(step) { told.instruction == instructions.for_step(sheet, step) })
+      and (if grid.board.marks[step] is :blank { told.should_be is none })
+  }
+
+  claim if grid.board.task() is :check(step) | :trace(step) {
+    result is :measure(told) and told.step == sheet.name(step)
+  }
+
   // The lines to rub out are the ones that `Grid.redraw` will erase and record.
   claim if grid.board.task() is :redraw(faulty) {
     result is :redraw(told)
