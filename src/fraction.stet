@@ -1,5 +1,6 @@
 // Exact fractions of any size. Only `round_to_tenths` loses anything.
 import big { Integer }
+import ./ratio { Ratio, equal_terms, near_on_terms, on_terms, ratio, whole }
 
 // Always in lowest terms, so `==` compares values.
 pub type Fraction { numerator: Integer, denominator: Integer }
@@ -10,6 +11,9 @@ pub Fraction is Equal
 pub spec fn Fraction.top(self) -> Int { @numerator.value() }
 pub spec fn Fraction.bottom(self) -> Int { @denominator.value() }
 
+// The number that this stands for.
+pub spec fn Fraction.value(self) -> Ratio { ratio(@top(), @bottom()) }
+
 // Whether this is the same number as top / bottom.
 pub spec fn Fraction.equals(self, top: Int, bottom: Int) -> Bool {
   @top() * bottom == top * @bottom()
@@ -18,6 +22,7 @@ pub spec fn Fraction.equals(self, top: Int, bottom: Int) -> Bool {
 pub fn Fraction.new(numerator: Int, denominator: Int = 1) -> Fraction {
   require denominator != 0
   claim result.equals(numerator, denominator)
+  claim if denominator > 0 { result.value() == ratio(numerator, denominator) }
 
   reduced(Integer.from_int(numerator), Integer.from_int(denominator))
 }
@@ -25,6 +30,11 @@ pub fn Fraction.new(numerator: Int, denominator: Int = 1) -> Fraction {
 fn reduced(numerator: Integer, denominator: Integer) -> Fraction {
   require not denominator.is_zero()
   claim result.equals(numerator.value(), denominator.value())
+  claim if denominator.value() > 0 {
+    result.value() == ratio(numerator.value(), denominator.value())
+  } by {
+    equal_terms(result.top(), result.bottom(), numerator.value(), denominator.value())
+  }
 
   common = numerator.magnitude.gcd(denominator.magnitude)
   factor = Integer.from_sign_and_magnitude(denominator.negative, common)
@@ -44,6 +54,9 @@ fn divide_evenly(number: Integer, factor: Integer) -> Integer {
 
 pub fn Fraction.plus(self, other: Fraction) -> Fraction {
   claim result.equals(@top() * other.bottom() + other.top() * @bottom(), @bottom() * other.bottom())
+  claim result.value() == @value().plus(other.value()) by {
+    on_terms(@top(), @bottom(), other.top(), other.bottom())
+  }
 
   reduced(
     @numerator.mul(other.denominator).add(other.numerator.mul(@denominator)),
@@ -53,6 +66,9 @@ pub fn Fraction.plus(self, other: Fraction) -> Fraction {
 
 pub fn Fraction.minus(self, other: Fraction) -> Fraction {
   claim result.equals(@top() * other.bottom() - other.top() * @bottom(), @bottom() * other.bottom())
+  claim result.value() == @value().minus(other.value()) by {
+    on_terms(@top(), @bottom(), other.top(), other.bottom())
+  }
 
   reduced(
     @numerator.mul(other.denominator).sub(other.numerator.mul(@denominator)),
@@ -62,6 +78,9 @@ pub fn Fraction.minus(self, other: Fraction) -> Fraction {
 
 pub fn Fraction.times(self, other: Fraction) -> Fraction {
   claim result.equals(@top() * other.top(), @bottom() * other.bottom())
+  claim result.value() == @value().times(other.value()) by {
+    on_terms(@top(), @bottom(), other.top(), other.bottom())
+  }
 
   reduced(@numerator.mul(other.numerator), @denominator.mul(other.denominator))
 }
@@ -69,16 +88,31 @@ pub fn Fraction.times(self, other: Fraction) -> Fraction {
 pub fn Fraction.over(self, divisor: Fraction) -> Fraction {
   require not divisor.is_zero()
   claim result.equals(@top() * divisor.bottom(), @bottom() * divisor.top())
+  claim result.value().times(divisor.value()) == @value() by {
+    on_terms(result.top(), result.bottom(), divisor.top(), divisor.bottom())
+    equal_terms(result.top() * divisor.top(), result.bottom() * divisor.bottom(), @top(), @bottom())
+  }
 
   reduced(@numerator.mul(divisor.denominator), @denominator.mul(divisor.numerator))
 }
 
-pub fn Fraction.is_zero(self) -> Bool { @numerator.is_zero() }
+pub fn Fraction.is_zero(self) -> Bool {
+  claim result == (@value() == whole(0)) by { equal_terms(@top(), @bottom(), 0, 1) }
 
-pub fn Fraction.is_positive(self) -> Bool { @numerator.sign() > 0 }
+  @numerator.is_zero()
+}
+
+pub fn Fraction.is_positive(self) -> Bool {
+  claim result == @value().is_positive()
+
+  @numerator.sign() > 0
+}
 
 pub fn Fraction.is_at_most(self, other: Fraction) -> Bool {
   claim result == (@top() * other.bottom() <= other.top() * @bottom())
+  claim result == @value().is_at_most(other.value()) by {
+    on_terms(@top(), @bottom(), other.top(), other.bottom())
+  }
 
   @numerator.mul(other.denominator).compare(other.numerator.mul(@denominator)) <= 0
 }
@@ -92,6 +126,9 @@ pub fn Fraction.is_near(self, other: Fraction, distance: Fraction) -> Bool {
   claim result
     == ((@top() * other.bottom() - other.top() * @bottom()).abs() * distance.bottom()
       <= distance.top() * (@bottom() * other.bottom()))
+  claim result == @value().is_near(other.value(), distance.value()) by {
+    near_on_terms(@top(), @bottom(), other.top(), other.bottom(), distance.top(), distance.bottom())
+  }
 
   gap = @numerator.mul(other.denominator).sub(other.numerator.mul(@denominator)).abs()
   limit = distance.numerator.mul(@denominator.mul(other.denominator))
@@ -106,6 +143,9 @@ pub fn Fraction.bit_length(self) -> Int {
 // Returns the nearest number of tenths, or none if that doesn't fit in an Int.
 pub fn Fraction.round_to_tenths(self) -> Int? {
   claim if result is some(n) { -@bottom() <= 2 * (n * @bottom() - 10 * @top()) <= @bottom() }
+  claim if result is some(n) { ratio(n, 10).is_near(@value(), ratio(1, 20)) } by {
+    if result is some(n) { near_on_terms(n, 10, @top(), @bottom(), 1, 20) }
+  }
 
   (try @numerator.mul_int(10).div_rounded(@denominator, :half_up)).to_int()
 }
