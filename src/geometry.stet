@@ -1,5 +1,6 @@
 // Lines and points at exact positions. As on a canvas, x runs to the right and y runs down.
 import ./fraction { Fraction }
+import ./ratio { Ratio, cramers_rule, ends_meet, sums, undoes, whole }
 
 pub data Point { x: Fraction, y: Fraction }
 
@@ -53,29 +54,118 @@ pub fn Place.is_inside(self, corner: Point) -> Bool {
   shares.all(share => share.is_between(Fraction(0), Fraction(1)))
 }
 
+// The exact x of each of its points or upright lines, and the same for y.
+pub spec fn Place.xs(self) -> [Ratio] {
+  match self {
+    :horizontal(_) => []
+    :vertical(x) => [x.value()]
+    :point(point) => [point.x.value()]
+    :segment(Segment { start, end }) => [start.x.value(), end.x.value()]
+  }
+}
+
+pub spec fn Place.ys(self) -> [Ratio] {
+  match self {
+    :horizontal(y) => [y.value()]
+    :vertical(_) => []
+    :point(point) => [point.y.value()]
+    :segment(Segment { start, end }) => [start.y.value(), end.y.value()]
+  }
+}
+
+// Whether both are points, or both are the same kind of line.
+pub spec fn Place.is_like(self, other: Place) -> Bool {
+  @xs().size == other.xs().size and @ys().size == other.ys().size
+}
+
+// Whether this has gone `part` of the way from `from` to `to`, in each coordinate.
+pub spec fn Place.is_part_way(self, from: Place, to: Place, part: Ratio) -> Bool {
+  @is_like(from)
+    and @is_like(to)
+    and (every at, x in @xs() {
+      x.minus(from.xs()[at]) == to.xs()[at].minus(from.xs()[at]).times(part)
+    })
+    and (every at, y in @ys() {
+      y.minus(from.ys()[at]) == to.ys()[at].minus(from.ys()[at]).times(part)
+    })
+}
+
+// Whether this is as far beyond the axis as `of` is short of it, and level with it.
+pub spec fn Place.is_image(self, of: Place, axis: Place) -> Bool {
+  @is_like(of) and match axis {
+    :vertical(line) => @ys() == of.ys() and are_opposite(@xs(), of.xs(), line.value())
+    :horizontal(line) => @xs() == of.xs() and are_opposite(@ys(), of.ys(), line.value())
+    else => false
+  }
+}
+
+spec fn are_opposite(ours: [Ratio], theirs: [Ratio], middle: Ratio) -> Bool {
+  ours.size == theirs.size
+    and every at, one in ours { one.minus(middle) == middle.minus(theirs[at]) }
+}
+
+fn part_way(from: Fraction, to: Fraction, part: Fraction) -> Fraction {
+  spec way = to.value().minus(from.value()).times(part.value())
+  claim result.value().minus(from.value()) == way by { undoes(from.value(), way) }
+
+  from.plus(to.minus(from).times(part))
+}
+
+fn reflected(of: Fraction, middle: Fraction) -> Fraction {
+  claim result.value().minus(middle.value()) == middle.value().minus(of.value()) by {
+    sums(middle.value(), middle.value(), of.value())
+    undoes(middle.value(), middle.value().minus(of.value()))
+  }
+
+  middle.plus(middle).minus(of)
+}
+
 // Returns the place that's `part` of the way to `other`, or none unless they're two points or two
 // horizontal or vertical lines.
 pub fn Place.toward(self, other: Place, part: Fraction) -> Place? {
+  claim (result is not none) == (@is_like(other) and self is not :segment(_))
+  claim if result is some(place) { place.is_part_way(self, other, part.value()) }
+
   match (self, other) {
-    (:horizontal(a), :horizontal(b)) => :horizontal(a.plus(b.minus(a).times(part)))
-    (:vertical(a), :vertical(b)) => :vertical(a.plus(b.minus(a).times(part)))
-    (:point(a), :point(b)) => :point(a.plus(b.minus(a).times(part)))
+    (:horizontal(a), :horizontal(b)) => :horizontal(part_way(a, b, part))
+    (:vertical(a), :vertical(b)) => :vertical(part_way(a, b, part))
+    (:point(a), :point(b)) =>
+      :point(Point { x: part_way(a.x, b.x, part), y: part_way(a.y, b.y, part) })
     else => none
   }
 }
 
 // Returns none unless `axis` is a horizontal or vertical line that moves this kind of place.
 pub fn Place.mirrored(self, axis: Place) -> Place? {
+  claim if result is some(place) { place.is_image(self, axis) }
+
   match axis {
-    :vertical(at) if self is not :horizontal(_) => @map(x => at.plus(at).minus(x), y => y)
-    :horizontal(at) if self is not :vertical(_) => @map(x => x, y => at.plus(at).minus(y))
+    :vertical(at) if self is not :horizontal(_) => @map(x => reflected(x, at), y => y)
+    :horizontal(at) if self is not :vertical(_) => @map(x => x, y => reflected(y, at))
     else => none
   }
+}
+
+// Whether this line has the point, as it's ruled in a frame that ends at `corner`.
+pub spec fn Place.passes_through(self, point: Point, corner: Point) -> Bool {
+  @as_segment(corner) is some(line) and line.has(point)
 }
 
 // Returns a line as it's ruled in a frame that reaches from the origin to `corner`, or none for a
 // point.
 pub fn Place.as_segment(self, corner: Point) -> Segment? {
+  claim (result is none) == (self is :point(_))
+  claim if result is some(segment) {
+    line = Place.segment(segment)
+    match self {
+      :horizontal(y) =>
+        line.xs() == [whole(0), corner.x.value()] and line.ys() == [y.value(), y.value()]
+      :vertical(x) =>
+        line.xs() == [x.value(), x.value()] and line.ys() == [whole(0), corner.y.value()]
+      else => line == self
+    }
+  }
+
   match self {
     :horizontal(y) => Segment { start: Point { x: Fraction(0), y }, end: Point { x: corner.x, y } }
     :vertical(x) => Segment { start: Point { x, y: Fraction(0) }, end: Point { x, y: corner.y } }
@@ -86,17 +176,59 @@ pub fn Place.as_segment(self, corner: Point) -> Segment? {
 
 fn Segment.direction(self) -> Point { @end.minus(@start) }
 
+// Whether the point is `part` of the way along this line, and so between its ends.
+spec fn Segment.has_at(self, point: Point, part: Ratio) -> Bool {
+  whole(0).is_at_most(part)
+    and part.is_at_most(whole(1))
+    and point.x.value() == @start.x.value().plus(@end.x.value().minus(@start.x.value()).times(part))
+    and point.y.value() == @start.y.value().plus(@end.y.value().minus(@start.y.value()).times(part))
+}
+
+pub spec fn Segment.has(self, point: Point) -> Bool {
+  any part: Ratio { @has_at(point, part) }
+}
+
 // Returns none if the two are parallel, or would only meet beyond an end.
 pub fn Segment.crossing(self, other: Segment) -> Point? {
+  claim if result is some(point) { @has(point) and other.has(point) }
+
   (ours, theirs, gap) = (@direction(), other.direction(), other.start.minus(@start))
   turn = ours.cross(theirs)
   if turn.is_zero() { return none }
   (our_part, their_part) = (gap.cross(theirs).over(turn), gap.cross(ours).over(turn))
-  if not [our_part, their_part].all(part => part.is_between(Fraction(0), Fraction(1))) {
-    return none
+  if not our_part.is_between(Fraction(0), Fraction(1)) { return none }
+  if not their_part.is_between(Fraction(0), Fraction(1)) { return none }
+
+  point = @start.plus(ours.times(our_part))
+  proof {
+    (u, v) = (our_part.value(), their_part.value())
+    cramers_rule(
+      ours.x.value(),
+      ours.y.value(),
+      theirs.x.value(),
+      theirs.y.value(),
+      gap.x.value(),
+      gap.y.value(),
+      u,
+      v,
+    )
+    ends_meet(
+      @start.x.value(),
+      ours.x.value().times(u),
+      other.start.x.value(),
+      theirs.x.value().times(v),
+    )
+    ends_meet(
+      @start.y.value(),
+      ours.y.value().times(u),
+      other.start.y.value(),
+      theirs.y.value().times(v),
+    )
+    prove @has_at(point, u)
+    prove other.has_at(point, v)
   }
 
-  @start.plus(ours.times(our_part))
+  point
 }
 
 // Whether this line, if it were extended, would pass within `distance` of the point. Squares are

@@ -2,6 +2,7 @@
 import json { Json }
 import ./fraction { Fraction }
 import ./geometry { Place, Point, Segment }
+import ./ratio { Ratio, whole }
 
 pub type Name = Text
   where 1 <= it.char_count() <= 60 and not it.is_blank(), "must have 1 to 60 characters"
@@ -62,7 +63,17 @@ pub fn Rule.sources(self) -> List<Name> {
   }
 }
 
+// Each amount times the size of its unit, added up.
+pub spec fn exact_size(parts: [MapEntry<Name, Amount>], units: Map<Name, Amount>) -> Ratio {
+  last = parts.last() else return whole(0)
+  size = if units.get(last.key) is some(unit) { unit.value() } else { whole(0) }
+  exact_size(parts[..parts.size - 1], units).plus(last.value.value().times(size))
+}
+
 pub fn size_of(length: Length, units: Map<Name, Amount>) -> Fraction {
+  claim succeeds == every unit, _ in length { units.has(unit) }
+  claim if succeeds { result.value() == exact_size(length.entry_list(), units) }
+
   var total = Fraction(0)
   for unit, amount in length {
     size = units.get(unit) else fail Flaw.unknown_unit
@@ -74,6 +85,42 @@ pub fn size_of(length: Length, units: Map<Name, Amount>) -> Fraction {
 
 // Where this rule leads from `sources`, which are the places of its `sources()`.
 pub fn Rule.place(self, frame: Frame, sources: [Place]) -> Place {
+  claim if succeeds and self is :edge(Edge { side }) {
+    match side {
+      :top => result is :horizontal(y) and y.value() == whole(0)
+      :bottom => result == :horizontal(frame.corner.y)
+      :left => result is :vertical(x) and x.value() == whole(0)
+      :right => result == :vertical(frame.corner.x)
+    }
+  }
+
+  claim if succeeds and self is :offset(Offset { direction, distance, .. }) {
+    is_moved(result, sources[0], direction, exact_size(distance.entry_list(), frame.units))
+  }
+
+  claim if succeeds and self is :between(Between { part, .. }) {
+    result.is_part_way(sources[0], sources[1], part.value())
+  }
+
+  claim if succeeds and self is :mirror(_) { result.is_image(sources[0], sources[1]) }
+  claim if succeeds and self is :crossing(_) {
+    result is :point(point)
+      and sources[0].passes_through(point, frame.corner)
+      and sources[1].passes_through(point, frame.corner)
+  }
+
+  claim if succeeds and self is :join(_) {
+    result is :segment(line) and sources[0] == :point(line.start) and sources[1] == :point(line.end)
+  }
+
+  claim if succeeds and self is :horizontal(_) {
+    sources[0] is :point(point) and result == :horizontal(point.y)
+  }
+
+  claim if succeeds and self is :vertical(_) {
+    sources[0] is :point(point) and result == :vertical(point.x)
+  }
+
   match self {
     :edge(Edge { side }) => match side {
       :top => :horizontal(Fraction(0))
@@ -98,7 +145,19 @@ pub fn Rule.place(self, frame: Frame, sources: [Place]) -> Place {
   }
 }
 
+// Whether `to` is that far from `from` in that direction, and hasn't moved in any other.
+pub spec fn is_moved(to: Place, from: Place, direction: Direction, distance: Ratio) -> Bool {
+  match direction {
+    :up => to.xs() == from.xs() and from.ys() is [y] and to.ys() == [y.minus(distance)]
+    :down => to.xs() == from.xs() and from.ys() is [y] and to.ys() == [y.plus(distance)]
+    :left => to.ys() == from.ys() and from.xs() is [x] and to.xs() == [x.minus(distance)]
+    :right => to.ys() == from.ys() and from.xs() is [x] and to.xs() == [x.plus(distance)]
+  }
+}
+
 fn moved(from: Place, direction: Direction, distance: Fraction) -> Place {
+  claim if succeeds { is_moved(result, from, direction, distance.value()) }
+
   match (direction, from) {
     (:up, :horizontal(_) | :point(_)) => from.map(x => x, y => y.minus(distance))
     (:down, :horizontal(_) | :point(_)) => from.map(x => x, y => y.plus(distance))
@@ -109,6 +168,10 @@ fn moved(from: Place, direction: Direction, distance: Fraction) -> Place {
 }
 
 fn crossing(frame: Frame, first: Place, second: Place) -> Point? {
+  claim if result is some(point) {
+    first.passes_through(point, frame.corner) and second.passes_through(point, frame.corner)
+  }
+
   (try first.as_segment(frame.corner)).crossing(try second.as_segment(frame.corner))
 }
 
