@@ -2,18 +2,26 @@
 import error
 import json { Json }
 import ./fraction { Fraction }
-import ./geometry { Place, Point, Segment }
+import ./geometry { Place, Point, Segment, are_within }
+import ./ratio { Ratio, centers, fits_both, on_terms, on_tops, ratio, signs, undoes, whole }
 
 pub type Tenths = Decimal(1)
 
 // The largest festival scrolls are some 50 meters long.
 pub type Mm = Tenths where 0 <= it <= 100_000
 
-pub fn exact(mm: Mm) -> Fraction { Fraction(mm.units, 10) }
+pub spec fn millimeters(mm: Mm) -> Ratio { ratio(mm.units, 10) }
+
+pub fn exact(mm: Mm) -> Fraction {
+  claim result.value() == millimeters(mm)
+
+  Fraction(mm.units, 10)
+}
 
 // Rounds a distance on a canvas, in millimeters, to the nearest tenth.
 pub fn displayed(mm: Fraction) -> Mm {
   claim -mm.bottom() <= 2 * (result.units * mm.bottom() - 10 * mm.top()) <= mm.bottom()
+  claim millimeters(result).is_near(mm.value(), ratio(1, 20))
 
   tenths = mm.round_to_tenths() else panic("a distance on a canvas fits in an Int")
   Mm.of(Tenths.units(tenths)) else panic("a distance on a canvas is no longer than the canvas")
@@ -26,7 +34,32 @@ pub data Canvas is Json { width_mm: Mm, height_mm: Mm, margin_mm: Mm = 0 }
 // horizontal line has only y, and a vertical one only x. A joining line has x2 and y2 for its end.
 pub data Position is Json { x: Mm? = none, y: Mm? = none, x2: Mm? = none, y2: Mm? = none }
 
+// The readings of x and x2, and of y and y2, as far as they're given.
+pub spec fn Position.xs(self) -> [Ratio] { given(@x) + given(@x2) }
+pub spec fn Position.ys(self) -> [Ratio] { given(@y) + given(@y2) }
+
+spec fn given(reading: Mm?) -> [Ratio] {
+  if reading is some(mm) { [millimeters(mm)] } else { [] }
+}
+
+// Whether it has just the readings that such a place needs.
+pub spec fn Position.suits(self, place: Place) -> Bool {
+  (@x is none) == (place is :horizontal(_))
+    and (@y is none) == (place is :vertical(_))
+    and (@x2 is not none) == (place is :segment(_))
+    and (@y2 is not none) == (place is :segment(_))
+}
+
+// Whether each number is within `distance` of its counterpart.
+pub spec fn are_near(ours: [Ratio], theirs: [Ratio], distance: Ratio) -> Bool {
+  ours.size == theirs.size and every at, one in ours { one.is_near(theirs[at], distance) }
+}
+
 fn Position.of(place: Place) -> Position {
+  claim result.suits(place)
+  claim are_near(result.xs(), place.xs(), ratio(1, 20))
+  claim are_near(result.ys(), place.ys(), ratio(1, 20))
+
   match place {
     :horizontal(y) => Position { y: displayed(y) }
     :vertical(x) => Position { x: displayed(x) }
@@ -43,6 +76,11 @@ fn Position.of(place: Place) -> Position {
 // Returns the place that these readings give, or none unless they're just those that a place
 // `like` this one needs.
 fn Position.place(self, like: Place) -> Place? {
+  claim (result is not none) == @suits(like)
+  claim if result is some(place) {
+    place.is_like(like) and place.xs() == @xs() and place.ys() == @ys()
+  }
+
   match (like, @x, @y, @x2, @y2) {
     (:horizontal(_), none, some(y), none, none) => :horizontal(exact(y))
     (:vertical(_), some(x), none, none, none) => :vertical(exact(x))
@@ -68,27 +106,90 @@ pub fn readings_for(place: Place) -> List<Text> {
 // Where a construction's frame lies on a canvas. One scale serves both directions, so that the
 // figure isn't stretched.
 pub type Layout { far_corner: Point, origin: Point, pub readonly mm_per_unit: Fraction }
+  claim @mm_per_unit.is_positive() and @far_corner.x.is_positive() and @far_corner.y.is_positive()
+
+// Exactly how far from the canvas's left edge a place's points are, in millimeters, and from its
+// top.
+pub spec fn Layout.xs(self, place: Place) -> [Ratio] {
+  place.xs().map(x => x.times(@mm_per_unit.value()).plus(@origin.x.value()))
+}
+
+pub spec fn Layout.ys(self, place: Place) -> [Ratio] {
+  place.ys().map(y => y.times(@mm_per_unit.value()).plus(@origin.y.value()))
+}
+
+// Whether each reading is within `distance` millimeters of where the place lies on the canvas.
+pub spec fn Layout.is_near(self, position: Position, place: Place, distance: Ratio) -> Bool {
+  are_near(position.xs(), @xs(place), distance) and are_near(position.ys(), @ys(place), distance)
+}
 
 // Makes the frame that ends at `corner` as large as the margins allow, and centers it.
 pub fn Layout.new(canvas: Canvas, corner: Point) -> Layout {
+  require corner.x.is_positive() and corner.y.is_positive()
+
+  spec width = corner.x.value().times(result.mm_per_unit.value())
+  spec height = corner.y.value().times(result.mm_per_unit.value())
+  spec room_across = ratio(canvas.width_mm.units - 2 * canvas.margin_mm.units, 10)
+  spec room_down = ratio(canvas.height_mm.units - 2 * canvas.margin_mm.units, 10)
+  claim width.is_at_most(room_across) and height.is_at_most(room_down)
+  claim width == room_across or height == room_down
+
+  // There's as much canvas beyond the frame as before it.
+  claim millimeters(canvas.width_mm).minus(width).minus(result.origin.x.value())
+    == result.origin.x.value()
+  claim millimeters(canvas.height_mm).minus(height).minus(result.origin.y.value())
+    == result.origin.y.value()
+  claim result.far_corner.x.value() == millimeters(canvas.width_mm)
+  claim result.far_corner.y.value() == millimeters(canvas.height_mm)
+
   far_corner = point_at(canvas.width_mm, canvas.height_mm)
   room = far_corner.minus(point_at(canvas.margin_mm, canvas.margin_mm).times(Fraction(2)))
   (by_width, by_height) = (room.x.over(corner.x), room.y.over(corner.y))
+  proof {
+    less_margins(canvas.width_mm.units, canvas.margin_mm.units)
+    less_margins(canvas.height_mm.units, canvas.margin_mm.units)
+    fits_both(by_width.value(), by_height.value(), corner.x.value(), corner.y.value())
+    signs(by_width.value(), corner.x.value())
+    signs(by_height.value(), corner.y.value())
+  }
+
   mm_per_unit = if by_width.is_at_most(by_height) { by_width } else { by_height }
   origin = far_corner.minus(corner.times(mm_per_unit)).times(Fraction(1, 2))
+  proof {
+    centers(far_corner.x.value().minus(corner.x.value().times(mm_per_unit.value())))
+    centers(far_corner.y.value().minus(corner.y.value().times(mm_per_unit.value())))
+  }
+
   Layout { far_corner, origin, mm_per_unit }
+}
+
+proof fn less_margins(side: Int, margin: Int) {
+  claim ratio(side, 10).minus(ratio(margin, 10).times(whole(2))) == ratio(side - 2 * margin, 10)
+
+  on_terms(margin, 10, 2, 1)
+  on_tops(side, margin * 2, 10)
 }
 
 // The same frame at `part` of its size, with its top left corner where it was.
 pub fn Layout.shrunk(self, part: Fraction) -> Layout {
   require part.is_positive() and part.is_at_most(Fraction(1))
+  claim result.mm_per_unit.value() == @mm_per_unit.value().times(part.value())
+  claim result.origin == @origin and result.far_corner == @far_corner
 
+  proof signs(@mm_per_unit.value(), part.value())
   Layout { ..self, mm_per_unit: @mm_per_unit.times(part) }
 }
 
-pub fn Layout.distance(self, length: Fraction) -> Mm { displayed(length.times(@mm_per_unit)) }
+pub fn Layout.distance(self, length: Fraction) -> Mm {
+  claim millimeters(result).is_near(length.value().times(@mm_per_unit.value()), ratio(1, 20))
+
+  displayed(length.times(@mm_per_unit))
+}
 
 pub fn Layout.position(self, place: Place) -> Position {
+  // The exact place is rounded once, to the nearest tenth.
+  claim result.suits(place) and @is_near(result, place, ratio(1, 20))
+
   Position.of(
     place.map(
       x => x.times(@mm_per_unit).plus(@origin.x),
@@ -104,16 +205,33 @@ fn bad_position(take reason: error.Sentence, code: error.Sentence) -> error.Erro
 // Takes a measured position back to the construction's units, with nothing rounded. Fails with a
 // 400 if such a place can't have been measured there.
 pub fn Layout.place(self, position: Position, like: Place) -> Place {
+  claim succeeds
+    == (position.suits(like)
+      and are_within(position.xs(), @far_corner.x.value())
+      and are_within(position.ys(), @far_corner.y.value()))
+  claim if succeeds {
+    result.is_like(like) and @xs(result) == position.xs() and @ys(result) == position.ys()
+  }
+
   on_canvas = position.place(like)
     else fail bad_position("must have just the readings that this step needs", "wrong_readings")
   if not on_canvas.is_inside(@far_corner) {
     fail bad_position("must be on the canvas", "off_canvas")
   }
 
-  on_canvas.map(
-    x => x.minus(@origin.x).over(@mm_per_unit),
-    y => y.minus(@origin.y).over(@mm_per_unit),
-  )
+  on_canvas.map(x => @unscaled(x, @origin.x), y => @unscaled(y, @origin.y))
 }
 
-pub fn Layout.in_units(self, distance: Mm) -> Fraction { exact(distance).over(@mm_per_unit) }
+fn Layout.unscaled(self, mm: Fraction, origin: Fraction) -> Fraction {
+  claim result.value().times(@mm_per_unit.value()).plus(origin.value()) == mm.value() by {
+    undoes(mm.value(), origin.value())
+  }
+
+  mm.minus(origin).over(@mm_per_unit)
+}
+
+pub fn Layout.in_units(self, distance: Mm) -> Fraction {
+  claim result.value().times(@mm_per_unit.value()) == millimeters(distance)
+
+  exact(distance).over(@mm_per_unit)
+}

@@ -1,6 +1,6 @@
 // Lines and points at exact positions. As on a canvas, x runs to the right and y runs down.
 import ./fraction { Fraction }
-import ./ratio { Ratio, cramers_rule, ends_meet, sums, undoes, whole }
+import ./ratio { Ratio, cramers_rule, ends_meet, scales, sums, undoes, whole, zero_and_one }
 
 pub data Point { x: Fraction, y: Fraction }
 
@@ -48,10 +48,31 @@ pub fn Place.map(self, new_x: fn(Fraction) -> Fraction, new_y: fn(Fraction) -> F
   }
 }
 
+pub spec fn are_within(numbers: [Ratio], limit: Ratio) -> Bool {
+  every number in numbers { whole(0).is_at_most(number) and number.is_at_most(limit) }
+}
+
 // Whether this lies between the origin and `corner`, edges included.
 pub fn Place.is_inside(self, corner: Point) -> Bool {
-  shares = @map(x => x.over(corner.x), y => y.over(corner.y)).coordinates()
+  claim if corner.x.is_positive() and corner.y.is_positive() {
+    result == (are_within(@xs(), corner.x.value()) and are_within(@ys(), corner.y.value()))
+  }
+
+  shares = @map(x => share_of(x, corner.x), y => share_of(y, corner.y)).coordinates()
   shares.all(share => share.is_between(Fraction(0), Fraction(1)))
+}
+
+fn share_of(number: Fraction, limit: Fraction) -> Fraction {
+  claim if limit.is_positive() {
+    whole(0).is_at_most(result.value()) == whole(0).is_at_most(number.value())
+      and result.value().is_at_most(whole(1)) == number.value().is_at_most(limit.value())
+  } by {
+    scales(whole(0), result.value(), limit.value())
+    scales(result.value(), whole(1), limit.value())
+    zero_and_one(limit.value())
+  }
+
+  number.over(limit)
 }
 
 // The exact x of each of its points or upright lines, and the same for y.

@@ -115,7 +115,7 @@ proof fn rescaled(x: Ratio, factor: Int) {
   equal_terms(x.top, x.bottom, x.top * factor, x.bottom * factor)
 }
 
-proof fn on_tops(a: Int, b: Int, bottom: Int) {
+pub proof fn on_tops(a: Int, b: Int, bottom: Int) {
   require bottom > 0
 
   claim ratio(a, bottom).plus(ratio(b, bottom)) == ratio(a + b, bottom)
@@ -294,4 +294,47 @@ proof fn multiplied_out(k: Ratio, u: Ratio, turn: Ratio, a: Ratio, b: Ratio, c: 
 
   reorders(k, u, turn)
   products(a.times(b), c.times(d), k)
+}
+
+pub proof fn zero_and_one(a: Ratio) {
+  claim whole(0).times(a) == whole(0) and whole(1).times(a) == a
+
+  own_terms(a)
+  on_terms(0, 1, a.top, a.bottom)
+  on_terms(1, 1, a.top, a.bottom)
+  equal_terms(0, a.bottom, 0, 1)
+}
+
+pub proof fn signs(a: Ratio, factor: Ratio) {
+  claim if factor.is_positive() { a.times(factor).is_positive() == a.is_positive() }
+
+  unfold a.times(factor)
+}
+
+// Half of a number leaves the other half.
+pub proof fn centers(a: Ratio) {
+  claim a.minus(a.times(ratio(1, 2))) == a.times(ratio(1, 2))
+
+  own_terms(a)
+  rescaled(a, 2)
+  on_terms(a.top, a.bottom, 1, 2)
+  on_tops(a.top * 2, a.top, a.bottom * 2)
+}
+
+// Of two scales, the smaller makes neither side any longer.
+pub proof fn fits_both(a: Ratio, b: Ratio, width: Ratio, height: Ratio) {
+  require width.is_positive(), height.is_positive()
+
+  spec least = if a.is_at_most(b) { a } else { b }
+  claim width.times(least).is_at_most(a.times(width))
+  claim height.times(least).is_at_most(b.times(height))
+  claim width.times(least) == least.times(width) and height.times(least) == least.times(height)
+
+  commutes(width, least)
+  commutes(height, least)
+  scales(least, a, width)
+  scales(least, b, height)
+  unfold a.is_at_most(b)
+  unfold least.is_at_most(a)
+  unfold least.is_at_most(b)
 }
