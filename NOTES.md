@@ -45,6 +45,9 @@
   takes measurements on trust.
 - A line that's where it belongs is no mistake, even if its source is misplaced, but it's redrawn with
   that source. A line that adds its own slip to an inherited error is a fresh mistake.
+- A crossing is no mistake if each reading is within tolerance of where its lines meet as they were
+  measured. Nor is it if it's within tolerance of each line, at right angles, as that line was
+  measured or as it belongs.
 - A step that's given by its true place is judged like any other, and is rubbed out with its
   sources. On a grid that an earlier release saved, a step is only given that way from its next drift.
 - A line that the teacher sends back isn't a mistake.

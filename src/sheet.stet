@@ -29,12 +29,17 @@ pub fn Sheet.is_in_place(self, step: Size, measured: Place) -> Bool {
 // on the canvas, so a line that was built faithfully from a misplaced one has no error of its own.
 pub fn Sheet.has_own_error(self, step: Size, measured: Place, sources: [Place]) -> Bool {
   claim if @is_in_place(step, measured) { not result }
-  claim if not @is_crossing(step) and @is_close(measured, @built_from(step, sources)) { not result }
+  claim if @built_from(step, sources) is some(built) and @is_close(measured, built) { not result }
 
   if @is_in_place(step, measured) { return false }
-  if @is_crossing(step) { return @misses_a_line(step, measured, sources) }
+  if @is_crossing(step) {
+    return @misses_a_line(step, measured, sources)
+      and not (@built_from(step, sources) is some(meeting) and @is_close(measured, meeting))
+  }
 
-  (truth, faithful) = (@true_place(step).coordinates(), @built_from(step, sources).coordinates())
+  built = @built_from(step, sources)
+    else panic("only a crossing depends on where its sources are, and not just on their kinds")
+  (truth, faithful) = (@true_place(step).coordinates(), built.coordinates())
   tolerance = @tolerance()
   any at, reading in measured.coordinates() {
     not reading.is_near(truth[at], tolerance) and not reading.is_near(faithful[at], tolerance)
@@ -50,14 +55,13 @@ fn Sheet.is_crossing(self, step: Size) -> Bool {
   @construction.draft.steps[step].rule is :crossing(_)
 }
 
-fn Sheet.built_from(self, step: Size, sources: [Place]) -> Place {
-  @construction.draft.steps[step].rule.place(@construction.frame, sources) catch _ {
-    panic("only a crossing depends on where its sources are, and not just on their kinds")
-  }
+// Where the step's rule leads from these places. It's none for a crossing of lines that don't meet.
+fn Sheet.built_from(self, step: Size, sources: [Place]) -> Place? {
+  @construction.draft.steps[step].rule.place(@construction.frame, sources) catch _ { return none }
 }
 
-// A crossing is judged by how far it is from each line. Working out where the measured lines meet
-// would blame the apprentice for the ruler's rounding, which a shallow angle magnifies.
+// A crossing is also judged by how far it is from each line. Going only by where the measured lines
+// meet would blame the apprentice for the ruler's rounding, which a shallow angle magnifies.
 fn Sheet.misses_a_line(self, step: Size, measured: Place, lines: [Place]) -> Bool {
   :point(point) = measured else panic("a crossing is a point")
   for at, source in @construction.targets[step].sources {

@@ -58,6 +58,16 @@ test "a crossing has to be on both lines" {
   expect judge("temple", each(point(85, 113), point(88, 110)), lines) == :own_error
 }
 
+test "work on a slanting crossing that's within tolerance isn't blamed for an inherited error" {
+  // Each reading is 0.9 mm past where the lines meet, which is 1.2 mm from the slanting one.
+  jaw = Position { x: 200, y: 105, x2: 140, y2: 230 }
+  expect judge("eye corner", point(180.9, 147.5), [jaw, level(146.7)]) == :in_place
+
+  // With the brow 10 mm low, they meet at about (175.2, 156.7).
+  expect judge("eye corner", point(176.1, 157.6), [jaw, level(156.7)]) == :explained
+  expect judge("eye corner", point(176.3, 157.6), [jaw, level(156.7)]) == :own_error
+}
+
 test "a shallow crossing isn't blamed for the ruler's rounding, or for lines that don't meet" {
   // This jaw is nearly level, so a tenth of a millimeter moves the crossing by 30 mm.
   jaw = Position { x: 200, y: 146.6, x2: 140, y2: each(146.6, 146.8) }
