@@ -3,7 +3,9 @@ import error
 import json { Json }
 import ./fraction { Fraction }
 import ./geometry { Place, Point, Segment, are_within }
-import ./ratio { Ratio, centers, fits_both, on_terms, on_tops, ratio, signs, undoes, whole }
+import ./ratio {
+  Ratio, centers, fits_both, on_terms, on_tops, ratio, scales_distance, signs, undoes, whole,
+}
 
 pub type Tenths = Decimal(1)
 
@@ -234,4 +236,24 @@ pub fn Layout.in_units(self, distance: Mm) -> Fraction {
   claim result.value().times(@mm_per_unit.value()) == millimeters(distance)
 
   exact(distance).over(@mm_per_unit)
+}
+
+// Comparing two places in the construction's units is comparing them on the canvas.
+pub proof fn compares_alike(layout: Layout, a: Place, b: Place, distance: Ratio) {
+  require a.is_like(b)
+
+  spec scale = layout.mm_per_unit.value()
+  claim every at, x in a.xs() {
+    x.is_near(b.xs()[at], distance)
+      == layout.xs(a)[at].is_near(layout.xs(b)[at], distance.times(scale))
+  } by {
+    scales_distance(x, b.xs()[at], distance, scale, layout.origin.x.value())
+  }
+
+  claim every at, y in a.ys() {
+    y.is_near(b.ys()[at], distance)
+      == layout.ys(a)[at].is_near(layout.ys(b)[at], distance.times(scale))
+  } by {
+    scales_distance(y, b.ys()[at], distance, scale, layout.origin.y.value())
+  }
 }

@@ -42,6 +42,17 @@ pub fn findings(sheet: Sheet, board: Board, faulty: Size) -> List<Finding> {
 fn verdict(sheet: Sheet, board: Board, step: Size, faulty: Size) -> Verdict {
   claim (result is :fresh)
     == (board.marks[step] is :misplaced(_) and has_own_error(sheet, board, step))
+
+  // An inherited error is never a mistake, and a line's own slip always is.
+  spec truth = sheet.construction.targets[step].place
+  claim if board.marks[step] is :misplaced(position)
+      and sheet.built_from(step, measured_sources(sheet, board, step)) is some(built) {
+    (if sheet.is_within_tolerance(position, built) { result is not :fresh })
+      and (if not sheet.is_crossing(step) and built.is_like(truth) {
+        (result is :fresh) == sheet.misses_both(position.xs(), position.ys(), truth, built)
+      })
+  }
+
   claim (result is :in_place) == (board.marks[step] is :in_place(_))
   claim (result is :unmeasured) == (board.marks[step].position() is none)
 
@@ -57,8 +68,23 @@ fn verdict(sheet: Sheet, board: Board, step: Size, faulty: Size) -> Verdict {
 }
 
 fn has_own_error(sheet: Sheet, board: Board, step: Size) -> Bool {
-  sources = board.links[step].sources.map(source => measured_place(sheet, board, source))
-  sheet.has_own_error(step, measured_place(sheet, board, step), sources)
+  sheet.has_own_error(
+    step,
+    measured_place(sheet, board, step),
+    measured_sources(sheet, board, step),
+  )
+}
+
+// Where the steps that this one was built from really are, going by their readings.
+fn measured_sources(sheet: Sheet, board: Board, step: Size) -> List<Place> {
+  claim result.size == board.links[step].sources.size
+  claim every at, place in result {
+    board.marks[board.links[step].sources[at]].position() is some(position)
+      and sheet.layout.xs(place) == position.xs()
+      and sheet.layout.ys(place) == position.ys()
+  }
+
+  board.links[step].sources.map(source => measured_place(sheet, board, source))
 }
 
 fn measured_place(sheet: Sheet, board: Board, step: Size) -> Place {

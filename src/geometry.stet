@@ -252,9 +252,23 @@ pub fn Segment.crossing(self, other: Segment) -> Point? {
   point
 }
 
+// Twice the area of a triangle is its base times its height, which here is the point's distance.
+pub spec fn Segment.is_within(self, distance: Ratio, point: Point) -> Bool {
+  (across, down) = (@end.x.value().minus(@start.x.value()), @end.y.value().minus(@start.y.value()))
+  (x, y) = (point.x.value().minus(@start.x.value()), point.y.value().minus(@start.y.value()))
+  if @start == @end {
+    return x.squared().plus(y.squared()).is_at_most(distance.squared())
+  }
+
+  area = across.times(y).minus(down.times(x))
+  area.squared().is_at_most(distance.squared().times(across.squared().plus(down.squared())))
+}
+
 // Whether this line, if it were extended, would pass within `distance` of the point. Squares are
 // compared, since a length is seldom a fraction.
 pub fn Segment.passes_near(self, point: Point, distance: Fraction) -> Bool {
+  claim result == @is_within(distance.value(), point)
+
   (direction, gap, limit) = (@direction(), point.minus(@start), distance.times(distance))
   if @start == @end { return gap.length_squared().is_at_most(limit) }
   area = direction.cross(gap)

@@ -65,9 +65,10 @@ pub fn Grid.measure(edit self, sheet: Sheet, step: Size, position: Position, now
       and sheet.measured_place(step, position) succeeds
       and (old @board.marks)[step].is_on_canvas())
 
-  // Only this step's mark changes. It keeps the readings, and says how they were judged.
+  // Only this step's mark changes. It keeps the readings, and is in place just when each of them
+  // is within tolerance of the exact place.
   claim if succeeds {
-    is_in_place = sheet.is_in_place(step, sheet.measured_place(step, position))
+    is_in_place = sheet.is_within_tolerance(position, sheet.construction.targets[step].place)
     mark: Mark = if is_in_place { :in_place(position) } else { :misplaced(position) }
     @board.marks == (old @board.marks).with_item_at(step, mark)
   }

@@ -33,6 +33,8 @@ pub spec fn Ratio.times(self, other: Ratio) -> Ratio {
   ratio(@top * other.top, @bottom * other.bottom)
 }
 
+pub spec fn Ratio.squared(self) -> Ratio { @times(self) }
+
 pub spec fn Ratio.is_at_most(self, other: Ratio) -> Bool {
   opaque
   @top * other.bottom <= other.top * @bottom

@@ -338,3 +338,17 @@ pub proof fn fits_both(a: Ratio, b: Ratio, width: Ratio, height: Ratio) {
   unfold least.is_at_most(a)
   unfold least.is_at_most(b)
 }
+
+// Scaling two numbers and moving them alike scales the distance between them.
+pub proof fn scales_distance(a: Ratio, b: Ratio, distance: Ratio, scale: Ratio, shift: Ratio) {
+  require scale.is_positive()
+  claim a.times(scale).plus(shift).is_near(b.times(scale).plus(shift), distance.times(scale))
+    == a.is_near(b, distance)
+
+  sums(a.times(scale), b.times(scale), shift)
+  sums(b.times(scale), a.times(scale), shift)
+  products(a, b, scale)
+  products(b, a, scale)
+  scales(a.minus(b), distance, scale)
+  scales(b.minus(a), distance, scale)
+}

@@ -1,35 +1,78 @@
 // A construction laid out on one canvas, and how a measured line is judged there.
-import ./canvas { Canvas, Layout, Position }
+import ./canvas { Canvas, Layout, Position, are_near, compares_alike, millimeters }
 import ./construction { Construction }
 import ./fraction { Fraction }
-import ./geometry { Place }
+import ./geometry { Place, Point }
+import ./ratio { Ratio, ratio }
 
 pub data Sheet { construction: read Construction, layout: Layout }
 
 pub fn Sheet.on(construction: Construction, canvas: Canvas) -> Sheet {
+  claim identical(result.construction, construction)
+  claim result.layout == Layout(canvas, construction.frame.corner)
+
   Sheet { construction, layout: Layout(canvas, construction.frame.corner) }
 }
 
 pub fn Sheet.name(self, step: Size) -> Str { @construction.draft.steps[step].name }
 
 // Where the step belongs, for display. Nothing is judged against this, since it's rounded.
-pub fn Sheet.should_be(self, step: Size) -> Position { @layout.position(@true_place(step)) }
+pub fn Sheet.should_be(self, step: Size) -> Position {
+  spec place = @construction.targets[step].place
+  claim result.suits(place) and @layout.is_near(result, place, ratio(1, 20))
+
+  @layout.position(@true_place(step))
+}
+
+spec fn Sheet.tolerance_mm(self) -> Ratio { millimeters(@construction.draft.tolerance_mm) }
+
+// Whether each reading is within the teacher's tolerance of where the place lies on the canvas.
+pub spec fn Sheet.is_within_tolerance(self, position: Position, place: Place) -> Bool {
+  @layout.is_near(position, place, @tolerance_mm())
+}
 
 // Fails with a 400 if the step can't have been measured there.
 pub fn Sheet.measured_place(self, step: Size, position: Position) -> Place {
+  spec truth = @construction.targets[step].place
+  claim if succeeds {
+    result.is_like(truth)
+      and @layout.xs(result) == position.xs()
+      and @layout.ys(result) == position.ys()
+  }
+
   @layout.place(position, like: @true_place(step))
 }
 
 // Whether each reading is within tolerance of the teacher's proportions.
 pub fn Sheet.is_in_place(self, step: Size, measured: Place) -> Bool {
+  spec truth = @construction.targets[step].place
+  claim if measured.is_like(truth) { result == @are_close(measured, truth) }
+
   @is_close(measured, @true_place(step))
 }
 
 // Whether the step has an error that its sources don't explain. `sources` is where they really are
 // on the canvas, so a line that was built faithfully from a misplaced one has no error of its own.
 pub fn Sheet.has_own_error(self, step: Size, measured: Place, sources: [Place]) -> Bool {
+  spec truth = @construction.targets[step].place
   claim if @is_in_place(step, measured) { not result }
-  claim if @built_from(step, sources) is some(built) and @is_close(measured, built) { not result }
+  claim if @built_from(step, sources) is some(built) and @are_close(measured, built) { not result }
+
+  // Any reading that's explained neither by where the step belongs nor by its sources is a slip.
+  claim if not @is_crossing(step)
+      and measured.is_like(truth)
+      and @built_from(step, sources) is some(built)
+      and measured.is_like(built) {
+    result == @misses_both(@layout.xs(measured), @layout.ys(measured), truth, built)
+  }
+
+  // A crossing has a slip if it's explained neither by those two places nor by being on its lines.
+  claim if @is_crossing(step) and measured is :point(point) and truth is :point(_) {
+    result
+      == (not @are_close(measured, truth)
+        and not (@built_from(step, sources) is some(built) and @are_close(measured, built))
+        and @is_off_a_line(step, point, sources))
+  }
 
   if @is_in_place(step, measured) { return false }
   if @is_crossing(step) {
@@ -39,41 +82,99 @@ pub fn Sheet.has_own_error(self, step: Size, measured: Place, sources: [Place]) 
 
   built = @built_from(step, sources)
     else panic("only a crossing depends on where its sources are, and not just on their kinds")
-  (truth, faithful) = (@true_place(step).coordinates(), built.coordinates())
-  tolerance = @tolerance()
+  @has_stray_reading(measured, @true_place(step), built)
+}
+
+fn Sheet.has_stray_reading(self, measured: Place, truth: Place, built: Place) -> Bool {
+  claim if @are_close(measured, built) { not result }
+  claim if measured.is_like(truth) and measured.is_like(built) {
+    result == @misses_both(@layout.xs(measured), @layout.ys(measured), truth, built)
+  }
+
+  (right, faithful, tolerance) = (truth.coordinates(), built.coordinates(), @tolerance())
+  proof if measured.is_like(truth) { compares_alike(@layout, measured, truth, tolerance.value()) }
+  proof if measured.is_like(built) { compares_alike(@layout, measured, built, tolerance.value()) }
   any at, reading in measured.coordinates() {
-    not reading.is_near(truth[at], tolerance) and not reading.is_near(faithful[at], tolerance)
+    not reading.is_near(right[at], tolerance) and not reading.is_near(faithful[at], tolerance)
   }
 }
 
+// Whether some reading is out of tolerance of both places.
+pub spec fn Sheet.misses_both(self, xs: [Ratio], ys: [Ratio], one: Place, other: Place) -> Bool {
+  any_misses(xs, @layout.xs(one), @layout.xs(other), @tolerance_mm())
+    or any_misses(ys, @layout.ys(one), @layout.ys(other), @tolerance_mm())
+}
+
+spec fn any_misses(readings: [Ratio], one: [Ratio], other: [Ratio], distance: Ratio) -> Bool {
+  one.size == readings.size and other.size == readings.size and any at, reading in readings {
+    not reading.is_near(one[at], distance) and not reading.is_near(other[at], distance)
+  }
+}
+
+pub spec fn Sheet.are_close(self, one: Place, other: Place) -> Bool {
+  are_near(@layout.xs(one), @layout.xs(other), @tolerance_mm())
+    and are_near(@layout.ys(one), @layout.ys(other), @tolerance_mm())
+}
+
 fn Sheet.is_close(self, measured: Place, expected: Place) -> Bool {
+  claim if measured.is_like(expected) { result == @are_close(measured, expected) }
+
   (coordinates, tolerance) = (expected.coordinates(), @tolerance())
+  proof if measured.is_like(expected) {
+    compares_alike(@layout, measured, expected, tolerance.value())
+  }
+
   every at, reading in measured.coordinates() { reading.is_near(coordinates[at], tolerance) }
 }
 
-fn Sheet.is_crossing(self, step: Size) -> Bool {
+pub fn Sheet.is_crossing(self, step: Size) -> Bool {
   @construction.draft.steps[step].rule is :crossing(_)
 }
 
 // Where the step's rule leads from these places. It's none for a crossing of lines that don't meet.
-fn Sheet.built_from(self, step: Size, sources: [Place]) -> Place? {
+pub fn Sheet.built_from(self, step: Size, sources: [Place]) -> Place? {
+  claim if @construction.draft.steps[step].rule.place(@construction.frame, sources) returns place {
+    result == place
+  } else {
+    result is none
+  }
+
   @construction.draft.steps[step].rule.place(@construction.frame, sources) catch _ { return none }
 }
 
 // A crossing is also judged by how far it is from each line. Going only by where the measured lines
 // meet would blame the apprentice for the ruler's rounding, which a shallow angle magnifies.
 fn Sheet.misses_a_line(self, step: Size, measured: Place, lines: [Place]) -> Bool {
+  claim if measured is :point(marked) { result == @is_off_a_line(step, marked, lines) }
+
   :point(point) = measured else panic("a crossing is a point")
-  for at, source in @construction.targets[step].sources {
-    is_on_it = [lines[at], @true_place(source)].any(place => {
-      line = place.as_segment(@construction.frame.corner) else panic("a crossing is of lines")
-      line.passes_near(point, @tolerance())
-    })
-
-    if not is_on_it { return true }
+  any at, source in @construction.targets[step].sources {
+    not @is_on(lines[at], point) and not @is_on(@true_place(source), point)
   }
+}
 
-  false
+// Whether the point is out of tolerance of one of its lines, both as that is in `lines` and as it
+// belongs.
+spec fn Sheet.is_off_a_line(self, step: Size, point: Point, lines: [Place]) -> Bool {
+  targets = @construction.targets
+  step < targets.size and any at, source in targets[step].sources {
+    at < lines.size
+      and not @passes_near(lines[at], point)
+      and not @passes_near(targets[source].place, point)
+  }
+}
+
+spec fn Sheet.passes_near(self, line: Place, point: Point) -> Bool {
+  opaque
+  line.as_segment(@construction.frame.corner) is some(ruled)
+    and ruled.is_within(@tolerance().value(), point)
+}
+
+fn Sheet.is_on(self, line: Place, point: Point) -> Bool {
+  claim result == @passes_near(line, point)
+
+  ruled = line.as_segment(@construction.frame.corner) else panic("a crossing is of lines")
+  ruled.passes_near(point, @tolerance())
 }
 
 fn Sheet.true_place(self, step: Size) -> read Place { @construction.targets[step].place }
