@@ -47,8 +47,23 @@ fn random_construction(edit rng: Rng, tolerance_mm: Mm) -> Construction {
   made
 }
 
-// Where each step that's been drawn really is, in millimeters.
-type Painter { grid: Grid, drawn: Map<Text, Place> = Map() }
+fn random_canvas(edit rng: Rng) -> Canvas {
+  Canvas {
+    width_mm: Mm(Tenths.units(rng.between(1_000, 9_000))),
+    height_mm: Mm(Tenths.units(rng.between(1_000, 9_000))),
+    margin_mm: if rng.chance(0.3) { 0 } else { 20 },
+  }
+}
+
+// Places are in millimeters, by the name of their step.
+type Painter {
+  grid: Grid,
+  drawn: Map<Text, Place> = Map(),     // where each line on the canvas really is
+  aims: Map<Text, Place> = Map(),      // where it would be, but for a slip of the hand
+  readings: Map<Text, Place> = Map(),  // what the ruler said, if it's been measured
+  by_rule: Set<Text> = Set(),          // the lines that were built from their sources
+  drifted: Set<Text> = Set(),
+}
 
 // The whole canvas, with the millimeter as its unit.
 fn Painter.frame(self) -> Frame {
@@ -98,6 +113,13 @@ fn Painter.follow(self, instruction: Str, rule: Rule) -> Place? {
   if place.is_inside(@frame().corner) { place } else { none }
 }
 
+fn Painter.take_readings(edit self, sheet: Sheet, step: Str) {
+  place = @drawn.get(step) else panic("it's erased")
+  position = @ruler().position(place)
+  @readings[step] = @ruler().place(position, like: place)
+  @grid.measure(sheet, sheet.construction.step_named(step), position, Moment.epoch())
+}
+
 // Does the next task, and returns it. What's drawn is moved by `slip`, if the canvas has room.
 fn Painter.do_task(edit self, sheet: Sheet, slip: Point) -> Task {
   next = task(sheet, @grid)
@@ -106,19 +128,24 @@ fn Painter.do_task(edit self, sheet: Sheet, slip: Point) -> Task {
       at = sheet.construction.step_named(step)
 
       // Nothing is promised of an instruction that can't be followed, so that step is put in place.
-      aim = @follow(instruction, sheet.construction.draft.steps[at].rule)
+      led_to = @follow(instruction, sheet.construction.draft.steps[at].rule)
+      if led_to is not none and not @drifted.has(step) { @by_rule.add(step) }
+      aim = led_to
         else @ruler().place(sheet.should_be(at), like: sheet.construction.targets[at].place)
+      @aims[step] = aim
       slipped = aim.map(x => x.plus(slip.x), y => y.plus(slip.y))
       @drawn[step] = if slipped.is_inside(@frame().corner) { slipped } else { aim }
       @grid.draw(at)
     }
-    :measure(Measure { step, .. }) => {
-      position = @ruler().position(@drawn.get(step) else panic("it's erased"))
-      @grid.measure(sheet, sheet.construction.step_named(step), position, Moment.epoch())
-    }
+    :measure(Measure { step, .. }) => @take_readings(sheet, step)
     :redraw(Faulty { step, erase }) => {
       _ = @grid.redraw(sheet, sheet.construction.step_named(step), Moment.epoch())
-      for line in erase { _ = @drawn.swap_remove(line.step) }
+      for line in erase {
+        _ = @drawn.swap_remove(line.step)
+        _ = @readings.swap_remove(line.step)
+        _ = @by_rule.swap_remove(line.step)
+        if line.verdict is :drifted { @drifted.add(line.step) }
+      }
     }
     :wait_for_teacher | :begin_figure => {}
   }
@@ -154,13 +181,7 @@ test "whatever has been drawn, following each instruction exactly takes a grid t
   set_time_limit(120s)
   var rng = random.new(seed)
   tolerance_mm: Mm = [Mm(0.2), 0.5, 1, 3][rng.below(4)]
-  made = random_construction(edit rng, tolerance_mm)
-  on = Canvas {
-    width_mm: Mm(Tenths.units(rng.between(1_000, 9_000))),
-    height_mm: Mm(Tenths.units(rng.between(1_000, 9_000))),
-    margin_mm: if rng.chance(0.3) { 0 } else { 20 },
-  }
-
+  (made, on) = (random_construction(edit rng, tolerance_mm), random_canvas(edit rng))
   sheet = Sheet.on(made, on)
   var painter = Painter { grid: Grid("made up", made, on) }
   for _ in 0..rng.below(200) {
@@ -171,4 +192,134 @@ test "whatever has been drawn, following each instruction exactly takes a grid t
   painter.finish_exactly(sheet)
   _ = painter.grid.send_back(sheet, rng.below(made.targets.size), "", Moment.epoch())
   painter.finish_exactly(sheet)
+}
+
+// The rest judges the tasks by what the painter knows: the names in each rule, where each line was
+// really drawn, and how far their hand slipped. It doesn't ask a Sheet or a Board.
+
+// Where the step belongs, worked out from the middle of the canvas.
+fn Painter.truth(self, made: Construction, step: Str) -> Place {
+  (outer, inner) = (@frame().corner, made.frame.corner)
+  margins = canvas.exact(@grid.canvas.margin_mm).times(Fraction(2))
+  (wide, tall) = (outer.x.minus(margins).over(inner.x), outer.y.minus(margins).over(inner.y))
+  (scale, half) = (if wide.is_at_most(tall) { wide } else { tall }, Fraction(1, 2))
+  made.targets[made.step_named(step)].place.map(
+    x => outer.x.times(half).plus(x.minus(inner.x.times(half)).times(scale)),
+    y => outer.y.times(half).plus(y.minus(inner.y.times(half)).times(scale)),
+  )
+}
+
+// For each coordinate, whether the two are more than `mm` apart.
+fn gaps_over(mm: Fraction, one: Place, other: Place) -> List<Bool> {
+  (ours, theirs) = (one.coordinates(), other.coordinates())
+  List.filled_by(ours.size, at => not ours[at].is_near(theirs[at], mm))
+}
+
+// Which of a measured step's readings are out of tolerance.
+fn Painter.misses(self, made: Construction, step: Str) -> List<Bool> {
+  reading = @readings.get(step) else panic("it hasn't been measured")
+  gaps_over(canvas.exact(made.draft.tolerance_mm), reading, @truth(made, step))
+}
+
+fn Painter.is_misplaced(self, made: Construction, step: Str) -> Bool {
+  @readings.has(step) and @misses(made, step).has(true)
+}
+
+// The step, and each line on the canvas that was built from it.
+fn Painter.branch(self, made: Construction, root: Str) -> List<Text> {
+  var names = List<Text>()
+  for step in made.draft.steps {
+    is_in_branch = step.name == root or step.rule.sources().any(source => names.has(source))
+    if is_in_branch and @drawn.has(step.name) { names.push(step.name) }
+  }
+
+  names
+}
+
+fn Painter.check_instruction(self, made: Construction, told: Draw) {
+  rule = made.draft.steps[made.step_named(told.step)].rule
+  if @drifted.has(told.step) or rule is :edge(_) {
+    led_to = @follow(told.instruction, rule) else panic("a true place can always be drawn")
+    expect not told.instruction.contains("'")
+    expect not gaps_over(Fraction(1, 20), led_to, @truth(made, told.step)).has(true)
+  } else {
+    expect rule.sources().all(name => told.instruction.contains("'{name}'"))
+  }
+}
+
+fn Painter.check_redraw(self, made: Construction, told: Faulty) {
+  expect told.erase.map(line => line.step) == @branch(made, told.step)
+  expect @is_misplaced(made, told.step)
+  for step in made.draft.steps[..made.step_named(told.step)] {
+    expect not @is_misplaced(made, step.name)
+    expect @readings.has(step.name) or not @branch(made, step.name).has(told.step)
+  }
+
+  for line in told.erase {
+    expect (line.verdict is :unmeasured) == not @readings.has(line.step)
+    expect (line.verdict is :fresh | :inherited | :drifted) == @is_misplaced(made, line.step)
+    if @is_misplaced(made, line.step) { @check_blame(made, line) }
+  }
+}
+
+// Reading the ruler can move a line by up to 0.2 mm from where its sources seem to lead, so a slip
+// that's that close to the tolerance may go either way.
+fn Painter.check_blame(self, made: Construction, line: Erased) {
+  (tolerance, rounding) = (canvas.exact(made.draft.tolerance_mm), Fraction(1, 5))
+  aim = @aims.get(line.step) else panic("it was never drawn")
+  place = @drawn.get(line.step) else panic("it's erased")
+  is_crossing = made.draft.steps[made.step_named(line.step)].rule is :crossing(_)
+
+  // A shallow angle magnifies that rounding, but not a crossing's distance from its lines, which is
+  // under 10/7 of its larger slip.
+  small = tolerance.minus(rounding).times(Fraction(if is_crossing { 7 } else { 10 }, 10))
+  if not gaps_over(small, place, aim).has(true) { expect line.verdict is not :fresh }
+
+  (slipped, missed) = (gaps_over(tolerance.plus(rounding), place, aim), @misses(made, line.step))
+  if @by_rule.has(line.step)
+      and not is_crossing
+      and any at, is_out in missed { is_out and slipped[at] } {
+    expect line.verdict is :fresh
+  }
+}
+
+// Mostly none or a small one, and now and then one that's about the tolerance or far beyond it.
+fn random_slip(edit rng: Rng, tolerance_mm: Mm) -> Fraction {
+  most = [0, 0, 0, 0, 0, 0, 30, 30, 60, 100, 150, 2_000][rng.below(12)]
+  canvas.exact(tolerance_mm).times(Fraction(rng.between(-most, most), 100))
+}
+
+test "on any construction, an error is traced to its first line, and only slips are mistakes" (
+  seed: u64,
+) {
+  set_time_limit(120s)
+  var rng = random.new(seed)
+  tolerance_mm: Mm = [Mm(0.2), 0.5, 1, 3][rng.below(4)]
+  (made, on) = (random_construction(edit rng, tolerance_mm), random_canvas(edit rng))
+  sheet = Sheet.on(made, on)
+  var painter = Painter { grid: Grid("made up", made, on) }
+  for _ in 0..300 {
+    match task(sheet, painter.grid) {
+      :draw(told) => painter.check_instruction(made, told)
+      :redraw(_) => {
+        // Measuring lines that weren't asked for gives more of them a verdict.
+        for step in painter.drawn.keys() {
+          if rng.chance(0.5) { painter.take_readings(sheet, step) }
+        }
+
+        if task(sheet, painter.grid) is :redraw(told) { painter.check_redraw(made, told) }
+      }
+      :measure(_) => {}
+      :wait_for_teacher | :begin_figure => {
+        expect made.draft.steps.all(step => not painter.misses(made, step.name).has(true))
+        break
+      }
+    }
+
+    slip = Point { x: random_slip(edit rng, tolerance_mm), y: random_slip(edit rng, tolerance_mm) }
+    if painter.do_task(sheet, slip) is :redraw(_) {
+      shown = detail("made up", sheet, painter.grid, none).lines.map(line => line.step)
+      expect shown.sorted() == painter.drawn.keys().sorted()
+    }
+  }
 }
