@@ -85,6 +85,9 @@ pub fn Board.task(self) -> Task {
 
   claim if result is :check(step) | :trace(step) { step < @marks.size and @marks[step] is :drawn }
 
+  // Tracing only asks about lines that a misplaced one was built from.
+  claim if result is :trace(step) { @is_under_error(step) }
+
   // The line to redraw is misplaced, and all that it was built from has been measured in place.
   claim if result is :redraw(step) {
     step < @marks.size and @marks[step] is :misplaced(_) and every base in 0..step {
@@ -122,10 +125,16 @@ pub fn Board.task(self) -> Task {
 
 pub fn Board.is_finished(self) -> Bool { @marks.all(mark => mark is :in_place(_)) }
 
+// Whether some misplaced step rests on this one.
+spec fn Board.is_under_error(self, base: Int) -> Bool {
+  any step, mark in @marks { mark is :misplaced(_) and rests_on(@links, step, base) }
+}
+
 // Returns the latest unmeasured step that a misplaced one rests on. It doesn't stop at a step
 // that's in place, since halfway between a misplaced line and a good one can be within tolerance.
 fn Board.unmeasured_suspect(self) -> Size? {
   claim if result is some(step) { step < @marks.size and @marks[step] is :drawn }
+  claim if result is some(step) { @is_under_error(step) }
   claim if result is none {
     every step, mark in @marks {
       if mark is :misplaced(_) {
@@ -153,8 +162,16 @@ fn Board.unmeasured_suspect(self) -> Size? {
       if is_suspect[at] { mark.is_on_canvas() }
     }
 
+    invariant every at in 0..@marks.size {
+      if is_suspect[at] { @is_under_error(at) }
+    }
+
     if not is_suspect[step] { continue }
     if @marks[step] is :drawn { return step }
+    prove every source in @links[step].sources { @is_under_error(source) } by {
+      suspects_source(self, step, source)
+    }
+
     for source in @links[step].sources { is_suspect[source] = true }
   }
 
@@ -167,6 +184,35 @@ fn Board.unmeasured_suspect(self) -> Size? {
   }
 
   none
+}
+
+proof fn suspects_source(board: Board, base: Int, source: Size) {
+  require 0 <= base < board.links.size,
+    board.links[base].sources.has(source),
+    board.is_under_error(base)
+  claim board.is_under_error(source)
+
+  prove every step in 0..board.marks.size {
+    if rests_on(board.links, step, base) { rests_on(board.links, step, source) }
+  } by {
+    rests_on_source(board.links, step, base, source)
+  }
+}
+
+proof fn rests_on_source(links: [Link], step: Int, base: Int, source: Size) {
+  require source < base < links.size, links[base].sources.has(source)
+  claim if rests_on(links, step, base) { rests_on(links, step, source) }
+  decreases max(step, 0)
+
+  prove rests_on(links, source, source)
+
+  if step != base and 0 <= step < links.size {
+    prove every next in links[step].sources {
+      if next < step and rests_on(links, next, base) { rests_on(links, next, source) }
+    } by {
+      if next < step { rests_on_source(links, next, base, source) }
+    }
+  }
 }
 
 // A set of steps that has each one's sources has all that they rest on.

@@ -21,7 +21,11 @@ pub type Skill {
 pub Skill is store.Row
 pub Skill is Equal
 
-pub fn Skill.new(canvas: Canvas) -> Skill { Skill { canvas } }
+pub fn Skill.new(canvas: Canvas) -> Skill {
+  claim result.mistakes == 0 and result.recent_mistakes == 0
+
+  Skill { canvas }
+}
 
 pub fn Skill.is_weak(self) -> Bool { @recent_mistakes >= mistakes_to_be_weak }
 
@@ -30,6 +34,11 @@ pub fn Skill.drills_left(self) -> Int {
 }
 
 pub fn Skill.add_mistake(edit self, canvas: Canvas) {
+  claim @mistakes == old @mistakes + 1 and @recent_mistakes == old @recent_mistakes + 1
+
+  // From the second mistake since the step was cleared, each one sets three drills afresh.
+  claim @drills_left() == if @recent_mistakes >= 2 { 3 } else { 0 }
+
   // A drill that's already been fetched may be for another canvas, so it's replaced.
   if @is_weak() { @round += 1 }
   @canvas = canvas
@@ -49,6 +58,23 @@ pub fn Skill.drill_sheet(self, construction: Construction) -> Sheet {
 // mistake.
 pub fn Skill.attempt(edit self, sheet: Sheet, step: Size, round: Int, position: Position) -> Bool {
   claim @mistakes == old @mistakes
+  claim if fails { self == old self }
+  claim if succeeds {
+    (old self).is_weak() and round == old @round and @round == round + 1
+  }
+
+  claim if succeeds {
+    @drills_left() == if result { (old self).drills_left() - 1 } else { 3 }
+  }
+
+  claim if succeeds {
+    @recent_mistakes == if @is_weak() { old @recent_mistakes } else { 0 }
+  }
+
+  claim if succeeds
+      and sheet.is_within_tolerance(position, sheet.construction.targets[step].place) {
+    result
+  }
 
   if not @is_weak() or round != @round {
     fail error.conflict("that isn't the drill that's set", code: "out_of_turn")

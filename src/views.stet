@@ -101,6 +101,8 @@ table stage_name(stage: Stage) -> Str {
 pub data Progress is Json { id: Text, stage: Text, task: Task }
 
 pub fn progress(id: Str, sheet: Sheet, grid: Grid) -> Progress {
+  claim result.task == task(sheet, grid)
+
   Progress { id, stage: stage_name(grid.stage), task: task(sheet, grid) }
 }
 
@@ -120,6 +122,13 @@ pub data Detail is Json {
 }
 
 pub fn detail(id: Str, sheet: Sheet, grid: Grid, last_redraw: Redraw?) -> Detail {
+  claim result.task == task(sheet, grid)
+
+  // A line's true position isn't given away before it's been measured.
+  claim every line in result.lines {
+    if line.measured is none { line.should_be is none }
+  }
+
   var lines = List<Line>()
   for step, mark in grid.board.marks {
     state: LineState = match mark {
