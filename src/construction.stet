@@ -101,8 +101,7 @@ pub fn Construction.new(take draft: Draft) -> Construction {
 }
 
 spec fn follows_rule(rule: Rule, frame: Frame, target: Target, targets: [Target]) -> Bool {
-  rule.place(frame, target.sources.map(source => targets[source].place)) returns place
-    and place == target.place
+  rule.leads_to(target.place, frame, target.sources.map(source => targets[source].place))
 }
 
 fn invalid(field: Str, take reason: error.Sentence) -> error.Error {

@@ -83,43 +83,33 @@ pub fn size_of(length: Length, units: Map<Name, Amount>) -> Fraction {
   total
 }
 
+// What each kind of rule means.
+pub spec fn Rule.leads_to(self, place: Place, frame: Frame, sources: [Place]) -> Bool {
+  opaque
+  match (self, sources) {
+    (:edge(Edge { side }), _) => match side {
+      :top => place is :horizontal(y) and y.value() == whole(0)
+      :bottom => place == :horizontal(frame.corner.y)
+      :left => place is :vertical(x) and x.value() == whole(0)
+      :right => place == :vertical(frame.corner.x)
+    }
+    (:offset(Offset { direction, distance, .. }), [from, ..]) =>
+      is_moved(place, from, direction, exact_size(distance.entry_list(), frame.units))
+    (:between(Between { part, .. }), [from, to, ..]) => place.is_part_way(from, to, part.value())
+    (:mirror(_), [of, across, ..]) => place.is_image(of, across)
+    (:crossing(_), [of, over, ..]) => place is :point(point)
+      and of.passes_through(point, frame.corner)
+      and over.passes_through(point, frame.corner)
+    (:join(_), [:point(start), :point(end)]) => place == :segment(Segment { start, end })
+    (:horizontal(_), [:point(point), ..]) => place == :horizontal(point.y)
+    (:vertical(_), [:point(point), ..]) => place == :vertical(point.x)
+    else => false
+  }
+}
+
 // Where this rule leads from `sources`, which are the places of its `sources()`.
 pub fn Rule.place(self, frame: Frame, sources: [Place]) -> Place {
-  claim if succeeds and self is :edge(Edge { side }) {
-    match side {
-      :top => result is :horizontal(y) and y.value() == whole(0)
-      :bottom => result == :horizontal(frame.corner.y)
-      :left => result is :vertical(x) and x.value() == whole(0)
-      :right => result == :vertical(frame.corner.x)
-    }
-  }
-
-  claim if succeeds and self is :offset(Offset { direction, distance, .. }) {
-    is_moved(result, sources[0], direction, exact_size(distance.entry_list(), frame.units))
-  }
-
-  claim if succeeds and self is :between(Between { part, .. }) {
-    result.is_part_way(sources[0], sources[1], part.value())
-  }
-
-  claim if succeeds and self is :mirror(_) { result.is_image(sources[0], sources[1]) }
-  claim if succeeds and self is :crossing(_) {
-    result is :point(point)
-      and sources[0].passes_through(point, frame.corner)
-      and sources[1].passes_through(point, frame.corner)
-  }
-
-  claim if succeeds and self is :join(_) {
-    result is :segment(line) and sources[0] == :point(line.start) and sources[1] == :point(line.end)
-  }
-
-  claim if succeeds and self is :horizontal(_) {
-    sources[0] is :point(point) and result == :horizontal(point.y)
-  }
-
-  claim if succeeds and self is :vertical(_) {
-    sources[0] is :point(point) and result == :vertical(point.x)
-  }
+  claim if succeeds { @leads_to(result, frame, sources) }
 
   match self {
     :edge(Edge { side }) => match side {
