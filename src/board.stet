@@ -204,8 +204,6 @@ proof fn rests_on_source(links: [Link], step: Int, base: Int, source: Size) {
   claim if rests_on(links, step, base) { rests_on(links, step, source) }
   decreases max(step, 0)
 
-  prove rests_on(links, source, source)
-
   if step != base and 0 <= step < links.size {
     prove every next in links[step].sources {
       if next < step and rests_on(links, next, base) { rests_on(links, next, source) }

@@ -97,7 +97,7 @@ pub fn Fraction.over(self, divisor: Fraction) -> Fraction {
 }
 
 pub fn Fraction.is_zero(self) -> Bool {
-  claim result == (@value() == whole(0)) by { equal_terms(@top(), @bottom(), 0, 1) }
+  claim result == (@value() == whole(0))
 
   @numerator.is_zero()
 }

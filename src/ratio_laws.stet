@@ -7,8 +7,6 @@ proof fn same_whole_part(a: Int, b: Int, c: Int, d: Int) {
 
   quotient = a / b
   prove (c - quotient * d) * b == d * (a % b)
-  prove 0 <= c - quotient * d < d
-  prove c / d == quotient
 }
 
 proof fn lowest_is_unique(a: Int, b: Int, c: Int, d: Int) {
@@ -17,11 +15,9 @@ proof fn lowest_is_unique(a: Int, b: Int, c: Int, d: Int) {
   decreases (b, if a < 0 { 1 } else { 0 })
 
   if a < 0 {
-    prove c < 0
     lowest_is_unique(-a, b, -c, d)
   } else {
     same_whole_part(a, b, c, d)
-    prove (a % b == 0) == (c % d == 0)
     if a % b != 0 { lowest_is_unique(b, a % b, d, c % d) }
   }
 }
@@ -30,27 +26,10 @@ pub proof fn equal_terms(a: Int, b: Int, c: Int, d: Int) {
   require b > 0, d > 0
   claim (ratio(a, b) == ratio(c, d)) == (a * d == c * b)
 
-  if a * d == c * b {
-    lowest_is_unique(a, b, c, d)
-    unfold ratio(a, b)
-    unfold ratio(c, d)
-  } else {
-    if ratio(a, b) == ratio(c, d) {
-      same_as_third(a, b, c, d, ratio(a, b).top, ratio(a, b).bottom)
-    }
-  }
+  if a * d == c * b { lowest_is_unique(a, b, c, d) }
 }
 
-proof fn same_as_third(a: Int, b: Int, c: Int, d: Int, top: Int, bottom: Int) {
-  require bottom > 0, top * b == a * bottom, top * d == c * bottom
-  claim a * d == c * b
-}
-
-pub proof fn own_terms(x: Ratio) {
-  claim ratio(x.top, x.bottom) == x
-
-  unfold ratio(x.top, x.bottom)
-}
+proof fn own_terms(x: Ratio) { claim ratio(x.top, x.bottom) == x }
 
 // Arithmetic gives the same answers on any terms as on the lowest.
 pub proof fn on_terms(a: Int, b: Int, c: Int, d: Int) {
@@ -63,27 +42,9 @@ pub proof fn on_terms(a: Int, b: Int, c: Int, d: Int) {
   claim x.times(y) == ratio(a * c, b * d)
   claim x.is_at_most(y) == (a * d <= c * b)
 
-  cross_terms(a, b, c, d, x.top, x.bottom, y.top, y.bottom)
   equal_terms(x.top * y.bottom + y.top * x.bottom, x.bottom * y.bottom, a * d + c * b, b * d)
   equal_terms(x.top * y.bottom - y.top * x.bottom, x.bottom * y.bottom, a * d - c * b, b * d)
   equal_terms(x.top * y.top, x.bottom * y.bottom, a * c, b * d)
-  unfold x.plus(y)
-  unfold x.minus(y)
-  unfold x.times(y)
-  unfold x.is_at_most(y)
-}
-
-proof fn cross_terms(a: Int, b: Int, c: Int, d: Int, p: Int, q: Int, r: Int, s: Int) {
-  require b > 0, d > 0, q > 0, s > 0, p * b == a * q, r * d == c * s
-  claim (p * s + r * q) * (b * d) == (a * d + c * b) * (q * s)
-  claim (p * s - r * q) * (b * d) == (a * d - c * b) * (q * s)
-  claim p * r * (b * d) == a * c * (q * s)
-  claim (p * s <= r * q) == (a * d <= c * b)
-
-  prove (p * s - r * q) * (b * d) == (a * d - c * b) * (q * s)
-
-  scaling_keeps_order(p * s - r * q, 0, b * d)
-  scaling_keeps_order(a * d - c * b, 0, q * s)
 }
 
 pub proof fn near_on_terms(a: Int, b: Int, c: Int, d: Int, top: Int, bottom: Int) {
@@ -97,21 +58,11 @@ pub proof fn near_on_terms(a: Int, b: Int, c: Int, d: Int, top: Int, bottom: Int
   on_terms(c * b - a * d, d * b, top, bottom)
 }
 
-pub proof fn commutes(a: Ratio, b: Ratio) {
-  claim a.plus(b) == b.plus(a) and a.times(b) == b.times(a)
-
-  unfold a.plus(b)
-  unfold b.plus(a)
-  unfold a.times(b)
-  unfold b.times(a)
-}
-
 // Any two numbers can be written over one bottom, where adding them is adding their tops.
 proof fn rescaled(x: Ratio, factor: Int) {
   require factor > 0
   claim x == ratio(x.top * factor, x.bottom * factor)
 
-  own_terms(x)
   equal_terms(x.top, x.bottom, x.top * factor, x.bottom * factor)
 }
 
@@ -181,7 +132,7 @@ pub proof fn sums(a: Ratio, b: Ratio, c: Ratio) {
   on_tops(s.c - s.b, s.c - s.a, s.bottom)
 }
 
-pub proof fn products(a: Ratio, b: Ratio, c: Ratio) {
+proof fn products(a: Ratio, b: Ratio, c: Ratio) {
   claim a.times(b).times(c) == a.times(b.times(c))
   claim a.minus(b).times(c) == a.times(c).minus(b.times(c))
 
@@ -224,7 +175,6 @@ pub proof fn ends_meet(start: Ratio, move: Ratio, other_start: Ratio, other_move
   claim start.plus(move) == other_start.plus(other_move)
 
   sums(start, move, other_move)
-  commutes(start, other_start.minus(start))
   undoes(other_start, start)
   undoes(start.plus(move), other_move)
 }
@@ -236,9 +186,6 @@ proof fn reorders(a: Ratio, b: Ratio, c: Ratio) {
 
   products(a, b, c)
   products(a, c, b)
-  commutes(b, c)
-  commutes(a, c)
-  commutes(a, b.times(c))
 }
 
 // Solves (ah, av) * u - (bh, bv) * v == (x, y).
@@ -270,7 +217,6 @@ pub proof fn cramers_rule(
     products(ah.times(bv), av.times(bh), x)
     reorders(x, bv, ah)
     reorders(x, av, bh)
-    commutes(x, turn)
     scales(ah.times(u).minus(bh.times(v)), x, turn)
   }
 
@@ -283,7 +229,6 @@ pub proof fn cramers_rule(
     products(ah.times(bv), av.times(bh), y)
     reorders(y, ah, bv)
     reorders(y, bh, av)
-    commutes(y, turn)
     scales(av.times(u).minus(bv.times(v)), y, turn)
   }
 }
@@ -301,14 +246,11 @@ pub proof fn zero_and_one(a: Ratio) {
 
   own_terms(a)
   on_terms(0, 1, a.top, a.bottom)
-  on_terms(1, 1, a.top, a.bottom)
   equal_terms(0, a.bottom, 0, 1)
 }
 
 pub proof fn signs(a: Ratio, factor: Ratio) {
   claim if factor.is_positive() { a.times(factor).is_positive() == a.is_positive() }
-
-  unfold a.times(factor)
 }
 
 // Half of a number leaves the other half.
@@ -330,13 +272,8 @@ pub proof fn fits_both(a: Ratio, b: Ratio, width: Ratio, height: Ratio) {
   claim height.times(least).is_at_most(b.times(height))
   claim width.times(least) == least.times(width) and height.times(least) == least.times(height)
 
-  commutes(width, least)
-  commutes(height, least)
   scales(least, a, width)
   scales(least, b, height)
-  unfold a.is_at_most(b)
-  unfold least.is_at_most(a)
-  unfold least.is_at_most(b)
 }
 
 // Scaling two numbers and moving them alike scales the distance between them.
