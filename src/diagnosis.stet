@@ -43,6 +43,14 @@ fn verdict(sheet: Sheet, board: Board, step: Size, faulty: Size) -> Verdict {
   claim (result is :fresh)
     == (board.marks[step] is :misplaced(_) and has_own_error(sheet, board, step))
 
+  claim if board.marks[step] is :misplaced(position) {
+    (result is :fresh) == sheet.has_own_error(
+      step,
+      sheet.measured_place(step, position),
+      measured_sources(sheet, board, step),
+    )
+  }
+
   // An inherited error is never a mistake, and a line's own slip always is.
   spec truth = sheet.construction.targets[step].place
   claim if board.marks[step] is :misplaced(position)

@@ -49,6 +49,7 @@ fn task(sheet: Sheet, grid: Grid) -> Task {
       })
       and (if not grid.drifted.has(step) { told.instruction == instructions.for_step(sheet, step) })
       and (if grid.board.marks[step] is :blank { told.should_be is none })
+      and (if grid.board.marks[step] is :erased { told.should_be == sheet.should_be(step) })
   }
 
   claim if grid.board.task() is :check(step) | :trace(step) {
