@@ -5,7 +5,7 @@ import server/access_test { Customer }
 import server/request_search
 import server/scenarios { Reply, TestClient, anonymous, as_user, kill, start, wait }
 import server/two_worlds
-import ./canvas { Mm, Position }
+import ./canvas { Canvas, Mm, Position }
 import ./samples { cheeks_json, face_canvas, face_json }
 
 fn with_server(scenario: fn()) {
@@ -389,6 +389,47 @@ test "a drifted joining line is given by the true places of its ends" with scena
       == "Rule a line from the point 200.0 mm from the left and 105.0 mm from the top of the canvas"
         + " to the point 140.0 mm from the left and 230.0 mm from the top."
     expect draw_step(pema, grid, "other jaw") == "Mark a point where 'other jaw' crosses 'brow'."
+  })
+}
+
+// The right border mirrors the left one, so any error in the axis is doubled toward the edge.
+const borders = """
+  \{"title": "Borders", "units": \{"tala": 1}, "width": \{"tala": 2}, "height": \{"tala": 2},
+   "tolerance_mm": 1, "steps": [
+    \{"name": "left", "rule": \{"kind": "edge", "side": "left"}},
+    \{"name": "axis",
+     "rule": \{"kind": "offset", "from": "left", "direction": "right", "distance": \{"tala": 1}}},
+    \{"name": "right", "rule": \{"kind": "mirror", "of": "left", "across": "axis"}}]}
+  """
+
+// The three lines belong at 1.2, 121.2 and 241.2, and the right one is ruled at the canvas's edge.
+fn rule_to_edge(apprentice: TestClient, construction: Str, left: Mm, axis: Mm) -> (Text, Reply) {
+  on = Canvas { width_mm: 242.4, height_mm: 300, margin_mm: 1.2 }
+  new = json.object().put("construction", construction).put("canvas", on).finish()
+  grid = "/grids/{apprentice.post("/grids", new).text_at("id")}"
+  for step in ["left", "axis", "right"] { _ = apprentice.post("{grid}/drawn", naming(step)) }
+  _ = apprentice.post("{grid}/measurements", measuring("right", Position { x: 242.4 }))
+  (grid, work(apprentice, grid, [("left", Position { x: left }), ("axis", Position { x: axis })]))
+}
+
+test "a line that's led off the canvas, and is ruled at its edge, isn't a mistake" with scenarios {
+  with_server(() => {
+    guru = log_in("guru")
+    (pema, construction) =
+      (enroll(guru, "pema"), guru.post("/constructions", borders).text_at("id"))
+    for _ in 0..2 {
+      (grid, traced) = rule_to_edge(pema, construction, left: 1.2, axis: 125)
+      expect verdicts(traced, "task.erase") == "axis: fresh, right: inherited"
+      _ = rub_out(pema, grid, "axis")
+    }
+
+    expect pema.get("/practice").int_at("items.size") == 1
+
+    // Here both sources are within tolerance, and they lead to 244.1.
+    (grid, traced) = rule_to_edge(pema, construction, left: 0.3, axis: 122.2)
+    expect verdicts(traced, "task.erase") == "right: drifted"
+    expect rub_out(pema, grid, "right")
+      == "Rule a vertical line 241.2 mm from the left of the canvas."
   })
 }
 
