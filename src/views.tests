@@ -88,7 +88,8 @@ fn numbers_before(words: Str, instruction: Str) -> List<Fraction> {
   )
 }
 
-// Where an instruction leads. It's none if the lines as drawn don't meet, or lead off the canvas.
+// Where an instruction leads, which may be off the canvas. It's none if the lines as drawn don't
+// meet.
 fn Painter.follow(self, instruction: Str, rule: Rule) -> Place? {
   xs = numbers_before(" mm from the left", instruction)
   ys = numbers_before(" mm from the top", instruction)
@@ -109,8 +110,40 @@ fn Painter.follow(self, instruction: Str, rule: Rule) -> Place? {
   }
 
   sources = rule.sources().map(name => @drawn.get(name) else panic("it's erased"))
-  place = in_mm.place(@frame(), sources) catch _ { return none }
-  if place.is_inside(@frame().corner) { place } else { none }
+  in_mm.place(@frame(), sources) catch _ { return none }
+}
+
+fn kept_within(mm: Fraction, side: Fraction) -> Fraction {
+  if not mm.is_positive() { Fraction(0) } else if side.is_at_most(mm) { side } else { mm }
+}
+
+// What's off the canvas is put at its edge.
+fn Painter.at_edge(self, place: Place) -> Place {
+  corner = @frame().corner
+  place.map(x => kept_within(x, corner.x), y => kept_within(y, corner.y))
+}
+
+// Or a slanting line that's plainly too long is ruled until it runs off the canvas.
+fn Painter.cut_off(self, place: Place) -> Place? {
+  :segment(line) = place else return none
+  if not gaps_over(Fraction(1), place, @at_edge(place)).has(true) { return none }
+  start = try @last_on_canvas(Segment { start: line.end, end: line.start })
+  :segment(Segment { start, end: try @last_on_canvas(line) })
+}
+
+fn Painter.last_on_canvas(self, line: Segment) -> Point? {
+  corner = @frame().corner
+  if Place.point(line.end).is_inside(corner) { return line.end }
+  var edges = List<Place>()
+  if not line.end.x.is_between(Fraction(0), corner.x) {
+    edges.push(:vertical(kept_within(line.end.x, corner.x)))
+  }
+
+  if not line.end.y.is_between(Fraction(0), corner.y) {
+    edges.push(:horizontal(kept_within(line.end.y, corner.y)))
+  }
+
+  edges.filter_map(edge => line.crossing(try edge.as_segment(corner))).first()
 }
 
 fn Painter.take_readings(edit self, sheet: Sheet, step: Str) {
@@ -127,10 +160,12 @@ fn Painter.do_task(edit self, sheet: Sheet, slip: Point) -> Task {
     :draw(Draw { step, instruction, .. }) => {
       at = sheet.construction.step_named(step)
 
-      // Nothing is promised of an instruction that can't be followed, so that step is put in place.
+      // Nothing is promised of a crossing whose lines don't meet, so that's put in place.
       led_to = @follow(instruction, sheet.construction.draft.steps[at].rule)
-      if led_to is not none and not @drifted.has(step) { @by_rule.add(step) }
-      aim = led_to
+      cut = if at % 2 == 0 and led_to is some(place) { @cut_off(place) } else { none }
+      if led_to is not none and cut is none and not @drifted.has(step) { @by_rule.add(step) }
+      aim = cut
+        else led_to.map(place => @at_edge(place))
         else @ruler().place(sheet.should_be(at), like: sheet.construction.targets[at].place)
       @aims[step] = aim
       slipped = aim.map(x => x.plus(slip.x), y => y.plus(slip.y))
@@ -289,13 +324,9 @@ fn random_slip(edit rng: Rng, tolerance_mm: Mm) -> Fraction {
   canvas.exact(tolerance_mm).times(Fraction(rng.between(-most, most), 100))
 }
 
-test "on any construction, an error is traced to its first line, and only slips are mistakes" (
-  seed: u64,
-) {
-  set_time_limit(120s)
-  var rng = random.new(seed)
-  tolerance_mm: Mm = [Mm(0.2), 0.5, 1, 3][rng.below(4)]
-  (made, on) = (random_construction(edit rng, tolerance_mm), random_canvas(edit rng))
+// Paints with a slip now and then, and checks each instruction and each redraw.
+fn check_painting(edit rng: Rng, made: Construction, on: Canvas) {
+  tolerance_mm = made.draft.tolerance_mm
   sheet = Sheet.on(made, on)
   var painter = Painter { grid: Grid("made up", made, on) }
   for _ in 0..300 {
@@ -322,4 +353,47 @@ test "on any construction, an error is traced to its first line, and only slips 
       expect shown.sorted() == painter.drawn.keys().sorted()
     }
   }
+}
+
+test "on any construction, an error is traced to its first line, and only slips are mistakes" (
+  seed: u64,
+) {
+  set_time_limit(120s)
+  var rng = random.new(seed)
+  tolerance_mm: Mm = [Mm(0.2), 0.5, 1, 3][rng.below(4)]
+  (made, on) = (random_construction(edit rng, tolerance_mm), random_canvas(edit rng))
+  check_painting(edit rng, made, on)
+}
+
+// A line that slants out to the top left corner, and its mirror images in the frame's two axes. On
+// a canvas with little margin, an error in either axis leads them off it.
+fn corner_to_corner(edit rng: Rng, tolerance_mm: Mm) -> Construction {
+  (across, down) = (Fraction(rng.between(1, 11), 12), Fraction(rng.between(1, 11), 12))
+  edges = List.filled_by(4, at => Rule.edge(Edge { side: Side.all[at] }))
+  rules = edges + [
+    :between(Between { from: "s0", to: "s1", part: Fraction(1, 2) }),
+    :between(Between { from: "s2", to: "s3", part: Fraction(1, 2) }),
+    :between(Between { from: "s0", to: "s1", part: down }),
+    :between(Between { from: "s2", to: "s3", part: across }),
+    :crossing(Crossing { of: "s0", over: "s2" }),
+    :crossing(Crossing { of: "s6", over: "s7" }),
+    :join(Join { from: "s8", to: "s9" }),
+    :mirror(Mirror { of: "s0", across: "s4" }),
+    :mirror(Mirror { of: "s8", across: "s5" }),
+    :mirror(Mirror { of: "s10", across: "s5" }),
+    :mirror(Mirror { of: "s10", across: "s5" }),
+    :mirror(Mirror { of: "s14", across: "s4" }),
+    :mirror(Mirror { of: "s13", across: "s4" }),
+  ]
+
+  steps = List.filled_by(rules.size, at => Step { name: "s{at}", rule: rules[at] })
+  Construction(Draft { ..samples.face().draft, tolerance_mm, steps })
+}
+
+test "whatever is led off the canvas, only slips are mistakes" (seed: u64) {
+  set_time_limit(120s)
+  var rng = random.new(seed)
+  tolerance_mm: Mm = [Mm(0.2), 0.5, 1, 3][rng.below(4)]
+  (made, on) = (corner_to_corner(edit rng, tolerance_mm), Canvas { width_mm: 240, height_mm: 300 })
+  check_painting(edit rng, made, on)
 }
