@@ -4,12 +4,8 @@
 - **Should the limit of 1,000 redraws give way to rule 8?** Here it doesn't, since it bounds what one
   grid stores. Exact work needs fewer than two more redraws for each step, but a grid that has used
   up its redraws can't have another, and the apprentice has to begin again.
-- **What if an instruction can't be followed?** Lines within tolerance can lead off a canvas with
-  little margin, or just fail to meet. Here rule 8 doesn't cover that, and the line is judged
-  wherever it's put. On a canvas 240 mm wide, with 1 mm of tolerance, a mirror image that belongs at
-  238.8 can be led to 241.7. Ruled at the edge instead, it's `fresh`, so it's counted and keeps its
-  instruction. The way out is to draw it at `should_be`. Mending this would change a verdict, or the
-  instruction of a step that hasn't drifted.
+- **What if two lines don't meet as they're drawn?** Here rule 8 doesn't cover that, and their
+  crossing is judged wherever it's put.
 
 ## Rules that must always hold
 1. Every proportion that I'm given comes from my teacher, and doesn't change while I draw.
@@ -45,6 +41,8 @@
   takes measurements on trust.
 - A line that's where it belongs is no mistake, even if its source is misplaced, but it's redrawn with
   that source. A line that adds its own slip to an inherited error is a fresh mistake.
+- Where a step's sources lead it off the canvas, it's no mistake to put it at the nearest place on
+  the canvas, or to rule a slanting line until it runs off.
 - A crossing is no mistake if each reading is within tolerance of where its lines meet as they were
   measured. Nor is it if it's within tolerance of each line, at right angles, as that line was
   measured or as it belongs.

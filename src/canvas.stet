@@ -232,6 +232,29 @@ fn Layout.unscaled(self, mm: Fraction, origin: Fraction) -> Fraction {
   mm.minus(origin).over(@mm_per_unit)
 }
 
+// The millimeters, or the nearer edge if they're off a side of that length.
+spec fn held_to(mm: Ratio, side: Ratio) -> Ratio {
+  if mm.is_at_most(whole(0)) { whole(0) } else if side.is_at_most(mm) { side } else { mm }
+}
+
+// Returns the place with whatever is off the canvas brought to its edge.
+pub fn Layout.nearest_on_canvas(self, place: Place) -> Place {
+  claim result.is_like(place)
+  claim every at, x in @xs(place) { @xs(result)[at] == held_to(x, @far_corner.x.value()) }
+  claim every at, y in @ys(place) { @ys(result)[at] == held_to(y, @far_corner.y.value()) }
+
+  place.map(x => @held(x, @origin.x, @far_corner.x), y => @held(y, @origin.y, @far_corner.y))
+}
+
+fn Layout.held(self, number: Fraction, origin: Fraction, side: Fraction) -> Fraction {
+  claim result.value().times(@mm_per_unit.value()).plus(origin.value())
+    == held_to(number.value().times(@mm_per_unit.value()).plus(origin.value()), side.value())
+
+  mm = number.times(@mm_per_unit).plus(origin)
+  if mm.is_at_most(Fraction(0)) { return @unscaled(Fraction(0), origin) }
+  if side.is_at_most(mm) { @unscaled(side, origin) } else { number }
+}
+
 pub fn Layout.in_units(self, distance: Mm) -> Fraction {
   claim result.value().times(@mm_per_unit.value()) == millimeters(distance)
 

@@ -57,7 +57,9 @@ fn verdict(sheet: Sheet, board: Board, step: Size, faulty: Size) -> Verdict {
       and sheet.built_from(step, measured_sources(sheet, board, step)) is some(built) {
     (if sheet.is_within_tolerance(position, built) { result is not :fresh })
       and (if not sheet.is_crossing(step) and built.is_like(truth) {
-        (result is :fresh) == sheet.misses_both(position.xs(), position.ys(), truth, built)
+        (result is :fresh)
+          == (sheet.misses_both(position.xs(), position.ys(), truth, built)
+            and not sheet.is_stopped_by_edge(sheet.measured_place(step, position), built))
       })
   }
 

@@ -96,6 +96,8 @@ pub fn Fraction.over(self, divisor: Fraction) -> Fraction {
   reduced(@numerator.mul(divisor.denominator), @denominator.mul(divisor.numerator))
 }
 
+pub fn Fraction.abs(self) -> Fraction { Fraction { ..self, numerator: @numerator.abs() } }
+
 pub fn Fraction.is_zero(self) -> Bool {
   claim result == (@value() == whole(0))
 

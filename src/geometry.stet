@@ -274,3 +274,11 @@ pub fn Segment.passes_near(self, point: Point, distance: Fraction) -> Bool {
   area = direction.cross(gap)
   area.times(area).is_at_most(limit.times(direction.length_squared()))
 }
+
+// Whether this line, if it were extended, would have a point that's within `distance` of this one
+// in both x and y. Of that square's corners, two are furthest to either side of the line.
+pub fn Segment.passes_square(self, center: Point, distance: Fraction) -> Bool {
+  direction = @direction()
+  reach = direction.x.abs().plus(direction.y.abs()).times(distance)
+  direction.cross(center.minus(@start)).abs().is_at_most(reach)
+}

@@ -42,6 +42,13 @@ test "nearness is measured at right angles to the line" {
   expect not line(0, 0, 0, 0).passes_near(at(3, 4), Fraction(49, 10))
 }
 
+test "a line passes a square if it touches a corner" {
+  (rising, falling) = (line(0, 6, 8, 0), line(0, 0, 8, 6))
+  expect falling.passes_square(at(3, 4), Fraction(1))
+    and rising.passes_square(at(5, 4), Fraction(1))
+  expect not falling.passes_square(each(at(3, 4), at(5, 2)), Fraction(99, 100))
+}
+
 test "the frame's edges are inside it" {
   expect Place.segment(line(0, 0, 4, 9)).is_inside(at(4, 9))
   expect not Place.point(each(at(5, 1), at(1, 10), at(-1, 1))).is_inside(at(4, 9))

@@ -2,7 +2,7 @@
 import ./canvas { Canvas, Layout, Position, are_near, compares_alike, millimeters }
 import ./construction { Construction }
 import ./fraction { Fraction }
-import ./geometry { Place, Point }
+import ./geometry { Place, Point, Segment }
 import ./ratio { Ratio, ratio }
 
 pub data Sheet { construction: read Construction, layout: Layout }
@@ -58,8 +58,14 @@ pub fn Sheet.has_own_error(self, step: Size, measured: Place, sources: [Place]) 
   claim if @is_in_place(step, measured) { not result }
   claim if @built_from(step, sources) is some(built) and @are_close(measured, built) { not result }
 
+  // Nobody can draw beyond the canvas, so what's led off it is rightly put at its edge.
+  spec is_stopped =
+    @built_from(step, sources) is some(led_to) and @is_stopped_by_edge(measured, led_to)
+  claim if is_stopped { not result }
+
   // Any reading that's explained neither by where the step belongs nor by its sources is a slip.
   claim if not @is_crossing(step)
+      and not is_stopped
       and measured.is_like(truth)
       and @built_from(step, sources) is some(built)
       and measured.is_like(built) {
@@ -67,7 +73,10 @@ pub fn Sheet.has_own_error(self, step: Size, measured: Place, sources: [Place]) 
   }
 
   // A crossing has a slip if it's explained neither by those two places nor by being on its lines.
-  claim if @is_crossing(step) and measured is :point(point) and truth is :point(_) {
+  claim if @is_crossing(step)
+      and not is_stopped
+      and measured is :point(point)
+      and truth is :point(_) {
     result
       == (not @are_close(measured, truth)
         and not (@built_from(step, sources) is some(built) and @are_close(measured, built))
@@ -75,14 +84,46 @@ pub fn Sheet.has_own_error(self, step: Size, measured: Place, sources: [Place]) 
   }
 
   if @is_in_place(step, measured) { return false }
+  faithful = @built_from(step, sources)
+  if faithful is some(place) and @is_stopped_by_edge(measured, place) { return false }
   if @is_crossing(step) {
     return @misses_a_line(step, measured, sources)
-      and not (@built_from(step, sources) is some(meeting) and @is_close(measured, meeting))
+      and not (faithful is some(meeting) and @is_close(measured, meeting))
   }
 
-  built = @built_from(step, sources)
+  built = faithful
     else panic("only a crossing depends on where its sources are, and not just on their kinds")
   @has_stray_reading(measured, @true_place(step), built)
+}
+
+// Whether `built` is off the canvas, and the step was taken as far toward it as the edge allows.
+pub fn Sheet.is_stopped_by_edge(self, measured: Place, built: Place) -> Bool {
+  spec on_canvas = @layout.nearest_on_canvas(built)
+  claim if on_canvas == built { not result }
+  claim if on_canvas != built and measured.is_like(built) {
+    if built is :segment(_) {
+      if @are_close(measured, on_canvas) { result }
+    } else {
+      result == @are_close(measured, on_canvas)
+    }
+  }
+
+  nearest = @layout.nearest_on_canvas(built)
+  if nearest == built { return false }
+  if @is_close(measured, nearest) { return true }
+  (:segment(ruled), :segment(line), :segment(held)) = (measured, built, nearest) else return false
+  @ends_at_edge(ruled.start, line.start, held.start, line)
+    and @ends_at_edge(ruled.end, line.end, held.end, line)
+}
+
+// A slanting line may also be ruled until it runs off the canvas. It then ends on the edge that
+// `end` lies beyond, but not at `nearest`.
+fn Sheet.ends_at_edge(self, ruled: Point, end: Point, nearest: Point, line: Segment) -> Bool {
+  tolerance = @tolerance()
+  has_x = ruled.x.is_near(nearest.x, tolerance)
+  has_y = ruled.y.is_near(nearest.y, tolerance)
+  is_at_edge = (has_x and nearest.x != end.x) or (has_y and nearest.y != end.y)
+  (has_x and has_y) or (is_at_edge and line.passes_square(ruled, tolerance))
 }
 
 fn Sheet.has_stray_reading(self, measured: Place, truth: Place, built: Place) -> Bool {

@@ -52,6 +52,27 @@ test "each reading is explained by itself" {
   expect judge("jaw", Position { x: 85, y: 110, x2: 143, y2: 230 }, points) == :own_error
 }
 
+test "a line that's led off the canvas belongs at its edge, and a slip from there is its own" {
+  // The chin is 125 mm below the hairline, and the canvas is 340 mm high.
+  expect judge("chin", level(each(339, 340)), [level(225)]) == :explained
+  expect judge("chin", level(338.9), [level(225)]) == :own_error
+  expect judge("chin", level(340), [level(110)]) == :own_error
+}
+
+test "a slanting line that's led off the canvas may end at the nearest place, or where it runs off" {
+  // It's led from (292, 105) to (232, 230), and so leaves the canvas at (280, 130).
+  sources = [Position { x: 80, y: 105, x2: 140, y2: 230 }, Position { x: 186 }]
+  (x, y, judgment) = each<(Mm, Mm, Judgment)>(
+    (280, 105, :explained),
+    (280, 130, :explained),
+    (279, 129, :explained),
+    (280, 118, :own_error),
+    (268, 155, :own_error),
+  )
+  expect judge("other jaw", Position { x, y, x2: 232, y2: 230 }, sources) == judgment
+  expect judge("other jaw", Position { x, y, x2: 244, y2: 205 }, sources) == :own_error
+}
+
 test "a crossing has to be on both lines" {
   lines = [Position { x: 85 }, level(110)]
   expect judge("temple", each(point(85, 110), point(80, 110)), lines) == :explained
