@@ -89,6 +89,17 @@ test "work on a slanting crossing that's within tolerance isn't blamed for an in
   expect judge("eye corner", point(176.3, 157.6), [jaw, level(156.7)]) == :own_error
 }
 
+test "a crossing is judged alike where its lines meet in the margin, or just past an end" {
+  // The frame ends at 260, and this jaw crosses the brow at (265, 155).
+  in_margin = Position { x: 275, y: 145, x2: 215, y2: 205 }
+  expect judge("eye corner", point(265.9, 155.9), [in_margin, level(155)]) == :explained
+  expect judge("eye corner", point(266.1, 155.9), [in_margin, level(155)]) == :own_error
+
+  // This one stops a tenth short of the brow, which it would cross at (200.1, 154.9).
+  short = Position { x: 200, y: 155, x2: 140, y2: 215 }
+  expect judge("eye corner", point(201, 155.8), [short, level(154.9)]) == :explained
+}
+
 test "a shallow crossing isn't blamed for the ruler's rounding, or for lines that don't meet" {
   // This jaw is nearly level, so a tenth of a millimeter moves the crossing by 30 mm.
   jaw = Position { x: 200, y: 146.6, x2: 140, y2: each(146.6, 146.8) }
