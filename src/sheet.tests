@@ -1,4 +1,5 @@
-import ./canvas { Mm }
+import random
+import ./canvas { Mm, Tenths }
 import ./samples { face, face_canvas }
 
 type Judgment = in_place | own_error | explained
@@ -98,6 +99,28 @@ test "a crossing is judged alike where its lines meet in the margin, or just pas
   // This one stops a tenth short of the brow, which it would cross at (200.1, 154.9).
   short = Position { x: 200, y: 155, x2: 140, y2: 215 }
   expect judge("eye corner", point(201, 155.8), [short, level(154.9)]) == :explained
+}
+
+fn tenths(count: Int) -> Mm { Mm(Tenths.units(count)) }
+
+// The meeting is chosen first, and the jaw is ruled toward it, through it or away from it.
+test "wherever two lines meet on the canvas, a crossing within tolerance of that is no mistake" (
+  seed: u64,
+) {
+  var rng = random.new(seed)
+  (x, y) = (rng.between(100, 2_700), rng.between(100, 3_300))
+  (across, down) = (rng.between(-10, 10), rng.between(1, 10))
+  start = rng.between(-10, 9)
+  end = rng.between(start + 1, 10)
+  jaw = Position {
+    x: tenths(x + start * across),
+    y: tenths(y + start * down),
+    x2: tenths(x + end * across),
+    y2: tenths(y + end * down),
+  }
+
+  marked = point(tenths(x + each(-10, 10)), tenths(y + each(-10, 10)))
+  expect judge("eye corner", marked, [jaw, level(tenths(y))]) != :own_error
 }
 
 test "a shallow crossing isn't blamed for the ruler's rounding, or for lines that don't meet" {

@@ -88,8 +88,8 @@ fn numbers_before(words: Str, instruction: Str) -> List<Fraction> {
   )
 }
 
-// Where an instruction leads, which may be off the canvas. It's none if the lines as drawn don't
-// meet.
+// Where an instruction leads, which may be off the canvas. It's none for a crossing of lines that
+// don't meet on the canvas, even if they're extended.
 fn Painter.follow(self, instruction: Str, rule: Rule) -> Place? {
   xs = numbers_before(" mm from the left", instruction)
   ys = numbers_before(" mm from the top", instruction)
@@ -110,7 +110,15 @@ fn Painter.follow(self, instruction: Str, rule: Rule) -> Place? {
   }
 
   sources = rule.sources().map(name => @drawn.get(name) else panic("it's erased"))
-  in_mm.place(@frame(), sources) catch _ { return none }
+  if rule is not :crossing(_) { return in_mm.place(@frame(), sources) }
+  meeting = Place.point(try @extended(sources[0]).crossing(@extended(sources[1])))
+  if meeting.is_inside(@frame().corner) { meeting } else { none }
+}
+
+fn Painter.extended(self, line: Place) -> Segment {
+  Segment { start, end } = line.as_segment(@frame().corner) else panic("a crossing is of lines")
+  reach = end.minus(start).times(Fraction(10_000))
+  Segment { start: start.minus(reach), end: end.plus(reach) }
 }
 
 fn kept_within(mm: Fraction, side: Fraction) -> Fraction {
@@ -160,7 +168,8 @@ fn Painter.do_task(edit self, sheet: Sheet, slip: Point) -> Task {
     :draw(Draw { step, instruction, .. }) => {
       at = sheet.construction.step_named(step)
 
-      // Nothing is promised of a crossing whose lines don't meet, so that's put in place.
+      // Nothing is promised of a crossing whose lines don't meet on the canvas, so that's put in
+      // place.
       led_to = @follow(instruction, sheet.construction.draft.steps[at].rule)
       cut = if at % 2 == 0 and led_to is some(place) { @cut_off(place) } else { none }
       if led_to is not none and cut is none and not @drifted.has(step) { @by_rule.add(step) }
