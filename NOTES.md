@@ -4,8 +4,10 @@
 - **Should the limit of 1,000 redraws give way to rule 8?** Here it doesn't, since it bounds what one
   grid stores. Exact work needs fewer than two more redraws for each step, but a grid that has used
   up its redraws can't have another, and the apprentice has to begin again.
-- **What if two lines don't meet as they're drawn?** Here rule 8 doesn't cover that, and their
-  crossing is judged wherever it's put.
+- **What if two lines don't meet as they're drawn?** Here the apprentice is taken to extend them,
+  though the instruction doesn't say so. A point that's marked at the end of a line that fell 10 mm
+  short is `fresh`. If they don't meet on the canvas even then, rule 8 doesn't cover it. Such a
+  crossing could instead never be a mistake, but a real slip there would then go uncounted.
 
 ## Rules that must always hold
 1. Every proportion that I'm given comes from my teacher, and doesn't change while I draw.
@@ -27,8 +29,8 @@
 - Apprentices can't read a whole construction. They get it a step at a time.
 - To correct a construction, enter it again and retire the old one. Grids and drills on the old one
   carry on, and mistakes on the two are counted apart.
-- Every step has to lie within the width and height. Two lines cross only where both are ruled, so
-  a joining line isn't extended.
+- Every step has to lie within the width and height. In a construction, two lines cross only where
+  both are ruled, so a joining line isn't extended.
 - The frame is scaled evenly, as large as the margins allow, and centered. A canvas has no margin
   unless one is given.
 - The tolerance applies to each reading, includes its limit, and is at least 0.2 mm.
@@ -44,7 +46,7 @@
 - Where a step's sources lead it off the canvas, it's no mistake to put it at the nearest place on
   the canvas, or to rule a slanting line until it runs off.
 - A crossing is no mistake if each reading is within tolerance of where its lines meet as they were
-  measured. Nor is it if it's within tolerance of each line, at right angles, as that line was
+  measured, extended if need be. Nor is it if it's within tolerance of each line, at right angles, as that line was
   measured or as it belongs.
 - A step that's given by its true place is judged like any other, and is rubbed out with its
   sources. On a grid that an earlier release saved, a step is only given that way from its next drift.

@@ -197,28 +197,53 @@ pub fn Place.as_segment(self, corner: Point) -> Segment? {
 
 fn Segment.direction(self) -> Point { @end.minus(@start) }
 
-// Whether the point is `part` of the way along this line, and so between its ends.
+// Whether the point is `part` of the way along this line, which may be beyond an end.
 spec fn Segment.has_at(self, point: Point, part: Ratio) -> Bool {
-  whole(0).is_at_most(part)
-    and part.is_at_most(whole(1))
-    and point.x.value() == @start.x.value().plus(@end.x.value().minus(@start.x.value()).times(part))
+  point.x.value() == @start.x.value().plus(@end.x.value().minus(@start.x.value()).times(part))
     and point.y.value() == @start.y.value().plus(@end.y.value().minus(@start.y.value()).times(part))
 }
 
 pub spec fn Segment.has(self, point: Point) -> Bool {
+  any part: Ratio {
+    whole(0).is_at_most(part) and part.is_at_most(whole(1)) and @has_at(point, part)
+  }
+}
+
+// Whether this line would have the point if it were extended.
+pub spec fn Segment.points_at(self, point: Point) -> Bool {
   any part: Ratio { @has_at(point, part) }
+}
+
+// A line of no length is parallel to every other.
+pub spec fn Segment.is_parallel(self, other: Segment) -> Bool {
+  (across, down) = (@end.x.value().minus(@start.x.value()), @end.y.value().minus(@start.y.value()))
+  across.times(other.end.y.value().minus(other.start.y.value()))
+      .minus(down.times(other.end.x.value().minus(other.start.x.value())))
+    == whole(0)
 }
 
 // Returns none if the two are parallel, or would only meet beyond an end.
 pub fn Segment.crossing(self, other: Segment) -> Point? {
   claim if result is some(point) { @has(point) and other.has(point) }
 
+  found = try @meeting(other)
+  if found.is_ruled { found.point } else { none }
+}
+
+// Where two lines meet if they're extended, and whether both are ruled that far.
+pub data Meeting { point: Point, is_ruled: Bool }
+
+pub fn Segment.meeting(self, other: Segment) -> Meeting? {
+  claim (result is none) == @is_parallel(other)
+  claim if result is some(found) { @points_at(found.point) and other.points_at(found.point) }
+  claim if result is some(found) and found.is_ruled { @has(found.point) and other.has(found.point) }
+
   (ours, theirs, gap) = (@direction(), other.direction(), other.start.minus(@start))
   turn = ours.cross(theirs)
   if turn.is_zero() { return none }
   (our_part, their_part) = (gap.cross(theirs).over(turn), gap.cross(ours).over(turn))
-  if not our_part.is_between(Fraction(0), Fraction(1)) { return none }
-  if not their_part.is_between(Fraction(0), Fraction(1)) { return none }
+  is_ruled = our_part.is_between(Fraction(0), Fraction(1))
+    and their_part.is_between(Fraction(0), Fraction(1))
 
   point = @start.plus(ours.times(our_part))
   proof {
@@ -249,7 +274,7 @@ pub fn Segment.crossing(self, other: Segment) -> Point? {
     prove other.has_at(point, v)
   }
 
-  point
+  Meeting { point, is_ruled }
 }
 
 // Twice the area of a triangle is its base times its height, which here is the point's distance.

@@ -172,15 +172,37 @@ pub fn Sheet.is_crossing(self, step: Size) -> Bool {
   @construction.draft.steps[step].rule is :crossing(_)
 }
 
-// Where the step's rule leads from these places. It's none for a crossing of lines that don't meet.
+// Where the step's rule leads from these places. A construction's lines stop at its frame and at
+// their ends, but an error can move a crossing beyond those, so here it's none only for parallels.
 pub fn Sheet.built_from(self, step: Size, sources: [Place]) -> Place? {
-  claim if @construction.draft.steps[step].rule.place(@construction.frame, sources) returns place {
-    result == place
-  } else {
-    result is none
+  spec rule = @construction.draft.steps[step].rule
+  claim if not @is_crossing(step) {
+    if rule.place(@construction.frame, sources) returns place {
+      result == place
+    } else {
+      result is none
+    }
+  }
+
+  claim if @is_crossing(step) {
+    (one, other) = (@as_ruled(sources[0]), @as_ruled(sources[1]))
+    if one.is_parallel(other) {
+      result is none
+    } else {
+      result is some(:point(point)) and one.points_at(point) and other.points_at(point)
+    }
+  }
+
+  if @is_crossing(step) {
+    meeting = try @as_ruled(sources[0]).meeting(@as_ruled(sources[1]))
+    return :point(meeting.point)
   }
 
   @construction.draft.steps[step].rule.place(@construction.frame, sources) catch _ { return none }
+}
+
+fn Sheet.as_ruled(self, line: Place) -> Segment {
+  line.as_segment(@construction.frame.corner) else panic("a crossing is of lines")
 }
 
 // A crossing is also judged by how far it is from each line. Going only by where the measured lines
@@ -214,8 +236,7 @@ spec fn Sheet.passes_near(self, line: Place, point: Point) -> Bool {
 fn Sheet.is_on(self, line: Place, point: Point) -> Bool {
   claim result == @passes_near(line, point)
 
-  ruled = line.as_segment(@construction.frame.corner) else panic("a crossing is of lines")
-  ruled.passes_near(point, @tolerance())
+  @as_ruled(line).passes_near(point, @tolerance())
 }
 
 fn Sheet.true_place(self, step: Size) -> read Place { @construction.targets[step].place }
