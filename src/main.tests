@@ -39,6 +39,12 @@ test "only the teacher enrolls apprentices, and they outlast a crash" with scena
   })
 }
 
+test "an apprentice is enrolled by their full name in Devanagari" with scenarios {
+  with_server(() => {
+    expect enroll(log_in("guru"), "कृष्ण बहादुर चित्रकार लामा").get("/grids").status() == 200
+  })
+}
+
 test "an apprentice changes their password, and the teacher resets a forgotten one" with scenarios {
   with_server(() => {
     guru = log_in("guru")
