@@ -45,6 +45,24 @@ test "an apprentice is enrolled by their full name in Devanagari" with scenarios
   })
 }
 
+// These letters take from one to four bytes each.
+test "every kind of name may have 60 characters and no more, in any script" with scenarios {
+  with_server(() => {
+    guru = log_in("guru")
+    for letter in ["a", "ā", "क", "\u{11400}"] {
+      for (name, status) in [(letter.repeat(60), 201), (letter.repeat(61), 400)] {
+        for old_name in ["One line", "tala", "hairline"] {
+          expect guru.post("/constructions", one_line.replace(old_name, name)).status() == status
+        }
+
+        expect guru.post("/apprentices", credentials(name)).status() == status
+        expect anonymous().post("/login", credentials(name)).status()
+          == if status == 201 { 200 } else { 401 }
+      }
+    }
+  })
+}
+
 test "an apprentice changes their password, and the teacher resets a forgotten one" with scenarios {
   with_server(() => {
     guru = log_in("guru")
