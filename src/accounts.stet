@@ -6,6 +6,7 @@ import server/http { Anyone, Created, NoLimit, Request, Response, SignedIn, Staf
 import server/members
 import server/verbs { Verbs }
 import ./paging { Page, Wanted }
+import ./rule { Name }
 import ./state { Apprentice, database }
 
 pub fn add_routes(edit router: http.Router<Text>) {
@@ -45,7 +46,7 @@ fn change_password(caller: SignedIn<Text>, request: Request, change: PasswordCha
   )
 }
 
-data Enrollment is Json { name: Text, password: Text }
+data Enrollment is Json { name: Name, password: Text }
 data ApprenticeView is Json { id: Text, name: Text, has_left: Bool = false }
 
 fn enroll(teacher: Staff<Text>, request: Request, new: Enrollment) -> Response {

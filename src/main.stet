@@ -45,9 +45,12 @@ fn main() {
   port = settings.port("PORT") else 8080
   http_config = http.Config { max_body: 65_536, staff_role: teacher_role, logged_params: ["id"] }
 
+  // The default allows a name only 64 bytes, which is 21 characters of Devanagari.
+  options = saved_state.Options { members: members.Options { names: :custom } }
+
   // Check the settings first, since opening the data may upgrade it, and that can't be undone.
   http_config.validate(host)
-  with saved_state.Store = database.open() {
+  with saved_state.Store = database.open(options) {
     members.add_admin_from_env("TEACHER_NAME", "TEACHER_PASSWORD", database, teacher_role)
     cores.each(config.core_count(port), _ => {
       http.serve(
