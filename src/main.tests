@@ -120,6 +120,15 @@ test "proportions come only from the teacher, and are kept exactly" with scenari
   })
 }
 
+test "a construction with a long decimal can be fetched and entered again" with scenarios {
+  with_server(() => {
+    guru = log_in("guru")
+    pasted = face_json.replace(`"1/3"`, "0.33333333333333333333333333333333")
+    entered = guru.get("/constructions/{guru.post("/constructions", pasted).text_at("id")}")
+    expect guru.post("/constructions", entered.body).status() == 201
+  })
+}
+
 test "the teacher retires a construction" with scenarios {
   with_server(() => {
     guru = log_in("guru")
