@@ -1,4 +1,5 @@
 import json
+import random { Rng }
 
 type Denominator = i16 where it != 0
 
@@ -21,6 +22,23 @@ test "anything else is refused" {
 test "a fraction reads back as it's written" (numerator: Int, denominator: Denominator) {
   fraction = Fraction(numerator, denominator)
   expect Fraction.read("{fraction}") == fraction
+}
+
+fn random_digits(edit rng: Rng, count: Int) -> Text {
+  List.filled_by(count, _ => "{rng.between(1, 9)}").join("")
+}
+
+test "any number that can be typed is accepted as it's written back" (seed: u64) {
+  var rng = random.new(seed), typed = Text(each("", "-"))
+  marks = [List<Text>(), ["."], ["/"], [" ", "/"]][each(0..4)]
+  for at, mark in marks {
+    room = 40 - typed.size - 2 * (marks.size - at)
+    typed += random_digits(edit rng, rng.between(1, room)) + mark
+  }
+
+  typed += random_digits(edit rng, 40 - typed.size)
+  number = Fraction.read(typed) else panic("40 characters are allowed")
+  expect Fraction.read("{number}") == number
 }
 
 test "JSON gives a fraction as a number or a string, and gets a string" {
