@@ -59,4 +59,6 @@
 - Unfinished practice doesn't hold a grid back. The teacher sees it, and decides.
 - Limits: 500 steps and 20 units in a construction, 60 characters in a name, 500 in a note and 40 in
   a number, 128 bits in each term of a position's fraction, 100 m for a canvas, 2,000 grids for an
-  apprentice and 1,000 redraws for a grid. Going over one is refused, and never rounded or cut.
+  apprentice and 1,000 redraws for a grid. Going over one is refused, and never rounded or cut. A
+  fraction in the form that the service sends back may have 80 characters, so that it can be entered
+  again.

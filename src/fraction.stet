@@ -170,7 +170,12 @@ pub Fraction is FromText {
   misfit = "must be a number or a fraction, such as 3, 0.5, 1/8 or 4 1/2"
 
   fn read(text: Str) -> Fraction? {
-    if text.size <= max_typed_length { parse(text) } else { none }
+    if text.size <= max_typed_length { return parse(text) }
+
+    // A decimal can be twice as long once it's written as a fraction, and that has to read back.
+    if text.size > 2 * max_typed_length or not text.contains("/") { return none }
+    number = try parse(text)
+    if "{number}" == text { number } else { none }
   }
 
   fn read_saved(text: Str) -> Fraction? { parse(text) }

@@ -41,6 +41,12 @@ test "any number that can be typed is accepted as it's written back" (seed: u64)
   expect Fraction.read("{number}") == number
 }
 
+test "a fraction may only be longer in the form that it's written back, and up to 80 characters" {
+  expect Fraction.read("1/{"3".repeat(78)}") is not none
+  expect Fraction.read(each("1/{"3".repeat(79)}", "3/{"3".repeat(39)}", "0.{"3".repeat(39)}"))
+    is none
+}
+
 test "JSON gives a fraction as a number or a string, and gets a string" {
   fractions = json.decode<List<Fraction>>(`[12, 0.1, "1/3", "9/2"]`)
   expect json.encode(fractions) == `["12","1/10","1/3","4 1/2"]`
