@@ -3,11 +3,22 @@
 ## Open questions for the owner
 - **Should the limit of 1,000 redraws give way to rule 8?** Here it doesn't, since it bounds what one
   grid stores. Exact work needs fewer than two more redraws for each step, but a grid that has used
-  up its redraws can't have another, and the apprentice has to begin again.
+  up its redraws can't have another, and the apprentice has to begin again. Nor can the teacher send
+  such a grid back, so it stays in their list unless they approve it.
 - **What if two lines don't meet as they're drawn?** Here the apprentice is taken to extend them,
   though the instruction doesn't say so. A point that's marked at the end of a line that fell 10 mm
   short is `fresh`. If they don't meet on the canvas even then, rule 8 doesn't cover it. Such a
   crossing could instead never be a mistake, but a real slip there would then go uncounted.
+- **Should a shallow crossing be judged more strictly?** Here a point that's within tolerance of both
+  lines is no mistake. If they cross at 6 degrees, with 1 mm of tolerance, a point that's 19 mm out is
+  `drifted` even though both lines are perfect, and one that's 18 mm out passes a drill. Going only
+  by where the measured lines meet would sometimes blame an apprentice for the ruler's rounding.
+- **Should a step that's given by its true place still be excused by its sources?** Here it is. Told
+  to rule at 200.0, an apprentice who rules at 202.9 has `drifted` again if the step's rule would
+  have led to 202.0. It could instead be `fresh`, since it wasn't built from those lines.
+- **Should the teacher see a measurement that was replaced?** Here they don't. A failed check shows
+  `should_be`, and an apprentice who sends that back as a correction reaches the teacher with no
+  redraw and no mistake. The grid could instead keep each line's first reading.
 
 ## Rules that must always hold
 1. Every proportion that I'm given comes from my teacher, and doesn't change while I draw.
