@@ -57,8 +57,8 @@
 - Where a step's sources lead it off the canvas, it's no mistake to put it at the nearest place on
   the canvas, or to rule a slanting line until it runs off.
 - A crossing is no mistake if each reading is within tolerance of where its lines meet as they were
-  measured, extended if need be. Nor is it if it's within tolerance of each line, at right angles, as that line was
-  measured or as it belongs.
+  measured, extended if need be. Nor is it if it's within tolerance of each line, at right angles, as
+  that line was measured or as it belongs.
 - A step that's given by its true place is judged like any other, and is rubbed out with its
   sources. On a grid that an earlier release saved, a step is only given that way from its next drift.
 - A line that the teacher sends back isn't a mistake.
