@@ -6,6 +6,8 @@ import server/request_search
 import server/scenarios { Reply, TestClient, anonymous, as_user, kill, start, wait }
 import server/two_worlds
 import ./canvas { Canvas, Mm, Position }
+import ./construction { Draft, Step }
+import ./rule { Crossing }
 import ./samples { cheeks_json, face_canvas, face_json }
 
 fn with_server(scenario: fn()) {
@@ -157,21 +159,22 @@ fn measuring(step: Str, position: Position) -> Text {
 
 // Where each step of the samples belongs on their canvas, worked out by hand.
 table true_position(step: Str) -> Position {
-  "top"         => Position { y: 20 }
-  "left"        => Position { x: 20 }
-  "axis"        => Position { x: 140 }
-  "hairline"    => Position { y: 105 }
-  "chin"        => Position { y: 230 }
-  "cheek"       => Position { x: 80 }
-  "other cheek" => Position { x: 200 }
-  "brow"        => Position { y: 146.7 }
-  "temple"      => Position { x: 80, y: 105 }
-  "chin tip"    => Position { x: 140, y: 230 }
-  "jaw"         => Position { x: 80, y: 105, x2: 140, y2: 230 }
-  "other jaw"   => Position { x: 200, y: 105, x2: 140, y2: 230 }
-  "eye corner"  => Position { x: 180, y: 146.7 }
-  "eye line"    => Position { x: 180 }
-  else          => panic("the samples have no such step")
+  "top"          => Position { y: 20 }
+  "left"         => Position { x: 20 }
+  "axis"         => Position { x: 140 }
+  "hairline"     => Position { y: 105 }
+  "chin"         => Position { y: 230 }
+  "cheek"        => Position { x: 80 }
+  "other cheek"  => Position { x: 200 }
+  "brow"         => Position { y: 146.7 }
+  "temple"       => Position { x: 80, y: 105 }
+  "chin tip"     => Position { x: 140, y: 230 }
+  "jaw"          => Position { x: 80, y: 105, x2: 140, y2: 230 }
+  "other jaw"    => Position { x: 200, y: 105, x2: 140, y2: 230 }
+  "other temple" => Position { x: 200, y: 105 }
+  "eye corner"   => Position { x: 180, y: 146.7 }
+  "eye line"     => Position { x: 180 }
+  else           => panic("the samples have no such step")
 }
 
 // Draws and measures until there's some other task, and returns the reply that has it. The steps in
@@ -463,6 +466,60 @@ test "a line that's led off the canvas, and is ruled at its edge, isn't a mistak
     expect verdicts(traced, "task.erase") == "right: drifted"
     expect rub_out(pema, grid, "right")
       == "Rule a vertical line 241.2 mm from the left of the canvas."
+  })
+}
+
+// The face as far as the other jaw, and then the point where that ends on the hairline.
+fn enter_temples(teacher: TestClient) -> Text {
+  face = samples.face().draft
+  crossing = Crossing { of: "other jaw", over: "hairline" }
+  last = Step { name: "other temple", rule: :crossing(crossing), check: true }
+  temples = Draft { ..face, title: "Temples", steps: face.steps[..11] + [last] }
+  teacher.post("/constructions", json.encode(temples)).text_at("id")
+}
+
+// The temple is 10 mm low, so both jaws stop short of the hairline.
+fn low_temple(other_temple: Position) -> List<(Str, Position)> {
+  [
+    ("temple", Position { x: 80, y: 115 }),
+    ("jaw", Position { x: 80, y: 115, x2: 140, y2: 230 }),
+    ("other jaw", Position { x: 200, y: 115, x2: 140, y2: 230 }),
+    ("other temple", other_temple),
+  ]
+}
+
+test "an apprentice is told to extend a line with two ends, and it's a mistake not to"
+    with scenarios {
+  with_server(() => {
+    guru = log_in("guru")
+    pema = enroll(guru, "pema")
+    grid = begin_grid(pema, enter_temples(guru))
+    for step in ["top", "left", "axis", "hairline", "chin", "cheek", "brow"] {
+      _ = pema.post("{grid}/drawn", naming(step))
+      if step is "axis" | "brow" {
+        _ = pema.post("{grid}/measurements", measuring(step, true_position(step)))
+      }
+    }
+
+    expect pema.get(grid).text_at("task.instruction")
+      == "Mark a point where 'cheek' crosses 'hairline'."
+    for step in ["temple", "chin tip", "jaw"] { _ = draw_step(pema, grid, step) }
+    told = "Mark a point where 'other jaw' crosses 'hairline', extending them if they fall short."
+    expect draw_step(pema, grid, "other jaw") == told
+
+    sources = "temple: fresh, jaw: inherited, other jaw: inherited"
+    extended = work(pema, grid, low_temple(Position { x: 205.2, y: 105 }))
+    expect verdicts(extended, "task.erase") == "{sources}, other temple: inherited"
+    _ = rub_out(pema, grid, "temple")
+    for _ in 0..2 {
+      at_its_end = work(pema, grid, low_temple(Position { x: 200, y: 115 }))
+      expect verdicts(at_its_end, "task.erase") == "{sources}, other temple: fresh"
+      _ = rub_out(pema, grid, "temple")
+    }
+
+    drills = pema.get("/practice")
+    expect drills.text_at("items.1.step") == "other temple"
+    expect drills.text_at("items.1.instruction") == told
   })
 }
 
