@@ -88,6 +88,8 @@ fn numbers_before(words: Str, instruction: Str) -> List<Fraction> {
   )
 }
 
+const words_to_extend = ", extending them if they fall short."
+
 // Where an instruction leads, which may be off the canvas. It's none for a crossing of lines that
 // don't meet on the canvas, even if they're extended.
 fn Painter.follow(self, instruction: Str, rule: Rule) -> Place? {
@@ -112,7 +114,11 @@ fn Painter.follow(self, instruction: Str, rule: Rule) -> Place? {
   sources = rule.sources().map(name => @drawn.get(name) else panic("it's erased"))
   if rule is not :crossing(_) { return in_mm.place(@frame(), sources) }
   meeting = Place.point(try @extended(sources[0]).crossing(@extended(sources[1])))
-  if meeting.is_inside(@frame().corner) { meeting } else { none }
+  if not meeting.is_inside(@frame().corner) { return none }
+
+  // The painter extends nothing unless they're told to.
+  if instruction.ends_with(words_to_extend) { return meeting }
+  rule.place(@frame(), sources) catch _ { panic("the lines don't cross as they're drawn") }
 }
 
 fn Painter.extended(self, line: Place) -> Segment {
@@ -289,6 +295,11 @@ fn Painter.check_instruction(self, made: Construction, told: Draw) {
   } else {
     expect rule.sources().all(name => told.instruction.contains("'{name}'"))
   }
+
+  // Any other line runs right across the canvas, so only one with two ends can fall short.
+  has_ends = rule.sources().any(name => @drawn.get(name) is some(:segment(_)))
+  expect told.instruction.ends_with(words_to_extend)
+    == (rule is :crossing(_) and has_ends and not @drifted.has(told.step))
 }
 
 fn Painter.check_redraw(self, made: Construction, told: Faulty) {
@@ -405,4 +416,30 @@ test "whatever is led off the canvas, only slips are mistakes" (seed: u64) {
   tolerance_mm: Mm = [Mm(0.2), 0.5, 1, 3][rng.below(4)]
   (made, on) = (corner_to_corner(edit rng, tolerance_mm), Canvas { width_mm: 240, height_mm: 300 })
   check_painting(edit rng, made, on)
+}
+
+// The same, with crossings at the very ends of its slanting lines, so that any error may leave one
+// of them short.
+fn with_crossings_at_ends(made: Construction) -> Construction {
+  rules: List<Rule> = [
+    :join(Join { from: "s12", to: "s9" }),
+    :crossing(Crossing { of: "s10", over: "s6" }),
+    :crossing(Crossing { of: "s7", over: "s10" }),
+    :crossing(Crossing { of: "s13", over: "s6" }),
+    :crossing(Crossing { of: "s10", over: "s17" }),
+  ]
+
+  var steps = made.draft.steps
+  for rule in rules { steps.push(Step { name: "s{steps.size}", rule }) }
+  Construction(Draft { ..made.draft, steps })
+}
+
+test "whichever line falls short, a crossing's instruction can be followed without blame" (
+  seed: u64,
+) {
+  set_time_limit(120s)
+  var rng = random.new(seed)
+  tolerance_mm: Mm = [Mm(0.2), 0.5, 1, 3][rng.below(4)]
+  made = with_crossings_at_ends(corner_to_corner(edit rng, tolerance_mm))
+  check_painting(edit rng, made, samples.face_canvas)
 }
