@@ -5,10 +5,6 @@
   grid stores. Exact work needs fewer than two more redraws for each step, but a grid that has used
   up its redraws can't have another, and the apprentice has to begin again. Nor can the teacher send
   such a grid back, so it stays in their list unless they approve it.
-- **What if two lines don't meet as they're drawn?** Here the apprentice is taken to extend them,
-  though the instruction doesn't say so. A point that's marked at the end of a line that fell 10 mm
-  short is `fresh`. If they don't meet on the canvas even then, rule 8 doesn't cover it. Such a
-  crossing could instead never be a mistake, but a real slip there would then go uncounted.
 - **Should a shallow crossing be judged more strictly?** Here a point that's within tolerance of both
   lines is no mistake. If they cross at 6 degrees, with 1 mm of tolerance, a point that's 19 mm out is
   `drifted` even though both lines are perfect, and one that's 18 mm out passes a drill. Going only
@@ -59,6 +55,7 @@
 - A crossing is no mistake if each reading is within tolerance of where its lines meet as they were
   measured, extended if need be. Nor is it if it's within tolerance of each line, at right angles, as
   that line was measured or as it belongs.
+- Rule 8 doesn't cover a crossing whose lines don't meet on the canvas, even when they're extended.
 - A step that's given by its true place is judged like any other, and is rubbed out with its
   sources. On a grid that an earlier release saved, a step is only given that way from its next drift.
 - A line that the teacher sends back isn't a mistake.

@@ -15,11 +15,19 @@ pub fn for_step(sheet: Sheet, step: Size) -> Text {
       "{action} {scaled(sheet, distance)} {relation(direction)} '{from}'."
     :between(Between { from, to, part }) => "{action} {part} of the way from '{from}' to '{to}'."
     :mirror(Mirror { of, across }) => "{action} that mirrors '{of}' across '{across}'."
+    :crossing(Crossing { of, over }) if may_fall_short(sheet, step) =>
+      "{action} where '{of}' crosses '{over}', extending them if they fall short."
     :crossing(Crossing { of, over }) => "{action} where '{of}' crosses '{over}'."
     :join(Join { from, to }) => "{action} from '{from}' to '{to}'."
     :horizontal(Through { through }) | :vertical(Through { through }) =>
       "{action} through '{through}'."
   }
+}
+
+// Whether either of a crossing's lines has two ends.
+fn may_fall_short(sheet: Sheet, crossing: Size) -> Bool {
+  targets = sheet.construction.targets
+  targets[crossing].sources.any(source => targets[source].place is :segment(_))
 }
 
 // Gives the step from the canvas's own edges, so that no error in another line can move it.

@@ -16,7 +16,7 @@ test "each step is put in words" {
     "Mark a point where 'axis' crosses 'chin'.",
     "Rule a line from 'temple' to 'chin tip'.",
     "Rule a line that mirrors 'jaw' across 'axis'.",
-    "Mark a point where 'other jaw' crosses 'brow'.",
+    "Mark a point where 'other jaw' crosses 'brow', extending them if they fall short.",
     "Rule a vertical line through 'eye corner'.",
   ]
 }

@@ -424,7 +424,8 @@ test "a drifted joining line is given by the true places of its ends" with scena
     expect rub_out(pema, grid, "other jaw")
       == "Rule a line from the point 200.0 mm from the left and 105.0 mm from the top of the canvas"
         + " to the point 140.0 mm from the left and 230.0 mm from the top."
-    expect draw_step(pema, grid, "other jaw") == "Mark a point where 'other jaw' crosses 'brow'."
+    expect draw_step(pema, grid, "other jaw")
+      == "Mark a point where 'other jaw' crosses 'brow', extending them if they fall short."
   })
 }
 
