@@ -374,17 +374,73 @@ test "a drifted line keeps its true place after a mistake, and other grids and d
   })
 }
 
+// Works until there's a redraw, confirms it, and returns the verdicts that were recorded.
+fn redraw_after(apprentice: TestClient, grid: Str, wrong: [(Str, Position)]) -> Text {
+  traced = work(apprentice, grid, wrong)
+  _ = rub_out(apprentice, grid, traced.text_at("task.step"))
+  recorded = verdicts(apprentice.get(grid), "last_redraw.erased")
+  expect recorded == verdicts(traced, "task.erase")
+  recorded
+}
+
+// The axis is at the limit of its tolerance.
+fn cheeks_at(cheek: Mm, other_cheek: Mm) -> List<(Str, Position)> {
+  [
+    ("axis", Position { x: 141 }),
+    ("cheek", Position { x: cheek }),
+    ("other cheek", Position { x: other_cheek }),
+  ]
+}
+
+test "a line that's given by its true place is a mistake whenever it's out of tolerance"
+    with scenarios {
+  with_server(() => {
+    guru = log_in("guru")
+    pema = enroll(guru, "pema")
+    grid = begin_grid(pema, enter_cheeks(guru))
+    expect redraw_after(pema, grid, cheeks_at(80, 202)) == "other cheek: drifted"
+    expect redraw_after(pema, grid, cheeks_at(80, 202.9)) == "other cheek: fresh"
+    expect pema.get("/practice").int_at("items.size") == 0
+    expect redraw_after(pema, grid, cheeks_at(80, 202)) == "other cheek: fresh"
+    expect pema.get("/practice").int_at("items.0.drills_left") == 3
+    expect work(pema, grid, cheeks_at(80, 201)).text_at("stage") == "with_teacher"
+
+    // Its rule would lead from this cheek to 205.
+    expect guru.post("{grid}/send-back", naming("cheek")).status() == 200
+    expect redraw_after(pema, grid, cheeks_at(77, 205)) == "cheek: fresh, other cheek: fresh"
+    expect redraw_after(pema, grid, cheeks_at(77, 200)) == "cheek: fresh, other cheek: in_place"
+    expect verdicts(pema.get("{grid}/redraws"), "items.5.erased") == "other cheek: drifted"
+  })
+}
+
+fn drifted_hairline() -> List<(Str, Position)> {
+  [
+    ("top", Position { y: 20.8 }),
+    ("hairline", Position { y: 106.4 }),
+    ("chin", Position { y: 231.4 }),
+    ("brow", Position { y: 148.1 }),
+  ]
+}
+
+test "a line that's given by its true place can't drift again, and its error is still inherited"
+    with scenarios {
+  with_server(() => {
+    guru = log_in("guru")
+    pema = enroll(guru, "pema")
+    grid = begin_grid(pema, enter_face(guru))
+    for verdict in ["drifted", "fresh"] {
+      expect redraw_after(pema, grid, drifted_hairline())
+        == "hairline: {verdict}, chin: inherited, brow: inherited"
+    }
+  })
+}
+
 test "a line that inherited a drift keeps its rule" with scenarios {
   with_server(() => {
     guru = log_in("guru")
     pema = enroll(guru, "pema")
     grid = begin_grid(pema, enter_face(guru))
-    traced = work(pema, grid, [
-      ("top", Position { y: 20.8 }),
-      ("hairline", Position { y: 106.4 }),
-      ("chin", Position { y: 231.4 }),
-      ("brow", Position { y: 148.1 }),
-    ])
+    traced = work(pema, grid, drifted_hairline())
     expect verdicts(traced, "task.erase") == "hairline: drifted, chin: inherited, brow: inherited"
     expect rub_out(pema, grid, "hairline")
       == "Rule a horizontal line 105.0 mm from the top of the canvas."
