@@ -33,6 +33,13 @@ pub type Grid {
 
   claim every method except [redraw] { identical(@drifted, old @drifted) }
 
+  // So long as a line is on the canvas, `drifted` says how it was given when it was drawn.
+  claim every method {
+    every step: Size {
+      if @board.is_on_canvas(step) { @drifted.has(step) == (old @drifted).has(step) }
+    }
+  }
+
   // A grid keeps its construction and its canvas, and a change that's refused changes nothing.
   claim every method {
     @construction_id == old @construction_id and @canvas == old @canvas
@@ -101,6 +108,15 @@ pub fn Grid.redraw(edit self, sheet: Sheet, faulty: Size, now: Moment) -> Redraw
   claim if succeeds { diagnosis.lists_erased(result.findings, old @board, @board) }
   claim if succeeds {
     result.faulty == faulty and result.findings == diagnosis.findings(sheet, old @board, faulty)
+  }
+
+  // A line that was given by its true place is a mistake just when it's out of tolerance.
+  claim if succeeds {
+    every found in result.findings {
+      if (old @drifted).has(found.step) {
+        (found.verdict is :fresh) == ((old @board.marks)[found.step] is :misplaced(_))
+      }
+    }
   }
 
   // The steps that drifted are remembered, and none is ever forgotten.

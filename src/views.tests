@@ -62,7 +62,7 @@ type Painter {
   aims: Map<Text, Place> = Map(),      // where it would be, but for a slip of the hand
   readings: Map<Text, Place> = Map(),  // what the ruler said, if it's been measured
   by_rule: Set<Text> = Set(),          // the lines that were built from their sources
-  drifted: Set<Text> = Set(),
+  drifted: Map<Text, Place> = Map(),   // where each line was when it was rubbed out for drift
 }
 
 // The whole canvas, with the millimeter as its unit.
@@ -191,10 +191,10 @@ fn Painter.do_task(edit self, sheet: Sheet, slip: Point) -> Task {
     :redraw(Faulty { step, erase }) => {
       _ = @grid.redraw(sheet, sheet.construction.step_named(step), Moment.epoch())
       for line in erase {
-        _ = @drawn.swap_remove(line.step)
+        place = @drawn.swap_remove(line.step) else panic("it's erased")
         _ = @readings.swap_remove(line.step)
         _ = @by_rule.swap_remove(line.step)
-        if line.verdict is :drifted { @drifted.add(line.step) }
+        if line.verdict is :drifted { @drifted[line.step] = place }
       }
     }
     :wait_for_teacher | :begin_figure => {}
@@ -323,7 +323,11 @@ fn Painter.check_blame(self, made: Construction, line: Erased) {
   (tolerance, rounding) = (canvas.exact(made.draft.tolerance_mm), Fraction(1, 5))
   aim = @aims.get(line.step) else panic("it was never drawn")
   place = @drawn.get(line.step) else panic("it's erased")
-  is_crossing = made.draft.steps[made.step_named(line.step)].rule is :crossing(_)
+  rule = made.draft.steps[made.step_named(line.step)].rule
+  is_crossing = rule is :crossing(_)
+
+  // No other line can excuse one that was set out from the canvas's own edges.
+  if @drifted.has(line.step) or rule is :edge(_) { expect line.verdict is :fresh }
 
   // A shallow angle magnifies that rounding, but not a crossing's distance from its lines, which is
   // under 10/7 of its larger slip.
@@ -368,7 +372,14 @@ fn check_painting(edit rng: Rng, made: Construction, on: Canvas) {
     }
 
     slip = Point { x: random_slip(edit rng, tolerance_mm), y: random_slip(edit rng, tolerance_mm) }
-    if painter.do_task(sheet, slip) is :redraw(_) {
+    done = painter.do_task(sheet, slip)
+
+    // Out of habit, a line that drifted may be put back where it was, whatever the painter is told.
+    if done is :draw(told) and painter.drifted.get(told.step) is some(habit) and rng.chance(0.5) {
+      painter.drawn[told.step] = habit
+    }
+
+    if done is :redraw(_) {
       shown = detail("made up", sheet, painter.grid, none).lines.map(line => line.step)
       expect shown.sorted() == painter.drawn.keys().sorted()
     }
