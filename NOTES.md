@@ -9,9 +9,6 @@
   lines is no mistake. If they cross at 6 degrees, with 1 mm of tolerance, a point that's 19 mm out is
   `drifted` even though both lines are perfect, and one that's 18 mm out passes a drill. Going only
   by where the measured lines meet would sometimes blame an apprentice for the ruler's rounding.
-- **Should a step that's given by its true place still be excused by its sources?** Here it is. Told
-  to rule at 200.0, an apprentice who rules at 202.9 has `drifted` again if the step's rule would
-  have led to 202.0. It could instead be `fresh`, since it wasn't built from those lines.
 - **Should the teacher see a measurement that was replaced?** Here they don't. A failed check shows
   `should_be`, and an apprentice who sends that back as a correction reaches the teacher with no
   redraw and no mistake. The grid could instead keep each line's first reading.
@@ -21,7 +18,8 @@
 2. Proportions stay exact fractions. They're rounded once, to be displayed.
 3. An error is traced to the first misplaced line, and I redraw just that line and what I built
    from it.
-4. An error that a line inherited never counts as a new mistake, and nor does drift.
+4. A step that was given by its true place is a fresh mistake exactly when it's out of tolerance. On
+   any other, an error that it inherited never counts as a new mistake, and nor does drift.
 5. My grid reaches the teacher only when every line of it has been measured in place.
 6. Only the teacher approves moving on to the figure, and an approval is never lost.
 7. No other apprentice sees or changes my work.
@@ -56,8 +54,9 @@
   measured, extended if need be. Nor is it if it's within tolerance of each line, at right angles, as
   that line was measured or as it belongs.
 - Rule 8 doesn't cover a crossing whose lines don't meet on the canvas, even when they're extended.
-- A step that's given by its true place is judged like any other, and is rubbed out with its
-  sources. On a grid that an earlier release saved, a step is only given that way from its next drift.
+- A step that's given by its true place isn't excused by the canvas's edge, or by being on the lines
+  that cross there. On a grid that an earlier release saved, a step is only given that way from its
+  next drift, and past redraws keep their verdicts and counts.
 - A line that the teacher sends back isn't a mistake.
 - A line's true position is shown only once it's been measured, or is to be redrawn.
 - A step is weak after two fresh mistakes, on any of an apprentice's grids. Three accurate drills in

@@ -18,12 +18,19 @@ pub spec fn lists_erased(found: [Finding], before: Board, after: Board) -> Bool 
 }
 
 // Returns a finding for each step that a redraw of `faulty` covers. Tracing has to be complete.
-pub fn findings(sheet: Sheet, board: Board, faulty: Size) -> List<Finding> {
+// `by_place` has the steps that were given by their true places instead of their rules.
+pub fn findings(sheet: Sheet, board: Board, by_place: Set<Size>, faulty: Size) -> List<Finding> {
   claim result.map(finding => Int(finding.step)) == range_list(0, board.marks.size)
     .filter(step => board.is_on_canvas(step) and rests_on(board.links, step, faulty))
   claim every finding in result {
     finding.measured == board.marks[finding.step].position()
-      and finding.verdict == verdict(sheet, board, finding.step, faulty)
+      and finding.verdict == verdict(sheet, board, by_place, finding.step, faulty)
+  }
+
+  claim every finding in result {
+    if by_place.has(finding.step) {
+      (finding.verdict is :fresh) == (board.marks[finding.step] is :misplaced(_))
+    }
   }
 
   var found = List<Finding>()
@@ -31,7 +38,7 @@ pub fn findings(sheet: Sheet, board: Board, faulty: Size) -> List<Finding> {
     if not is_covered { continue }
     found.push(Finding {
       step,
-      verdict: verdict(sheet, board, step, faulty),
+      verdict: verdict(sheet, board, by_place, step, faulty),
       measured: board.marks[step].position(),
     })
   }
@@ -39,7 +46,17 @@ pub fn findings(sheet: Sheet, board: Board, faulty: Size) -> List<Finding> {
   found
 }
 
-fn verdict(sheet: Sheet, board: Board, step: Size, faulty: Size) -> Verdict {
+// A line that was given by its true place wasn't built from its sources, so they excuse nothing.
+fn verdict(sheet: Sheet, board: Board, by_place: Set<Size>, step: Size, faulty: Size) -> Verdict {
+  claim if not by_place.has(step) { result == verdict_by_rule(sheet, board, step, faulty) }
+  claim (result is :in_place) == (board.marks[step] is :in_place(_))
+  claim (result is :unmeasured) == (board.marks[step].position() is none)
+
+  if by_place.has(step) and board.marks[step] is :misplaced(_) { return :fresh }
+  verdict_by_rule(sheet, board, step, faulty)
+}
+
+fn verdict_by_rule(sheet: Sheet, board: Board, step: Size, faulty: Size) -> Verdict {
   claim (result is :fresh)
     == (board.marks[step] is :misplaced(_) and has_own_error(sheet, board, step))
 

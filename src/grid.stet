@@ -17,7 +17,7 @@ pub type Grid {
   pub readonly stage: Stage = :drawing,
 
   // The steps that have been redrawn for drift. Their rules would lead to the same error again, so
-  // they're given by their true places.
+  // they're given by their true places, and are judged by those alone.
   pub readonly drifted: Set<Size> = Set(),
 }
   // The teacher gets every grid that's finished, and no other.
@@ -107,7 +107,8 @@ pub fn Grid.redraw(edit self, sheet: Sheet, faulty: Size, now: Moment) -> Redraw
   // The record has just the lines that were erased, as they were judged beforehand.
   claim if succeeds { diagnosis.lists_erased(result.findings, old @board, @board) }
   claim if succeeds {
-    result.faulty == faulty and result.findings == diagnosis.findings(sheet, old @board, faulty)
+    result.faulty == faulty
+      and result.findings == diagnosis.findings(sheet, old @board, old @drifted, faulty)
   }
 
   // A line that was given by its true place is a mistake just when it's out of tolerance.
@@ -128,7 +129,7 @@ pub fn Grid.redraw(edit self, sheet: Sheet, faulty: Size, now: Moment) -> Redraw
   }
 
   if @board.task() != :redraw(faulty) { fail out_of_turn() }
-  findings = diagnosis.findings(sheet, @board, faulty)
+  findings = diagnosis.findings(sheet, @board, @drifted, faulty)
   for at, finding in findings {
     invariant every step: Size {
       @drifted.has(step)
@@ -167,7 +168,7 @@ pub fn Grid.send_back(edit self, sheet: Sheet, faulty: Size, note: Note, now: Mo
   claim if succeeds { result.mistakes() == 0 }
 
   @expect_review()
-  findings = diagnosis.findings(sheet, @board, faulty)
+  findings = diagnosis.findings(sheet, @board, @drifted, faulty)
   @board.erase(faulty)
   @stage = :drawing
   Redraw { at: now, faulty, findings, teacher_note: note }

@@ -60,7 +60,7 @@ fn task(sheet: Sheet, grid: Grid) -> Task {
   claim if grid.board.task() is :redraw(faulty) {
     result is :redraw(told)
       and told.step == sheet.name(faulty)
-      and told.erase == erased(sheet, diagnosis.findings(sheet, grid.board, faulty))
+      and told.erase == erased(sheet, diagnosis.findings(sheet, grid.board, grid.drifted, faulty))
   } else {
     result is not :redraw(_)
   }
@@ -81,7 +81,7 @@ fn task(sheet: Sheet, grid: Grid) -> Task {
     :trace(step) => measure(sheet, step, :trace)
     :redraw(step) => :redraw(Faulty {
       step: sheet.name(step),
-      erase: erased(sheet, diagnosis.findings(sheet, grid.board, step)),
+      erase: erased(sheet, diagnosis.findings(sheet, grid.board, grid.drifted, step)),
     })
     :finished => if grid.stage is :approved(_) { :begin_figure } else { :wait_for_teacher }
   }
