@@ -592,6 +592,78 @@ test "a mistyped measurement can be corrected, and then nothing is redrawn" with
   })
 }
 
+fn read_again(apprentice: TestClient, grid: Str, step: Str, x: Mm) -> Reply {
+  apprentice.post("{grid}/measurements", measuring(step, Position { x }))
+}
+
+test "the teacher sees a failed reading that was corrected, until its line is rubbed out"
+    with scenarios {
+  with_server(() => {
+    guru = log_in("guru")
+    pema = enroll(guru, "pema")
+    grid = begin_grid(pema, enter_cheeks(guru))
+    _ = work(pema, grid, [("other cheek", Position { x: 206 })])
+    expect read_again(pema, grid, "other cheek", 206).status() == 200
+    expect read_again(pema, grid, "other cheek", 999).status() == 400
+    uncorrected = pema.get("/grids")
+    expect read_again(pema, grid, "other cheek", 203).text_at("task.action") == "redraw"
+    expect read_again(pema, grid, "other cheek", 200).text_at("stage") == "with_teacher"
+
+    kill()
+    start([])
+    expect guru.get(grid).json_at("lines.3.measured") == `{"x":200.0}`
+    expect guru.get(grid).json_at("lines.3.replaced") == `{"x":206.0}`
+    expect uncorrected.int_at("items.0.corrected") == 0
+    waiting = guru.get("/reviews")
+    expect waiting.int_at("items.0.redraws") == 0 and waiting.int_at("items.0.corrected") == 1
+
+    expect guru.post("{grid}/send-back", naming("cheek")).status() == 200
+    expect work(pema, grid).text_at("stage") == "with_teacher"
+    expect not guru.get(grid).contains("replaced")
+    expect guru.get("/reviews").int_at("items.0.corrected") == 0
+  })
+}
+
+test "a corrected reading outlasts another line's redraw, and approval" with scenarios {
+  with_server(() => {
+    guru = log_in("guru")
+    pema = enroll(guru, "pema")
+    grid = begin_grid(pema, enter_cheeks(guru))
+    _ = work(pema, grid, [("other cheek", Position { x: 206 }), ("axis", Position { x: 143 })])
+    expect read_again(pema, grid, "axis", 140).status() == 200
+    expect read_again(pema, grid, "left", 20.4).status() == 200
+    expect redraw_after(pema, grid, []) == "other cheek: fresh"
+    _ = work(pema, grid)
+    expect guru.post("{grid}/approve", "").text_at("stage") == "approved"
+
+    approved = guru.get(grid)
+    expect approved.json_at("lines.1.replaced") == `{"x":143.0}`
+    for at in [0, 2, 3] {
+      expect not approved.json_at("lines.{at}").contains("replaced")
+    }
+
+    own = pema.get("/grids")
+    expect own.int_at("items.0.corrected") == 1
+    expect guru.get("/apprentices/{own.text_at("items.0.apprentice_id")}/grids").body == own.body
+  })
+}
+
+test "of corrections that arrive at once, none hides the reading that failed first" with scenarios {
+  with_server(() => {
+    guru = log_in("guru")
+    pema = enroll(guru, "pema")
+    grid = begin_grid(pema, enter_face(guru))
+    _ = work(pema, grid, [("axis", Position { x: 146 })])
+    readings: List<Mm> = [140, 143, 146]
+    statuses = simulate(
+      only: [],
+      () => tasks.map_index(3, at => read_again(pema, grid, "axis", readings[at]).status()),
+    )
+    expect statuses == [200, 200, 200]
+    expect guru.get(grid).json_at("lines.2.replaced") == `{"x":146.0}`
+  })
+}
+
 test "a finished grid goes to the teacher, who alone approves the figure" with scenarios {
   with_server(() => {
     guru = log_in("guru")
