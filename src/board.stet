@@ -51,6 +51,11 @@ pub spec fn Board.is_on_canvas(self, step: Int) -> Bool {
   0 <= step < @marks.size and @marks[step].is_on_canvas()
 }
 
+// The earliest reading of this step that's known to have been out of tolerance.
+pub spec fn Board.first_failure(self, step: Size) -> Position? {
+  if step < @marks.size and @marks[step] is :misplaced(position) { position } else { none }
+}
+
 pub fn Board.new(construction: Construction) -> Board {
   claim result.links.size == construction.targets.size
   claim every step, link in result.links { link.sources == construction.targets[step].sources }

@@ -40,6 +40,15 @@ pub type Grid {
     }
   }
 
+  // While a line stays on the canvas, nothing hides its first failed reading.
+  claim every method {
+    every step: Size {
+      if @board.is_on_canvas(step) and (old @board).first_failure(step) is some(failed) {
+        @board.first_failure(step) == failed
+      }
+    }
+  }
+
   // A grid keeps its construction and its canvas, and a change that's refused changes nothing.
   claim every method {
     @construction_id == old @construction_id and @canvas == old @canvas

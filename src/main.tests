@@ -1,5 +1,6 @@
 // These tests run the real server on a simulated network, disk and clock.
 import json
+import random
 import tasks
 import server/access_test { Customer }
 import server/request_search
@@ -661,6 +662,50 @@ test "of corrections that arrive at once, none hides the reading that failed fir
     )
     expect statuses == [200, 200, 200]
     expect guru.get(grid).json_at("lines.2.replaced") == `{"x":146.0}`
+  })
+}
+
+// The first of a line's readings that's over 1 mm out, if a different one has followed it.
+fn first_replaced(readings: [Mm], truth: Mm) -> Position? {
+  first = try readings.find_where(x => x < truth - 1 or x > truth + 1)
+  if readings[first..].all(x => x == readings[first]) { return none }
+  Position { x: readings[first] }
+}
+
+// Requests come in any order, so many are refused. Each line is built from the one before it.
+test "whatever is sent, the teacher sees each line's first failed reading that was replaced" (
+  seed: u64,
+) with scenarios {
+  set_time_limit(120s)
+  with_server(() => {
+    guru = log_in("guru")
+    pema = enroll(guru, "pema")
+    grid = begin_grid(pema, enter_cheeks(guru))
+    steps: List<(Text, Mm)> = [("left", 20), ("axis", 140), ("cheek", 80), ("other cheek", 200)]
+    var rng = random.new(seed)
+    var on_canvas = List<List<Mm>>()  // each line's readings, since it was drawn
+    for _ in 0..150 {
+      at = rng.below(steps.size)
+      (step, truth) = steps[at]
+      match rng.below(10) {
+        0..=2 => if pema.post("{grid}/drawn", naming(step)).status() == 200 { on_canvas.push([]) }
+        3 => if pema.post("{grid}/redraws", naming(step)).status() == 200 { on_canvas.truncate(at) }
+        4 => if guru.post("{grid}/send-back", naming(step)).status() == 200 {
+          on_canvas.truncate(at)
+        }
+        else => {
+          x: Mm = [truth, truth, truth + 1, truth + 1.1, truth - 6, 999][rng.below(6)]
+          if read_again(pema, grid, step, x).status() == 200 { on_canvas[at].push(x) }
+        }
+      }
+
+      expected =
+        List.filled_by(on_canvas.size, line => first_replaced(on_canvas[line], steps[line].1))
+      shown = json.parse(guru.get(grid).body)
+      expect shown.at("lines").items().map(line => line.at("replaced").decode<Position?>())
+        == expected
+      expect pema.get("/grids").int_at("items.0.corrected") == expected.count(it => it is not none)
+    }
   })
 }
 
