@@ -9,9 +9,6 @@
   lines is no mistake. If they cross at 6 degrees, with 1 mm of tolerance, a point that's 19 mm out is
   `drifted` even though both lines are perfect, and one that's 18 mm out passes a drill. Going only
   by where the measured lines meet would sometimes blame an apprentice for the ruler's rounding.
-- **Should the teacher see a measurement that was replaced?** Here they don't. A failed check shows
-  `should_be`, and an apprentice who sends that back as a correction reaches the teacher with no
-  redraw and no mistake. The grid could instead keep each line's first reading.
 
 ## Rules that must always hold
 1. Every proportion that I'm given comes from my teacher, and doesn't change while I draw.
@@ -24,6 +21,8 @@
 6. Only the teacher approves moving on to the figure, and an approval is never lost.
 7. No other apprentice sees or changes my work.
 8. Whatever I've drawn so far, if I follow each instruction exactly from now on, my grid reaches the
+   teacher.
+9. While a line stays on my canvas, nothing that I send can hide its first failed reading from my
    teacher.
 
 ## Other rules
@@ -46,6 +45,7 @@
 - Any drawn line may be measured, or measured again, until the grid is finished. So a typing slip can
   be corrected, and mistakes are only counted when the apprentice confirms the redraw. The service
   takes measurements on trust.
+- A grid that an earlier release saved shows no corrections until its next one.
 - A line that's where it belongs is no mistake, even if its source is misplaced, but it's redrawn with
   that source. A line that adds its own slip to an inherited error is a fresh mistake.
 - Where a step's sources lead it off the canvas, it's no mistake to put it at the nearest place on

@@ -18,9 +18,16 @@ pub fn Mark.position(self) -> Position? {
 
 pub data Link { sources: List<Size>, is_checked: Bool }
 
-pub type Board { pub readonly links: List<Link>, pub readonly marks: List<Mark> }
+pub type Board {
+  pub readonly links: List<Link>,
+  pub readonly marks: List<Mark>,
+
+  // By step, the first reading that was out of tolerance, once another has taken its place.
+  pub readonly replaced: Map<Size, Position> = Map(),
+}
   claim @marks.size == @links.size
   claim is_ordered(@links)
+  claim every step, _ in @replaced { step < @marks.size and @marks[step].is_on_canvas() }
 
   // Nothing is left on the canvas without what it was built from.
   claim every step, link in @links {
@@ -51,8 +58,9 @@ pub spec fn Board.is_on_canvas(self, step: Int) -> Bool {
   0 <= step < @marks.size and @marks[step].is_on_canvas()
 }
 
-// The earliest reading of this step that's known to have been out of tolerance.
+// The step's first reading that was out of tolerance, whether or not it has been replaced.
 pub spec fn Board.first_failure(self, step: Size) -> Position? {
+  if @replaced.get(step) is some(first) { return first }
   if step < @marks.size and @marks[step] is :misplaced(position) { position } else { none }
 }
 
@@ -253,8 +261,25 @@ pub fn Board.measure(edit self, step: Size, position: Position, is_in_place: Boo
   claim result == (old @marks)[step].is_on_canvas()
   claim @marks == if result { (old @marks).with_item_at(step, mark) } else { old @marks }
 
-  if not @marks[step].is_on_canvas() { return false }
+  // A step gains a replaced reading just when its first failed one gives way to a different one.
+  claim every at: Size {
+    if at == step
+        and not (old @replaced).has(at)
+        and (old @marks)[step] is :misplaced(first)
+        and mark != :misplaced(first) {
+      @replaced.get(at) == first
+    } else {
+      @replaced.get(at) == (old @replaced).get(at)
+    }
+  }
+
+  was = @marks[step]
+  if not was.is_on_canvas() { return false }
   @marks[step] = if is_in_place { :in_place(position) } else { :misplaced(position) }
+  if was is :misplaced(failed) and @marks[step] != was and not @replaced.has(step) {
+    @replaced[step] = failed
+  }
+
   true
 }
 
@@ -285,8 +310,12 @@ pub spec fn Board.is_erased_from(self, before: Board, faulty: Int) -> Bool {
 
 pub fn Board.erase(edit self, faulty: Size) {
   claim @is_erased_from(old self, faulty)
+  claim every step: Size {
+    if @is_on_canvas(step) { @replaced.get(step) == (old @replaced).get(step) }
+  }
 
   covered = @covered_by(faulty)
+  @replaced.retain((step, _) => not covered[step])
   @marks =
     List.filled_by(covered.size, step => if covered[step] { Mark.erased } else { @marks[step] })
 }

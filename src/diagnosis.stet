@@ -33,6 +33,10 @@ pub fn findings(sheet: Sheet, board: Board, by_place: Set<Size>, faulty: Size) -
     }
   }
 
+  claim every finding in result {
+    (finding.verdict is :in_place) == (board.marks[finding.step] is :in_place(_))
+  }
+
   var found = List<Finding>()
   for step, is_covered in board.covered_by(faulty) {
     if not is_covered { continue }

@@ -179,6 +179,7 @@ pub fn Grid.send_back(edit self, sheet: Sheet, faulty: Size, note: Note, now: Mo
   @expect_review()
   findings = diagnosis.findings(sheet, @board, @drifted, faulty)
   @board.erase(faulty)
+  prove @board.marks[faulty] is :erased  // So the grid is no longer finished.
   @stage = :drawing
   Redraw { at: now, faulty, findings, teacher_note: note }
 }

@@ -665,6 +665,9 @@ test "of corrections that arrive at once, none hides the reading that failed fir
   })
 }
 
+data ShownLine { replaced: Position? }
+ShownLine is json.Json { null_is_none = false }
+
 // The first of a line's readings that's over 1 mm out, if a different one has followed it.
 fn first_replaced(readings: [Mm], truth: Mm) -> Position? {
   first = try readings.find_where(x => x < truth - 1 or x > truth + 1)
@@ -701,9 +704,8 @@ test "whatever is sent, the teacher sees each line's first failed reading that w
 
       expected =
         List.filled_by(on_canvas.size, line => first_replaced(on_canvas[line], steps[line].1))
-      shown = json.parse(guru.get(grid).body)
-      expect shown.at("lines").items().map(line => line.at("replaced").decode<Position?>())
-        == expected
+      shown = json.decode<List<ShownLine>>(guru.get(grid).json_at("lines"))
+      expect shown.map(line => line.replaced) == expected
       expect pema.get("/grids").int_at("items.0.corrected") == expected.count(it => it is not none)
     }
   })

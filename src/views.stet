@@ -108,7 +108,14 @@ pub fn progress(id: Str, sheet: Sheet, grid: Grid) -> Progress {
 }
 
 pub type LineState = unmeasured | in_place | misplaced
-pub data Line { step: Text, state: LineState, measured: Position?, should_be: Position? }
+
+pub data Line {
+  step: Text,
+  state: LineState,
+  measured: Position?,
+  should_be: Position?,
+  replaced: Position?,  // its first failed reading, if that was corrected
+}
 
 pub data Detail is Json {
   id: Text,
@@ -130,6 +137,19 @@ pub fn detail(id: Str, sheet: Sheet, grid: Grid, last_redraw: Redraw?) -> Detail
     if line.measured is none { line.should_be is none }
   }
 
+  // Each line on the canvas is shown with its reading, whether that failed, and any that it
+  // replaced.
+  claim every step, mark in grid.board.marks {
+    if mark.is_on_canvas() {
+      any line in result.lines {
+        line.step == sheet.name(step)
+          and line.measured == mark.position()
+          and (line.state is :misplaced) == (mark is :misplaced(_))
+          and line.replaced == grid.board.replaced.get(step)
+      }
+    }
+  }
+
   var lines = List<Line>()
   for step, mark in grid.board.marks {
     state: LineState = match mark {
@@ -145,6 +165,7 @@ pub fn detail(id: Str, sheet: Sheet, grid: Grid, last_redraw: Redraw?) -> Detail
       state,
       measured,
       should_be: measured.map(_ => sheet.should_be(step)),
+      replaced: grid.board.replaced.get(step),
     })
   }
 
@@ -182,6 +203,7 @@ pub data Summary is Json {
   title: Text,
   stage: Text,
   redraws: Int,
+  corrected: Int,  // how many of its lines have a replaced reading
 }
 
 pub fn summary(state: State, id: Str, owner: Str, grid: Grid) -> Summary {
@@ -192,5 +214,6 @@ pub fn summary(state: State, id: Str, owner: Str, grid: Grid) -> Summary {
     title: state.title(grid.construction_id),
     stage: stage_name(grid.stage),
     redraws: state.redraws.count_under(id),
+    corrected: grid.board.replaced.size,
   }
 }
