@@ -1,15 +1,5 @@
 # Notes
 
-## Open questions for the owner
-- **Should the limit of 1,000 redraws give way to rule 8?** Here it doesn't, since it bounds what one
-  grid stores. Exact work needs fewer than two more redraws for each step, but a grid that has used
-  up its redraws can't have another, and the apprentice has to begin again. Nor can the teacher send
-  such a grid back, so it stays in their list unless they approve it.
-- **Should a shallow crossing be judged more strictly?** Here a point that's within tolerance of both
-  lines is no mistake. If they cross at 6 degrees, with 1 mm of tolerance, a point that's 19 mm out is
-  `drifted` even though both lines are perfect, and one that's 18 mm out passes a drill. Going only
-  by where the measured lines meet would sometimes blame an apprentice for the ruler's rounding.
-
 ## Rules that must always hold
 1. Every proportion that I'm given comes from my teacher, and doesn't change while I draw.
 2. Proportions stay exact fractions. They're rounded once, to be displayed.
@@ -21,7 +11,8 @@
 6. Only the teacher approves moving on to the figure, and an approval is never lost.
 7. No other apprentice sees or changes my work.
 8. Whatever I've drawn so far, if I follow each instruction exactly from now on, my grid reaches the
-   teacher.
+   teacher. That doesn't cover a grid that runs out of redraws, or lines that don't meet on the
+   canvas even when they're extended.
 9. While a line stays on my canvas, nothing that I send can hide its first failed reading from my
    teacher.
 
@@ -52,8 +43,7 @@
   the canvas, or to rule a slanting line until it runs off.
 - A crossing is no mistake if each reading is within tolerance of where its lines meet as they were
   measured, extended if need be. Nor is it if it's within tolerance of each line, at right angles, as
-  that line was measured or as it belongs.
-- Rule 8 doesn't cover a crossing whose lines don't meet on the canvas, even when they're extended.
+  that line was measured or as it belongs, however shallow the angle. Drills are judged the same way.
 - A step that's given by its true place isn't excused by the canvas's edge, or by being on the lines
   that cross there. On a grid that an earlier release saved, a step is only given that way from its
   next drift, and past redraws keep their verdicts and counts.

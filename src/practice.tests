@@ -1,4 +1,6 @@
+import json
 import ./canvas { Mm }
+import ./construction { Draft }
 import ./samples { face, face_canvas }
 
 const chin = 4
@@ -54,4 +56,15 @@ test "each round has another answer" {
   }
 
   expect answers.size == 5
+}
+
+test "at a shallow crossing, a point that's far out passes a drill if it's on both lines" {
+  // The chin is only 5 yava below the hairline, so the jaw crosses the brow at 6 degrees.
+  flat =
+    Construction(json.decode<Draft>(samples.face_json.replace(`"tala": 1, "yava": 4`, `"yava": 5`)))
+  var skill = weak_skill()
+  (sheet, corner) = (skill.drill_sheet(flat), flat.step_named("eye corner"))
+  expect sheet.should_be(corner) == Position { x: 164, y: 98.4 }
+  expect skill.attempt(sheet, corner, skill.round, Position { x: 146, y: 99.3 })
+  expect not skill.attempt(sheet, corner, skill.round, Position { x: 146, y: each(98.4, 100.2) })
 }
