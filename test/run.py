@@ -122,6 +122,20 @@ def measure_all(token, grid, drawn):
     return task
 
 
+def correct_every_line(guru, pema, construction):
+    """Every line is misread and then corrected, and the teacher sees each first reading."""
+    grid = "/grids/" + call(pema, "POST", "/grids", {"construction": construction, "canvas": CANVAS}, 201)["id"]
+    misread = {}
+    work(pema, grid, misread, dict.fromkeys(RULES, Fraction(1, 10)))
+    measure_all(pema, grid, misread)
+    assert measure_all(pema, grid, truth)["action"] == "wait_for_teacher"
+    assert [line["replaced"] for line in call(guru, "GET", grid)["lines"]] == [ruler(misread[step]) for step in RULES]
+    [waiting] = call(guru, "GET", "/reviews")["items"]
+    assert (waiting["redraws"], waiting["corrected"]) == (0, MAX_STEPS)
+    call(guru, "POST", f"{grid}/send-back", {"step": "top"})
+    assert call(pema, "GET", "/grids")["items"][0]["corrected"] == 1  # Only "left" isn't rubbed out.
+
+
 def drift_every_mirror(guru, pema, draft):
     """The axis is 0.2 mm out, which is within tolerance, and every mirror image doubles that."""
     rules = {
@@ -217,6 +231,7 @@ try:
         cursor = page["next"]
     assert weak == [step for step in RULES if step != "left"]
 
+    correct_every_line(guru, pema, construction)
     drift_every_mirror(guru, pema, draft)
 
     server.terminate()
