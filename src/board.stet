@@ -37,6 +37,7 @@ pub type Board {
   }
 
   claim every method { identical(@links, old @links) }
+  claim every method { @records_corrections(old self) }
 
 pub Board is store.Row
 pub Board is Equal
@@ -62,6 +63,20 @@ pub spec fn Board.is_on_canvas(self, step: Int) -> Bool {
 pub spec fn Board.first_failure(self, step: Size) -> Position? {
   if @replaced.get(step) is some(first) { return first }
   if step < @marks.size and @marks[step] is :misplaced(position) { position } else { none }
+}
+
+// Whether each line on the canvas has gained a replaced reading just if its first failed one has
+// given way to a different one, and otherwise has what it had in `before`.
+pub spec fn Board.records_corrections(self, before: Board) -> Bool {
+  every step, was in before.marks {
+    if @is_on_canvas(step) {
+      if was is :misplaced(first) and @marks[step] != was and not before.replaced.has(step) {
+        @replaced.get(step) == first
+      } else {
+        @replaced.get(step) == before.replaced.get(step)
+      }
+    }
+  }
 }
 
 pub fn Board.new(construction: Construction) -> Board {
@@ -261,18 +276,6 @@ pub fn Board.measure(edit self, step: Size, position: Position, is_in_place: Boo
   claim result == (old @marks)[step].is_on_canvas()
   claim @marks == if result { (old @marks).with_item_at(step, mark) } else { old @marks }
 
-  // A step gains a replaced reading just when its first failed one gives way to a different one.
-  claim every at: Size {
-    if at == step
-        and not (old @replaced).has(at)
-        and (old @marks)[step] is :misplaced(first)
-        and mark != :misplaced(first) {
-      @replaced.get(at) == first
-    } else {
-      @replaced.get(at) == (old @replaced).get(at)
-    }
-  }
-
   was = @marks[step]
   if not was.is_on_canvas() { return false }
   @marks[step] = if is_in_place { :in_place(position) } else { :misplaced(position) }
@@ -310,9 +313,6 @@ pub spec fn Board.is_erased_from(self, before: Board, faulty: Int) -> Bool {
 
 pub fn Board.erase(edit self, faulty: Size) {
   claim @is_erased_from(old self, faulty)
-  claim every step: Size {
-    if @is_on_canvas(step) { @replaced.get(step) == (old @replaced).get(step) }
-  }
 
   covered = @covered_by(faulty)
   @replaced.retain((step, _) => not covered[step])

@@ -40,6 +40,8 @@ pub type Grid {
     }
   }
 
+  claim every method { @board.records_corrections(old @board) }
+
   // While a line stays on the canvas, nothing hides its first failed reading.
   claim every method {
     every step: Size {
