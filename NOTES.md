@@ -15,6 +15,10 @@
    canvas even when they're extended.
 9. While a line stays on my canvas, nothing that I send can hide its first failed reading from my
    teacher.
+10. Where the teacher asks for both ends, my grid never reaches them with a horizontal or vertical
+    line that's measured out of tolerance at either end.
+11. Where they do, a tilt is traced to the first tilted or misplaced line, and what I built faithfully
+    from it is never my mistake.
 
 ## Other rules
 - A server holds one school. Every teacher sees all of its work, and may draw a grid to try a
@@ -41,6 +45,10 @@
   that source. A line that adds its own slip to an inherited error is a fresh mistake.
 - Where a step's sources lead it off the canvas, it's no mistake to put it at the nearest place on
   the canvas, or to rule a slanting line until it runs off.
+- With `both_ends`, each end of a horizontal or vertical line is judged by itself. So one may be at
+  its true place while the other is where its rule leads, or at the corner if that's off the canvas.
+- With `both_ends`, a point or a joining line that's given by its true place isn't told to measure
+  parallel to the edges, since it's no longer told to mirror anything.
 - A crossing is no mistake if each reading is within tolerance of where its lines meet as they were
   measured, extended if need be. Nor is it if it's within tolerance of each line, at right angles, as
   that line was measured or as it belongs, however shallow the angle. Drills are judged the same way.
