@@ -34,6 +34,7 @@ pub data Canvas is Json { width_mm: Mm, height_mm: Mm, margin_mm: Mm = 0 }
 
 // A place as a ruler gives it, in millimeters from the canvas's left edge (x) and top edge (y). A
 // horizontal line has only y, and a vertical one only x. A joining line has x2 and y2 for its end.
+// A span has y2 at the canvas's right edge, or x2 at its bottom.
 pub data Position is Json { x: Mm? = none, y: Mm? = none, x2: Mm? = none, y2: Mm? = none }
 
 // The readings of x and x2, and of y and y2, as far as they're given.
@@ -46,10 +47,10 @@ spec fn given(reading: Mm?) -> [Ratio] {
 
 // Whether it has just the readings that such a place needs.
 pub spec fn Position.suits(self, place: Place) -> Bool {
-  (@x is none) == (place is :horizontal(_))
-    and (@y is none) == (place is :vertical(_))
-    and (@x2 is not none) == (place is :segment(_))
-    and (@y2 is not none) == (place is :segment(_))
+  (@x is none) == (place is :horizontal(_) | :horizontal_span(_))
+    and (@y is none) == (place is :vertical(_) | :vertical_span(_))
+    and (@x2 is not none) == (place is :segment(_) | :vertical_span(_))
+    and (@y2 is not none) == (place is :segment(_) | :horizontal_span(_))
 }
 
 // Whether each number is within `distance` of its counterpart.
@@ -72,12 +73,20 @@ fn Position.of(place: Place) -> Position {
       x2: displayed(end.x),
       y2: displayed(end.y),
     }
+    :horizontal_span(Segment { start, end }) => Position {
+      y: displayed(start.y),
+      y2: displayed(end.y),
+    }
+    :vertical_span(Segment { start, end }) => Position {
+      x: displayed(start.x),
+      x2: displayed(end.x),
+    }
   }
 }
 
-// Returns the place that these readings give, or none unless they're just those that a place
-// `like` this one needs.
-fn Position.place(self, like: Place) -> Place? {
+// Returns the place that these readings give on a canvas that ends at `corner`, or none unless
+// they're just those that a place `like` this one needs.
+fn Position.place(self, like: Place, corner: Point) -> Place? {
   claim (result is not none) == @suits(like)
   claim if result is some(place) {
     place.is_like(like) and place.xs() == @xs() and place.ys() == @ys()
@@ -89,6 +98,10 @@ fn Position.place(self, like: Place) -> Place? {
     (:point(_), some(x), some(y), none, none) => :point(point_at(x, y))
     (:segment(_), some(x), some(y), some(x2), some(y2)) =>
       :segment(Segment { start: point_at(x, y), end: point_at(x2, y2) })
+    (:horizontal_span(_), none, some(y), none, some(y2)) =>
+      :horizontal_span(Segment { start: point_at(0, y), end: Point { ..corner, y: exact(y2) } })
+    (:vertical_span(_), some(x), none, some(x2), none) =>
+      :vertical_span(Segment { start: point_at(x, 0), end: Point { ..corner, x: exact(x2) } })
     else => none
   }
 }
@@ -102,6 +115,8 @@ pub fn readings_for(place: Place) -> List<Text> {
     :vertical(_) => ["x"]
     :point(_) => ["x", "y"]
     :segment(_) => ["x", "y", "x2", "y2"]
+    :horizontal_span(_) => ["y", "y2"]
+    :vertical_span(_) => ["x", "x2"]
   }
 }
 
@@ -215,7 +230,7 @@ pub fn Layout.place(self, position: Position, like: Place) -> Place {
     result.is_like(like) and @xs(result) == position.xs() and @ys(result) == position.ys()
   }
 
-  on_canvas = position.place(like)
+  on_canvas = position.place(like, @far_corner)
     else fail bad_position("must have just the readings that this step needs", "wrong_readings")
   if not on_canvas.is_inside(@far_corner) {
     fail bad_position("must be on the canvas", "off_canvas")
@@ -230,6 +245,22 @@ fn Layout.unscaled(self, mm: Fraction, origin: Fraction) -> Fraction {
   }
 
   mm.minus(origin).over(@mm_per_unit)
+}
+
+// Returns a horizontal or vertical line as a span that's square to the canvas, and any other place
+// as it is.
+pub fn Layout.spanning(self, place: Place) -> Place {
+  match place {
+    :horizontal(y) => :horizontal_span(Segment {
+      start: Point { x: @unscaled(Fraction(0), @origin.x), y },
+      end: Point { x: @unscaled(@far_corner.x, @origin.x), y },
+    })
+    :vertical(x) => :vertical_span(Segment {
+      start: Point { x, y: @unscaled(Fraction(0), @origin.y) },
+      end: Point { x, y: @unscaled(@far_corner.y, @origin.y) },
+    })
+    else => place
+  }
 }
 
 // The millimeters, or the nearer edge if they're off a side of that length.

@@ -45,6 +45,34 @@ test "a measurement needs the readings that its place has, and has to be on the 
   expect layout.place(wrong, line) fails error.Error { code: "wrong_readings", .. }
 }
 
+test "a span is read at the canvas's edges, and not at the frame's" {
+  layout = Layout(Canvas { width_mm: 100, height_mm: 200, margin_mm: 10 }, corner(8, 18))
+  (level, upright) =
+    (layout.spanning(:horizontal(Fraction(1))), layout.spanning(:vertical(Fraction(1))))
+  expect layout.position(level) == Position { y: 20, y2: 20 }
+  expect layout.position(upright) == Position { x: 20, x2: 20 }
+  expect layout.place(Position { y: 20, y2: 20 }, level) == level
+  expect layout.place(Position { x: 20, x2: 20 }, upright) == upright
+  expect layout.place(Position { y: 20, y2: 40 }, level)
+    == :horizontal_span(Segment { start: corner(-1, 1), end: corner(9, 3) })
+  expect layout.place(Position { x: 20, x2: 40 }, upright)
+    == :vertical_span(Segment { start: corner(1, -1), end: corner(3, 19) })
+
+  expect layout.place(Position { x: 20, x2: 100.1 }, upright) fails error.Error {
+    code: "off_canvas",
+    ..,
+  }
+
+  wrong = each(
+    Position { y: 20 },
+    Position { y2: 20 },
+    Position { y: 20, x2: 20 },
+    Position { x: 20, x2: 20 },
+    Position { x: 0, y: 20, x2: 100, y2: 20 },
+  )
+  expect layout.place(wrong, level) fails error.Error { code: "wrong_readings", .. }
+}
+
 test "a canvas needs room inside its margins" {
   text =
     each(`{"width_mm": 0, "height_mm": 5}`, `{"width_mm": 90, "height_mm": 20, "margin_mm": 10}`)

@@ -7,8 +7,20 @@ pub data Point { x: Fraction, y: Fraction }
 // A straight line that's ruled from one point to another, and no further.
 pub data Segment { start: Point, end: Point }
 
-// Where a line or a point lies.
-pub type Place = horizontal(Fraction) | vertical(Fraction) | point(Point) | segment(Segment)
+// Where a line or a point lies. A span is a horizontal or vertical line that's known at both edges
+// of a canvas, and so may be tilted. It starts at the left or top edge, and ends at the other. Only
+// a Layout makes one, so a construction's own places are never spans.
+pub type Place =
+  | horizontal(Fraction)
+  | vertical(Fraction)
+  | point(Point)
+  | segment(Segment)
+  | horizontal_span(Segment)
+  | vertical_span(Segment)
+
+pub fn Place.is_span(self) -> Bool { self is :horizontal_span(_) | :vertical_span(_) }
+pub fn Place.is_horizontal(self) -> Bool { self is :horizontal(_) | :horizontal_span(_) }
+pub fn Place.is_vertical(self) -> Bool { self is :vertical(_) | :vertical_span(_) }
 
 pub fn Point.plus(self, other: Point) -> Point {
   Point { x: @x.plus(other.x), y: @y.plus(other.y) }
@@ -32,6 +44,8 @@ pub fn Place.coordinates(self) -> List<Fraction> {
     :vertical(x) => [x]
     :point(point) => [point.x, point.y]
     :segment(Segment { start, end }) => [start.x, start.y, end.x, end.y]
+    :horizontal_span(Segment { start, end }) => [start.y, end.y]
+    :vertical_span(Segment { start, end }) => [start.x, end.x]
   }
 }
 
@@ -41,10 +55,16 @@ pub fn Place.map(self, new_x: fn(Fraction) -> Fraction, new_y: fn(Fraction) -> F
     :horizontal(y) => :horizontal(new_y(y))
     :vertical(x) => :vertical(new_x(x))
     :point(point) => :point(Point { x: new_x(point.x), y: new_y(point.y) })
-    :segment(Segment { start, end }) => :segment(Segment {
-      start: Point { x: new_x(start.x), y: new_y(start.y) },
-      end: Point { x: new_x(end.x), y: new_y(end.y) },
-    })
+    :segment(line) => :segment(line.map(new_x, new_y))
+    :horizontal_span(line) => :horizontal_span(line.map(new_x, new_y))
+    :vertical_span(line) => :vertical_span(line.map(new_x, new_y))
+  }
+}
+
+fn Segment.map(self, new_x: fn(Fraction) -> Fraction, new_y: fn(Fraction) -> Fraction) -> Segment {
+  Segment {
+    start: Point { x: new_x(@start.x), y: new_y(@start.y) },
+    end: Point { x: new_x(@end.x), y: new_y(@end.y) },
   }
 }
 
@@ -78,19 +98,19 @@ fn share_of(number: Fraction, limit: Fraction) -> Fraction {
 // The exact x of each of its points or upright lines, and the same for y.
 pub spec fn Place.xs(self) -> [Ratio] {
   match self {
-    :horizontal(_) => []
+    :horizontal(_) | :horizontal_span(_) => []
     :vertical(x) => [x.value()]
     :point(point) => [point.x.value()]
-    :segment(Segment { start, end }) => [start.x.value(), end.x.value()]
+    :segment(line) | :vertical_span(line) => [line.start.x.value(), line.end.x.value()]
   }
 }
 
 pub spec fn Place.ys(self) -> [Ratio] {
   match self {
     :horizontal(y) => [y.value()]
-    :vertical(_) => []
+    :vertical(_) | :vertical_span(_) => []
     :point(point) => [point.y.value()]
-    :segment(Segment { start, end }) => [start.y.value(), end.y.value()]
+    :segment(line) | :horizontal_span(line) => [line.start.y.value(), line.end.y.value()]
   }
 }
 
@@ -116,8 +136,33 @@ pub spec fn Place.is_image(self, of: Place, axis: Place) -> Bool {
   @is_like(of) and match axis {
     :vertical(line) => @ys() == of.ys() and are_opposite(@xs(), of.xs(), line.value())
     :horizontal(line) => @xs() == of.xs() and are_opposite(@ys(), of.ys(), line.value())
+    :vertical_span(_) | :horizontal_span(_) if of.is_span() => @is_like(axis)
+      and are_opposite_ends(@xs(), of.xs(), axis.xs())
+      and are_opposite_ends(@ys(), of.ys(), axis.ys())
+    :vertical_span(line) => @ys() == of.ys() and @xs().size == @ys().size and every at, x in @xs() {
+      any middle: Point {
+        line.points_at(middle)
+          and middle.y.value() == @ys()[at]
+          and are_opposite([x], [of.xs()[at]], middle.x.value())
+      }
+    }
+    :horizontal_span(line) => @xs() == of.xs()
+      and @xs().size == @ys().size
+      and every at, y in @ys() {
+        any middle: Point {
+          line.points_at(middle)
+            and middle.x.value() == @xs()[at]
+            and are_opposite([y], [of.ys()[at]], middle.y.value())
+        }
+      }
     else => false
   }
+}
+
+spec fn are_opposite_ends(ours: [Ratio], theirs: [Ratio], middles: [Ratio]) -> Bool {
+  ours.size == theirs.size
+    and ours.size == middles.size
+    and every at, one in ours { one.minus(middles[at]) == middles[at].minus(theirs[at]) }
 }
 
 spec fn are_opposite(ours: [Ratio], theirs: [Ratio], middle: Ratio) -> Bool {
@@ -141,6 +186,14 @@ fn reflected(of: Fraction, middle: Fraction) -> Fraction {
   middle.plus(middle).minus(of)
 }
 
+fn Point.toward(self, other: Point, part: Fraction) -> Point {
+  Point { x: part_way(@x, other.x, part), y: part_way(@y, other.y, part) }
+}
+
+fn Segment.toward(self, other: Segment, part: Fraction) -> Segment {
+  Segment { start: @start.toward(other.start, part), end: @end.toward(other.end, part) }
+}
+
 // Returns the place that's `part` of the way to `other`, or none unless they're two points or two
 // horizontal or vertical lines.
 pub fn Place.toward(self, other: Place, part: Fraction) -> Place? {
@@ -150,8 +203,9 @@ pub fn Place.toward(self, other: Place, part: Fraction) -> Place? {
   match (self, other) {
     (:horizontal(a), :horizontal(b)) => :horizontal(part_way(a, b, part))
     (:vertical(a), :vertical(b)) => :vertical(part_way(a, b, part))
-    (:point(a), :point(b)) =>
-      :point(Point { x: part_way(a.x, b.x, part), y: part_way(a.y, b.y, part) })
+    (:point(a), :point(b)) => :point(a.toward(b, part))
+    (:horizontal_span(a), :horizontal_span(b)) => :horizontal_span(a.toward(b, part))
+    (:vertical_span(a), :vertical_span(b)) => :vertical_span(a.toward(b, part))
     else => none
   }
 }
@@ -160,9 +214,36 @@ pub fn Place.toward(self, other: Place, part: Fraction) -> Place? {
 pub fn Place.mirrored(self, axis: Place) -> Place? {
   claim if result is some(place) { place.is_image(self, axis) }
 
-  match axis {
-    :vertical(at) if self is not :horizontal(_) => @map(x => reflected(x, at), y => y)
-    :horizontal(at) if self is not :vertical(_) => @map(x => x, y => reflected(y, at))
+  match (self, axis) {
+    (_, :vertical(at)) if not @is_horizontal() => @map(x => reflected(x, at), y => y)
+    (_, :horizontal(at)) if not @is_vertical() => @map(x => x, y => reflected(y, at))
+    (:horizontal_span(line), :horizontal_span(middle)) => :horizontal_span(line.opposite(middle))
+    (:vertical_span(line), :vertical_span(middle)) => :vertical_span(line.opposite(middle))
+    (:point(point), _) => :point(point.opposite(try axis.facing(point)))
+    (:segment(line), _) => :segment(line.opposite(Segment {
+      start: try axis.facing(line.start),
+      end: try axis.facing(line.end),
+    }))
+    else => none
+  }
+}
+
+fn Point.opposite(self, middle: Point) -> Point {
+  Point { x: reflected(@x, middle.x), y: reflected(@y, middle.y) }
+}
+
+fn Segment.opposite(self, middle: Segment) -> Segment {
+  Segment { start: @start.opposite(middle.start), end: @end.opposite(middle.end) }
+}
+
+// Where this span is reached from `point`, going parallel to the canvas's edges. It's none for any
+// other place.
+fn Place.facing(self, point: Point) -> Point? {
+  match self {
+    :horizontal_span(Segment { start, end }) =>
+      start.toward(end, point.x.minus(start.x).over(end.x.minus(start.x)))
+    :vertical_span(Segment { start, end }) =>
+      start.toward(end, point.y.minus(start.y).over(end.y.minus(start.y)))
     else => none
   }
 }
@@ -183,6 +264,7 @@ pub fn Place.as_segment(self, corner: Point) -> Segment? {
         line.xs() == [whole(0), corner.x.value()] and line.ys() == [y.value(), y.value()]
       :vertical(x) =>
         line.xs() == [x.value(), x.value()] and line.ys() == [whole(0), corner.y.value()]
+      :horizontal_span(ends) | :vertical_span(ends) => segment == ends
       else => line == self
     }
   }
@@ -190,7 +272,7 @@ pub fn Place.as_segment(self, corner: Point) -> Segment? {
   match self {
     :horizontal(y) => Segment { start: Point { x: Fraction(0), y }, end: Point { x: corner.x, y } }
     :vertical(x) => Segment { start: Point { x, y: Fraction(0) }, end: Point { x, y: corner.y } }
-    :segment(segment) => segment
+    :segment(line) | :horizontal_span(line) | :vertical_span(line) => line
     :point(_) => none
   }
 }

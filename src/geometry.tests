@@ -19,6 +19,31 @@ test "a mirror image is as far beyond the axis" {
   expect level.mirrored(upright) is none and level.mirrored(:point(at(1, 2))) is none
 }
 
+// These are on a canvas that reaches from (-10, -20) to (90, 180).
+fn tilted_down(top: Int, bottom: Int) -> Place { :vertical_span(line(top, -20, bottom, 180)) }
+fn tilted_across(left: Int, right: Int) -> Place { :horizontal_span(line(-10, left, 90, right)) }
+
+test "a line between two tilted ones, or the image of one, is worked out end by end" {
+  third = Fraction(1, 3)
+  expect tilted_down(0, 9).toward(tilted_down(30, 12), third) == tilted_down(10, 10)
+  expect tilted_across(0, 0).toward(tilted_across(30, 60), third) == tilted_across(10, 20)
+  expect tilted_down(0, 9).toward(tilted_across(30, 12), third) is none
+
+  expect tilted_down(7, 8).mirrored(tilted_down(10, 14)) == tilted_down(13, 20)
+  expect tilted_across(7, 8).mirrored(tilted_across(10, 14)) == tilted_across(13, 20)
+  expect tilted_across(7, 8).mirrored(tilted_down(10, 14)) is none
+}
+
+test "a point is mirrored across a tilted line parallel to the canvas's edges" {
+  // This axis is at 45 where y is 30, and at 55 where it's 130.
+  expect Place.point(at(5, 30)).mirrored(tilted_down(40, 60)) == :point(at(85, 30))
+  expect Place.segment(line(5, 30, 60, 130)).mirrored(tilted_down(40, 60))
+    == :segment(line(85, 30, 50, 130))
+  expect Place.point(at(15, 5)).mirrored(tilted_across(60, 40)) == :point(at(15, 105))
+  expect Place.segment(line(15, 5, 65, 50)).mirrored(tilted_across(60, 40))
+    == :segment(line(15, 105, 65, 40))
+}
+
 test "lines cross only where they're both ruled" {
   expect line(0, 0, 1, 1).crossing(line(0, 1, 2, 0))
     == Point { x: Fraction(2, 3), y: Fraction(2, 3) }

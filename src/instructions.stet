@@ -60,8 +60,8 @@ pub fn by_true_place(sheet: Sheet, step: Size) -> Text {
 
 fn action_for(place: Place) -> Str {
   match place {
-    :horizontal(_) => "Rule a horizontal line"
-    :vertical(_) => "Rule a vertical line"
+    :horizontal(_) | :horizontal_span(_) => "Rule a horizontal line"
+    :vertical(_) | :vertical_span(_) => "Rule a vertical line"
     :segment(_) => "Rule a line"
     :point(_) => "Mark a point"
   }

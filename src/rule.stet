@@ -137,22 +137,24 @@ pub fn Rule.place(self, frame: Frame, sources: [Place]) -> Place {
 
 // Whether `to` is that far from `from` in that direction, and hasn't moved in any other.
 pub spec fn is_moved(to: Place, from: Place, direction: Direction, distance: Ratio) -> Bool {
-  match direction {
-    :up => to.xs() == from.xs() and from.ys() is [y] and to.ys() == [y.minus(distance)]
-    :down => to.xs() == from.xs() and from.ys() is [y] and to.ys() == [y.plus(distance)]
-    :left => to.ys() == from.ys() and from.xs() is [x] and to.xs() == [x.minus(distance)]
-    :right => to.ys() == from.ys() and from.xs() is [x] and to.xs() == [x.plus(distance)]
+  (xs, ys) = (from.xs(), from.ys())
+  from is not :segment(_) and match direction {
+    :up => ys.size > 0 and to.xs() == xs and to.ys() == ys.map(y => y.minus(distance))
+    :down => ys.size > 0 and to.xs() == xs and to.ys() == ys.map(y => y.plus(distance))
+    :left => xs.size > 0 and to.ys() == ys and to.xs() == xs.map(x => x.minus(distance))
+    :right => xs.size > 0 and to.ys() == ys and to.xs() == xs.map(x => x.plus(distance))
   }
 }
 
 fn moved(from: Place, direction: Direction, distance: Fraction) -> Place {
   claim if succeeds { is_moved(result, from, direction, distance.value()) }
 
-  match (direction, from) {
-    (:up, :horizontal(_) | :point(_)) => from.map(x => x, y => y.minus(distance))
-    (:down, :horizontal(_) | :point(_)) => from.map(x => x, y => y.plus(distance))
-    (:left, :vertical(_) | :point(_)) => from.map(x => x.minus(distance), y => y)
-    (:right, :vertical(_) | :point(_)) => from.map(x => x.plus(distance), y => y)
+  is_point = from is :point(_)
+  match direction {
+    :up if is_point or from.is_horizontal() => from.map(x => x, y => y.minus(distance))
+    :down if is_point or from.is_horizontal() => from.map(x => x, y => y.plus(distance))
+    :left if is_point or from.is_vertical() => from.map(x => x.minus(distance), y => y)
+    :right if is_point or from.is_vertical() => from.map(x => x.plus(distance), y => y)
     else => fail Flaw.wrong_direction
   }
 }

@@ -11,6 +11,13 @@ fn across(y: Int) -> Place { :horizontal(Fraction(y)) }
 fn upright(x: Int) -> Place { :vertical(Fraction(x)) }
 fn point(x: Int, y: Int) -> Place { :point(Point { x: Fraction(x), y: Fraction(y) }) }
 
+fn slant(left: Int, right: Int) -> Segment {
+  Segment {
+    start: Point { x: Fraction(0), y: Fraction(left) },
+    end: Point { x: Fraction(48), y: Fraction(right) },
+  }
+}
+
 fn offset(direction: Str, distance: Str = `{"angula": 2}`) -> Text {
   `{"kind": "offset", "from": "a", "direction": "` + direction + `", "distance": ` + distance + "}"
 }
@@ -29,6 +36,15 @@ test "an offset moves a line across itself, and a point any way" {
   expect place(offset("right"), [upright(5)]) == upright(7)
   expect place(offset("left"), [across(5)]) fails Flaw.wrong_direction
   expect place(offset("down"), [upright(5)]) fails Flaw.wrong_direction
+}
+
+test "an offset from a tilted line takes on its tilt" {
+  (line, lower) = (slant(5, 8), slant(7, 10))
+  expect place(offset("down"), [:horizontal_span(line)]) == :horizontal_span(lower)
+  expect place(offset("left"), [:horizontal_span(line)]) fails Flaw.wrong_direction
+
+  // A joining line still can't be offset.
+  expect place(offset("down"), [:segment(line)]) fails Flaw.wrong_direction
 }
 
 test "a length adds up the teacher's units, and no others" {
