@@ -28,6 +28,7 @@ pub data Draft is Json {
   width: Length,
   height: Length,
   tolerance_mm: Tolerance,
+  both_ends: Bool = false,  // whether horizontal and vertical lines are read at both ends
   steps: List<Step> where 1 <= it.size <= max_steps,
 }
 

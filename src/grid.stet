@@ -86,7 +86,7 @@ pub fn Grid.measure(edit self, sheet: Sheet, step: Size, position: Position, now
   // Only this step's mark changes. It keeps the readings, and is in place just when each of them
   // is within tolerance of the exact place.
   claim if succeeds {
-    is_in_place = sheet.is_within_tolerance(position, sheet.construction.targets[step].place)
+    is_in_place = sheet.is_within_tolerance(position, sheet.true_place(step))
     mark: Mark = if is_in_place { :in_place(position) } else { :misplaced(position) }
     @board.marks == (old @board.marks).with_item_at(step, mark)
   }

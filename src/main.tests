@@ -178,16 +178,26 @@ table true_position(step: Str) -> Position {
   else           => panic("the samples have no such step")
 }
 
+// The true position, with a line's reading given twice if the task asks for both of its ends.
+fn true_reading(task: Reply) -> Position {
+  truth = true_position(task.text_at("task.step"))
+  match task.json_at("task.readings") {
+    `["x","x2"]` => Position { ..truth, x2: truth.x }
+    `["y","y2"]` => Position { ..truth, y2: truth.y }
+    else => truth
+  }
+}
+
 // Draws and measures until there's some other task, and returns the reply that has it. The steps in
 // `wrong` measure as given there, and the others are true.
 fn work(apprentice: TestClient, grid: Str, wrong: [(Str, Position)] = []) -> Reply {
   var reply = apprentice.get(grid)
   while reply.text_at("task.action") is "draw" | "measure" {
     step = reply.text_at("task.step")
-    position = wrong.first_where(pair => pair.0 == step)?.1 else true_position(step)
     reply = if reply.text_at("task.action") == "draw" {
       apprentice.post("{grid}/drawn", naming(step))
     } else {
+      position = wrong.first_where(pair => pair.0 == step)?.1 else true_reading(reply)
       apprentice.post("{grid}/measurements", measuring(step, position))
     }
   }
@@ -711,6 +721,183 @@ test "whatever is sent, the teacher sees each line's first failed reading that w
   })
 }
 
+fn enter_with_both_ends(teacher: TestClient, construction_json: Str) -> Text {
+  asking = construction_json.replace(`"tolerance_mm": 1,`, `"tolerance_mm": 1, "both_ends": true,`)
+  teacher.post("/constructions", asking).text_at("id")
+}
+
+fn upright(x: Mm, x2: Mm) -> Position { Position { x, x2 } }
+fn level(y: Mm, y2: Mm) -> Position { Position { y, y2 } }
+
+test "a line is read at both ends where the teacher asks for that, and nowhere else"
+    with scenarios {
+  with_server(() => {
+    guru = log_in("guru")
+    (pema, face, plain) =
+      (enroll(guru, "pema"), enter_with_both_ends(guru, face_json), enter_face(guru))
+    expect guru.get("/constructions/{face}").json_at("both_ends") == "true"
+    expect guru.get("/constructions/{plain}").json_at("both_ends") == "false"
+
+    (grid, other) = (begin_grid(pema, face), begin_grid(pema, plain))
+    for step in ["top", "left", "axis"] {
+      for path in [grid, other] { _ = pema.post("{path}/drawn", naming(step)) }
+    }
+
+    expect pema.get(grid).json_at("task.readings") == `["x","x2"]`
+    for (path, position, code) in [
+      (grid, Position { x: 140 }, "wrong_readings"),
+      (grid, Position { x2: 140 }, "wrong_readings"),
+      (grid, upright(140, 280.1), "off_canvas"),
+      (other, upright(140, 140), "wrong_readings"),
+    ] {
+      refused = pema.post("{path}/measurements", measuring("axis", position))
+      expect refused.status() == 400 and refused.text_at("error") == code
+    }
+
+    expect work(pema, grid, [("axis", upright(139, 141))]).text_at("stage") == "with_teacher"
+    finished = guru.get(grid)
+    expect finished.json_at("lines.0.should_be") == `{"y":20.0,"y2":20.0}`
+    expect finished.json_at("lines.2.measured") == `{"x":139.0,"x2":141.0}`
+  })
+}
+
+test "a tilt is inherited end by end" with scenarios {
+  with_server(() => {
+    guru = log_in("guru")
+    pema = enroll(guru, "pema")
+    grid = begin_grid(pema, enter_with_both_ends(guru, face_json))
+    expect redraw_after(pema, grid, [("left", upright(20, 24)), ("axis", upright(140, 144))])
+      == "left: fresh, axis: inherited"
+    expect pema.get(grid).json_at("last_redraw.erased.1.should_be") == `{"x":140.0,"x2":140.0}`
+    expect pema.get(grid).json_at("task.should_be") == `{"x":20.0,"x2":20.0}`
+    expect redraw_after(pema, grid, [("left", upright(20, 24)), ("axis", upright(144, 144))])
+      == "left: fresh, axis: fresh"
+  })
+}
+
+// The face with both ends, and with only its last line checked.
+fn enter_quiet(teacher: TestClient) -> Text {
+  face = samples.face().draft
+  steps = face.steps.map(step => Step { ..step, check: step.name == "eye line" })
+  teacher.post("/constructions", json.encode(Draft { ..face, both_ends: true, steps }))
+    .text_at("id")
+}
+
+fn tilted_axis(eye_line: Position) -> List<(Str, Position)> {
+  [
+    ("axis", upright(140, 146.8)),
+    ("cheek", upright(80, 86.8)),
+    ("temple", Position { x: 82.1, y: 105 }),
+    ("chin tip", Position { x: 144.6, y: 230 }),
+    ("jaw", Position { x: 82.1, y: 105, x2: 144.6, y2: 230 }),
+    ("other jaw", Position { x: 202.1, y: 105, x2: 144.6, y2: 230 }),
+    ("eye corner", Position { x: 182.9, y: 146.7 }),
+    ("eye line", eye_line),
+  ]
+}
+
+test "what's built from a tilted axis inherits its error, and a line through a point is square"
+    with scenarios {
+  with_server(() => {
+    guru = log_in("guru")
+    pema = enroll(guru, "pema")
+    grid = begin_grid(pema, enter_quiet(guru))
+    earlier = "axis: fresh, cheek: inherited, temple: inherited, chin tip: inherited,"
+      + " jaw: inherited, other jaw: inherited, eye corner: inherited"
+    expect redraw_after(pema, grid, tilted_axis(upright(182.9, 182.9)))
+      == "{earlier}, eye line: inherited"
+    expect redraw_after(pema, grid, tilted_axis(upright(182.9, 186)))
+      == "{earlier}, eye line: fresh"
+  })
+}
+
+fn tilted_hairline(
+  temple_y: Mm,
+  eye_corner: Position,
+  eye_line: Position,
+) -> List<(Str, Position)> {
+  [
+    ("hairline", level(105, 119)),
+    ("chin", level(230, 244)),
+    ("brow", level(146.7, 160.7)),
+    ("temple", Position { x: 80, y: temple_y }),
+    ("chin tip", Position { x: 140, y: 237 }),
+    ("jaw", Position { x: 80, y: temple_y, x2: 140, y2: 237 }),
+    ("other jaw", Position { x: 200, y: temple_y, x2: 140, y2: 237 }),
+    ("eye corner", eye_corner),
+    ("eye line", eye_line),
+  ]
+}
+
+test "a crossing is judged by where a tilted line really runs" with scenarios {
+  with_server(() => {
+    guru = log_in("guru")
+    pema = enroll(guru, "pema")
+    grid = begin_grid(pema, enter_quiet(guru))
+    lines = "hairline: fresh, chin: inherited, brow: inherited"
+    later = "chin tip: inherited, jaw: inherited, other jaw: inherited, eye corner: inherited"
+    faithful = tilted_hairline(109, Position { x: 178.2, y: 155.6 }, upright(178.2, 178.2))
+    expect redraw_after(pema, grid, faithful)
+      == "{lines}, temple: inherited, {later}, eye line: inherited"
+    slipped = tilted_hairline(112, Position { x: 179, y: 155.7 }, upright(177, 179))
+    expect redraw_after(pema, grid, slipped) == "{lines}, temple: fresh, {later}, eye line: fresh"
+  })
+}
+
+test "an end that's led off the canvas is no mistake at the nearest corner" with scenarios {
+  with_server(() => {
+    guru = log_in("guru")
+    pema = enroll(guru, "pema")
+    grid = begin_grid(pema, enter_with_both_ends(guru, cheeks_json))
+    tilted: List<(Str, Position)> = [
+      ("axis", upright(140, 190)),
+      ("other cheek", upright(200, 280)),
+    ]
+    expect redraw_after(pema, grid, tilted)
+      == "axis: fresh, cheek: in_place, other cheek: inherited"
+  })
+}
+
+test "a drill gives both ends of a line, and asks for both" with scenarios {
+  with_server(() => {
+    guru = log_in("guru")
+    (pema, face) = (enroll(guru, "pema"), enter_with_both_ends(guru, face_json))
+    grid = begin_grid(pema, face)
+    for _ in 0..2 {
+      expect redraw_after(pema, grid, [("axis", upright(140, 143))]) == "axis: fresh"
+    }
+
+    set = pema.get("/practice")
+    expect set.json_at("items.0.given") == `[{"step":"left","position":{"x":20.0,"x2":20.0}}]`
+    expect set.json_at("items.0.readings") == `["x","x2"]`
+
+    missed = pema.post("/practice", drilling(face, 1, upright(128, 129.1), "axis"))
+    expect missed.json_at("is_accurate") == "false"
+    expect missed.json_at("should_be") == `{"x":128.0,"x2":128.0}`
+    expect pema.post("/practice", drilling(face, 2, Position { x: 116 }, "axis")).status() == 400
+    expect pema.get("/practice").json_at("items.0") == missed.json_at("next")
+    expect pema.post("/practice", drilling(face, 2, upright(115, 117), "axis"))
+        .json_at("is_accurate")
+      == "true"
+  })
+}
+
+test "changing one end of a failed reading is a correction" with scenarios {
+  with_server(() => {
+    guru = log_in("guru")
+    pema = enroll(guru, "pema")
+    grid = begin_grid(pema, enter_with_both_ends(guru, cheeks_json))
+    expect work(pema, grid, [("other cheek", upright(200, 206))]).text_at("task.action") == "redraw"
+    corrected = pema.post("{grid}/measurements", measuring("other cheek", upright(200, 200)))
+    expect corrected.text_at("stage") == "with_teacher"
+
+    kill()
+    start([])
+    expect guru.get("/reviews").int_at("items.0.corrected") == 1
+    expect guru.get(grid).json_at("lines.3.replaced") == `{"x":200.0,"x2":206.0}`
+  })
+}
+
 test "a finished grid goes to the teacher, who alone approves the figure" with scenarios {
   with_server(() => {
     guru = log_in("guru")
@@ -784,10 +971,10 @@ fn misplace_hairline(apprentice: TestClient, grid: Str) {
   expect apprentice.post("{grid}/redraws", naming("hairline")).status() == 200
 }
 
-fn drilling(construction: Str, round: Int, position: Position) -> Text {
+fn drilling(construction: Str, round: Int, position: Position, step: Str = "hairline") -> Text {
   json.object()
     .put("construction", construction)
-    .put("step", "hairline")
+    .put("step", step)
     .put("round", round)
     .put("position", position)
     .finish()

@@ -50,7 +50,7 @@ fn drill(construction_id: Str, construction: Construction, step: Size, skill: Sk
     }),
     instruction: instructions.for_step(sheet, step),
     note: construction.draft.steps[step].note,
-    readings: canvas.readings_for(target.place),
+    readings: canvas.readings_for(sheet.true_place(step)),
   }
 }
 

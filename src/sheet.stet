@@ -16,9 +16,17 @@ pub fn Sheet.on(construction: Construction, canvas: Canvas) -> Sheet {
 
 pub fn Sheet.name(self, step: Size) -> Str { @construction.draft.steps[step].name }
 
+// Where the step belongs, in the form in which it's measured.
+pub fn Sheet.true_place(self, step: Size) -> Place { @as_read(@construction.targets[step].place) }
+
+// Where the teacher asks for both ends, a horizontal or vertical line is read as a span.
+fn Sheet.as_read(self, place: Place) -> Place {
+  if @construction.draft.both_ends { @layout.spanning(place) } else { place }
+}
+
 // Where the step belongs, for display. Nothing is judged against this, since it's rounded.
 pub fn Sheet.should_be(self, step: Size) -> Position {
-  spec place = @construction.targets[step].place
+  spec place = @true_place(step)
   claim result.suits(place) and @layout.is_near(result, place, ratio(1, 20))
 
   @layout.position(@true_place(step))
@@ -33,7 +41,7 @@ pub spec fn Sheet.is_within_tolerance(self, position: Position, place: Place) ->
 
 // Fails with a 400 if the step can't have been measured there.
 pub fn Sheet.measured_place(self, step: Size, position: Position) -> Place {
-  spec truth = @construction.targets[step].place
+  spec truth = @true_place(step)
   claim if succeeds {
     result.is_like(truth)
       and @layout.xs(result) == position.xs()
@@ -45,7 +53,7 @@ pub fn Sheet.measured_place(self, step: Size, position: Position) -> Place {
 
 // Whether each reading is within tolerance of the teacher's proportions.
 pub fn Sheet.is_in_place(self, step: Size, measured: Place) -> Bool {
-  spec truth = @construction.targets[step].place
+  spec truth = @true_place(step)
   claim if measured.is_like(truth) { result == @are_close(measured, truth) }
 
   @is_close(measured, @true_place(step))
@@ -54,13 +62,13 @@ pub fn Sheet.is_in_place(self, step: Size, measured: Place) -> Bool {
 // Whether the step has an error that its sources don't explain. `sources` is where they really are
 // on the canvas, so a line that was built faithfully from a misplaced one has no error of its own.
 pub fn Sheet.has_own_error(self, step: Size, measured: Place, sources: [Place]) -> Bool {
-  spec truth = @construction.targets[step].place
+  spec truth = @true_place(step)
   claim if @is_in_place(step, measured) { not result }
   claim if @built_from(step, sources) is some(built) and @are_close(measured, built) { not result }
 
   // Nobody can draw beyond the canvas, so what's led off it is rightly put at its edge.
   spec is_stopped =
-    @built_from(step, sources) is some(led_to) and @is_stopped_by_edge(measured, led_to)
+    @built_from(step, sources) is some(led_to) and @is_stopped_by_edge(step, measured, led_to)
   claim if is_stopped { not result }
 
   // Any reading that's explained neither by where the step belongs nor by its sources is a slip.
@@ -85,7 +93,7 @@ pub fn Sheet.has_own_error(self, step: Size, measured: Place, sources: [Place]) 
 
   if @is_in_place(step, measured) { return false }
   faithful = @built_from(step, sources)
-  if faithful is some(place) and @is_stopped_by_edge(measured, place) { return false }
+  if faithful is some(place) and @is_stopped_by_edge(step, measured, place) { return false }
   if @is_crossing(step) {
     return @misses_a_line(step, measured, sources)
       and not (faithful is some(meeting) and @is_close(measured, meeting))
@@ -97,12 +105,17 @@ pub fn Sheet.has_own_error(self, step: Size, measured: Place, sources: [Place]) 
 }
 
 // Whether `built` is off the canvas, and the step was taken as far toward it as the edge allows.
-pub fn Sheet.is_stopped_by_edge(self, measured: Place, built: Place) -> Bool {
+pub fn Sheet.is_stopped_by_edge(self, step: Size, measured: Place, built: Place) -> Bool {
+  spec truth = @true_place(step)
   spec on_canvas = @layout.nearest_on_canvas(built)
   claim if on_canvas == built { not result }
   claim if on_canvas != built and measured.is_like(built) {
     if built is :segment(_) {
       if @are_close(measured, on_canvas) { result }
+    } else if built.is_span() {
+      if measured.is_like(truth) {
+        result == not @misses_both(@layout.xs(measured), @layout.ys(measured), truth, on_canvas)
+      }
     } else {
       result == @are_close(measured, on_canvas)
     }
@@ -110,6 +123,12 @@ pub fn Sheet.is_stopped_by_edge(self, measured: Place, built: Place) -> Bool {
 
   nearest = @layout.nearest_on_canvas(built)
   if nearest == built { return false }
+
+  // A span's ends are judged apart, so one may be at a corner and the other where it belongs.
+  if built.is_span() {
+    return not @has_stray_reading(measured, @true_place(step), nearest)
+  }
+
   if @is_close(measured, nearest) { return true }
   (:segment(ruled), :segment(line), :segment(held)) = (measured, built, nearest) else return false
   @ends_at_edge(ruled.start, line.start, held.start, line)
@@ -178,7 +197,7 @@ pub fn Sheet.built_from(self, step: Size, sources: [Place]) -> Place? {
   spec rule = @construction.draft.steps[step].rule
   claim if not @is_crossing(step) {
     if rule.place(@construction.frame, sources) returns place {
-      result == place
+      result == @as_read(place)
     } else {
       result is none
     }
@@ -198,7 +217,11 @@ pub fn Sheet.built_from(self, step: Size, sources: [Place]) -> Place? {
     return :point(meeting.point)
   }
 
-  @construction.draft.steps[step].rule.place(@construction.frame, sources) catch _ { return none }
+  led_to = @construction.draft.steps[step].rule.place(@construction.frame, sources) catch _ {
+    return none
+  }
+
+  @as_read(led_to)
 }
 
 fn Sheet.as_ruled(self, line: Place) -> Segment {
@@ -212,7 +235,7 @@ fn Sheet.misses_a_line(self, step: Size, measured: Place, lines: [Place]) -> Boo
 
   :point(point) = measured else panic("a crossing is a point")
   any at, source in @construction.targets[step].sources {
-    not @is_on(lines[at], point) and not @is_on(@true_place(source), point)
+    not @is_on(lines[at], point) and not @is_on(@construction.targets[source].place, point)
   }
 }
 
@@ -238,7 +261,5 @@ fn Sheet.is_on(self, line: Place, point: Point) -> Bool {
 
   @as_ruled(line).passes_near(point, @tolerance())
 }
-
-fn Sheet.true_place(self, step: Size) -> read Place { @construction.targets[step].place }
 
 fn Sheet.tolerance(self) -> Fraction { @layout.in_units(@construction.draft.tolerance_mm) }

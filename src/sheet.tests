@@ -5,8 +5,8 @@ import ./samples { face, face_canvas }
 type Judgment = in_place | own_error | explained
 
 // Judges a step of the sample, given where it and its sources were measured.
-fn judge(name: Str, position: Position, sources: [Position]) -> Judgment {
-  sample = face()
+fn judge(name: Str, position: Position, sources: [Position], both_ends: Bool = false) -> Judgment {
+  sample = Construction(construction.Draft { ..face().draft, both_ends })
   sheet = Sheet.on(sample, face_canvas)
   step = sample.step_named(name)
   places = List.filled_by(
@@ -58,6 +58,36 @@ test "a line that's led off the canvas belongs at its edge, and a slip from ther
   expect judge("chin", level(each(339, 340)), [level(225)]) == :explained
   expect judge("chin", level(338.9), [level(225)]) == :own_error
   expect judge("chin", level(340), [level(110)]) == :own_error
+}
+
+test "each end of a line is judged by itself, even if one is led off the canvas" {
+  // The chin belongs at 230, and this hairline leads it to 235 on the left and 350 on the right.
+  hairline = Position { y: 110, y2: 225 }
+  left = each<Mm>(228.9, 229, 231, 232.5, 234, 236, 236.1, 340)
+  right = each<Mm>(228.9, 229, 231, 235, 338.9, 339, 340)
+  is_explained = [Mm(229), 231, 234, 236].has(left) and [Mm(229), 231, 339, 340].has(right)
+  judgment = judge("chin", Position { y: left, y2: right }, [hairline], both_ends: true)
+  expect (judgment == :own_error) == not is_explained
+}
+
+test "a crossing is judged by its tilted lines, even if they're tilted until they're parallel" {
+  // At the hairline, this cheek is at 90.5.
+  lines = [Position { x: 80, x2: 114 }, Position { y: 105, y2: 105 }]
+  expect judge("temple", point(each(89.5, 91.5), 105), lines, both_ends: true) == :explained
+  expect judge("temple", point(each(89.4, 97, 114), 105), lines, both_ends: true) == :own_error
+
+  diagonals = [Position { x: 0, x2: 280 }, Position { y: 0, y2: 340 }]
+  expect judge("temple", point(140, 170), diagonals, both_ends: true) == :explained
+  expect judge("temple", point(140, 175), diagonals, both_ends: true) == :own_error
+}
+
+test "a mirror image at right angles to a tilted line isn't allowed for" {
+  // This axis is at 150.5 by the jaw's start, and at 163 by its end.
+  sources = [Position { x: 80, y: 105, x2: 140, y2: 230 }, Position { x: 140, x2: 174 }]
+  level_with_it = Position { x: 221, y: 105, x2: 186, y2: 230 }
+  at_right_angles = Position { x: 219.6, y: 91, x2: 185.5, y2: 225.4 }
+  expect judge("other jaw", level_with_it, sources, both_ends: true) == :explained
+  expect judge("other jaw", at_right_angles, sources, both_ends: true) == :own_error
 }
 
 test "a slanting line that's led off the canvas may end at the nearest place, or where it runs off" {
@@ -129,8 +159,11 @@ test "a shallow crossing isn't blamed for the ruler's rounding, or for lines tha
   expect judge("eye corner", point(195, 146.7), [jaw, level(146.7)]) == :explained
 }
 
-test "on any canvas, a step that's measured as it's displayed is in place" (canvas: Canvas) {
-  strictest = Construction(construction.Draft { ..face().draft, tolerance_mm: 0.2 })
+test "on any canvas, a step that's measured as it's displayed is in place" (
+  canvas: Canvas,
+  both_ends: Bool,
+) {
+  strictest = Construction(construction.Draft { ..face().draft, tolerance_mm: 0.2, both_ends })
   sheet = Sheet.on(strictest, canvas)
   for step in 0..strictest.targets.size {
     expect sheet.is_in_place(step, sheet.measured_place(step, sheet.should_be(step)))

@@ -88,7 +88,7 @@ fn task(sheet: Sheet, grid: Grid) -> Task {
 }
 
 fn measure(sheet: Sheet, step: Size, reason: Reason) -> Task {
-  readings = canvas.readings_for(sheet.construction.targets[step].place)
+  readings = canvas.readings_for(sheet.true_place(step))
   :measure(Measure { step: sheet.name(step), readings, reason })
 }
 
