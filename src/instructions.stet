@@ -7,13 +7,15 @@ import ./sheet { Sheet }
 // Gives the step by its rule. Only edges and offsets have millimeters. Any other distance depends
 // on where the sources really are, and following it from a misplaced one would look like a mistake.
 pub fn for_step(sheet: Sheet, step: Size) -> Text {
-  place = sheet.construction.targets[step].place
+  place = sheet.true_place(step)
   action = action_for(place)
-  match sheet.construction.draft.steps[step].rule {
-    :edge(_) => by_true_place(sheet, step)
+  sentence = match sheet.construction.draft.steps[step].rule {
+    :edge(_) => return by_true_place(sheet, step)
     :offset(Offset { from, direction, distance }) =>
       "{action} {scaled(sheet, distance)} {relation(direction)} '{from}'."
     :between(Between { from, to, part }) => "{action} {part} of the way from '{from}' to '{to}'."
+    :mirror(Mirror { of, across }) if sheet.construction.draft.both_ends and not place.is_span() =>
+      "{action} that mirrors '{of}' across '{across}'. Measure parallel to the canvas's edges."
     :mirror(Mirror { of, across }) => "{action} that mirrors '{of}' across '{across}'."
     :crossing(Crossing { of, over }) if may_fall_short(sheet, step) =>
       "{action} where '{of}' crosses '{over}', extending them if they fall short."
@@ -22,6 +24,12 @@ pub fn for_step(sheet: Sheet, step: Size) -> Text {
     :horizontal(Through { through }) | :vertical(Through { through }) =>
       "{action} through '{through}'."
   }
+
+  with_both_edges(sentence, place)
+}
+
+fn with_both_edges(take sentence: Text, place: Place) -> Text {
+  if place.is_span() { sentence + " Set it out at both edges of the canvas." } else { sentence }
 }
 
 // Whether either of a crossing's lines has two ends.
@@ -32,7 +40,7 @@ fn may_fall_short(sheet: Sheet, crossing: Size) -> Bool {
 
 // Gives the step from the canvas's own edges, so that no error in another line can move it.
 pub fn by_true_place(sheet: Sheet, step: Size) -> Text {
-  claim match (sheet.construction.targets[step].place, sheet.should_be(step)) {
+  claim match (sheet.true_place(step), sheet.should_be(step)) {
     (:horizontal(_), Position { y: some(y), .. }) =>
       result == "Rule a horizontal line {y} mm from the top of the canvas."
     (:vertical(_), Position { x: some(x), .. }) =>
@@ -42,11 +50,18 @@ pub fn by_true_place(sheet: Sheet, step: Size) -> Text {
     (:segment(_), Position { x: some(x), y: some(y), x2: some(x2), y2: some(y2) }) => result
       == "Rule a line from the point {x} mm from the left and {y} mm from the top of the canvas"
         + " to the point {x2} mm from the left and {y2} mm from the top."
+    (:horizontal_span(_), Position { y: some(y), .. }) => result
+      == "Rule a horizontal line {y} mm from the top of the canvas."
+        + " Set it out at both edges of the canvas."
+    (:vertical_span(_), Position { x: some(x), .. }) => result
+      == "Rule a vertical line {x} mm from the left of the canvas."
+        + " Set it out at both edges of the canvas."
     else => false
   }
 
-  action = action_for(sheet.construction.targets[step].place)
-  match sheet.should_be(step) {
+  place = sheet.true_place(step)
+  action = action_for(place)
+  sentence = match sheet.should_be(step) {
     Position { x: some(x), y: some(y), x2: some(x2), y2: some(y2) } =>
       "{action} from the point {x} mm from the left and {y} mm from the top of the canvas"
         + " to the point {x2} mm from the left and {y2} mm from the top."
@@ -56,6 +71,8 @@ pub fn by_true_place(sheet: Sheet, step: Size) -> Text {
     Position { y: some(y), .. } => "{action} {y} mm from the top of the canvas."
     else => panic("a place has at least one reading")
   }
+
+  with_both_edges(sentence, place)
 }
 
 fn action_for(place: Place) -> Str {

@@ -726,6 +726,8 @@ fn enter_with_both_ends(teacher: TestClient, construction_json: Str) -> Text {
   teacher.post("/constructions", asking).text_at("id")
 }
 
+const at_both_edges = "Set it out at both edges of the canvas."
+
 fn upright(x: Mm, x2: Mm) -> Position { Position { x, x2 } }
 fn level(y: Mm, y2: Mm) -> Position { Position { y, y2 } }
 
@@ -739,8 +741,11 @@ test "a line is read at both ends where the teacher asks for that, and nowhere e
     expect guru.get("/constructions/{plain}").json_at("both_ends") == "false"
 
     (grid, other) = (begin_grid(pema, face), begin_grid(pema, plain))
-    for step in ["top", "left", "axis"] {
-      for path in [grid, other] { _ = pema.post("{path}/drawn", naming(step)) }
+    by_rule = "Rule a vertical line 1 tala (120.0 mm) right of 'left'."
+    for (path, told) in [(grid, "{by_rule} {at_both_edges}"), (other, by_rule)] {
+      _ = draw_step(pema, path, "top")
+      expect draw_step(pema, path, "left") == told
+      expect pema.post("{path}/drawn", naming("axis")).status() == 200
     }
 
     expect pema.get(grid).json_at("task.readings") == `["x","x2"]`
@@ -844,6 +849,22 @@ test "a crossing is judged by where a tilted line really runs" with scenarios {
   })
 }
 
+test "a line that drifts at one end is given by its true place, and both ends are held to that"
+    with scenarios {
+  with_server(() => {
+    guru = log_in("guru")
+    pema = enroll(guru, "pema")
+    grid = begin_grid(pema, enter_with_both_ends(guru, cheeks_json))
+    tilted: List<(Str, Position)> = [
+      ("axis", upright(140, 141)),
+      ("other cheek", upright(200, 202)),
+    ]
+    expect redraw_after(pema, grid, tilted) == "other cheek: drifted"
+    expect pema.get(grid).text_at("task.instruction") == "{other_cheek_by_place} {at_both_edges}"
+    expect redraw_after(pema, grid, tilted) == "other cheek: fresh"
+  })
+}
+
 test "an end that's led off the canvas is no mistake at the nearest corner" with scenarios {
   with_server(() => {
     guru = log_in("guru")
@@ -870,6 +891,8 @@ test "a drill gives both ends of a line, and asks for both" with scenarios {
     set = pema.get("/practice")
     expect set.json_at("items.0.given") == `[{"step":"left","position":{"x":20.0,"x2":20.0}}]`
     expect set.json_at("items.0.readings") == `["x","x2"]`
+    expect set.text_at("items.0.instruction")
+      == "Rule a vertical line 1 tala (108.0 mm) right of 'left'. {at_both_edges}"
 
     missed = pema.post("/practice", drilling(face, 1, upright(128, 129.1), "axis"))
     expect missed.json_at("is_accurate") == "false"
