@@ -47,6 +47,11 @@ fn random_construction(edit rng: Rng, tolerance_mm: Mm) -> Construction {
   made
 }
 
+// The test is run both ways.
+fn with_or_without_both_ends(made: Construction) -> Construction {
+  Construction(Draft { ..made.draft, both_ends: each(false, true) })
+}
+
 fn random_canvas(edit rng: Rng) -> Canvas {
   Canvas {
     width_mm: Mm(Tenths.units(rng.between(1_000, 9_000))),
@@ -89,10 +94,33 @@ fn numbers_before(words: Str, instruction: Str) -> List<Fraction> {
 }
 
 const words_to_extend = ", extending them if they fall short."
+const words_for_edges = ". Set it out at both edges of the canvas."
+const words_for_mirror = ". Measure parallel to the canvas's edges."
 
 // Where an instruction leads, which may be off the canvas. It's none for a crossing of lines that
 // don't meet on the canvas, even if they're extended.
 fn Painter.follow(self, instruction: Str, rule: Rule) -> Place? {
+  place = try @follow_first_sentence(instruction, rule)
+  if instruction.ends_with(words_for_edges) { @edge_to_edge(place) } else { place }
+}
+
+fn Painter.edge_to_edge(self, place: Place) -> Place {
+  line = place.as_segment(@frame().corner) else return place
+  match place {
+    :horizontal(_) => :horizontal_span(line)
+    :vertical(_) => :vertical_span(line)
+    else => place
+  }
+}
+
+// Lays a ruler through the point, parallel to an edge, and goes as far again beyond the axis.
+fn Painter.image_of(self, point: Point, axis: Place) -> Point {
+  ruler: Place = if axis is :vertical_span(_) { :horizontal(point.y) } else { :vertical(point.x) }
+  middle = @extended(ruler).crossing(@extended(axis)) else panic("the axis runs right across")
+  middle.plus(middle.minus(point))
+}
+
+fn Painter.follow_first_sentence(self, instruction: Str, rule: Rule) -> Place? {
   xs = numbers_before(" mm from the left", instruction)
   ys = numbers_before(" mm from the top", instruction)
   match (xs[..], ys[..]) {
@@ -112,6 +140,15 @@ fn Painter.follow(self, instruction: Str, rule: Rule) -> Place? {
   }
 
   sources = rule.sources().map(name => @drawn.get(name) else panic("it's erased"))
+  if instruction.ends_with(words_for_mirror) {
+    return match sources[0] {
+      :point(point) => :point(@image_of(point, sources[1]))
+      :segment(Segment { start, end }) =>
+        :segment(Segment { start: @image_of(start, sources[1]), end: @image_of(end, sources[1]) })
+      else => panic("any other line is mirrored end by end")
+    }
+  }
+
   if rule is not :crossing(_) { return in_mm.place(@frame(), sources) }
   meeting = Place.point(try @extended(sources[0]).crossing(@extended(sources[1])))
   if not meeting.is_inside(@frame().corner) { return none }
@@ -167,6 +204,21 @@ fn Painter.take_readings(edit self, sheet: Sheet, step: Str) {
   @grid.measure(sheet, sheet.construction.step_named(step), position, Moment.epoch())
 }
 
+// A span's start slips by `slip.x` and its end by `slip.y`, each along its edge, so it's tilted.
+fn after_slip(aim: Place, slip: Point) -> Place {
+  match aim {
+    :horizontal_span(Segment { start, end }) => :horizontal_span(Segment {
+      start: Point { ..start, y: start.y.plus(slip.x) },
+      end: Point { ..end, y: end.y.plus(slip.y) },
+    })
+    :vertical_span(Segment { start, end }) => :vertical_span(Segment {
+      start: Point { ..start, x: start.x.plus(slip.x) },
+      end: Point { ..end, x: end.x.plus(slip.y) },
+    })
+    else => aim.map(x => x.plus(slip.x), y => y.plus(slip.y))
+  }
+}
+
 // Does the next task, and returns it. What's drawn is moved by `slip`, if the canvas has room.
 fn Painter.do_task(edit self, sheet: Sheet, slip: Point) -> Task {
   next = task(sheet, @grid)
@@ -183,7 +235,7 @@ fn Painter.do_task(edit self, sheet: Sheet, slip: Point) -> Task {
         else led_to.map(place => @at_edge(place))
         else @ruler().place(sheet.should_be(at), like: sheet.construction.targets[at].place)
       @aims[step] = aim
-      slipped = aim.map(x => x.plus(slip.x), y => y.plus(slip.y))
+      slipped = after_slip(aim, slip)
       @drawn[step] = if slipped.is_inside(@frame().corner) { slipped } else { aim }
       @grid.draw(at)
     }
@@ -231,7 +283,8 @@ test "whatever has been drawn, following each instruction exactly takes a grid t
   set_time_limit(120s)
   var rng = random.new(seed)
   tolerance_mm: Mm = [Mm(0.2), 0.5, 1, 3][rng.below(4)]
-  (made, on) = (random_construction(edit rng, tolerance_mm), random_canvas(edit rng))
+  made = with_or_without_both_ends(random_construction(edit rng, tolerance_mm))
+  on = random_canvas(edit rng)
   sheet = Sheet.on(made, on)
   var painter = Painter { grid: Grid("made up", made, on) }
   for _ in 0..rng.below(200) {
@@ -253,10 +306,12 @@ fn Painter.truth(self, made: Construction, step: Str) -> Place {
   margins = canvas.exact(@grid.canvas.margin_mm).times(Fraction(2))
   (wide, tall) = (outer.x.minus(margins).over(inner.x), outer.y.minus(margins).over(inner.y))
   (scale, half) = (if wide.is_at_most(tall) { wide } else { tall }, Fraction(1, 2))
-  made.targets[made.step_named(step)].place.map(
+  place = made.targets[made.step_named(step)].place.map(
     x => outer.x.times(half).plus(x.minus(inner.x.times(half)).times(scale)),
     y => outer.y.times(half).plus(y.minus(inner.y.times(half)).times(scale)),
   )
+
+  if made.draft.both_ends { @edge_to_edge(place) } else { place }
 }
 
 // For each coordinate, whether the two are more than `mm` apart.
@@ -300,6 +355,11 @@ fn Painter.check_instruction(self, made: Construction, told: Draw) {
   has_ends = rule.sources().any(name => @drawn.get(name) is some(:segment(_)))
   expect told.instruction.ends_with(words_to_extend)
     == (rule is :crossing(_) and has_ends and not @drifted.has(told.step))
+
+  is_square = made.targets[made.step_named(told.step)].place is :horizontal(_) | :vertical(_)
+  expect told.instruction.ends_with(words_for_edges) == (made.draft.both_ends and is_square)
+  expect told.instruction.ends_with(words_for_mirror)
+    == (made.draft.both_ends and not is_square and told.instruction.contains("that mirrors"))
 }
 
 fn Painter.check_redraw(self, made: Construction, told: Faulty) {
@@ -392,7 +452,8 @@ test "on any construction, an error is traced to its first line, and only slips 
   set_time_limit(120s)
   var rng = random.new(seed)
   tolerance_mm: Mm = [Mm(0.2), 0.5, 1, 3][rng.below(4)]
-  (made, on) = (random_construction(edit rng, tolerance_mm), random_canvas(edit rng))
+  made = with_or_without_both_ends(random_construction(edit rng, tolerance_mm))
+  on = random_canvas(edit rng)
   check_painting(edit rng, made, on)
 }
 
@@ -425,8 +486,8 @@ test "whatever is led off the canvas, only slips are mistakes" (seed: u64) {
   set_time_limit(120s)
   var rng = random.new(seed)
   tolerance_mm: Mm = [Mm(0.2), 0.5, 1, 3][rng.below(4)]
-  (made, on) = (corner_to_corner(edit rng, tolerance_mm), Canvas { width_mm: 240, height_mm: 300 })
-  check_painting(edit rng, made, on)
+  made = with_or_without_both_ends(corner_to_corner(edit rng, tolerance_mm))
+  check_painting(edit rng, made, Canvas { width_mm: 240, height_mm: 300 })
 }
 
 // The same, with crossings at the very ends of its slanting lines, so that any error may leave one
@@ -452,5 +513,5 @@ test "whichever line falls short, a crossing's instruction can be followed witho
   var rng = random.new(seed)
   tolerance_mm: Mm = [Mm(0.2), 0.5, 1, 3][rng.below(4)]
   made = with_crossings_at_ends(corner_to_corner(edit rng, tolerance_mm))
-  check_painting(edit rng, made, samples.face_canvas)
+  check_painting(edit rng, with_or_without_both_ends(made), samples.face_canvas)
 }
