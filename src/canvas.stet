@@ -92,16 +92,28 @@ fn Position.place(self, like: Place, corner: Point) -> Place? {
     place.is_like(like) and place.xs() == @xs() and place.ys() == @ys()
   }
 
+  claim if result is some(:horizontal_span(line)) {
+    line.start.x.value() == whole(0) and line.end.x == corner.x
+  }
+
+  claim if result is some(:vertical_span(line)) {
+    line.start.y.value() == whole(0) and line.end.y == corner.y
+  }
+
   match (like, @x, @y, @x2, @y2) {
     (:horizontal(_), none, some(y), none, none) => :horizontal(exact(y))
     (:vertical(_), some(x), none, none, none) => :vertical(exact(x))
     (:point(_), some(x), some(y), none, none) => :point(point_at(x, y))
     (:segment(_), some(x), some(y), some(x2), some(y2)) =>
       :segment(Segment { start: point_at(x, y), end: point_at(x2, y2) })
-    (:horizontal_span(_), none, some(y), none, some(y2)) =>
-      :horizontal_span(Segment { start: point_at(0, y), end: Point { ..corner, y: exact(y2) } })
-    (:vertical_span(_), some(x), none, some(x2), none) =>
-      :vertical_span(Segment { start: point_at(x, 0), end: Point { ..corner, x: exact(x2) } })
+    (:horizontal_span(_), none, some(y), none, some(y2)) => :horizontal_span(Segment {
+      start: Point { x: Fraction(0), y: exact(y) },
+      end: Point { ..corner, y: exact(y2) },
+    })
+    (:vertical_span(_), some(x), none, some(x2), none) => :vertical_span(Segment {
+      start: Point { x: exact(x), y: Fraction(0) },
+      end: Point { ..corner, x: exact(x2) },
+    })
     else => none
   }
 }
@@ -138,6 +150,15 @@ pub spec fn Layout.ys(self, place: Place) -> [Ratio] {
 // Whether each reading is within `distance` millimeters of where the place lies on the canvas.
 pub spec fn Layout.is_near(self, position: Position, place: Place, distance: Ratio) -> Bool {
   are_near(position.xs(), @xs(place), distance) and are_near(position.ys(), @ys(place), distance)
+}
+
+// Whether a span starts and ends on the canvas's edges. It's true of any other place.
+pub spec fn Layout.has_ends_on_edges(self, place: Place) -> Bool {
+  match place {
+    :horizontal_span(line) => @xs(:segment(line)) == [whole(0), @far_corner.x.value()]
+    :vertical_span(line) => @ys(:segment(line)) == [whole(0), @far_corner.y.value()]
+    else => true
+  }
 }
 
 // Makes the frame that ends at `corner` as large as the margins allow, and centers it.
@@ -230,6 +251,8 @@ pub fn Layout.place(self, position: Position, like: Place) -> Place {
     result.is_like(like) and @xs(result) == position.xs() and @ys(result) == position.ys()
   }
 
+  claim if succeeds { @has_ends_on_edges(result) }
+
   on_canvas = position.place(like, @far_corner)
     else fail bad_position("must have just the readings that this step needs", "wrong_readings")
   if not on_canvas.is_inside(@far_corner) {
@@ -250,6 +273,14 @@ fn Layout.unscaled(self, mm: Fraction, origin: Fraction) -> Fraction {
 // Returns a horizontal or vertical line as a span that's square to the canvas, and any other place
 // as it is.
 pub fn Layout.spanning(self, place: Place) -> Place {
+  claim match place {
+    :horizontal(y) => result is :horizontal_span(line) and line.start.y == y and line.end.y == y
+    :vertical(x) => result is :vertical_span(line) and line.start.x == x and line.end.x == x
+    else => result == place
+  }
+
+  claim if not place.is_span() { @has_ends_on_edges(result) }
+
   match place {
     :horizontal(y) => :horizontal_span(Segment {
       start: Point { x: @unscaled(Fraction(0), @origin.x), y },

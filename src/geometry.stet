@@ -1,6 +1,8 @@
 // Lines and points at exact positions. As on a canvas, x runs to the right and y runs down.
 import ./fraction { Fraction }
-import ./ratio { Ratio, cramers_rule, ends_meet, scales, sums, undoes, whole, zero_and_one }
+import ./ratio {
+  Ratio, commutes, cramers_rule, ends_meet, scales, sums, undoes, whole, zero_and_one,
+}
 
 pub data Point { x: Fraction, y: Fraction }
 
@@ -139,24 +141,37 @@ pub spec fn Place.is_image(self, of: Place, axis: Place) -> Bool {
     :vertical_span(_) | :horizontal_span(_) if of.is_span() => @is_like(axis)
       and are_opposite_ends(@xs(), of.xs(), axis.xs())
       and are_opposite_ends(@ys(), of.ys(), axis.ys())
-    :vertical_span(line) => @ys() == of.ys() and @xs().size == @ys().size and every at, x in @xs() {
-      any middle: Point {
-        line.points_at(middle)
-          and middle.y.value() == @ys()[at]
-          and are_opposite([x], [of.xs()[at]], middle.x.value())
-      }
+    :vertical_span(_) | :horizontal_span(_) => match (self, of) {
+      (:point(image), :point(point)) => image.is_image(point, axis)
+      (:segment(image), :segment(line)) =>
+        image.start.is_image(line.start, axis) and image.end.is_image(line.end, axis)
+      else => false
     }
-    :horizontal_span(line) => @xs() == of.xs()
-      and @xs().size == @ys().size
-      and every at, y in @ys() {
-        any middle: Point {
-          line.points_at(middle)
-            and middle.x.value() == @xs()[at]
-            and are_opposite([y], [of.ys()[at]], middle.y.value())
-        }
-      }
     else => false
   }
+}
+
+// Whether going parallel to the canvas's edges from `of` reaches the span, and going as far again
+// reaches this point.
+spec fn Point.is_image(self, of: Point, span: Place) -> Bool {
+  opaque
+  match span {
+    :vertical_span(line) => @y == of.y and any part: Ratio {
+      middle = along(line.start.x, line.end.x, part)
+      along(line.start.y, line.end.y, part) == of.y.value()
+        and @x.value().minus(middle) == middle.minus(of.x.value())
+    }
+    :horizontal_span(line) => @x == of.x and any part: Ratio {
+      middle = along(line.start.y, line.end.y, part)
+      along(line.start.x, line.end.x, part) == of.x.value()
+        and @y.value().minus(middle) == middle.minus(of.y.value())
+    }
+    else => false
+  }
+}
+
+spec fn along(from: Fraction, to: Fraction, part: Ratio) -> Ratio {
+  from.value().plus(to.value().minus(from.value()).times(part))
 }
 
 spec fn are_opposite_ends(ours: [Ratio], theirs: [Ratio], middles: [Ratio]) -> Bool {
@@ -219,33 +234,48 @@ pub fn Place.mirrored(self, axis: Place) -> Place? {
     (_, :horizontal(at)) if not @is_vertical() => @map(x => x, y => reflected(y, at))
     (:horizontal_span(line), :horizontal_span(middle)) => :horizontal_span(line.opposite(middle))
     (:vertical_span(line), :vertical_span(middle)) => :vertical_span(line.opposite(middle))
-    (:point(point), _) => :point(point.opposite(try axis.facing(point)))
-    (:segment(line), _) => :segment(line.opposite(Segment {
-      start: try axis.facing(line.start),
-      end: try axis.facing(line.end),
-    }))
+    (:point(point), _) => :point(try point.mirrored(axis))
+    (:segment(Segment { start, end }), _) =>
+      :segment(Segment { start: try start.mirrored(axis), end: try end.mirrored(axis) })
     else => none
   }
 }
 
-fn Point.opposite(self, middle: Point) -> Point {
-  Point { x: reflected(@x, middle.x), y: reflected(@y, middle.y) }
+// The image in a span, measured parallel to the canvas's edges. It's none for any other place.
+fn Point.mirrored(self, span: Place) -> Point? {
+  claim (result is not none) == span.is_span()
+  claim if result is some(image) { image.is_image(self, span) }
+
+  match span {
+    :vertical_span(Segment { start, end }) => {
+      part = part_at(@y, start.y, end.y)
+      Point { x: reflected(@x, part_way(start.x, end.x, part)), y: @y }
+    }
+    :horizontal_span(Segment { start, end }) => {
+      part = part_at(@x, start.x, end.x)
+      Point { x: @x, y: reflected(@y, part_way(start.y, end.y, part)) }
+    }
+    else => none
+  }
+}
+
+// What part of the way from `from` to `to` the number is.
+fn part_at(number: Fraction, from: Fraction, to: Fraction) -> Fraction {
+  claim along(from, to, result.value()) == number.value() by {
+    undoes(number.value(), from.value())
+    commutes(result.value(), to.value().minus(from.value()))
+    commutes(from.value(), number.value().minus(from.value()))
+  }
+
+  number.minus(from).over(to.minus(from))
 }
 
 fn Segment.opposite(self, middle: Segment) -> Segment {
   Segment { start: @start.opposite(middle.start), end: @end.opposite(middle.end) }
 }
 
-// Where this span is reached from `point`, going parallel to the canvas's edges. It's none for any
-// other place.
-fn Place.facing(self, point: Point) -> Point? {
-  match self {
-    :horizontal_span(Segment { start, end }) =>
-      start.toward(end, point.x.minus(start.x).over(end.x.minus(start.x)))
-    :vertical_span(Segment { start, end }) =>
-      start.toward(end, point.y.minus(start.y).over(end.y.minus(start.y)))
-    else => none
-  }
+fn Point.opposite(self, middle: Point) -> Point {
+  Point { x: reflected(@x, middle.x), y: reflected(@y, middle.y) }
 }
 
 // Whether this line has the point, as it's ruled in a frame that ends at `corner`.

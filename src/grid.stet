@@ -91,6 +91,11 @@ pub fn Grid.measure(edit self, sheet: Sheet, step: Size, position: Position, now
     @board.marks == (old @board.marks).with_item_at(step, mark)
   }
 
+  // A grid only reaches the teacher with every line in place, so this keeps a tilted one from them.
+  claim if succeeds and sheet.construction.draft.both_ends and @board.marks[step] is :in_place(_) {
+    sheet.has_both_ends_in_place(position, sheet.construction.targets[step].place)
+  }
+
   if @stage is not :drawing {
     fail error.conflict("this grid is finished", code: "finished")
   }

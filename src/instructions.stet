@@ -4,6 +4,8 @@ import ./geometry { Place }
 import ./rule { Between, Crossing, Direction, Join, Length, Mirror, Offset, Through }
 import ./sheet { Sheet }
 
+const at_both_edges = " Set it out at both edges of the canvas."
+
 // Gives the step by its rule. Only edges and offsets have millimeters. Any other distance depends
 // on where the sources really are, and following it from a misplaced one would look like a mistake.
 pub fn for_step(sheet: Sheet, step: Size) -> Text {
@@ -25,11 +27,7 @@ pub fn for_step(sheet: Sheet, step: Size) -> Text {
       "{action} through '{through}'."
   }
 
-  with_both_edges(sentence, place)
-}
-
-fn with_both_edges(take sentence: Text, place: Place) -> Text {
-  if place.is_span() { sentence + " Set it out at both edges of the canvas." } else { sentence }
+  if place.is_span() { sentence + at_both_edges } else { sentence }
 }
 
 // Whether either of a crossing's lines has two ends.
@@ -59,20 +57,21 @@ pub fn by_true_place(sheet: Sheet, step: Size) -> Text {
     else => false
   }
 
-  place = sheet.true_place(step)
-  action = action_for(place)
-  sentence = match sheet.should_be(step) {
+  action = action_for(sheet.true_place(step))
+  match sheet.should_be(step) {
     Position { x: some(x), y: some(y), x2: some(x2), y2: some(y2) } =>
       "{action} from the point {x} mm from the left and {y} mm from the top of the canvas"
         + " to the point {x2} mm from the left and {y2} mm from the top."
     Position { x: some(x), y: some(y), .. } =>
       "{action} {x} mm from the left and {y} mm from the top of the canvas."
+    Position { x: some(x), x2: some(_), .. } =>
+      "{action} {x} mm from the left of the canvas." + at_both_edges
+    Position { y: some(y), y2: some(_), .. } =>
+      "{action} {y} mm from the top of the canvas." + at_both_edges
     Position { x: some(x), .. } => "{action} {x} mm from the left of the canvas."
     Position { y: some(y), .. } => "{action} {y} mm from the top of the canvas."
     else => panic("a place has at least one reading")
   }
-
-  with_both_edges(sentence, place)
 }
 
 fn action_for(place: Place) -> Str {

@@ -113,6 +113,10 @@ pub proof fn undoes(a: Ratio, b: Ratio) {
   on_tops(s.a - s.b, s.b, s.bottom)
 }
 
+pub proof fn commutes(a: Ratio, b: Ratio) {
+  claim a.plus(b) == b.plus(a) and a.times(b) == b.times(a)
+}
+
 pub proof fn sums(a: Ratio, b: Ratio, c: Ratio) {
   claim a.plus(b).minus(c) == a.plus(b.minus(c))
   claim a.plus(c).minus(b.plus(c)) == a.minus(b)

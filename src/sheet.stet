@@ -17,7 +17,12 @@ pub fn Sheet.on(construction: Construction, canvas: Canvas) -> Sheet {
 pub fn Sheet.name(self, step: Size) -> Str { @construction.draft.steps[step].name }
 
 // Where the step belongs, in the form in which it's measured.
-pub fn Sheet.true_place(self, step: Size) -> Place { @as_read(@construction.targets[step].place) }
+pub fn Sheet.true_place(self, step: Size) -> Place {
+  spec place = @construction.targets[step].place
+  claim result == if @construction.draft.both_ends { @layout.spanning(place) } else { place }
+
+  @as_read(@construction.targets[step].place)
+}
 
 // Where the teacher asks for both ends, a horizontal or vertical line is read as a span.
 fn Sheet.as_read(self, place: Place) -> Place {
@@ -39,6 +44,17 @@ pub spec fn Sheet.is_within_tolerance(self, position: Position, place: Place) ->
   @layout.is_near(position, place, @tolerance_mm())
 }
 
+// Whether a horizontal or vertical line has a reading at each end, and both are within tolerance of
+// the construction's own place for it. It's true of any other place.
+pub spec fn Sheet.has_both_ends_in_place(self, position: Position, place: Place) -> Bool {
+  match place {
+    :horizontal(_) =>
+      are_near(position.ys(), @layout.ys(place) + @layout.ys(place), @tolerance_mm())
+    :vertical(_) => are_near(position.xs(), @layout.xs(place) + @layout.xs(place), @tolerance_mm())
+    else => true
+  }
+}
+
 // Fails with a 400 if the step can't have been measured there.
 pub fn Sheet.measured_place(self, step: Size, position: Position) -> Place {
   spec truth = @true_place(step)
@@ -47,6 +63,8 @@ pub fn Sheet.measured_place(self, step: Size, position: Position) -> Place {
       and @layout.xs(result) == position.xs()
       and @layout.ys(result) == position.ys()
   }
+
+  claim if succeeds { @layout.has_ends_on_edges(result) }
 
   @layout.place(position, like: @true_place(step))
 }
