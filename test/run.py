@@ -3,7 +3,8 @@
 
 The construction has the most steps, the longest notes and nearly the longest fractions. Its first
 line is misplaced, and nothing is checked until the end, so that nearly all of it is redrawn.
-A second construction is as long, and nearly every step of it drifts.
+A second construction is as long, and nearly every step of it drifts. A third asks for both ends,
+and nearly all of it is built from two tilted lines.
 """
 import http.client
 import json
@@ -49,7 +50,7 @@ def call(token, method, path, body=None, status=200):
 
 
 def sources(rule):
-    return [rule[key] for key in ("from", "to", "of", "over", "across") if key in rule]
+    return [rule[key] for key in ("from", "to", "of", "over", "across", "through") if key in rule]
 
 
 def build(rule, places):
@@ -103,13 +104,13 @@ def ruler(place):
     }
 
 
-def work(token, grid, drawn, slips):
+def work(token, grid, drawn, slips, draw=lambda step, drawn: build(RULES[step], drawn)):
     """Builds each step from what's really on the canvas, until there's some other task."""
     task = call(token, "GET", grid)["task"]
     while task["action"] in ("draw", "measure"):
         step = task["step"]
         if task["action"] == "draw":
-            drawn[step] = {axis: value + slips.get(step, 0) for axis, value in build(RULES[step], drawn).items()}
+            drawn[step] = {axis: value + slips.get(step, 0) for axis, value in draw(step, drawn).items()}
             task = call(token, "POST", f"{grid}/drawn", {"step": step})["task"]
         else:
             task = call(token, "POST", f"{grid}/measurements", {"step": step, "position": ruler(drawn[step])})["task"]
@@ -167,6 +168,94 @@ def drift_every_mirror(guru, pema, draft):
             assert [(line["step"], line["verdict"]) for line in task["erase"]] == [(mirrors.pop(0), "drifted")]
             task = call(pema, "POST", f"{grid}/redraws", {"step": step})["task"]
     assert not mirrors
+
+
+def tilted_rules():
+    """Lines that are set by long fractions, and their crossings and images in the two axes."""
+    rng = random.Random(2)
+    rules = {
+        "top": {"kind": "edge", "side": "top"},
+        "left": {"kind": "edge", "side": "left"},
+        "bottom": {"kind": "offset", "from": "top", "direction": "down", "distance": {"angula": 100}},
+        "right": {"kind": "offset", "from": "left", "direction": "right", "distance": {"angula": 100}},
+        "middle": {"kind": "between", "from": "top", "to": "bottom", "part": "1/2"},
+        "axis": {"kind": "between", "from": "left", "to": "right", "part": "1/2"},
+        "a": {"kind": "crossing", "of": "top", "over": "left"},
+    }
+    while len(rules) < MAX_STEPS:
+        n = len(rules)
+        part, other = (f"{rng.randrange(10**15, 10**16)}/{rng.randrange(5 * 10**16, 10**17)}" for _ in range(2))
+        rules[f"level {n}"] = {"kind": "between", "from": "top", "to": "bottom", "part": part}
+        rules[f"upright {n}"] = {"kind": "between", "from": "left", "to": "right", "part": other}
+        rules[f"lower {n}"] = {"kind": "mirror", "of": f"level {n}", "across": "middle"}
+        rules[f"point {n}"] = {"kind": "crossing", "of": f"upright {n}", "over": f"lower {n}"}
+        rules[f"line {n}"] = {"kind": "join", "from": "a", "to": f"point {n}"}
+        rules[f"image {n}"] = {"kind": "mirror", "of": f"line {n}", "across": "axis"}
+        rules[f"turned {n}"] = {"kind": "mirror", "of": f"image {n}", "across": "middle"}
+        rules[f"crossing {n}"] = {"kind": "crossing", "of": f"turned {n}", "over": "middle"}
+        rules[f"through {n}"] = {"kind": "vertical", "through": f"crossing {n}"}
+    return dict(list(rules.items())[:MAX_STEPS])
+
+
+def with_ends(line):
+    """Fills in the canvas's edges, at which a horizontal or vertical line is read."""
+    edges = {"x": 0, "y": 0, "x2": Fraction(str(CANVAS["width_mm"])), "y2": Fraction(str(CANVAS["height_mm"]))}
+    return {**{axis: (mm - ORIGIN[axis[0]]) / SCALE for axis, mm in edges.items()}, **line}
+
+
+def build_tilted(rule, places):
+    """As `build`, where a horizontal line has y and y2, and a vertical one has x and x2."""
+    kind, given = rule["kind"], [places[name] for name in sources(rule)]
+    if kind == "edge":
+        return dict.fromkeys(("y", "y2") if rule["side"] == "top" else ("x", "x2"), Fraction(0))
+    if kind == "vertical":
+        return dict.fromkeys(("x", "x2"), given[0]["x"])
+    if kind == "offset":
+        return {end: value + rule["distance"]["angula"] for end, value in given[0].items()}
+    if kind in ("between", "join"):
+        return build(rule, places)
+    a, b = given
+    if kind == "crossing":
+        a, b = with_ends(a), with_ends(b)
+        side, side2 = ((b["x2"] - b["x"]) * (a["y" + n] - b["y"]) - (b["y2"] - b["y"]) * (a["x" + n] - b["x"]) for n in ("", "2"))
+        return {axis: a[axis] + (a[axis + "2"] - a[axis]) * side / (side - side2) for axis in "xy"}
+    if a.keys() == b.keys():
+        return {end: 2 * b[end] - a[end] for end in a}
+    (moved, kept), b = "xy" if "x" in b else "yx", with_ends(b)
+    slope = (b[moved + "2"] - b[moved]) / (b[kept + "2"] - b[kept])
+    return {**a, **{moved + n: 2 * (b[moved] + slope * (a[kept + n] - b[kept])) - a[moved + n] for n in ("", "2")}}
+
+
+def tilt_every_line(guru, pema, draft):
+    """The two edges are each 6 cm out at one end, and all the rest is built faithfully."""
+    rules, belongs = tilted_rules(), {}
+    for step, rule in rules.items():
+        belongs[step] = build_tilted(rule, belongs)
+    steps = [{"name": name, "rule": rule} for name, rule in rules.items()]
+    construction = call(guru, "POST", "/constructions", {**draft, "both_ends": True, "steps": steps}, 201)["id"]
+    grid = "/grids/" + call(pema, "POST", "/grids", {"construction": construction, "canvas": CANVAS}, 201)["id"]
+    tilted = {"top": {"y": 0, "y2": Fraction(1, 10)}, "left": {"x": Fraction(-1, 10), "x2": 0}}
+
+    def draw(step, drawn):
+        return tilted.pop(step, None) or build_tilted(rules[step], drawn)
+
+    drawn = {}
+    work(pema, grid, drawn, {}, draw)
+    task = measure_all(pema, grid, dict(reversed(drawn.items())))  # So they're judged only once.
+    erased = ["top"]
+    for step, rule in rules.items():
+        if any(source in erased for source in sources(rule)):
+            erased.append(step)
+    assert task["erase"] == [
+        {"step": step, "verdict": "fresh" if step == "top" else "inherited",
+         "measured": ruler(drawn[step]), "should_be": ruler(belongs[step])}
+        for step in erased
+    ]
+    call(pema, "POST", f"{grid}/redraws", {"step": "top"})
+    assert [line["step"] for line in call(pema, "GET", grid)["lines"]] == [step for step in rules if step not in erased]
+    call(pema, "POST", f"{grid}/redraws", {"step": "left"})
+    assert work(pema, grid, drawn, {}, draw)["action"] == "wait_for_teacher"
+    assert [line["measured"] for line in call(guru, "GET", grid)["lines"]] == [ruler(place) for place in belongs.values()]
 
 
 RULES = largest_rules()
@@ -233,6 +322,7 @@ try:
 
     correct_every_line(guru, pema, construction)
     drift_every_mirror(guru, pema, draft)
+    tilt_every_line(guru, pema, draft)
 
     server.terminate()
     assert server.wait(30) == 0
