@@ -1,5 +1,11 @@
 # Notes
 
+## Open questions
+- Should `both_ends` need a tolerance of 0.3 mm? At 0.2 mm, rounding alone can very rarely make a
+  faithful image in a tilted line `fresh`, against rule 11. With an axis that reads 140.1/175.4 on a
+  canvas 340 mm high, a point that reads (80.0, 105.0) leads to 222.003, and its exact image may read
+  221.8. For now the same constructions are accepted either way, and the readings decide.
+
 ## Rules that must always hold
 1. Every proportion that I'm given comes from my teacher, and doesn't change while I draw.
 2. Proportions stay exact fractions. They're rounded once, to be displayed.
