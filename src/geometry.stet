@@ -264,7 +264,6 @@ fn part_at(number: Fraction, from: Fraction, to: Fraction) -> Fraction {
   claim along(from, to, result.value()) == number.value() by {
     undoes(number.value(), from.value())
     commutes(result.value(), to.value().minus(from.value()))
-    commutes(from.value(), number.value().minus(from.value()))
   }
 
   number.minus(from).over(to.minus(from))
