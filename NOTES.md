@@ -1,10 +1,9 @@
 # Notes
 
 ## Open questions
-- Should `both_ends` need a tolerance of 0.3 mm? At 0.2 mm, rounding alone can very rarely make a
-  faithful image in a tilted line `fresh`, against rule 11. With an axis that reads 140.1/175.4 on a
-  canvas 340 mm high, a point that reads (80.0, 105.0) leads to 222.003, and its exact image may read
-  221.8. For now the same constructions are accepted either way, and the readings decide.
+- May an approved grid be discarded? The ticket says "any grid of their own", but the grid is the only
+  record of its approval, and rule 6 says that an approval is never lost. So for now that gets a 409,
+  and an approved grid keeps its place in the lists and among the 2,000.
 
 ## Rules that must always hold
 1. Every proportion that I'm given comes from my teacher, and doesn't change while I draw.
@@ -20,11 +19,14 @@
    teacher. That doesn't cover a grid that runs out of redraws, or lines that don't meet on the
    canvas even when they're extended.
 9. While a line stays on my canvas, nothing that I send can hide its first failed reading from my
-   teacher.
+   teacher. Discarding a grid wipes its canvas, so every line on it counts as rubbed out.
 10. Where the teacher asks for both ends, my grid never reaches them with a horizontal or vertical
     line that's measured out of tolerance at either end.
 11. Where they do, a tilt is traced to the first tilted or misplaced line, and what I built faithfully
-    from it is never my mistake.
+    from it is never my mistake. The one exception is the rounding of readings at a tolerance of
+    0.2 mm, which README.md gives under Limits.
+12. Discarding a grid changes no other grid, and none of my mistakes or drills.
+13. Nobody else can discard my grid.
 
 ## Other rules
 - A server holds one school. Every teacher sees all of its work, and may draw a grid to try a
@@ -68,6 +70,9 @@
   but a missed drill isn't a mistake. Drills use the canvas of the latest mistake, at a scale that
   changes each round.
 - Unfinished practice doesn't hold a grid back. The teacher sees it, and decides.
+- A discarded grid can't be brought back, and the records of its redraws are removed with it.
+- A request that repeats an `idempotency-key` gets a 404 too, once its grid is discarded. But a repeat
+  of the request that began the grid, or that discarded it, gets its first reply.
 - Limits: 500 steps and 20 units in a construction, 60 characters in a name, 500 in a note and 40 in
   a number, 128 bits in each term of a position's fraction, 100 m for a canvas, 2,000 grids for an
   apprentice and 1,000 redraws for a grid. Going over one is refused, and never rounded or cut. A
