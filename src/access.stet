@@ -30,7 +30,7 @@ pub fn Viewer.open<T: Copy + Owned>(self, stored: Private<T>) -> T {
   stored.read(private_rows.read_as(stored.owner)) else panic("a row can be read as its owner")
 }
 
-// Returns a grid to draw on, which even a teacher can't do for someone else.
+// Returns a grid to draw on or discard, which even a teacher can't do for someone else.
 pub fn own_grid(state: State, viewer: Viewer, id: Str) -> Grid {
   claim if succeeds {
     holds_grid(state.grids.row(id), result) and state.grids.row(id)?.owner == viewer.id

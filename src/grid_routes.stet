@@ -22,6 +22,7 @@ pub fn add_routes(edit router: http.Router<Text>) {
   router.read("GET /grids", list_own)
   router.read("GET /apprentices/:id/grids", list_for_teacher)
   router.read("GET /grids/:id", show)
+  router.write("DELETE /grids/:id", discard)
   router.write("POST /grids/:id/drawn", draw)
   router.write("POST /grids/:id/measurements", measure)
   router.write("POST /grids/:id/redraws", redraw)
@@ -78,6 +79,20 @@ fn show(caller: SignedIn<Text>, request: Request, id: Str) -> views.Detail {
     last_redraw = state.last_redraw(id).map(stored => viewer.open(stored))
     construction = state.construction(grid.construction_id)
     views.detail(id, Sheet.on(construction, grid.canvas), grid, last_redraw)
+  })
+}
+
+fn discard(caller: SignedIn<Text>, request: Request, id: Str) -> Response {
+  database.write(request, caller, (state, tx) => {
+    grid = access.own_grid(state, access.writer_for(tx), id)
+
+    // An approval is never lost, and the grid is its only record.
+    if grid.stage is :approved(_) {
+      fail error.conflict("a grid that the teacher has approved is kept", code: "approved")
+    }
+
+    state.remove_grid(id)
+    http.empty(204)
   })
 }
 

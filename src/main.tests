@@ -1066,6 +1066,153 @@ test "an apprentice's grids are listed for them and the teacher, latest first" w
   })
 }
 
+// The paths of the grids in a list.
+fn listed(page: Reply) -> List<Text> {
+  List.filled_by(page.int_at("items.size"), at => "/grids/{page.text_at("items.{at}.id")}")
+}
+
+fn id_of(name: Str) -> Text { anonymous().post("/login", credentials(name)).text_at("id") }
+
+// The status and body of every kind of request about a grid.
+fn replies_about(client: TestClient, grid: Str) -> List<(Int, Text)> {
+  replies = [
+    client.get(grid),
+    client.get("{grid}/redraws"),
+    client.post("{grid}/drawn", naming("top")),
+    client.post("{grid}/measurements", measuring("top", Position { y: 20 })),
+    client.post("{grid}/redraws", naming("top")),
+    client.delete(grid),
+    client.post("{grid}/approve", ""),
+    client.post("{grid}/send-back", naming("top")),
+  ]
+  replies.map(reply => (reply.status(), reply.body))
+}
+
+test "a discarded grid is as one that was never begun, and the others are kept" with scenarios {
+  with_server(() => {
+    guru = log_in("guru")
+    (pema, face) = (enroll(guru, "pema"), enter_face(guru))
+    (a, b, c) = (begin_grid(pema, face), begin_grid(pema, face), begin_grid(pema, face))
+    expect pema.delete(b).status() == 204
+    for _ in 0..2 {
+      expect listed(pema.get("/grids")) == [c, a]
+      expect listed(guru.get("/apprentices/{id_of("pema")}/grids")) == [c, a]
+      expect replies_about(pema, b)[..6].all(reply => reply.0 == 404)
+      expect replies_about(guru, b).all(reply => reply.0 == 404)
+      expect replies_about(pema, b) == replies_about(pema, "/grids/unknown")
+      expect pema.get(a).text_at("task.action") == "draw"
+        and pema.get(a).text_at("task.step") == "top"
+
+      kill()
+      start([])
+    }
+  })
+}
+
+test "a page's next still works once its grid is discarded" with scenarios {
+  with_server(() => {
+    guru = log_in("guru")
+    (pema, face) = (enroll(guru, "pema"), enter_face(guru))
+    (a, b, c) = (begin_grid(pema, face), begin_grid(pema, face), begin_grid(pema, face))
+    page = pema.get("/grids?limit=1")
+    expect listed(page) == [c]
+    next = "/grids?limit=1&from={page.text_at("next")}"
+    expect pema.delete(c).status() == 204 and listed(pema.get(next)) == [b]
+    expect pema.delete(b).status() == 204 and listed(pema.get(next)) == [a]
+    expect pema.delete(a).status() == 204 and pema.get(next).body == `{"items":[],"next":null}`
+  })
+}
+
+test "a finished grid that's discarded leaves the reviews" with scenarios {
+  with_server(() => {
+    guru = log_in("guru")
+    (pema, dawa, face) = (enroll(guru, "pema"), enroll(guru, "dawa"), enter_face(guru))
+    (grid, other) = (begin_grid(pema, face), begin_grid(dawa, face))
+    _ = work(pema, grid)
+    _ = work(dawa, other)
+    expect listed(guru.get("/reviews")) == [grid, other]
+    next = guru.get("/reviews?limit=1").text_at("next")
+
+    expect guru.delete(grid).status() == 403
+    expect pema.delete(grid).status() == 204
+    expect listed(guru.get("/reviews")) == [other]
+    expect listed(guru.get("/reviews?from={next}")) == [other]
+    expect guru.post("{grid}/send-back", naming("top")).status() == 404
+  })
+}
+
+test "an approved grid can't be discarded, since an approval is never lost" with scenarios {
+  with_server(() => {
+    guru = log_in("guru")
+    (pema, dawa) = (enroll(guru, "pema"), enroll(guru, "dawa"))
+    grid = begin_grid(pema, enter_face(guru))
+    _ = work(pema, grid)
+    expect guru.post("{grid}/approve", "").status() == 200
+    approved = pema.get(grid).body
+    refused = pema.delete(grid)
+    expect refused.status() == 409 and refused.text_at("error") == "approved"
+    expect dawa.delete(grid).status() == 404 and guru.delete(grid).status() == 403
+    expect pema.get(grid).body == approved and listed(pema.get("/grids")) == [grid]
+  })
+}
+
+fn wide_axis() -> List<(Str, Position)> { [("axis", Position { x: 144 })] }
+
+test "a drill carries on when the grid that set it is discarded" with scenarios {
+  with_server(() => {
+    guru = log_in("guru")
+    (pema, face) = (enroll(guru, "pema"), enter_face(guru))
+    grid = begin_grid(pema, face)
+    for _ in 0..2 {
+      expect redraw_after(pema, grid, wide_axis()) == "axis: fresh"
+    }
+
+    set = pema.get("/practice")
+    expect set.text_at("items.0.step") == "axis" and set.int_at("items.0.mistakes") == 2
+    expect set.int_at("items.0.drills_left") == 3 and set.int_at("items.0.round") == 1
+
+    expect pema.delete(grid).status() == 204
+    expect pema.get("/practice").body == set.body
+    expect guru.get("/apprentices/{id_of("pema")}/practice").body == set.body
+    tried = pema.post("/practice", drilling(face, 1, Position { x: 128 }, "axis"))
+    expect tried.json_at("is_accurate") == "true" and tried.int_at("next.drills_left") == 2
+  })
+}
+
+test "a discarded grid's mistakes stay counted, and an unconfirmed error isn't one" with scenarios {
+  with_server(() => {
+    guru = log_in("guru")
+    (pema, face) = (enroll(guru, "pema"), enter_face(guru))
+    grid = begin_grid(pema, face)
+    expect redraw_after(pema, grid, wide_axis()) == "axis: fresh"
+    expect verdicts(work(pema, grid, wide_axis()), "task.erase") == "axis: fresh"
+    expect pema.delete(grid).status() == 204
+    expect pema.get("/practice").int_at("items.size") == 0
+
+    expect redraw_after(pema, begin_grid(pema, face), wide_axis()) == "axis: fresh"
+    set = pema.get("/practice")
+    expect set.text_at("items.0.step") == "axis" and set.int_at("items.0.mistakes") == 2
+  })
+}
+
+test "only whoever began a grid discards it, even if its construction is retired" with scenarios {
+  with_server(() => {
+    guru = log_in("guru")
+    (pema, dawa, face) = (enroll(guru, "pema"), enroll(guru, "dawa"), enter_face(guru))
+    grid = begin_grid(pema, face)
+    _ = draw_step(pema, grid, "top")
+    before = pema.get(grid).body
+    expect dawa.delete(grid).status() == 404
+    expect guru.delete(grid).status() == 403
+    expect anonymous().delete(grid).status() == 401
+    expect pema.get(grid).body == before
+    expect guru.delete(begin_grid(guru, face)).status() == 204
+
+    expect guru.post("/constructions/{face}/retire", "").status() == 204
+    expect pema.delete(grid).status() == 204
+  })
+}
+
 // This runs many times, each with a different fault: a crash, a power loss, a full disk or a failed
 // sync, at each write and sync in turn.
 test "whatever fails, an approval that was acknowledged is kept, and a retried redraw counts once"

@@ -85,6 +85,12 @@ pub fn State.last_redraw(self, grid_id: Str) -> Private<Redraw>? {
   @redraws.get((grid_id, @redraws.count_under(grid_id) - 1))
 }
 
+// The mistakes that its redraws counted are in `skills`, and stay there.
+pub fn State.remove_grid(edit self, id: Str) {
+  @grids.remove(id)
+  _ = @redraws.remove_range(:under(id))
+}
+
 pub const database = saved_state.Database<State>.new()
 
 pub State is saved_state.Stored {
@@ -113,11 +119,14 @@ pub State is saved_state.Stored {
     own_grids = grids.all_changes(before.grids, (_, was, now) => {
       owner = was?.owner else tx.user_id
       is_review = is_teacher and is_with_teacher(was)
+      if now is none { return owner == tx.user_id }
       now?.owner == owner and (owner == tx.user_id or is_review)
     })
 
-    kept_own_grids =
-      tx.keeps_rule("only its apprentice changes a grid, until it's with the teacher", own_grids)
+    kept_own_grids = tx.keeps_rule(
+      "only its apprentice changes or discards a grid, apart from a review",
+      own_grids,
+    )
     proved require kept_own_grids
 
     approved_by_teacher = grids.all_changes(before.grids, (_, was, now) => {
@@ -129,7 +138,7 @@ pub State is saved_state.Stored {
     proved require kept_approved_by_teacher
 
     same_proportions = grids.all_changes(before.grids, (_, was, now) => {
-      was is none or basis_of(now) == basis_of(was)
+      was is none or now is none or basis_of(now) == basis_of(was)
     })
 
     kept_same_proportions =
@@ -141,11 +150,12 @@ pub State is saved_state.Stored {
     proved require kept_approval_stands
 
     history_is_kept = redraws.all_changes(before.redraws, ((grid_id, _), was, now) => {
+      if now is none { return before.grids.has(grid_id) and not grids.has(grid_id) }
       was is none and now?.owner == grids.get(grid_id)?.owner
     })
 
     kept_history_is_kept =
-      tx.keeps_rule("a redraw belongs to its grid's apprentice, and never changes", history_is_kept)
+      tx.keeps_rule("a redraw stays as it is, with its grid's apprentice", history_is_kept)
     proved require kept_history_is_kept
 
     own_skills = skills.all_changes(before.skills, ((owner, _, _), _, now) => {
@@ -155,8 +165,19 @@ pub State is saved_state.Stored {
     kept_own_skills = tx.keeps_rule("only its apprentice changes a record of practice", own_skills)
     proved require kept_own_skills
 
-    only_fresh = skills.total_change(before.skills, mistakes_in)
-      == redraws.total_change(before.redraws, fresh_errors_in)
+    is_discard = not grids.all_changes(before.grids, (_, _, now) => now is not none)
+    only_discards = not is_discard
+      or (grids.size() == before.grids.size() - 1
+        and grids.all_changes(before.grids, (_, _, now) => now is none)
+        and redraws.all_changes(before.redraws, (_, _, now) => now is none)
+        and skills.all_changes(before.skills, (_, _, _) => false))
+    kept_only_discards =
+      tx.keeps_rule("discarding a grid changes no other, and no record of practice", only_discards)
+    proved require kept_only_discards
+
+    // A discarded grid's redraws are removed, and their mistakes stay counted.
+    newly_fresh = if is_discard { 0 } else { redraws.total_change(before.redraws, fresh_errors_in) }
+    only_fresh = skills.total_change(before.skills, mistakes_in) == newly_fresh
     kept_only_fresh =
       tx.keeps_rule("each fresh error counts as one mistake, and nothing else does", only_fresh)
     proved require kept_only_fresh

@@ -134,6 +134,58 @@ test "each fresh error counts as one mistake, and nothing else does" {
   expect allowed == (counted == if verdict is :fresh { 1 } else { 0 })
 }
 
+test "only its apprentice discards a grid, even one that's with the teacher" {
+  (user, grid) = (each("pema", "dawa", "guru", ""), each(new_grid(), finished_grid()))
+  expect is_allowed(with_grid(grid), user, state => state.remove_grid("g")) == (user == "pema")
+}
+
+// Pema has the grids "g" and "g2", and has made a mistake on each.
+fn with_two_mistakes() -> State {
+  var state = with_face(), skill = Skill(face_canvas)
+  findings: List<Finding> = [Finding { step: 0, verdict: :fresh, measured: none }]
+  for id in ["g", "g2"] {
+    state.grids.put(id, Private("pema", new_grid()))
+    state.add_redraw(id, "pema", Redraw { at: Moment.epoch(), faulty: 0, findings })
+    skill.add_mistake(face_canvas)
+  }
+
+  state.skills.put(("pema", "face", 0), Private("pema", skill))
+  state
+}
+
+test "a discarded grid takes its own redraws with it, and no others" {
+  var state = with_two_mistakes()
+  expect is_allowed(state, "pema", next => next.remove_grid("g"))
+  state.remove_grid("g")
+  expect state.grids.all().keys() == ["g2"] and state.redraws.all().keys() == [("g2", 0)]
+}
+
+type Extra = discard | draw | begin | add_redraw | remove_redraw | uncount | change_canvas
+
+test "discarding a grid changes nothing else" {
+  extra = each(Extra.all)
+  expect not is_allowed(with_two_mistakes(), "pema", state => {
+    state.remove_grid("g")
+    var skill = Skill(face_canvas), begun = new_grid()
+    skill.add_mistake(face_canvas)
+    begun.draw(0)
+    match extra {
+      :discard => state.remove_grid("g2")
+      :draw => state.grids.put("g2", Private("pema", begun))
+      :begin => state.grids.put("g3", Private("pema", begun))
+      :add_redraw => {
+        state.add_redraw("g2", "pema", Redraw { at: Moment.epoch(), faulty: 0, findings: [] })
+      }
+      :remove_redraw => state.redraws.remove(("g2", 0))
+      :uncount => state.skills.put(("pema", "face", 0), Private("pema", skill))
+      :change_canvas => {
+        skill.add_mistake(Canvas { ..face_canvas, width_mm: 300 })
+        state.skills.put(("pema", "face", 0), Private("pema", skill))
+      }
+    }
+  })
+}
+
 test "an apprentice has a quota of grids" {
   (count, grid) = (each(max_grids, max_grids + 1), new_grid())
   allowed = is_allowed(with_face(), "pema", state => {
