@@ -4,7 +4,7 @@ import server/http
 import server/private_rows { Private }
 import server/saved_state { Tx }
 import ./grid { Grid }
-import ./state { holds_grid, State, teacher_role }
+import ./state { database, holds_grid, State, teacher_role }
 
 // Who is asking.
 pub check Viewer { pub readonly id: Text, is_teacher: Bool }
@@ -28,6 +28,12 @@ pub fn Viewer.open<T: Copy + Owned>(self, stored: Private<T>) -> T {
 
   if not @is_teacher and stored.owner != @id { fail error.not_found() }
   stored.read(private_rows.read_as(stored.owner)) else panic("a row can be read as its owner")
+}
+
+// Call this before changing a grid. A request that repeats an idempotency key skips the change and
+// gets its first reply, which would still show a grid that has since been discarded.
+pub fn expect_grid(caller: http.SignedIn<Text>, id: Str) {
+  _ = viewer_for(caller).open(error.found(database.state().grids.get(id)))
 }
 
 // Returns a grid to draw on or discard, which even a teacher can't do for someone else.

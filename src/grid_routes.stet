@@ -100,6 +100,7 @@ fn discard(caller: SignedIn<Text>, request: Request, id: Str) -> Response {
 data OneStep is Json { step: Name }
 
 fn draw(caller: SignedIn<Text>, request: Request, id: Str, done: OneStep) -> Response {
+  access.expect_grid(caller, id)
   database.write(request, caller, (state, tx) => {
     var grid = access.own_grid(state, access.writer_for(tx), id)
     construction = state.construction(grid.construction_id)
@@ -111,6 +112,7 @@ fn draw(caller: SignedIn<Text>, request: Request, id: Str, done: OneStep) -> Res
 data Measurement is Json { step: Name, position: Position }
 
 fn measure(caller: SignedIn<Text>, request: Request, id: Str, taken: Measurement) -> Response {
+  access.expect_grid(caller, id)
   database.write(request, caller, (state, tx) => {
     var grid = access.own_grid(state, access.writer_for(tx), id)
     construction = state.construction(grid.construction_id)
@@ -121,6 +123,7 @@ fn measure(caller: SignedIn<Text>, request: Request, id: Str, taken: Measurement
 }
 
 fn redraw(caller: SignedIn<Text>, request: Request, id: Str, faulty: OneStep) -> Response {
+  access.expect_grid(caller, id)
   database.write(request, caller, (state, tx) => {
     viewer = access.writer_for(tx)
     var grid = access.own_grid(state, viewer, id)

@@ -1213,6 +1213,44 @@ test "only whoever began a grid discards it, even if its construction is retired
   })
 }
 
+test "a request that's repeated with its key doesn't show a discarded grid" with scenarios {
+  with_server(() => {
+    guru = log_in("guru")
+    (pema, construction) =
+      (enroll(guru, "pema"), guru.post("/constructions", one_line).text_at("id"))
+    (grid, other) = (begin_grid(pema, construction), begin_grid(pema, construction))
+    step = naming("hairline")
+    calls = [
+      (pema, "{grid}/drawn", step),
+      (pema, "{grid}/measurements", measuring("hairline", Position { y: 60 })),
+      (pema, "{grid}/redraws", step),
+      (pema, "{grid}/drawn", step),
+      (pema, "{grid}/measurements", measuring("hairline", Position { y: 50 })),
+      (guru, "{grid}/send-back", step),
+      (pema, "{other}/drawn", step),
+    ]
+    expect send_with_keys(calls) == [200, 200, 200, 200, 200, 200, 200]
+
+    discarding = pema.with_header("idempotency-key", "discard")
+    expect discarding.delete(grid).status() == 204
+    expect send_with_keys(calls) == [404, 404, 404, 404, 404, 404, 200]
+    expect discarding.delete(grid).status() == 204
+
+    // A key that's already used doesn't tell another apprentice which grids exist.
+    dawa = enroll(guru, "dawa").with_header("idempotency-key", "used")
+    _ = begin_grid(dawa, construction)
+    expect replies_about(dawa, other) == replies_about(dawa, grid)
+  })
+}
+
+// Posts each client's path and body, with its place in the list as its key.
+fn send_with_keys(calls: [(TestClient, Text, Text)]) -> List<Int> {
+  List.filled_by(calls.size, at => {
+    (client, path, body) = calls[at]
+    client.with_header("idempotency-key", "call-{at}").post(path, body).status()
+  })
+}
+
 // This runs many times, each with a different fault: a crash, a power loss, a full disk or a failed
 // sync, at each write and sync in turn.
 test "whatever fails, an approval that was acknowledged is kept, and a retried redraw counts once"

@@ -45,6 +45,7 @@ fn approve(teacher: Staff<Text>, request: Request, id: Str) -> Response {
 data Objection is Json { step: Name, note: Note = "" }
 
 fn send_back(teacher: Staff<Text>, request: Request, id: Str, objection: Objection) -> Response {
+  access.expect_grid(http.caller_of_staff(teacher), id)
   database.write(request, teacher, (state, tx) => {
     stored = error.found(state.grids.get(id))
     var grid = access.grid_to_review(access.writer_for(tx), stored)
