@@ -1213,6 +1213,84 @@ test "only whoever began a grid discards it, even if its construction is retired
   })
 }
 
+test "a discarded grid makes room for one more" with scenarios {
+  set_time_limit(120s)
+  with_server(() => {
+    guru = log_in("guru")
+    (pema, face) = (enroll(guru, "pema"), enter_face(guru))
+    grids = List.filled_by(2_000, _ => begin_grid(pema, face))
+    expect pema.post("/grids", new_grid(face)).status() == 409
+    expect pema.delete(grids[0]).status() == 204
+    expect pema.post("/grids", new_grid(face)).status() == 201
+    expect pema.post("/grids", new_grid(face)).status() == 409
+
+    expect guru.post("/constructions/{face}/retire", "").status() == 204
+    expect pema.delete(grids[1]).status() == 204
+  })
+}
+
+test "when a grid is approved and discarded at once, only one of those happens" with scenarios {
+  with_server(() => {
+    guru = log_in("guru")
+    pema = enroll(guru, "pema")
+    grid = begin_grid(pema, guru.post("/constructions", one_line).text_at("id"))
+    draw_one_line(pema, grid, 50)
+    statuses = simulate(only: [], () => tasks.map_index(2, at => {
+      reply = if at == 0 { guru.post("{grid}/approve", "") } else { pema.delete(grid) }
+      reply.status()
+    }))
+
+    if statuses[0] == 200 {
+      expect statuses[1] == 409 and pema.get(grid).text_at("stage") == "approved"
+    } else {
+      expect statuses == [404, 204] and pema.get(grid).status() == 404
+    }
+  })
+}
+
+test "a redraw that arrives with two discards is counted just if it's confirmed" with scenarios {
+  with_server(() => {
+    guru = log_in("guru")
+    pema = enroll(guru, "pema")
+    grid = begin_grid(pema, enter_face(guru))
+    _ = redraw_after(pema, grid, wide_axis())
+    _ = work(pema, grid, wide_axis())
+    statuses = simulate(only: [], () => tasks.map_index(3, at => {
+      reply = if at == 0 { pema.post("{grid}/redraws", naming("axis")) } else { pema.delete(grid) }
+      reply.status()
+    }))
+
+    expect statuses[0] is 200 | 404 and statuses[1..].sorted() == [204, 404]
+    expect pema.get("/practice").int_at("items.size") == if statuses[0] == 200 { 1 } else { 0 }
+    expect pema.get(grid).status() == 404
+  })
+}
+
+test "whatever fails, a grid is discarded or kept whole, and nothing else changes" with scenarios {
+  with_server(() => {
+    guru = log_in("guru")
+    (pema, construction) =
+      (enroll(guru, "pema"), guru.post("/constructions", one_line).text_at("id"))
+    (grid, other) = (work_on_one_line(pema, construction), begin_grid(pema, construction))
+    draw_one_line(pema, other, 60)
+    _ = rub_out(pema, other, "hairline")
+    (own, others) = ([grid, "{grid}/redraws"], [other, "{other}/redraws", "/practice"])
+    (own_before, others_before) =
+      (own.map(path => pema.get(path).body), others.map(path => pema.get(path).body))
+
+    discard = simulate(() => pema.delete(grid))
+    if discard.end is :status(204) or pema.get(grid).status() == 404 {
+      expect own.all(path => pema.get(path).status() == 404)
+      expect listed(pema.get("/grids")) == [other] and listed(guru.get("/reviews")).is_empty()
+    } else {
+      expect own.map(path => pema.get(path).body) == own_before
+      expect listed(pema.get("/grids")) == [other, grid] and listed(guru.get("/reviews")) == [grid]
+    }
+
+    expect others.map(path => pema.get(path).body) == others_before
+  })
+}
+
 test "a request that's repeated with its key doesn't show a discarded grid" with scenarios {
   with_server(() => {
     guru = log_in("guru")
@@ -1404,6 +1482,7 @@ test "an apprentice can't tell how another's grid went" with scenarios {
     }
 
     _ = dawa.post("{grid}/measurements", measuring("hairline", Position { y: 50 }))
+    _ = dawa.delete(grid)
   })
 }
 
