@@ -87,6 +87,15 @@ pub fn State.last_redraw(self, grid_id: Str) -> Private<Redraw>? {
 
 // The mistakes that its redraws counted are in `skills`, and stay there.
 pub fn State.remove_grid(edit self, id: Str) {
+  claim @grids.row(id) is none and @grids.differs_only_at(old @grids, id)
+  claim every key: (Text, Int) {
+    if key.0 == id {
+      @redraws.row(key) is none
+    } else {
+      identical(@redraws.row(key), (old @redraws).row(key))
+    }
+  }
+
   @grids.remove(id)
   _ = @redraws.remove_range(:under(id))
 }
