@@ -1,4 +1,4 @@
-import random
+import random { Rng }
 import ./canvas { Mm, Tenths }
 import ./samples { face, face_canvas }
 
@@ -157,6 +157,36 @@ test "a shallow crossing isn't blamed for the ruler's rounding, or for lines tha
   // This jaw is nearly level, so a tenth of a millimeter moves the crossing by 30 mm.
   jaw = Position { x: 200, y: 146.6, x2: 140, y2: each(146.6, 146.8) }
   expect judge("eye corner", point(195, 146.7), [jaw, level(146.7)]) == :explained
+}
+
+fn from_either_end(position: Position) -> List<Position> {
+  if position.x2 is none or position.y2 is none { return [position] }
+  [position, Position { x: position.x2, y: position.y2, x2: position.x, y2: position.y }]
+}
+
+// There are few places, so that lines are often true, of no length, or square to their direction.
+fn random_point(edit rng: Rng) -> Position {
+  point([Mm(80), 140, 141.1, 200, 205, 280][rng.below(6)], [Mm(105), 170, 230][rng.below(3)])
+}
+
+fn random_line(edit rng: Rng) -> Position {
+  (start, end) = (random_point(edit rng), random_point(edit rng))
+  Position { ..start, x2: end.x, y2: end.y }
+}
+
+test "which end of a joining line or its image is read first changes no judgment" (seed: u64) {
+  var rng = random.new(seed)
+  (line, start, end) = (random_line(edit rng), random_point(edit rng), random_point(edit rng))
+  (name, position, first, second) = [
+    ("jaw", line, start, end),
+    ("other jaw", random_line(edit rng), line, Position { x: [Mm(140), 180][rng.below(2)] }),
+    ("eye corner", start, line, Position { y: end.y }),
+  ][rng.below(3)]
+
+  judgment = judge(name, position, [first, second])
+  for read in from_either_end(position) {
+    for source in from_either_end(first) { expect judge(name, read, [source, second]) == judgment }
+  }
 }
 
 test "on any canvas, a step that's measured as it's displayed is in place" (

@@ -63,11 +63,12 @@ fn random_canvas(edit rng: Rng) -> Canvas {
 // Places are in millimeters, by the name of their step.
 type Painter {
   grid: Grid,
-  drawn: Map<Text, Place> = Map(),     // where each line on the canvas really is
-  aims: Map<Text, Place> = Map(),      // where it would be, but for a slip of the hand
+  drawn: Map<Text, Place> = Map(),  // where each line on the canvas really is
+  aims: Map<Text, Place> = Map(),  // where it would be, but for a slip of the hand
   readings: Map<Text, Place> = Map(),  // what the ruler said, if it's been measured
-  by_rule: Set<Text> = Set(),          // the lines that were built from their sources
-  drifted: Map<Text, Place> = Map(),   // where each line was when it was rubbed out for drift
+  by_rule: Set<Text> = Set(),  // the lines that were built from their sources
+  drifted: Map<Text, Place> = Map(),  // where each line was when it was rubbed out for drift
+  backward: Set<Text> = Set(),  // the steps that are read from their other end, if they can be
 }
 
 // The whole canvas, with the millimeter as its unit.
@@ -197,10 +198,25 @@ fn Painter.last_on_canvas(self, line: Segment) -> Point? {
   edges.filter_map(edge => line.crossing(try edge.as_segment(corner))).first()
 }
 
+fn from_other_end(place: Place) -> Place {
+  :segment(Segment { start, end }) = place else return place
+  :segment(Segment { start: end, end: start })
+}
+
+// About half of the steps.
+fn random_steps(edit rng: Rng, made: Construction) -> Set<Text> {
+  var names = Set<Text>()
+  for step in made.draft.steps {
+    if rng.chance(0.5) { names.add(step.name) }
+  }
+
+  names
+}
+
 fn Painter.take_readings(edit self, sheet: Sheet, step: Str) {
   place = @drawn.get(step) else panic("it's erased")
-  position = @ruler().position(place)
-  @readings[step] = @ruler().place(position, like: place)
+  @readings[step] = @ruler().place(@ruler().position(place), like: place)
+  position = @ruler().position(if @backward.has(step) { from_other_end(place) } else { place })
   @grid.measure(sheet, sheet.construction.step_named(step), position, Moment.epoch())
 }
 
@@ -286,7 +302,7 @@ test "whatever has been drawn, following each instruction exactly takes a grid t
   made = with_or_without_both_ends(random_construction(edit rng, tolerance_mm))
   on = random_canvas(edit rng)
   sheet = Sheet.on(made, on)
-  var painter = Painter { grid: Grid("made up", made, on) }
+  var painter = Painter { grid: Grid("made up", made, on), backward: random_steps(edit rng, made) }
   for _ in 0..rng.below(200) {
     slip = Point { x: wobble(edit rng, tolerance_mm), y: wobble(edit rng, tolerance_mm) }
     _ = painter.do_task(sheet, slip)
@@ -320,10 +336,12 @@ fn gaps_over(mm: Fraction, one: Place, other: Place) -> List<Bool> {
   List.filled_by(ours.size, at => not ours[at].is_near(theirs[at], mm))
 }
 
-// Which of a measured step's readings are out of tolerance.
+// Which of a measured step's readings are out of tolerance. None is, if it's in place backward.
 fn Painter.misses(self, made: Construction, step: Str) -> List<Bool> {
   reading = @readings.get(step) else panic("it hasn't been measured")
-  gaps_over(canvas.exact(made.draft.tolerance_mm), reading, @truth(made, step))
+  (tolerance, truth) = (canvas.exact(made.draft.tolerance_mm), @truth(made, step))
+  backward = gaps_over(tolerance, from_other_end(reading), truth)
+  if backward.has(true) { gaps_over(tolerance, reading, truth) } else { backward }
 }
 
 fn Painter.is_misplaced(self, made: Construction, step: Str) -> Bool {
@@ -412,7 +430,7 @@ fn random_slip(edit rng: Rng, tolerance_mm: Mm) -> Fraction {
 fn check_painting(edit rng: Rng, made: Construction, on: Canvas) {
   tolerance_mm = made.draft.tolerance_mm
   sheet = Sheet.on(made, on)
-  var painter = Painter { grid: Grid("made up", made, on) }
+  var painter = Painter { grid: Grid("made up", made, on), backward: random_steps(edit rng, made) }
   for _ in 0..300 {
     match task(sheet, painter.grid) {
       :draw(told) => painter.check_instruction(made, told)
