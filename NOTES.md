@@ -27,6 +27,7 @@
     0.2 mm, which README.md gives under Limits.
 12. Discarding a grid changes no other grid, and none of my mistakes or drills.
 13. Nobody else can discard my grid.
+14. Which end of a joining line or its image I read first changes no verdict, nor my next step.
 
 ## Other rules
 - A server holds one school. Every teacher sees all of its work, and may draw a grid to try a
@@ -48,6 +49,10 @@
 - Any drawn line may be measured, or measured again, until the grid is finished. So a typing slip can
   be corrected, and mistakes are only counted when the apprentice confirms the redraw. The service
   takes measurements on trust.
+- A failed reading that's sent again from its other end differs, so it counts as a correction.
+- A good line that an earlier release saved as `misplaced`, for being read from its other end, stays
+  so until it's measured again, which counts as a correction. If it's redrawn instead, it's `drifted`
+  or `inherited`, even if it was given by its true place.
 - A grid that an earlier release saved shows no corrections until its next one.
 - A line that's where it belongs is no mistake, even if its source is misplaced, but it's redrawn with
   that source. A line that adds its own slip to an inherited error is a fresh mistake.

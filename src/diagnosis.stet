@@ -17,6 +17,12 @@ pub spec fn lists_erased(found: [Finding], before: Board, after: Board) -> Bool 
     .filter(step => before.is_on_canvas(step) and not after.is_on_canvas(step))
 }
 
+pub spec fn is_out_of_tolerance(sheet: Sheet, board: Board, step: Size) -> Bool {
+  step < board.marks.size
+    and board.marks[step] is :misplaced(position)
+    and not sheet.is_true_reading(step, position)
+}
+
 // Returns a finding for each step that a redraw of `faulty` covers. Tracing has to be complete.
 // `by_place` has the steps that were given by their true places instead of their rules.
 pub fn findings(sheet: Sheet, board: Board, by_place: Set<Size>, faulty: Size) -> List<Finding> {
@@ -29,7 +35,7 @@ pub fn findings(sheet: Sheet, board: Board, by_place: Set<Size>, faulty: Size) -
 
   claim every finding in result {
     if by_place.has(finding.step) {
-      (finding.verdict is :fresh) == (board.marks[finding.step] is :misplaced(_))
+      (finding.verdict is :fresh) == is_out_of_tolerance(sheet, board, finding.step)
     }
   }
 
@@ -53,10 +59,20 @@ pub fn findings(sheet: Sheet, board: Board, by_place: Set<Size>, faulty: Size) -
 // A line that was given by its true place wasn't built from its sources, so they excuse nothing.
 fn verdict(sheet: Sheet, board: Board, by_place: Set<Size>, step: Size, faulty: Size) -> Verdict {
   claim if not by_place.has(step) { result == verdict_by_rule(sheet, board, step, faulty) }
+  claim if by_place.has(step) {
+    (result is :fresh) == is_out_of_tolerance(sheet, board, step)
+  }
+
   claim (result is :in_place) == (board.marks[step] is :in_place(_))
   claim (result is :unmeasured) == (board.marks[step].position() is none)
 
-  if by_place.has(step) and board.marks[step] is :misplaced(_) { return :fresh }
+  // An earlier release may have saved a good line as misplaced, for being read from its other end.
+  if by_place.has(step)
+      and board.marks[step] is :misplaced(_)
+      and not sheet.is_in_place(step, measured_place(sheet, board, step)) {
+    return :fresh
+  }
+
   verdict_by_rule(sheet, board, step, faulty)
 }
 
@@ -77,7 +93,7 @@ fn verdict_by_rule(sheet: Sheet, board: Board, step: Size, faulty: Size) -> Verd
   claim if board.marks[step] is :misplaced(position)
       and sheet.built_from(step, measured_sources(sheet, board, step)) is some(built) {
     (if sheet.is_within_tolerance(position, built) { result is not :fresh })
-      and (if not sheet.is_crossing(step) and built.is_like(truth) {
+      and (if not sheet.is_crossing(step) and truth is not :segment(_) and built.is_like(truth) {
         (result is :fresh)
           == (sheet.misses_both(position.xs(), position.ys(), truth, built)
             and not sheet.is_stopped_by_edge(step, sheet.measured_place(step, position), built))

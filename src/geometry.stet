@@ -37,6 +37,7 @@ pub fn Point.times(self, factor: Fraction) -> Point {
 }
 
 fn Point.cross(self, other: Point) -> Fraction { @x.times(other.y).minus(@y.times(other.x)) }
+fn Point.dot(self, other: Point) -> Fraction { @x.times(other.x).plus(@y.times(other.y)) }
 fn Point.length_squared(self) -> Fraction { @x.times(@x).plus(@y.times(@y)) }
 
 // The numbers that fix this place.
@@ -307,6 +308,25 @@ pub fn Place.as_segment(self, corner: Point) -> Segment? {
 }
 
 fn Segment.direction(self) -> Point { @end.minus(@start) }
+
+pub fn Segment.reversed(self) -> Segment { Segment { start: @end, end: @start } }
+
+// Returns a joining line from its other end, and any other place as it is.
+pub fn Place.reversed(self) -> Place {
+  claim match self {
+    :segment(line) => result is :segment(back) and back.start == line.end and back.end == line.start
+    else => result == self
+  }
+
+  :segment(line) = self else return self
+  :segment(line.reversed())
+}
+
+// Whether this is at least as near `other`'s direction as it would be the other way round.
+pub fn Segment.runs_with(self, other: Segment) -> Bool {
+  direction = other.direction()
+  @start.dot(direction).is_at_most(@end.dot(direction))
+}
 
 // Whether the point is `part` of the way along this line, which may be beyond an end.
 spec fn Segment.has_at(self, point: Point, part: Ratio) -> Bool {

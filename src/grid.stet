@@ -84,9 +84,9 @@ pub fn Grid.measure(edit self, sheet: Sheet, step: Size, position: Position, now
       and (old @board.marks)[step].is_on_canvas())
 
   // Only this step's mark changes. It keeps the readings, and is in place just when each of them
-  // is within tolerance of the exact place.
+  // is within tolerance of the exact place, one way round or the other.
   claim if succeeds {
-    is_in_place = sheet.is_within_tolerance(position, sheet.true_place(step))
+    is_in_place = sheet.is_true_reading(step, position)
     mark: Mark = if is_in_place { :in_place(position) } else { :misplaced(position) }
     @board.marks == (old @board.marks).with_item_at(step, mark)
   }
@@ -131,7 +131,7 @@ pub fn Grid.redraw(edit self, sheet: Sheet, faulty: Size, now: Moment) -> Redraw
   claim if succeeds {
     every found in result.findings {
       if (old @drifted).has(found.step) {
-        (found.verdict is :fresh) == ((old @board.marks)[found.step] is :misplaced(_))
+        (found.verdict is :fresh) == diagnosis.is_out_of_tolerance(sheet, old @board, found.step)
       }
     }
   }

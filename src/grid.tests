@@ -79,3 +79,23 @@ test "a second slip on top of an inherited error is a mistake too" {
   expect redraw.findings.map(finding => (finding.step, finding.verdict))
     == [(3, :fresh), (4, :fresh), (6, :inherited)]
 }
+
+test "a good line that an earlier release saved as misplaced stays so, but is no mistake" {
+  sample = face()
+  (sheet, jaw) = (Sheet.on(sample, face_canvas), sample.step_named("jaw"))
+  var board = Board(sample)
+  for step in 0..=jaw {
+    expect board.draw(step) and board.measure(step, sheet.should_be(step), is_in_place: true)
+  }
+
+  backward = Position { x: 140, y: 230, x2: 80, y2: 105 }
+  expect board.measure(jaw, backward, is_in_place: false)
+  drifted = if each(false, true) { Set.of([jaw]) } else { Set<Size>() }
+  var grid = Grid { construction_id: "face", canvas: face_canvas, board, drifted }
+  expect grid.board.task() == :redraw(jaw)
+  expect diagnosis.findings(sheet, grid.board, grid.drifted, jaw).map(found => found.verdict)
+    == [:drifted]
+
+  grid.measure(sheet, jaw, backward, Moment.epoch())
+  expect grid.board.marks[jaw] == :in_place(backward) and grid.board.replaced.get(jaw) == backward
+}

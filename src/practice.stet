@@ -71,7 +71,7 @@ pub fn Skill.attempt(edit self, sheet: Sheet, step: Size, round: Int, position: 
     @recent_mistakes == if @is_weak() { old @recent_mistakes } else { 0 }
   }
 
-  claim if succeeds and sheet.is_within_tolerance(position, sheet.true_place(step)) { result }
+  claim if succeeds and sheet.is_true_reading(step, position) { result }
 
   if not @is_weak() or round != @round {
     fail error.conflict("that isn't the drill that's set", code: "out_of_turn")

@@ -44,6 +44,13 @@ pub spec fn Sheet.is_within_tolerance(self, position: Position, place: Place) ->
   @layout.is_near(position, place, @tolerance_mm())
 }
 
+// Whether the readings are within tolerance of where the step belongs. A joining line's may be from
+// either end.
+pub spec fn Sheet.is_true_reading(self, step: Size, position: Position) -> Bool {
+  truth = @true_place(step)
+  @is_within_tolerance(position, truth) or @is_within_tolerance(position, truth.reversed())
+}
+
 // Whether a horizontal or vertical line has a reading at each end, and both are within tolerance of
 // the construction's own place for it. It's true of any other place.
 pub spec fn Sheet.has_both_ends_in_place(self, position: Position, place: Place) -> Bool {
@@ -69,19 +76,44 @@ pub fn Sheet.measured_place(self, step: Size, position: Position) -> Place {
   @layout.place(position, like: @true_place(step))
 }
 
-// Whether each reading is within tolerance of the teacher's proportions.
+// Whether each reading is within tolerance of the teacher's proportions, one way round or the
+// other.
 pub fn Sheet.is_in_place(self, step: Size, measured: Place) -> Bool {
   spec truth = @true_place(step)
-  claim if measured.is_like(truth) { result == @are_close(measured, truth) }
+  claim if measured.is_like(truth) {
+    result == (@are_close(measured, truth) or @are_close(measured, truth.reversed()))
+  }
 
-  @is_close(measured, @true_place(step))
+  place = @true_place(step)
+  @is_close(measured, place) or @is_close(measured, place.reversed())
 }
 
 // Whether the step has an error that its sources don't explain. `sources` is where they really are
 // on the canvas, so a line that was built faithfully from a misplaced one has no error of its own.
 pub fn Sheet.has_own_error(self, step: Size, measured: Place, sources: [Place]) -> Bool {
+  claim if measured.is_like(@true_place(step)) and @is_in_place(step, measured) { not result }
+  claim if @built_from(step, sources) is some(built) and @are_close(measured, built) { not result }
+  claim if measured is not :segment(_) { result == @has_slip(step, measured, sources) }
+
+  if measured is not :segment(_) { return @has_slip(step, measured, sources) }
+  [:segment(original), axis] = sources else return @has_slip_both_ways(step, measured, sources)
+
+  // Each reading is explained by itself, so an original that's taken backward could excuse an image
+  // that was copied instead of mirrored.
+  targets = @construction.targets
+  (truth, backward) = (@as_ruled(targets[targets[step].sources[0]].place), original.reversed())
+  if original.runs_with(truth) and not @has_slip_both_ways(step, measured, sources) { return false }
+  not backward.runs_with(truth) or @has_slip_both_ways(step, measured, [:segment(backward), axis])
+}
+
+fn Sheet.has_slip_both_ways(self, step: Size, measured: Place, sources: [Place]) -> Bool {
+  @has_slip(step, measured, sources) and @has_slip(step, measured.reversed(), sources)
+}
+
+// Whether the step has an error of its own, with every line taken the way round that it's given.
+fn Sheet.has_slip(self, step: Size, measured: Place, sources: [Place]) -> Bool {
   spec truth = @true_place(step)
-  claim if @is_in_place(step, measured) { not result }
+  claim if @are_close(measured, truth) { not result }
   claim if @built_from(step, sources) is some(built) and @are_close(measured, built) { not result }
 
   // Nobody can draw beyond the canvas, so what's led off it is rightly put at its edge.
@@ -109,7 +141,7 @@ pub fn Sheet.has_own_error(self, step: Size, measured: Place, sources: [Place]) 
         and @is_off_a_line(step, point, sources))
   }
 
-  if @is_in_place(step, measured) { return false }
+  if @is_close(measured, @true_place(step)) { return false }
   faithful = @built_from(step, sources)
   if faithful is some(place) and @is_stopped_by_edge(step, measured, place) { return false }
   if @is_crossing(step) {
@@ -243,7 +275,7 @@ pub fn Sheet.built_from(self, step: Size, sources: [Place]) -> Place? {
 }
 
 fn Sheet.as_ruled(self, line: Place) -> Segment {
-  line.as_segment(@construction.frame.corner) else panic("a crossing is of lines")
+  line.as_segment(@construction.frame.corner) else panic("only a line is ruled")
 }
 
 // A crossing is also judged by how far it is from each line. Going only by where the measured lines

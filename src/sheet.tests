@@ -159,6 +159,22 @@ test "a shallow crossing isn't blamed for the ruler's rounding, or for lines tha
   expect judge("eye corner", point(195, 146.7), [jaw, level(146.7)]) == :explained
 }
 
+test "an original is taken the way round that's nearer its true direction, or on a tie either way" {
+  // The jaw belongs from (80, 105) to (140, 230), so one that runs 25 right and 12 up is square to
+  // that. One end of each image is true, and the other is the image of the original's (100, 150).
+  (y2, is_start, is_end) =
+    each<(Mm, Bool, Bool)>((138.1, true, false), (138, true, true), (137.9, false, true))
+  for jaw in from_either_end(Position { x: 100, y: 150, x2: 125, y2 }) {
+    sources = [jaw, Position { x: 140 }]
+    expect (judge("other jaw", Position { x: 180, y: 150, x2: 140, y2: 230 }, sources)
+        == :explained)
+      == is_start
+    expect (judge("other jaw", Position { x: 200, y: 105, x2: 180, y2: 150 }, sources)
+        == :explained)
+      == is_end
+  }
+}
+
 fn from_either_end(position: Position) -> List<Position> {
   if position.x2 is none or position.y2 is none { return [position] }
   [position, Position { x: position.x2, y: position.y2, x2: position.x, y2: position.y }]
