@@ -1117,6 +1117,47 @@ test "a line that's copied instead of mirrored is a mistake, whichever way round
   })
 }
 
+fn fan_readings(d_x: Mm, meet: Position) -> List<(Str, Position)> {
+  [
+    ("a", point(20, 20)),
+    ("b", point(40, 20)),
+    ("foot", point(20, 260)),
+    ("c", point(260, 260)),
+    ("d", point(d_x, 260)),
+    ("one", ends(20, 20, 260, 260)),
+    ("two", ends(40, 20, d_x, 260)),
+    ("meet", meet),
+  ]
+}
+
+test "a crossing whose lines meet far off the canvas, or never, is no mistake and sets no drill"
+    with scenarios {
+  with_server(() => {
+    guru = log_in("guru")
+    (pema, fan) = (enroll(guru, "pema"), enter_with_or_without_both_ends(guru, samples.fan()))
+    (d_x, meet_y) = each<(Mm, Mm)>((264.5, 331.2), (264.5, 280), (280, 280))
+    grid = begin_grid(pema, fan)
+    for _ in 0..2 {
+      expect redraw_after(pema, grid, fan_readings(d_x, point(280, meet_y)))
+        == "d: fresh, two: inherited, meet: inherited"
+    }
+
+    drills = pema.get("/practice")
+    expect drills.int_at("items.size") == 1 and drills.text_at("items.0.step") == "d"
+  })
+}
+
+test "a crossing is still judged if its lines meet within tolerance of the canvas" with scenarios {
+  with_server(() => {
+    guru = log_in("guru")
+    (pema, fan) = (enroll(guru, "pema"), enter_with_or_without_both_ends(guru, samples.fan()))
+    expect redraw_after(pema, begin_grid(pema, fan), fan_readings(261.6, point(200, 100)))
+      == "d: fresh, two: inherited, meet: fresh"
+    expect redraw_after(pema, begin_grid(pema, fan), fan_readings(261.7, point(200, 100)))
+      == "d: fresh, two: inherited, meet: inherited"
+  })
+}
+
 test "a redraw that's sent twice at once counts one mistake" with scenarios {
   with_server(() => {
     guru = log_in("guru")

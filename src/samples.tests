@@ -2,7 +2,9 @@
 // from the left and the top.
 import json
 import ./canvas { Canvas }
-import ./construction { Construction, Draft }
+import ./construction { Construction, Draft, Step }
+import ./fraction { Fraction }
+import ./rule { Crossing, Direction, Join, Offset, Rule }
 
 pub const face_json: Str = embed "../examples/face.json"
 
@@ -22,3 +24,31 @@ pub const cheeks_json = """
   """
 
 pub const face_canvas = Canvas { width_mm: 280, height_mm: 340, margin_mm: 20 }
+
+fn offset(from: Str, direction: Direction, count: Int, unit: Str = "angula") -> Rule {
+  :offset(Offset { from, direction, distance: Map.of_pairs([(Text(unit), Fraction(count))]) })
+}
+
+// The face's frame and its two edges, and then these steps, of which only the last is checked.
+fn from_edges(rules: [(Str, Rule)]) -> Draft {
+  draft = face().draft
+  steps = List.filled_by(rules.size, at => {
+    Step { name: rules[at].0, rule: rules[at].1, check: at == rules.size - 1 }
+  })
+
+  Draft { ..draft, steps: draft.steps[..2] + steps }
+}
+
+// Two long lines that cross at 4 degrees.
+pub fn fan() -> Draft {
+  from_edges([
+    ("a", :crossing(Crossing { of: "top", over: "left" })),
+    ("b", offset("a", :right, 2)),
+    ("foot", offset("a", :down, 24)),
+    ("c", offset("foot", :right, 24)),
+    ("d", offset("foot", :right, 23)),
+    ("one", :join(Join { from: "a", to: "c" })),
+    ("two", :join(Join { from: "b", to: "d" })),
+    ("meet", :crossing(Crossing { of: "one", over: "two" })),
+  ])
+}
