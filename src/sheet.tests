@@ -1,12 +1,17 @@
 import random { Rng }
 import ./canvas { Mm, Tenths }
-import ./samples { face, face_canvas }
+import ./construction { Draft }
+import ./samples { face, face_canvas, fan }
 
 type Judgment = in_place | own_error | explained
 
-// Judges a step of the sample, given where it and its sources were measured.
 fn judge(name: Str, position: Position, sources: [Position], both_ends: Bool = false) -> Judgment {
-  sample = Construction(construction.Draft { ..face().draft, both_ends })
+  judge_in(Draft { ..face().draft, both_ends }, name, position, sources)
+}
+
+// Judges a step, given where it and its sources were measured.
+fn judge_in(draft: Draft, name: Str, position: Position, sources: [Position]) -> Judgment {
+  sample = Construction(draft)
   sheet = Sheet.on(sample, face_canvas)
   step = sample.step_named(name)
   places = List.filled_by(
@@ -153,6 +158,41 @@ test "wherever two lines meet on the canvas, a crossing within tolerance of that
   expect judge("eye corner", marked, [jaw, level(tenths(y))]) != :own_error
 }
 
+// A line that starts about here, and goes a tenth of the way to (x, y). All are in tenths.
+fn line_toward(x: Int, y: Int, from_x: Int, from_y: Int) -> Position {
+  (across, down) = ((x - from_x) / 10, (y - from_y) / 10)
+  Position {
+    x: tenths(x - 10 * across),
+    y: tenths(y - 10 * down),
+    x2: tenths(x - 9 * across),
+    y2: tenths(y - 9 * down),
+  }
+}
+
+// The meeting is chosen first, at or past the tolerance beyond an edge. The canvas is 280 by 340
+// mm.
+test "wherever a crossing is marked, it's excused just if its lines meet beyond the tolerance" (
+  seed: u64,
+) {
+  var rng = random.new(seed)
+  (beyond, along) = ([10, 11, rng.between(12, 5_000)][rng.below(3)], rng.between(-10, 2_810))
+  (x, y) = [
+    (-beyond, along),
+    (2_800 + beyond, along),
+    (along, -beyond),
+    (along, 3_400 + beyond),
+  ][rng.below(4)]
+  lines = [line_toward(x, y, 1_000, 1_000), line_toward(x, y, rng.between(1_500, 2_000), 2_500)]
+  anywhere = point(tenths(rng.between(0, 2_800)), tenths(rng.between(0, 3_400)))
+  if beyond > 10 {
+    expect judge_in(fan(), "meet", anywhere, lines) != :own_error
+  }
+
+  // No line is near all three of these.
+  wrong = [point(70, 100), point(100, 70), point(130, 130)]
+  expect wrong.any(marked => judge_in(fan(), "meet", marked, lines) == :own_error) == (beyond == 10)
+}
+
 test "a shallow crossing isn't blamed for the ruler's rounding, or for lines that don't meet" {
   // This jaw is nearly level, so a tenth of a millimeter moves the crossing by 30 mm.
   jaw = Position { x: 200, y: 146.6, x2: 140, y2: each(146.6, 146.8) }
@@ -209,7 +249,7 @@ test "on any canvas, a step that's measured as it's displayed is in place" (
   canvas: Canvas,
   both_ends: Bool,
 ) {
-  strictest = Construction(construction.Draft { ..face().draft, tolerance_mm: 0.2, both_ends })
+  strictest = Construction(Draft { ..face().draft, tolerance_mm: 0.2, both_ends })
   sheet = Sheet.on(strictest, canvas)
   for step in 0..strictest.targets.size {
     expect sheet.is_in_place(step, sheet.measured_place(step, sheet.should_be(step)))

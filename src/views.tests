@@ -165,6 +165,13 @@ fn Painter.extended(self, line: Place) -> Segment {
   Segment { start: start.minus(reach), end: end.plus(reach) }
 }
 
+// Whether a crossing's lines, as they'd be read, don't meet within tolerance of the canvas.
+fn Painter.has_no_meeting(self, rule: Rule, tolerance_mm: Mm) -> Bool {
+  lines = rule.sources().map(name => @extended(@reading_of(name)))
+  meeting = Place.point(lines[0].crossing(lines[1]) else return true)
+  gaps_over(canvas.exact(tolerance_mm), meeting, @at_edge(meeting)).has(true)
+}
+
 fn kept_within(mm: Fraction, side: Fraction) -> Fraction {
   if not mm.is_positive() { Fraction(0) } else if side.is_at_most(mm) { side } else { mm }
 }
@@ -213,9 +220,14 @@ fn random_steps(edit rng: Rng, made: Construction) -> Set<Text> {
   names
 }
 
-fn Painter.take_readings(edit self, sheet: Sheet, step: Str) {
+fn Painter.reading_of(self, step: Str) -> Place {
   place = @drawn.get(step) else panic("it's erased")
-  @readings[step] = @ruler().place(@ruler().position(place), like: place)
+  @ruler().place(@ruler().position(place), like: place)
+}
+
+fn Painter.take_readings(edit self, sheet: Sheet, step: Str) {
+  place = @reading_of(step)
+  @readings[step] = place
   position = @ruler().position(if @backward.has(step) { from_other_end(place) } else { place })
   @grid.measure(sheet, sheet.construction.step_named(step), position, Moment.epoch())
 }
@@ -241,10 +253,15 @@ fn Painter.do_task(edit self, sheet: Sheet, slip: Point) -> Task {
   match next {
     :draw(Draw { step, instruction, .. }) => {
       at = sheet.construction.step_named(step)
+      rule = sheet.construction.draft.steps[at].rule
 
-      // Nothing is promised of a crossing whose lines don't meet on the canvas, so that's put in
-      // place.
-      led_to = @follow(instruction, sheet.construction.draft.steps[at].rule)
+      // A crossing whose lines don't meet on the canvas is marked in the middle of it. Nothing is
+      // promised if their readings meet within tolerance of it, so then it's put in place.
+      var led_to = @follow(instruction, rule)
+      if led_to is none and @has_no_meeting(rule, sheet.construction.draft.tolerance_mm) {
+        led_to = Place.point(@frame().corner.times(Fraction(1, 2)))
+      }
+
       cut = if at % 2 == 0 and led_to is some(place) { @cut_off(place) } else { none }
       if led_to is not none and cut is none and not @drifted.has(step) { @by_rule.add(step) }
       aim = cut
