@@ -16,8 +16,8 @@
 6. Only the teacher approves moving on to the figure, and an approval is never lost.
 7. No other apprentice sees or changes my work.
 8. Whatever I've drawn so far, if I follow each instruction exactly from now on, my grid reaches the
-   teacher. That doesn't cover a grid that runs out of redraws, or lines that don't meet on the
-   canvas even when they're extended.
+   teacher. That doesn't cover a grid that runs out of redraws, or the rounding of readings that
+   README.md gives under Limits.
 9. While a line stays on my canvas, nothing that I send can hide its first failed reading from my
    teacher. Discarding a grid wipes its canvas, so every line on it counts as rubbed out.
 10. Where the teacher asks for both ends, my grid never reaches them with a horizontal or vertical
@@ -28,6 +28,8 @@
 12. Discarding a grid changes no other grid, and none of my mistakes or drills.
 13. Nobody else can discard my grid.
 14. Which end of a joining line or its image I read first changes no verdict, nor my next step.
+15. A crossing that's given by its rule is never my mistake if its lines, as measured, don't meet
+    within tolerance of my canvas.
 
 ## Other rules
 - A server holds one school. Every teacher sees all of its work, and may draw a grid to try a
@@ -65,6 +67,8 @@
 - A crossing is no mistake if each reading is within tolerance of where its lines meet as they were
   measured, extended if need be. Nor is it if it's within tolerance of each line, at right angles, as
   that line was measured or as it belongs, however shallow the angle. Drills are judged the same way.
+- Whether a crossing's lines meet within tolerance of the canvas goes by the readings just as they
+  were sent, and by each edge apart. A line of no length is parallel to every other.
 - A step that's given by its true place isn't excused by the canvas's edge, or by being on the lines
   that cross there. On a grid that an earlier release saved, a step is only given that way from its
   next drift, and past redraws keep their verdicts and counts.

@@ -95,6 +95,12 @@ pub fn Sheet.has_own_error(self, step: Size, measured: Place, sources: [Place]) 
   claim if @built_from(step, sources) is some(built) and @are_close(measured, built) { not result }
   claim if measured is not :segment(_) { result == @has_slip(step, measured, sources) }
 
+  // A crossing is never a mistake unless its lines meet within tolerance of the canvas.
+  claim if result and @is_crossing(step) {
+    @built_from(step, sources) is some(meeting)
+      and @are_close(meeting, @layout.nearest_on_canvas(meeting))
+  }
+
   if measured is not :segment(_) { return @has_slip(step, measured, sources) }
   [:segment(original), axis] = sources else return @has_slip_both_ways(step, measured, sources)
 
@@ -130,8 +136,13 @@ fn Sheet.has_slip(self, step: Size, measured: Place, sources: [Place]) -> Bool {
     result == @misses_both(@layout.xs(measured), @layout.ys(measured), truth, built)
   }
 
-  // A crossing has a slip if it's explained neither by those two places nor by being on its lines.
+  // A crossing has a slip if there's somewhere to mark it, and it's explained neither by those two
+  // places nor by being on its lines.
+  spec can_be_marked = @built_from(step, sources) is some(meeting)
+    and @are_close(meeting, @layout.nearest_on_canvas(meeting))
+  claim if @is_crossing(step) and not can_be_marked { not result }
   claim if @is_crossing(step)
+      and can_be_marked
       and not is_stopped
       and measured is :point(point)
       and truth is :point(_) {
@@ -145,8 +156,10 @@ fn Sheet.has_slip(self, step: Size, measured: Place, sources: [Place]) -> Bool {
   faithful = @built_from(step, sources)
   if faithful is some(place) and @is_stopped_by_edge(step, measured, place) { return false }
   if @is_crossing(step) {
-    return @misses_a_line(step, measured, sources)
-      and not (faithful is some(meeting) and @is_close(measured, meeting))
+    return faithful is some(meeting)
+      and @is_close(meeting, @layout.nearest_on_canvas(meeting))
+      and not @is_close(measured, meeting)
+      and @misses_a_line(step, measured, sources)
   }
 
   built = faithful

@@ -75,15 +75,14 @@ test "each end of a line is judged by itself, even if one is led off the canvas"
   expect (judgment == :own_error) == not is_explained
 }
 
-test "a crossing is judged by its tilted lines, even if they're tilted until they're parallel" {
+test "a crossing is judged by its tilted lines, unless they're tilted until they're parallel" {
   // At the hairline, this cheek is at 90.5.
   lines = [Position { x: 80, x2: 114 }, Position { y: 105, y2: 105 }]
   expect judge("temple", point(each(89.5, 91.5), 105), lines, both_ends: true) == :explained
   expect judge("temple", point(each(89.4, 97, 114), 105), lines, both_ends: true) == :own_error
 
   diagonals = [Position { x: 0, x2: 280 }, Position { y: 0, y2: 340 }]
-  expect judge("temple", point(140, 170), diagonals, both_ends: true) == :explained
-  expect judge("temple", point(140, 175), diagonals, both_ends: true) == :own_error
+  expect judge("temple", point(140, each(170, 175)), diagonals, both_ends: true) == :explained
 }
 
 test "a mirror image at right angles to a tilted line isn't allowed for" {
