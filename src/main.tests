@@ -175,6 +175,9 @@ table true_position(step: Str) -> Position {
   "other temple" => Position { x: 200, y: 105 }
   "eye corner"   => Position { x: 180, y: 146.7 }
   "eye line"     => Position { x: 180 }
+  "upper"        => Position { y: 100 }
+  "inner"        => Position { x: 100 }
+  "outer"        => Position { x: 110 }
   else           => panic("the samples have no such step")
 }
 
@@ -1043,10 +1046,13 @@ fn either_way(line: Position) -> List<Position> {
   [line, Position { x: line.x2, y: line.y2, x2: line.x, y2: line.y }]
 }
 
+fn enter(teacher: TestClient, draft: Draft) -> Text {
+  teacher.post("/constructions", json.encode(draft)).text_at("id")
+}
+
 // The test is run both ways.
 fn enter_with_or_without_both_ends(teacher: TestClient, draft: Draft) -> Text {
-  asking = Draft { ..draft, both_ends: each(false, true) }
-  teacher.post("/constructions", json.encode(asking)).text_at("id")
+  enter(teacher, Draft { ..draft, both_ends: each(false, true) })
 }
 
 test "a joining line that's read from its other end is in place, and is shown as it was sent"
@@ -1155,6 +1161,66 @@ test "a crossing is still judged if its lines meet within tolerance of the canva
       == "d: fresh, two: inherited, meet: fresh"
     expect redraw_after(pema, begin_grid(pema, fan), fan_readings(261.7, point(200, 100)))
       == "d: fresh, two: inherited, meet: inherited"
+  })
+}
+
+// The lid really runs from (100, 100.04) to (110, 101.46).
+fn sloping_lid() -> List<(Str, Position)> {
+  [("a", point(100, 100)), ("b", point(110, 101.5)), ("lid", ends(100, 100, 110, 101.5))]
+}
+
+test "a crossing that's marked exactly where a short line is extended to is no mistake"
+    with scenarios {
+  with_server(() => {
+    guru = log_in("guru")
+    (pema, eye) = (enroll(guru, "pema"), enter(guru, samples.eye()))
+    (x, verdict) = each<(Mm, Text)>((244.8, "inherited"), (222, "inherited"), (221, "fresh"))
+    readings = sloping_lid() + [
+      ("lower", Position { y: 101.5 }),
+      ("level", Position { y: 120.6 }),
+      ("pupil", point(x, 120.6)),
+    ]
+    expect redraw_after(pema, begin_grid(pema, eye), readings) == "level: fresh, pupil: {verdict}"
+  })
+}
+
+test "a short line may be extended to a tilted one" with scenarios {
+  with_server(() => {
+    guru = log_in("guru")
+    (pema, eye) = (enroll(guru, "pema"), enter(guru, Draft { ..samples.eye(), both_ends: true }))
+    readings = sloping_lid() + [
+      ("lower", level(101.5, 101.5)),
+      ("level", level(100.6, 124.6)),
+      ("pupil", point(262.2, 123.1)),
+    ]
+    expect redraw_after(pema, begin_grid(pema, eye), readings) == "level: fresh, pupil: inherited"
+  })
+}
+
+// The lid really runs from 100.26 to 100.34, and no line is out of tolerance.
+fn flat_lid(pupil: Position) -> List<(Str, Position)> {
+  [
+    ("upper", Position { y: 100.3 }),
+    ("lower", Position { y: 100.3 }),
+    ("a", point(100, 100.3)),
+    ("b", point(110, 100.3)),
+    ("lid", ends(100, 100.3, 110, 100.3)),
+    ("level", Position { y: 101.6 }),
+    ("pupil", pupil),
+  ]
+}
+
+test "a crossing that a short line leads far out has drifted, and the grid reaches the teacher"
+    with scenarios {
+  with_server(() => {
+    guru = log_in("guru")
+    pema = enroll(guru, "pema")
+    grid = begin_grid(pema, enter(guru, samples.eye()))
+    expect redraw_after(pema, grid, flat_lid(point(267.5, 101.6))) == "pupil: drifted"
+    expect pema.get(grid).text_at("task.instruction")
+      == "Mark a point 105.0 mm from the left and 100.6 mm from the top of the canvas."
+    expect redraw_after(pema, grid, flat_lid(point(267.5, 101.6))) == "pupil: fresh"
+    expect work(pema, grid, flat_lid(point(105, 100.6))).text_at("stage") == "with_teacher"
   })
 }
 

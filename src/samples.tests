@@ -4,7 +4,7 @@ import json
 import ./canvas { Canvas }
 import ./construction { Construction, Draft, Step }
 import ./fraction { Fraction }
-import ./rule { Crossing, Direction, Join, Offset, Rule }
+import ./rule { Between, Crossing, Direction, Join, Offset, Rule }
 
 pub const face_json: Str = embed "../examples/face.json"
 
@@ -50,5 +50,20 @@ pub fn fan() -> Draft {
     ("one", :join(Join { from: "a", to: "c" })),
     ("two", :join(Join { from: "b", to: "d" })),
     ("meet", :crossing(Crossing { of: "one", over: "two" })),
+  ])
+}
+
+// A short line that slants a little, and its crossing with a horizontal one.
+pub fn eye() -> Draft {
+  from_edges([
+    ("upper", offset("top", :down, 8)),
+    ("lower", offset("upper", :down, 1, "yava")),
+    ("inner", offset("left", :right, 8)),
+    ("outer", offset("inner", :right, 1)),
+    ("a", :crossing(Crossing { of: "inner", over: "upper" })),
+    ("b", :crossing(Crossing { of: "outer", over: "lower" })),
+    ("lid", :join(Join { from: "a", to: "b" })),
+    ("level", :between(Between { from: "upper", to: "lower", part: Fraction(1, 2) })),
+    ("pupil", :crossing(Crossing { of: "lid", over: "level" })),
   ])
 }
