@@ -192,6 +192,27 @@ test "wherever a crossing is marked, it's excused just if its lines meet beyond 
   expect wrong.any(marked => judge_in(fan(), "meet", marked, lines) == :own_error) == (beyond == 10)
 }
 
+// Reads the ruler at a place that's given in thousandths of a millimeter.
+fn read_at(thousandths: Int) -> Mm { tenths((thousandths + 50) / 100) }
+
+// The line is from under a tenth of a millimeter to 20 mm long, and is extended up to 130 mm.
+test "however short a line is, a crossing that's marked where it really leads is no mistake" (
+  seed: u64,
+) {
+  var rng = random.new(seed)
+  (x, y) = (rng.between(135_000, 145_000), rng.between(165_000, 175_000))
+  most = [100, 300, 2_000, 20_000][rng.below(4)]
+  (across, down) = (rng.between(-most, most), rng.between(-most, most))
+  times = rng.between(-130_000 / most, 130_000 / most)
+  jaw = Position { x: read_at(x), y: read_at(y), x2: read_at(x + across), y2: read_at(y + down) }
+  marked = point(read_at(x + times * across), read_at(y + times * down))
+
+  both_ends = each(false, true)
+  brow = Position { y: marked.y, y2: if both_ends { marked.y } else { none } }
+  strictest = Draft { ..face().draft, tolerance_mm: 0.2, both_ends }
+  expect judge_in(strictest, "eye corner", marked, [jaw, brow]) != :own_error
+}
+
 test "a shallow crossing isn't blamed for the ruler's rounding, or for lines that don't meet" {
   // This jaw is nearly level, so a tenth of a millimeter moves the crossing by 30 mm.
   jaw = Position { x: 200, y: 146.6, x2: 140, y2: each(146.6, 146.8) }
