@@ -66,7 +66,9 @@
   parallel to the edges, since it's no longer told to mirror anything.
 - A crossing is no mistake if each reading is within tolerance of where its lines meet as they were
   measured, extended if need be. Nor is it if it's within tolerance of each line, at right angles, as
-  that line was measured or as it belongs, however shallow the angle. Drills are judged the same way.
+  that line was measured or as it belongs, however shallow the angle. For that, a measured joining
+  line or its image stands for every line whose readings are each within 0.05 mm of its own. Drills
+  are judged the same way.
 - Whether a crossing's lines meet within tolerance of the canvas goes by the readings just as they
   were sent, and by each edge apart. A line of no length is parallel to every other.
 - A step that's given by its true place isn't excused by the canvas's edge, or by being on the lines

@@ -323,6 +323,13 @@ pub fn Layout.in_units(self, distance: Mm) -> Fraction {
   exact(distance).over(@mm_per_unit)
 }
 
+// How far a reading may be from what was measured, which is half of a tenth of a millimeter.
+pub fn Layout.rounding(self) -> Fraction {
+  claim result.value().times(@mm_per_unit.value()) == ratio(1, 20)
+
+  Fraction(1, 20).over(@mm_per_unit)
+}
+
 // Comparing two places in the construction's units is comparing them on the canvas.
 pub proof fn compares_alike(layout: Layout, a: Place, b: Place, distance: Ratio) {
   require a.is_like(b)

@@ -298,18 +298,21 @@ fn Sheet.misses_a_line(self, step: Size, measured: Place, lines: [Place]) -> Boo
 
   :point(point) = measured else panic("a crossing is a point")
   any at, source in @construction.targets[step].sources {
-    not @is_on(lines[at], point) and not @is_on(@construction.targets[source].place, point)
+    not @is_on(lines[at], point)
+      and not @is_on(@construction.targets[source].place, point)
+      and not @may_be_on(lines[at], point)
   }
 }
 
-// Whether the point is out of tolerance of one of its lines, both as that is in `lines` and as it
-// belongs.
+// Whether the point is out of tolerance of one of its lines, both as it belongs and wherever its
+// readings in `lines` allow it to be.
 spec fn Sheet.is_off_a_line(self, step: Size, point: Point, lines: [Place]) -> Bool {
   targets = @construction.targets
   step < targets.size and any at, source in targets[step].sources {
     at < lines.size
       and not @passes_near(lines[at], point)
       and not @passes_near(targets[source].place, point)
+      and not @may_be_on(lines[at], point)
   }
 }
 
@@ -323,6 +326,12 @@ fn Sheet.is_on(self, line: Place, point: Point) -> Bool {
   claim result == @passes_near(line, point)
 
   @as_ruled(line).passes_near(point, @tolerance())
+}
+
+// A measured joining line stands for every line that its readings could have been rounded from,
+// since extending it magnifies that rounding. No other kind of line is extended.
+fn Sheet.may_be_on(self, line: Place, point: Point) -> Bool {
+  line is :segment(measured) and measured.may_pass_near(point, @tolerance(), @layout.rounding())
 }
 
 fn Sheet.tolerance(self) -> Fraction { @layout.in_units(@construction.draft.tolerance_mm) }
