@@ -1224,6 +1224,38 @@ test "a crossing that a short line leads far out has drifted, and the grid reach
   })
 }
 
+test "an image that's led to within 0.2 mm of an edge may be ruled until it runs off"
+    with scenarios {
+  with_server(() => {
+    guru = log_in("guru")
+    both_ends = each(false, true)
+    (pema, side) = (enroll(guru, "pema"), enter(guru, Draft { ..samples.side(), both_ends }))
+    new = json.object().put("construction", side).put("canvas", samples.bare_canvas).finish()
+    for (axis, image, verdict) in [
+      (Mm(120), ends(230.1, 0, 240, 238.1), "drifted"),
+      (Mm(119.9), ends(229.8, 0, 239.7, 238.1), "drifted"),
+      (Mm(119.8), ends(229.6, 0, 239.5, 238.1), "fresh"),
+    ] {
+      grid = "/grids/{pema.post("/grids", new).text_at("id")}"
+      readings: List<(Str, Position)> = [
+        ("top", if both_ends { level(0, 0) } else { Position { y: 0 } }),
+        ("left", if both_ends { upright(0, 0) } else { Position { x: 0 } }),
+        ("axis", if both_ends { upright(axis, axis) } else { Position { x: axis } }),
+        ("a", point(0, 0)),
+        ("b", point(10, 0)),
+        ("foot", point(0, 240)),
+        ("side", ends(10, 0, 0, 240)),
+        ("other side", image),
+      ]
+      expect redraw_after(pema, grid, readings) == "other side: {verdict}"
+      by_place = "Rule a line from the point 230.0 mm from the left and 0.0 mm from the top of the"
+        + " canvas to the point 240.0 mm from the left and 240.0 mm from the top."
+      expect (pema.get(grid).text_at("task.instruction") == by_place) == (verdict == "drifted")
+      expect redraw_after(pema, grid, readings) == "other side: fresh"
+    }
+  })
+}
+
 test "a redraw that's sent twice at once counts one mistake" with scenarios {
   with_server(() => {
     guru = log_in("guru")

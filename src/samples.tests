@@ -4,7 +4,7 @@ import json
 import ./canvas { Canvas }
 import ./construction { Construction, Draft, Step }
 import ./fraction { Fraction }
-import ./rule { Between, Crossing, Direction, Join, Offset, Rule }
+import ./rule { Between, Crossing, Direction, Join, Mirror, Offset, Rule }
 
 pub const face_json: Str = embed "../examples/face.json"
 
@@ -67,3 +67,18 @@ pub fn eye() -> Draft {
     ("pupil", :crossing(Crossing { of: "lid", over: "level" })),
   ])
 }
+
+// A steep line, and its image, which ends on the right edge of `bare_canvas`.
+pub fn side() -> Draft {
+  from_edges([
+    ("axis", offset("left", :right, 12)),
+    ("a", :crossing(Crossing { of: "top", over: "left" })),
+    ("b", offset("a", :right, 1)),
+    ("foot", offset("a", :down, 24)),
+    ("side", :join(Join { from: "b", to: "foot" })),
+    ("other side", :mirror(Mirror { of: "side", across: "axis" })),
+  ])
+}
+
+// The frame fills this one, so an angula is still 10 mm.
+pub const bare_canvas = Canvas { width_mm: 240, height_mm: 300 }
