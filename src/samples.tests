@@ -25,7 +25,7 @@ pub const cheeks_json = """
 
 pub const face_canvas = Canvas { width_mm: 280, height_mm: 340, margin_mm: 20 }
 
-fn offset(from: Str, direction: Direction, count: Int, unit: Str = "angula") -> Rule {
+pub fn offset(from: Str, direction: Direction, count: Int, unit: Str = "angula") -> Rule {
   :offset(Offset { from, direction, distance: Map.of_pairs([(Text(unit), Fraction(count))]) })
 }
 

@@ -1,7 +1,8 @@
 import random { Rng }
 import ./canvas { Mm, Tenths }
-import ./construction { Draft }
-import ./samples { face, face_canvas, fan }
+import ./construction { Draft, Step }
+import ./rule { Mirror, Side }
+import ./samples { face, face_canvas, fan, side }
 
 type Judgment = in_place | own_error | explained
 
@@ -211,6 +212,47 @@ test "however short a line is, a crossing that's marked where it really leads is
   brow = Position { y: marked.y, y2: if both_ends { marked.y } else { none } }
   strictest = Draft { ..face().draft, tolerance_mm: 0.2, both_ends }
   expect judge_in(strictest, "eye corner", marked, [jaw, brow]) != :own_error
+}
+
+// Judges the image of a line that runs beside an edge of the canvas, at the least tolerance. Places
+// are in thousandths of a millimeter, each as (in from that edge, along it).
+fn judge_beside(edge: Side, image: [(Int, Int)], original: [(Int, Int)], axis: Int) -> Judgment {
+  middle = Step { name: "middle", rule: samples.offset("top", :down, 15) }
+  lower = Step { name: "lower side", rule: :mirror(Mirror { of: "side", across: "middle" }) }
+  draft = Draft { ..side(), tolerance_mm: 0.2, steps: side().steps + [middle, lower] }
+  at = point_beside(edge, (axis, 0))
+  (name, across) = if edge is :left | :right {
+    ("other side", Position { x: at.x })
+  } else {
+    ("lower side", Position { y: at.y })
+  }
+
+  judge_in(draft, name, line_beside(edge, image), [line_beside(edge, original), across])
+}
+
+fn point_beside(edge: Side, place: (Int, Int)) -> Position {
+  (inward, along) = place
+  match edge {
+    :left => point(read_at(inward), read_at(along))
+    :right => point(read_at(280_000 - inward), read_at(along))
+    :top => point(read_at(along), read_at(inward))
+    :bottom => point(read_at(along), read_at(340_000 - inward))
+  }
+}
+
+fn line_beside(edge: Side, ends: [(Int, Int)]) -> Position {
+  end = point_beside(edge, ends[1])
+  Position { ..point_beside(edge, ends[0]), x2: end.x, y2: end.y }
+}
+
+test "however little an image really runs off the canvas, it may stop at the edge" (seed: u64) {
+  var rng = random.new(seed)
+  (axis, inside, beyond) =
+    (rng.between(100_000, 101_000), rng.between(300, 10_000), rng.between(1, 200))
+  (from, length) = (rng.between(10_000, 20_000), rng.between(5_000, 250_000))
+  original = [(2 * axis - inside, from), (2 * axis + beyond, from + length)]
+  ruled = [(inside, from), (0, from + length * inside / (inside + beyond))]
+  expect judge_beside(Side.all[rng.below(4)], ruled, original, axis) != :own_error
 }
 
 test "a shallow crossing isn't blamed for the ruler's rounding, or for lines that don't meet" {

@@ -182,10 +182,10 @@ fn Painter.at_edge(self, place: Place) -> Place {
   place.map(x => kept_within(x, corner.x), y => kept_within(y, corner.y))
 }
 
-// Or a slanting line that's plainly too long is ruled until it runs off the canvas.
+// Or a slanting line that's too long is ruled until it runs off the canvas.
 fn Painter.cut_off(self, place: Place) -> Place? {
   :segment(line) = place else return none
-  if not gaps_over(Fraction(1), place, @at_edge(place)).has(true) { return none }
+  if @at_edge(place) == place { return none }
   start = try @last_on_canvas(Segment { start: line.end, end: line.start })
   :segment(Segment { start, end: try @last_on_canvas(line) })
 }
@@ -522,7 +522,7 @@ test "whatever is led off the canvas, only slips are mistakes" (seed: u64) {
   var rng = random.new(seed)
   tolerance_mm: Mm = [Mm(0.2), 0.5, 1, 3][rng.below(4)]
   made = with_or_without_both_ends(corner_to_corner(edit rng, tolerance_mm))
-  check_painting(edit rng, made, Canvas { width_mm: 240, height_mm: 300 })
+  check_painting(edit rng, made, samples.bare_canvas)
 }
 
 // The same, with crossings at the very ends of its slanting lines, so that any error may leave one
