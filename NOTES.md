@@ -59,7 +59,9 @@
 - A line that's where it belongs is no mistake, even if its source is misplaced, but it's redrawn with
   that source. A line that adds its own slip to an inherited error is a fresh mistake.
 - Where a step's sources lead it off the canvas, it's no mistake to put it at the nearest place on
-  the canvas, or to rule a slanting line until it runs off.
+  the canvas, or to rule a slanting line until it runs off. An end of a joining line's image counts as
+  led off an edge if its rule leads to within 0.2 mm of it, inclusive. The line then has to stop
+  within tolerance of the edge itself.
 - With `both_ends`, each end of a horizontal or vertical line is judged by itself. So one may be at
   its true place while the other is where its rule leads, or at the corner if that's off the canvas.
 - With `both_ends`, a point or a joining line that's given by its true place isn't told to measure

@@ -6,6 +6,7 @@ import ./geometry { Place, Point, Segment, are_within }
 import ./ratio {
   Ratio, centers, fits_both, on_terms, on_tops, ratio, scales_distance, signs, undoes, whole,
 }
+import ./rule { Side }
 
 pub type Tenths = Decimal(1)
 
@@ -315,6 +316,28 @@ fn Layout.held(self, number: Fraction, origin: Fraction, side: Fraction) -> Frac
   mm = number.times(@mm_per_unit).plus(origin)
   if mm.is_at_most(Fraction(0)) { return @unscaled(Fraction(0), origin) }
   if side.is_at_most(mm) { @unscaled(side, origin) } else { number }
+}
+
+// Whether the point is within `distance` of that edge of the canvas, or is beyond it.
+pub fn Layout.reaches(self, point: Point, edge: Side, distance: Mm) -> Bool {
+  spec x = @xs(:point(point))[0]
+  spec y = @ys(:point(point))[0]
+  claim result == match edge {
+    :left => x.is_at_most(millimeters(distance))
+    :top => y.is_at_most(millimeters(distance))
+    :right => @far_corner.x.value().minus(x).is_at_most(millimeters(distance))
+    :bottom => @far_corner.y.value().minus(y).is_at_most(millimeters(distance))
+  }
+
+  mm = point.times(@mm_per_unit).plus(@origin)
+  gap = match edge {
+    :left => mm.x
+    :top => mm.y
+    :right => @far_corner.x.minus(mm.x)
+    :bottom => @far_corner.y.minus(mm.y)
+  }
+
+  gap.is_at_most(exact(distance))
 }
 
 pub fn Layout.in_units(self, distance: Mm) -> Fraction {

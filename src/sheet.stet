@@ -1,9 +1,13 @@
 // A construction laid out on one canvas, and how a measured line is judged there.
-import ./canvas { Canvas, Layout, Position, are_near, compares_alike, millimeters }
+import ./canvas { Canvas, Layout, Mm, Position, are_near, compares_alike, millimeters }
 import ./construction { Construction }
 import ./fraction { Fraction }
 import ./geometry { Place, Point, Segment }
 import ./ratio { Ratio, ratio }
+import ./rule { Side }
+
+// Rounded readings can lead an image's end this far onto the canvas, when it really falls off.
+const edge_allowance: Mm = 0.2
 
 pub data Sheet { construction: read Construction, layout: Layout }
 
@@ -167,11 +171,12 @@ fn Sheet.has_slip(self, step: Size, measured: Place, sources: [Place]) -> Bool {
   @has_stray_reading(measured, @true_place(step), built)
 }
 
-// Whether `built` is off the canvas, and the step was taken as far toward it as the edge allows.
+// Whether `built` is led off the canvas, and the step was taken as far toward it as the edge
+// allows.
 pub fn Sheet.is_stopped_by_edge(self, step: Size, measured: Place, built: Place) -> Bool {
   spec truth = @true_place(step)
   spec on_canvas = @layout.nearest_on_canvas(built)
-  claim if on_canvas == built { not result }
+  claim if on_canvas == built and not @is_image_at_edge(step, built) { not result }
   claim if on_canvas != built and measured.is_like(built) {
     if built is :segment(_) {
       if @are_close(measured, on_canvas) { result }
@@ -185,7 +190,7 @@ pub fn Sheet.is_stopped_by_edge(self, step: Size, measured: Place, built: Place)
   }
 
   nearest = @layout.nearest_on_canvas(built)
-  if nearest == built { return false }
+  if nearest == built and not @is_image_at_edge(step, built) { return false }
 
   // A span's ends are judged apart, so one may be at a corner and the other where it belongs.
   if built.is_span() {
@@ -198,14 +203,26 @@ pub fn Sheet.is_stopped_by_edge(self, step: Size, measured: Place, built: Place)
     and @ends_at_edge(ruled.end, line.end, held.end, line)
 }
 
-// A slanting line may also be ruled until it runs off the canvas. It then ends on the edge that
-// `end` lies beyond, but not at `nearest`.
+// Whether it's a joining line's image, with an end that counts as led off the canvas. A joining
+// line itself ends at two marks that are on the canvas, so it can always be ruled in full.
+fn Sheet.is_image_at_edge(self, step: Size, built: Place) -> Bool {
+  @construction.draft.steps[step].rule is :mirror(_)
+    and built is :segment(line)
+    and Side.all.any(edge => @is_led_off(line.start, edge) or @is_led_off(line.end, edge))
+}
+
+fn Sheet.is_led_off(self, end: Point, edge: Side) -> Bool {
+  @layout.reaches(end, edge, edge_allowance)
+}
+
+// A slanting line may also be ruled until it runs off the canvas. It then ends on an edge that
+// `end` is led off, but not at `nearest`.
 fn Sheet.ends_at_edge(self, ruled: Point, end: Point, nearest: Point, line: Segment) -> Bool {
   tolerance = @tolerance()
-  has_x = ruled.x.is_near(nearest.x, tolerance)
-  has_y = ruled.y.is_near(nearest.y, tolerance)
-  is_at_edge = (has_x and nearest.x != end.x) or (has_y and nearest.y != end.y)
-  (has_x and has_y) or (is_at_edge and line.passes_square(ruled, tolerance))
+  if ruled.x.is_near(nearest.x, tolerance) and ruled.y.is_near(nearest.y, tolerance) { return true }
+  line.passes_square(ruled, tolerance) and Side.all.any(edge => {
+    @is_led_off(end, edge) and @layout.reaches(ruled, edge, @construction.draft.tolerance_mm)
+  })
 }
 
 fn Sheet.has_stray_reading(self, measured: Place, truth: Place, built: Place) -> Bool {

@@ -255,6 +255,22 @@ test "however little an image really runs off the canvas, it may stop at the edg
   expect judge_beside(Side.all[rng.below(4)], ruled, original, axis) != :own_error
 }
 
+test "an image may stop short if it's led to within 0.2 mm of an edge, and stops at that edge" {
+  (led_to, stops_at, judgment) = each<(Int, Int, Judgment)>(
+    (200, 200, :explained),
+    (300, 200, :own_error),
+    (200, 300, :own_error),
+  )
+  original = [(199_000, 10_000), (200_000 - led_to, 210_000)]
+  ruled = [(1_000, 10_000), (stops_at, 200_000)]
+  expect judge_beside(each(Side.all), ruled, original, 100_000) == judgment
+}
+
+test "a joining line has to reach its points, even if they're on an edge" {
+  short = Position { x: 270, y: 0, x2: 279.9, y2: 237.6 }
+  expect judge("jaw", short, [point(270, 0), point(280, 240)]) == :own_error
+}
+
 test "a shallow crossing isn't blamed for the ruler's rounding, or for lines that don't meet" {
   // This jaw is nearly level, so a tenth of a millimeter moves the crossing by 30 mm.
   jaw = Position { x: 200, y: 146.6, x2: 140, y2: each(146.6, 146.8) }
