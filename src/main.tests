@@ -1586,6 +1586,51 @@ fn draw_one_line(apprentice: TestClient, grid: Str, y: Mm) {
     == 200
 }
 
+data OnRoll is json.Json { has_left: Bool }
+
+fn has_left(teacher: TestClient) -> Bool {
+  json.decode<OnRoll>(teacher.get("/apprentices").json_at("items.0")).has_left
+}
+
+fn set_password(teacher: TestClient, id: Str, password: Str) -> Int {
+  teacher.post("/apprentices/{id}/password", json.object().put("password", password).finish())
+    .status()
+}
+
+fn try_password(password: Str) -> Reply {
+  anonymous().post("/login", json.object().put("name", "pema").put("password", password).finish())
+}
+
+test "setting a removed apprentice's password lets them back in, with all their work"
+    with scenarios {
+  with_server(() => {
+    guru = log_in("guru")
+    (pema, construction) =
+      (enroll(guru, "pema"), guru.post("/constructions", one_line).text_at("id"))
+    (id, grid) = (id_of("pema"), work_on_one_line(pema, construction))
+    expect guru.post("{grid}/approve", "").status() == 200
+    (approved, drills) = (pema.get(grid).body, pema.get("/practice").body)
+    expect guru.delete("/apprentices/{id}").status() == 204
+    expect set_password(guru, id, "a") == 400
+    expect has_left(guru) and try_password("pema password").status() == 403
+
+    expect set_password(guru, id, "lapis lazuli") == 204
+    for _ in 0..2 {
+      expect try_password("lapis lazuli").status() == 200 and not has_left(guru)
+      back = as_user("pema").with_login(try_password("lapis lazuli"))
+      expect back.get(grid).body == approved and back.get("/practice").body == drills
+      expect back.post("/grids", new_grid(construction)).status() == 201
+      expect try_password("pema password").status() == 401 and pema.get(grid).status() == 401
+
+      kill()
+      start([])
+    }
+
+    expect guru.delete("/apprentices/{id}").status() == 204
+    expect has_left(guru) and try_password("lapis lazuli").status() == 403
+  })
+}
+
 test "a correction and a redraw that arrive at once don't both happen" with scenarios {
   with_server(() => {
     guru = log_in("guru")
