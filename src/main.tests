@@ -1631,6 +1631,67 @@ test "setting a removed apprentice's password lets them back in, with all their 
   })
 }
 
+type RollChange = remove | set_password | set_bad_password | restart
+
+test "whatever the teacher does, just the latest password works, and only if they're on the roll" (
+  changes: [RollChange; 5],
+) with scenarios {
+  set_time_limit(120s)
+  with_server(() => {
+    guru = log_in("guru")
+    var clients: List<TestClient> = [enroll(guru, "pema")]
+    var password = Text("pema password"), is_removed = false
+    id = id_of("pema")
+    for at, change in changes {
+      match change {
+        :remove => {
+          expect guru.delete("/apprentices/{id}").status() == 204
+          is_removed = true
+        }
+        :set_password => {
+          expect set_password(guru, id, "password number {at}") == 204
+          expect try_password(password).status() == 401
+          password = "password number {at}"
+          is_removed = false
+        }
+        :set_bad_password => expect set_password(guru, id, "a") == 400
+        :restart => {
+          kill()
+          start([])
+        }
+      }
+
+      if change is :remove | :set_password {
+        expect clients.all(client => client.get("/grids").status() == 401)
+      }
+
+      login = try_password(password)
+      expect login.status() == if is_removed { 403 } else { 200 }
+      expect has_left(guru) == is_removed
+      if not is_removed { clients.push(as_user("pema").with_login(login)) }
+    }
+  })
+}
+
+test "when an apprentice is removed and let back in at once, the roll says whether they can log in"
+    with scenarios {
+  with_server(() => {
+    guru = log_in("guru")
+    (pema, id) = (enroll(guru, "pema"), id_of("pema"))
+    expect guru.delete("/apprentices/{id}").status() == 204
+    statuses = simulate(only: [], () => tasks.map_index(2, at => {
+      if at == 0 {
+        guru.delete("/apprentices/{id}").status()
+      } else {
+        set_password(guru, id, "lapis lazuli")
+      }
+    }))
+
+    expect statuses == [204, 204] and pema.get("/grids").status() == 401
+    expect try_password("lapis lazuli").status() == if has_left(guru) { 403 } else { 200 }
+  })
+}
+
 test "a correction and a redraw that arrive at once don't both happen" with scenarios {
   with_server(() => {
     guru = log_in("guru")
