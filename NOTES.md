@@ -34,7 +34,8 @@
 ## Other rules
 - A server holds one school. Every teacher sees all of its work, and may draw a grid to try a
   construction. Nobody signs up by themselves.
-- An apprentice who is removed can't log in again, and their work is kept.
+- An apprentice who is removed can't log in, and their work and their name are kept. Setting their
+  password lets them back in, with all of it. Their old password and tokens stay dead.
 - A teacher sets an apprentice's first password and can reset it, and so could log in as them.
 - Apprentices can't read a whole construction. They get it a step at a time.
 - To correct a construction, enter it again and retire the old one. Grids and drills on the old one

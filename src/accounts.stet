@@ -70,16 +70,21 @@ fn list(_: Staff<Text>, request: Request, wanted: Wanted) -> Page<ApprenticeView
 
 data NewPassword is Json { password: Text }
 
+// This also lets a removed apprentice back in.
 fn reset_password(teacher: Staff<Text>, request: Request, id: Str, new: NewPassword) -> Response {
   password = members.hash_password(new.password, database)
   database.write(request, teacher, (state, tx) => {
-    if not state.apprentices.has(id) { fail error.not_found() }
+    if not state.apprentices.update(id, apprentice => { apprentice.has_left = false }) {
+      fail error.not_found()
+    }
+
     members.set_password(edit tx, id, password, members.as_staff(teacher), database)
+    members.enable(edit tx, id, members.as_staff(teacher), database)
     http.empty(204)
   })
 }
 
-// They can no longer log in, and the school keeps their work.
+// They can't log in until their password is set again, and the school keeps their work.
 fn remove(teacher: Staff<Text>, request: Request, id: Str) -> Response {
   database.write(request, teacher, (state, tx) => {
     if not state.apprentices.update(id, apprentice => { apprentice.has_left = true }) {
