@@ -431,35 +431,6 @@ pub fn Segment.passes_near(self, point: Point, distance: Fraction) -> Bool {
   area.times(area).is_at_most(limit.times(direction.length_squared()))
 }
 
-// Whether `passes_near` holds for any line whose ends are each within `play` of this one's, in both
-// x and y. Each end may be anywhere in a square, and the outermost lines run from corner to corner.
-// So the point is either near one of those, or between two of them.
-pub fn Segment.may_pass_near(self, point: Point, distance: Fraction, play: Fraction) -> Bool {
-  ends = @end.corners(play)
-  var sides = Set<Bool>()
-  for start in @start.corners(play) {
-    for end in ends {
-      line = Segment { start, end }
-      if line.passes_near(point, distance) { return true }
-      if start != end {
-        sides.add(line.direction().cross(point.minus(start)).is_positive())
-      }
-    }
-  }
-
-  sides.size == 2
-}
-
-fn Point.corners(self, reach: Fraction) -> List<Point> {
-  (left, right, top, bottom) = (@x.minus(reach), @x.plus(reach), @y.minus(reach), @y.plus(reach))
-  [
-    Point { x: left, y: top },
-    Point { x: right, y: top },
-    Point { x: left, y: bottom },
-    Point { x: right, y: bottom },
-  ]
-}
-
 // Whether this line, if it were extended, would have a point that's within `distance` of this one
 // in both x and y. Of that square's corners, two are furthest to either side of the line.
 pub fn Segment.passes_square(self, center: Point, distance: Fraction) -> Bool {

@@ -1,5 +1,3 @@
-import random
-
 fn at(x: Int, y: Int) -> Point { Point { x: Fraction(x), y: Fraction(y) } }
 
 fn line(x: Int, y: Int, end_x: Int, end_y: Int) -> Segment {
@@ -67,46 +65,6 @@ test "nearness is measured at right angles to the line" {
   expect line(0, 0, 8, 6).passes_near(at(1, 7), Fraction(5))
   expect not line(0, 0, 8, 6).passes_near(at(1, 7), Fraction(49, 10))
   expect not line(0, 0, 0, 0).passes_near(at(3, 4), Fraction(49, 10))
-}
-
-// A plain model, in floats. At `part` of the way along, the lines whose ends are within 1 of these
-// fill a square, which grows beyond either end. This is how far the origin is from that square.
-fn gap_at(part: F64, start: (Int, Int), end: (Int, Int)) -> F64 {
-  reach = part.abs() + (1.0 - part).abs()
-  across = max((F64(start.0) + part * F64(end.0 - start.0)).abs() - reach, 0.0)
-  down = max((F64(start.1) + part * F64(end.1 - start.1)).abs() - reach, 0.0)
-  (across * across + down * down).sqrt()
-}
-
-// The gap falls and then rises in each of these stretches, so its least can be closed in on.
-fn least_gap(start: (Int, Int), end: (Int, Int)) -> F64 {
-  var least = F64.infinity()
-  for stretch in [(-1_000.0, 0.0), (0.0, 1.0), (1.0, 1_000.0)] {
-    var low = stretch.0, high = stretch.1
-    for _ in 0..100 {
-      (a, b) = (low + (high - low) / 3.0, high - (high - low) / 3.0)
-      if gap_at(a, start, end) < gap_at(b, start, end) { high = b } else { low = a }
-    }
-
-    least = min(least, gap_at(low, start, end))
-  }
-
-  least
-}
-
-// Readings differ by a multiple of twice the play, so the two squares may touch or be the same.
-test "a line with play in its ends may pass as near as a plain model says, and no nearer" (
-  seed: u64,
-) {
-  var rng = random.new(seed)
-  (x, y, most) = (rng.between(-60, 60), rng.between(-60, 60), [1, 3, 30][rng.below(3)])
-  (end_x, end_y) = (x + 2 * rng.between(-most, most), y + 2 * rng.between(-most, most))
-  thousandths = (least_gap((x, y), (end_x, end_y)) * 1_000.0).round().to_int() else panic("finite")
-  measured = line(x, y, end_x, end_y)
-  expect measured.may_pass_near(at(0, 0), Fraction(thousandths + 1, 1_000), Fraction(1))
-  if thousandths > 0 {
-    expect not measured.may_pass_near(at(0, 0), Fraction(thousandths - 1, 1_000), Fraction(1))
-  }
 }
 
 test "a line passes a square if it touches a corner" {

@@ -348,7 +348,8 @@ fn Sheet.is_on(self, line: Place, point: Point) -> Bool {
 // A measured joining line stands for every line that its readings could have been rounded from,
 // since extending it magnifies that rounding. No other kind of line is extended.
 fn Sheet.may_be_on(self, line: Place, point: Point) -> Bool {
-  line is :segment(measured) and measured.may_pass_near(point, @tolerance(), @layout.rounding())
+  line is :segment(measured)
+    and @layout.may_pass_near(measured, point, @construction.draft.tolerance_mm)
 }
 
 fn Sheet.tolerance(self) -> Fraction { @layout.in_units(@construction.draft.tolerance_mm) }
