@@ -68,3 +68,28 @@ test "at a shallow crossing, a point that's far out passes a drill if it's on bo
   expect skill.attempt(sheet, corner, skill.round, Position { x: 146, y: 99.3 })
   expect not skill.attempt(sheet, corner, skill.round, Position { x: 146, y: each(98.4, 100.2) })
 }
+
+// Whether a step's fifth drill, which is at the canvas's full scale, passes with these readings.
+fn passes_drill(draft: Draft, on: Canvas, name: Str, position: Position) -> Bool {
+  made = Construction(Draft { ..draft, both_ends: each(false, true) })
+  var skill = Skill { canvas: on, round: 5, recent_mistakes: 2 }
+  skill.attempt(skill.drill_sheet(made), made.step_named(name), 5, position)
+}
+
+test "in a drill, a short line stands for every line that reads the same" {
+  // The lid is given as (100, 100) to (110, 101.3), and the level as 100.6.
+  (x, is_accurate) = each<(Mm, Bool)>((113, true), (113.1, false))
+  expect passes_drill(samples.eye(), face_canvas, "pupil", Position { x, y: 100.6 }) == is_accurate
+}
+
+test "in a drill, a crossing may be marked anywhere if its given lines are parallel" {
+  // On this canvas, the lid is given as (0.8, 0.8) to (0.9, 0.8).
+  tiny = Canvas { width_mm: 2.4, height_mm: 3 }
+  expect passes_drill(samples.eye(), tiny, "pupil", Position { x: 2.4, y: 3 })
+}
+
+test "in a drill, an image may stop at an edge that it's led to" {
+  (x2, y2, is_accurate) = each<(Mm, Mm, Bool)>((239.5, 228, true), (238.9, 213.6, false))
+  ruled = Position { x: 230, y: 0, x2, y2 }
+  expect passes_drill(samples.side(), samples.bare_canvas, "other side", ruled) == is_accurate
+}
