@@ -95,35 +95,8 @@ pub fn Sheet.is_in_place(self, step: Size, measured: Place) -> Bool {
 // Whether the step has an error that its sources don't explain. `sources` is where they really are
 // on the canvas, so a line that was built faithfully from a misplaced one has no error of its own.
 pub fn Sheet.has_own_error(self, step: Size, measured: Place, sources: [Place]) -> Bool {
-  claim if measured.is_like(@true_place(step)) and @is_in_place(step, measured) { not result }
-  claim if @built_from(step, sources) is some(built) and @are_close(measured, built) { not result }
-  claim if measured is not :segment(_) { result == @has_slip(step, measured, sources) }
-
-  // A crossing is never a mistake unless its lines meet within tolerance of the canvas.
-  claim if result and @is_crossing(step) {
-    @built_from(step, sources) is some(meeting)
-      and @are_close(meeting, @layout.nearest_on_canvas(meeting))
-  }
-
-  if measured is not :segment(_) { return @has_slip(step, measured, sources) }
-  [:segment(original), axis] = sources else return @has_slip_both_ways(step, measured, sources)
-
-  // Each reading is explained by itself, so an original that's taken backward could excuse an image
-  // that was copied instead of mirrored.
-  targets = @construction.targets
-  (truth, backward) = (@as_ruled(targets[targets[step].sources[0]].place), original.reversed())
-  if original.runs_with(truth) and not @has_slip_both_ways(step, measured, sources) { return false }
-  not backward.runs_with(truth) or @has_slip_both_ways(step, measured, [:segment(backward), axis])
-}
-
-fn Sheet.has_slip_both_ways(self, step: Size, measured: Place, sources: [Place]) -> Bool {
-  @has_slip(step, measured, sources) and @has_slip(step, measured.reversed(), sources)
-}
-
-// Whether the step has an error of its own, with every line taken the way round that it's given.
-fn Sheet.has_slip(self, step: Size, measured: Place, sources: [Place]) -> Bool {
   spec truth = @true_place(step)
-  claim if @are_close(measured, truth) { not result }
+  claim if @is_in_place(step, measured) { not result }
   claim if @built_from(step, sources) is some(built) and @are_close(measured, built) { not result }
 
   // Nobody can draw beyond the canvas, so what's led off it is rightly put at its edge.
@@ -134,17 +107,32 @@ fn Sheet.has_slip(self, step: Size, measured: Place, sources: [Place]) -> Bool {
   // Any reading that's explained neither by where the step belongs nor by its sources is a slip.
   claim if not @is_crossing(step)
       and not is_stopped
+      and measured is not :segment(_)
       and measured.is_like(truth)
       and @built_from(step, sources) is some(built)
       and measured.is_like(built) {
     result == @misses_both(@layout.xs(measured), @layout.ys(measured), truth, built)
   }
 
-  // A crossing has a slip if there's somewhere to mark it, and it's explained neither by those two
-  // places nor by being on its lines.
+  // For a joining line or its image, that has to be so both ways round.
+  claim if not @is_crossing(step)
+      and measured is :segment(_)
+      and truth is :segment(_)
+      and @built_from(step, sources) is some(built)
+      and built is :segment(_) {
+    result
+      == (not @is_in_place(step, measured)
+        and not is_stopped
+        and not @is_stopped_by_edge(step, measured.reversed(), built)
+        and every right in @true_ways(step, sources) { @misses_both_ways(measured, right, built) })
+  }
+
+  // A crossing is never a mistake unless its lines meet within tolerance of the canvas.
   spec can_be_marked = @built_from(step, sources) is some(meeting)
     and @are_close(meeting, @layout.nearest_on_canvas(meeting))
   claim if @is_crossing(step) and not can_be_marked { not result }
+
+  // Then it has a slip if it's explained neither by those two places nor by being on its lines.
   claim if @is_crossing(step)
       and can_be_marked
       and not is_stopped
@@ -156,7 +144,7 @@ fn Sheet.has_slip(self, step: Size, measured: Place, sources: [Place]) -> Bool {
         and @is_off_a_line(step, point, sources))
   }
 
-  if @is_close(measured, @true_place(step)) { return false }
+  if @is_in_place(step, measured) { return false }
   faithful = @built_from(step, sources)
   if faithful is some(place) and @is_stopped_by_edge(step, measured, place) { return false }
   if @is_crossing(step) {
@@ -168,7 +156,42 @@ fn Sheet.has_slip(self, step: Size, measured: Place, sources: [Place]) -> Bool {
 
   built = faithful
     else panic("only a crossing depends on where its sources are, and not just on their kinds")
-  @has_stray_reading(measured, @true_place(step), built)
+  if measured is not :segment(_) {
+    return @has_stray_reading(measured, @true_place(step), built)
+  }
+
+  not @is_stopped_by_edge(step, measured.reversed(), built)
+    and @true_ways(step, sources).all(right => @strays_both_ways(measured, right, built))
+}
+
+// Where a joining line or its image belongs, with its ends in the order that its rule leads to
+// them. Each reading is explained by itself, so in the other order, a copy could pass for an image.
+// An original is taken the way round that's nearer its true direction, and on a tie both ways.
+fn Sheet.true_ways(self, step: Size, sources: [Place]) -> List<Place> {
+  spec place = @true_place(step)
+  claim result == [place] or result == [place.reversed()] or result == [place, place.reversed()]
+
+  (truth, targets) = (@true_place(step), @construction.targets)
+  [:segment(original), _] = sources else return [truth]
+  belongs = @as_ruled(targets[targets[step].sources[0]].place)
+  if not original.runs_with(belongs) { return [truth.reversed()] }
+  if original.reversed().runs_with(belongs) { [truth, truth.reversed()] } else { [truth] }
+}
+
+fn Sheet.strays_both_ways(self, measured: Place, truth: Place, built: Place) -> Bool {
+  claim if @are_close(measured, built) { not result }
+  claim if measured is :segment(_) and truth is :segment(_) and built is :segment(_) {
+    result == @misses_both_ways(measured, truth, built)
+  }
+
+  @has_stray_reading(measured, truth, built)
+    and @has_stray_reading(measured.reversed(), truth, built)
+}
+
+spec fn Sheet.misses_both_ways(self, line: Place, one: Place, other: Place) -> Bool {
+  opaque
+  @misses_both(@layout.xs(line), @layout.ys(line), one, other)
+    and @misses_both(@layout.xs(line.reversed()), @layout.ys(line.reversed()), one, other)
 }
 
 // Whether `built` is led off the canvas, and the step was taken as far toward it as the edge
