@@ -1,9 +1,7 @@
 # Notes
 
 ## Open questions
-- May an approved grid be discarded? The ticket says "any grid of their own", but the grid is the only
-  record of its approval, and rule 6 says that an approval is never lost. So for now that gets a 409,
-  and an approved grid keeps its place in the lists and among the 2,000.
+None.
 
 ## Rules that must always hold
 1. Every proportion that I'm given comes from my teacher, and doesn't change while I draw.
@@ -11,20 +9,21 @@
 3. An error is traced to the first misplaced line, and I redraw just that line and what I built
    from it.
 4. A step that was given by its true place is a fresh mistake exactly when it's out of tolerance. On
-   any other, an error that it inherited never counts as a new mistake, and nor does drift.
+   any other, an error that it inherited never counts as a new mistake, and nor does drift. The only
+   exceptions are the cases of rounding that README.md gives under Limits.
 5. My grid reaches the teacher only when every line of it has been measured in place.
 6. Only the teacher approves moving on to the figure, and an approval is never lost.
 7. No other apprentice sees or changes my work.
 8. Whatever I've drawn so far, if I follow each instruction exactly from now on, my grid reaches the
-   teacher. That doesn't cover a grid that runs out of redraws, or the rounding of readings that
+   teacher. That doesn't cover a grid that runs out of redraws, or the cases of rounding that
    README.md gives under Limits.
 9. While a line stays on my canvas, nothing that I send can hide its first failed reading from my
    teacher. Discarding a grid wipes its canvas, so every line on it counts as rubbed out.
 10. Where the teacher asks for both ends, my grid never reaches them with a horizontal or vertical
     line that's measured out of tolerance at either end.
 11. Where they do, a tilt is traced to the first tilted or misplaced line, and what I built faithfully
-    from it is never my mistake. The one exception is the rounding of readings at a tolerance of
-    0.2 mm, which README.md gives under Limits.
+    from it is never my mistake. The only exceptions are the cases of rounding that README.md gives
+    under Limits.
 12. Discarding a grid changes no other grid, and none of my mistakes or drills.
 13. Nobody else can discard my grid.
 14. Which end of a joining line or its image I read first changes no verdict, nor my next step.

@@ -271,6 +271,17 @@ test "a joining line has to reach its points, even if they're on an edge" {
   expect judge("jaw", short, [point(270, 0), point(280, 240)]) == :own_error
 }
 
+// README.md gives this case under Limits.
+test "rounding can blame a crossing whose lines really meet further off the canvas than they read" {
+  // The second line really ends at (261.64, 259.96), so they meet at about (282, 282).
+  lines = [
+    Position { x: 20, y: 20, x2: 260, y2: 260 },
+    Position { x: 40, y: 20, x2: 261.6, y2: 260 },
+  ]
+  expect judge_in(fan(), "meet", point(280, 282), lines) == :own_error
+  expect judge_in(fan(), "meet", point(280, 280), lines) == :explained
+}
+
 test "a shallow crossing isn't blamed for the ruler's rounding, or for lines that don't meet" {
   // This jaw is nearly level, so a tenth of a millimeter moves the crossing by 30 mm.
   jaw = Position { x: 200, y: 146.6, x2: 140, y2: each(146.6, 146.8) }
