@@ -346,35 +346,8 @@ pub fn Layout.in_units(self, distance: Mm) -> Fraction {
   exact(distance).over(@mm_per_unit)
 }
 
-// Whether any line whose readings are each within 0.05 mm of this measured one's would, if it were
-// extended, pass within `distance` of a measured point. Each end may be anywhere in a square, and
-// the outermost lines run from corner to corner. So the point is near one of those, or between two.
-pub fn Layout.may_pass_near(self, line: Segment, point: Point, distance: Mm) -> Bool {
-  (limit, ends) = (2 * i128(distance.units), @corners_around(line.end, point))
-  var has_left = false, has_right = false
-  for (x, y) in @corners_around(line.start, point) {
-    for (x2, y2) in ends {
-      if x == x2 and y == y2 { continue }
-
-      // Twice the area of a triangle is its base times its height.
-      (area, base_squared) = (x * y2 - y * x2, (x2 - x) * (x2 - x) + (y2 - y) * (y2 - y))
-      if area * area <= limit * limit * base_squared { return true }
-      if area > 0 { has_left = true } else { has_right = true }
-    }
-  }
-
-  has_left and has_right
-}
-
-// The corners of the square that reads as `end`, in twentieths of a millimeter from `point`.
-fn Layout.corners_around(self, end: Point, point: Point) -> [(i128, i128); 4] {
-  (to, from) = (@in_mm(end), @in_mm(point))
-  x = 2 * i128(displayed(to.x).units - displayed(from.x).units)
-  y = 2 * i128(displayed(to.y).units - displayed(from.y).units)
-  [(x - 1, y - 1), (x + 1, y - 1), (x - 1, y + 1), (x + 1, y + 1)]
-}
-
-fn Layout.in_mm(self, point: Point) -> Point { point.times(@mm_per_unit).plus(@origin) }
+// Exactly where the point lies on the canvas, in millimeters.
+pub fn Layout.in_mm(self, point: Point) -> Point { point.times(@mm_per_unit).plus(@origin) }
 
 // Comparing two places in the construction's units is comparing them on the canvas.
 pub proof fn compares_alike(layout: Layout, a: Place, b: Place, distance: Ratio) {

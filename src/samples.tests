@@ -4,6 +4,7 @@ import json
 import ./canvas { Canvas }
 import ./construction { Construction, Draft, Step }
 import ./fraction { Fraction }
+import ./geometry { Point }
 import ./rule { Between, Crossing, Direction, Join, Mirror, Offset, Rule }
 
 pub const face_json: Str = embed "../examples/face.json"
@@ -24,6 +25,9 @@ pub const cheeks_json = """
   """
 
 pub const face_canvas = Canvas { width_mm: 280, height_mm: 340, margin_mm: 20 }
+
+// A point in a construction's own units.
+pub fn in_units(x: Int, y: Int) -> Point { Point { x: Fraction(x), y: Fraction(y) } }
 
 pub fn offset(from: Str, direction: Direction, count: Int, unit: Str = "angula") -> Rule {
   :offset(Offset { from, direction, distance: Map.of_pairs([(Text(unit), Fraction(count))]) })

@@ -4,6 +4,7 @@ import ./construction { Construction }
 import ./fraction { Fraction }
 import ./geometry { Place, Point, Segment }
 import ./ratio { Ratio, ratio }
+import ./rounding
 import ./rule { Side }
 
 // Rounded readings can lead an image's end this far onto the canvas, when it really falls off.
@@ -33,7 +34,9 @@ fn Sheet.as_read(self, place: Place) -> Place {
   if @construction.draft.both_ends { @layout.spanning(place) } else { place }
 }
 
-// Where the step belongs, for display. Nothing is judged against this, since it's rounded.
+// Where the step belongs, to the nearest tenth, as the apprentice is shown it. A step is judged
+// against `true_place` and never against this. But a drill's sources are copied from this, so
+// `Skill.attempt` takes it as their readings.
 pub fn Sheet.should_be(self, step: Size) -> Position {
   spec place = @true_place(step)
   claim result.suits(place) and @layout.is_near(result, place, ratio(1, 20))
@@ -372,7 +375,7 @@ fn Sheet.is_on(self, line: Place, point: Point) -> Bool {
 // since extending it magnifies that rounding. No other kind of line is extended.
 fn Sheet.may_be_on(self, line: Place, point: Point) -> Bool {
   line is :segment(measured)
-    and @layout.may_pass_near(measured, point, @construction.draft.tolerance_mm)
+    and rounding.may_pass_near(@layout, measured, point, @construction.draft.tolerance_mm)
 }
 
 fn Sheet.tolerance(self) -> Fraction { @layout.in_units(@construction.draft.tolerance_mm) }
