@@ -95,7 +95,7 @@ fn verdict_by_rule(sheet: Sheet, board: Board, step: Size, faulty: Size) -> Verd
     (if sheet.is_within_tolerance(position, built) { result is not :fresh })
       and (if not sheet.is_crossing(step) and truth is not :segment(_) and built.is_like(truth) {
         (result is :fresh)
-          == (sheet.misses_both(position.xs(), position.ys(), truth, built)
+          == (sheet.has_stray_reading_spec(position.xs(), position.ys(), truth, built)
             and not sheet.is_stopped_by_edge(step, sheet.measured_place(step, position), built))
       })
   }

@@ -1,4 +1,7 @@
 // A construction laid out on one canvas, and how a measured line is judged there.
+//
+// A function whose name ends in `_spec` is for claims alone. It says in exact numbers what its
+// namesake has to work out, and the two are kept apart so that one slip can't change both.
 import ./canvas { Canvas, Layout, Mm, Position, are_near, compares_alike, millimeters }
 import ./construction { Construction }
 import ./fraction { Fraction }
@@ -88,7 +91,7 @@ pub fn Sheet.measured_place(self, step: Size, position: Position) -> Place {
 pub fn Sheet.is_in_place(self, step: Size, measured: Place) -> Bool {
   spec truth = @true_place(step)
   claim if measured.is_like(truth) {
-    result == (@are_close(measured, truth) or @are_close(measured, truth.reversed()))
+    result == (@is_close_spec(measured, truth) or @is_close_spec(measured, truth.reversed()))
   }
 
   place = @true_place(step)
@@ -100,7 +103,9 @@ pub fn Sheet.is_in_place(self, step: Size, measured: Place) -> Bool {
 pub fn Sheet.has_own_error(self, step: Size, measured: Place, sources: [Place]) -> Bool {
   spec truth = @true_place(step)
   claim if @is_in_place(step, measured) { not result }
-  claim if @built_from(step, sources) is some(built) and @are_close(measured, built) { not result }
+  claim if @built_from(step, sources) is some(built) and @is_close_spec(measured, built) {
+    not result
+  }
 
   // Nobody can draw beyond the canvas, so what's led off it is rightly put at its edge.
   spec is_stopped =
@@ -114,7 +119,7 @@ pub fn Sheet.has_own_error(self, step: Size, measured: Place, sources: [Place]) 
       and measured.is_like(truth)
       and @built_from(step, sources) is some(built)
       and measured.is_like(built) {
-    result == @misses_both(@layout.xs(measured), @layout.ys(measured), truth, built)
+    result == @has_stray_reading_spec(@layout.xs(measured), @layout.ys(measured), truth, built)
   }
 
   // For a joining line or its image, that has to be so both ways round.
@@ -127,12 +132,14 @@ pub fn Sheet.has_own_error(self, step: Size, measured: Place, sources: [Place]) 
       == (not @is_in_place(step, measured)
         and not is_stopped
         and not @is_stopped_by_edge(step, measured.reversed(), built)
-        and every right in @true_ways(step, sources) { @misses_both_ways(measured, right, built) })
+        and every right in @true_ways(step, sources) {
+          @strays_both_ways_spec(measured, right, built)
+        })
   }
 
   // A crossing is never a mistake unless its lines meet within tolerance of the canvas.
   spec can_be_marked = @built_from(step, sources) is some(meeting)
-    and @are_close(meeting, @layout.nearest_on_canvas(meeting))
+    and @is_close_spec(meeting, @layout.nearest_on_canvas(meeting))
   claim if @is_crossing(step) and not can_be_marked { not result }
 
   // Then it has a slip if it's explained neither by those two places nor by being on its lines.
@@ -142,9 +149,9 @@ pub fn Sheet.has_own_error(self, step: Size, measured: Place, sources: [Place]) 
       and measured is :point(point)
       and truth is :point(_) {
     result
-      == (not @are_close(measured, truth)
-        and not (@built_from(step, sources) is some(built) and @are_close(measured, built))
-        and @is_off_a_line(step, point, sources))
+      == (not @is_close_spec(measured, truth)
+        and not (@built_from(step, sources) is some(built) and @is_close_spec(measured, built))
+        and @is_off_a_line_spec(step, point, sources))
   }
 
   if @is_in_place(step, measured) { return false }
@@ -154,7 +161,7 @@ pub fn Sheet.has_own_error(self, step: Size, measured: Place, sources: [Place]) 
     return faithful is some(meeting)
       and @is_close(meeting, @layout.nearest_on_canvas(meeting))
       and not @is_close(measured, meeting)
-      and @misses_a_line(step, measured, sources)
+      and @is_off_a_line(step, measured, sources)
   }
 
   built = faithful
@@ -182,19 +189,24 @@ fn Sheet.true_ways(self, step: Size, sources: [Place]) -> List<Place> {
 }
 
 fn Sheet.strays_both_ways(self, measured: Place, truth: Place, built: Place) -> Bool {
-  claim if @are_close(measured, built) { not result }
+  claim if @is_close_spec(measured, built) { not result }
   claim if measured is :segment(_) and truth is :segment(_) and built is :segment(_) {
-    result == @misses_both_ways(measured, truth, built)
+    result == @strays_both_ways_spec(measured, truth, built)
   }
 
   @has_stray_reading(measured, truth, built)
     and @has_stray_reading(measured.reversed(), truth, built)
 }
 
-spec fn Sheet.misses_both_ways(self, line: Place, one: Place, other: Place) -> Bool {
+spec fn Sheet.strays_both_ways_spec(self, line: Place, one: Place, other: Place) -> Bool {
   opaque
-  @misses_both(@layout.xs(line), @layout.ys(line), one, other)
-    and @misses_both(@layout.xs(line.reversed()), @layout.ys(line.reversed()), one, other)
+  @has_stray_reading_spec(@layout.xs(line), @layout.ys(line), one, other)
+    and @has_stray_reading_spec(
+      @layout.xs(line.reversed()),
+      @layout.ys(line.reversed()),
+      one,
+      other,
+    )
 }
 
 // Whether `built` is led off the canvas, and the step was taken as far toward it as the edge
@@ -205,13 +217,18 @@ pub fn Sheet.is_stopped_by_edge(self, step: Size, measured: Place, built: Place)
   claim if on_canvas == built and not @is_image_at_edge(step, built) { not result }
   claim if on_canvas != built and measured.is_like(built) {
     if built is :segment(_) {
-      if @are_close(measured, on_canvas) { result }
+      if @is_close_spec(measured, on_canvas) { result }
     } else if built.is_span() {
       if measured.is_like(truth) {
-        result == not @misses_both(@layout.xs(measured), @layout.ys(measured), truth, on_canvas)
+        result == not @has_stray_reading_spec(
+          @layout.xs(measured),
+          @layout.ys(measured),
+          truth,
+          on_canvas,
+        )
       }
     } else {
-      result == @are_close(measured, on_canvas)
+      result == @is_close_spec(measured, on_canvas)
     }
   }
 
@@ -252,9 +269,9 @@ fn Sheet.ends_at_edge(self, ruled: Point, end: Point, nearest: Point, line: Segm
 }
 
 fn Sheet.has_stray_reading(self, measured: Place, truth: Place, built: Place) -> Bool {
-  claim if @are_close(measured, built) { not result }
+  claim if @is_close_spec(measured, built) { not result }
   claim if measured.is_like(truth) and measured.is_like(built) {
-    result == @misses_both(@layout.xs(measured), @layout.ys(measured), truth, built)
+    result == @has_stray_reading_spec(@layout.xs(measured), @layout.ys(measured), truth, built)
   }
 
   (right, faithful, tolerance) = (truth.coordinates(), built.coordinates(), @tolerance())
@@ -266,24 +283,30 @@ fn Sheet.has_stray_reading(self, measured: Place, truth: Place, built: Place) ->
 }
 
 // Whether some reading is out of tolerance of both places.
-pub spec fn Sheet.misses_both(self, xs: [Ratio], ys: [Ratio], one: Place, other: Place) -> Bool {
-  any_misses(xs, @layout.xs(one), @layout.xs(other), @tolerance_mm())
-    or any_misses(ys, @layout.ys(one), @layout.ys(other), @tolerance_mm())
+pub spec fn Sheet.has_stray_reading_spec(
+  self,
+  xs: [Ratio],
+  ys: [Ratio],
+  one: Place,
+  other: Place,
+) -> Bool {
+  any_strays(xs, @layout.xs(one), @layout.xs(other), @tolerance_mm())
+    or any_strays(ys, @layout.ys(one), @layout.ys(other), @tolerance_mm())
 }
 
-spec fn any_misses(readings: [Ratio], one: [Ratio], other: [Ratio], distance: Ratio) -> Bool {
+spec fn any_strays(readings: [Ratio], one: [Ratio], other: [Ratio], distance: Ratio) -> Bool {
   one.size == readings.size and other.size == readings.size and any at, reading in readings {
     not reading.is_near(one[at], distance) and not reading.is_near(other[at], distance)
   }
 }
 
-pub spec fn Sheet.are_close(self, one: Place, other: Place) -> Bool {
+pub spec fn Sheet.is_close_spec(self, one: Place, other: Place) -> Bool {
   are_near(@layout.xs(one), @layout.xs(other), @tolerance_mm())
     and are_near(@layout.ys(one), @layout.ys(other), @tolerance_mm())
 }
 
 fn Sheet.is_close(self, measured: Place, expected: Place) -> Bool {
-  claim if measured.is_like(expected) { result == @are_close(measured, expected) }
+  claim if measured.is_like(expected) { result == @is_close_spec(measured, expected) }
 
   (coordinates, tolerance) = (expected.coordinates(), @tolerance())
   proof if measured.is_like(expected) {
@@ -336,44 +359,44 @@ fn Sheet.as_ruled(self, line: Place) -> Segment {
 
 // A crossing is also judged by how far it is from each line. Going only by where the measured lines
 // meet would blame the apprentice for the ruler's rounding, which a shallow angle magnifies.
-fn Sheet.misses_a_line(self, step: Size, measured: Place, lines: [Place]) -> Bool {
-  claim if measured is :point(marked) { result == @is_off_a_line(step, marked, lines) }
+fn Sheet.is_off_a_line(self, step: Size, measured: Place, lines: [Place]) -> Bool {
+  claim if measured is :point(marked) { result == @is_off_a_line_spec(step, marked, lines) }
 
   :point(point) = measured else panic("a crossing is a point")
   any at, source in @construction.targets[step].sources {
-    not @is_on(lines[at], point)
-      and not @is_on(@construction.targets[source].place, point)
-      and not @may_be_on(lines[at], point)
+    not @is_near_line(lines[at], point)
+      and not @is_near_line(@construction.targets[source].place, point)
+      and not @is_near_possible_line(lines[at], point)
   }
 }
 
 // Whether the point is out of tolerance of one of its lines, both as it belongs and wherever its
 // readings in `lines` allow it to be.
-spec fn Sheet.is_off_a_line(self, step: Size, point: Point, lines: [Place]) -> Bool {
+spec fn Sheet.is_off_a_line_spec(self, step: Size, point: Point, lines: [Place]) -> Bool {
   targets = @construction.targets
   step < targets.size and any at, source in targets[step].sources {
     at < lines.size
-      and not @passes_near(lines[at], point)
-      and not @passes_near(targets[source].place, point)
-      and not @may_be_on(lines[at], point)
+      and not @is_near_line_spec(lines[at], point)
+      and not @is_near_line_spec(targets[source].place, point)
+      and not @is_near_possible_line(lines[at], point)
   }
 }
 
-spec fn Sheet.passes_near(self, line: Place, point: Point) -> Bool {
+spec fn Sheet.is_near_line_spec(self, line: Place, point: Point) -> Bool {
   opaque
   line.as_segment(@construction.frame.corner) is some(ruled)
     and ruled.is_within(@tolerance().value(), point)
 }
 
-fn Sheet.is_on(self, line: Place, point: Point) -> Bool {
-  claim result == @passes_near(line, point)
+fn Sheet.is_near_line(self, line: Place, point: Point) -> Bool {
+  claim result == @is_near_line_spec(line, point)
 
   @as_ruled(line).passes_near(point, @tolerance())
 }
 
 // A measured joining line stands for every line that its readings could have been rounded from,
 // since extending it magnifies that rounding. No other kind of line is extended.
-fn Sheet.may_be_on(self, line: Place, point: Point) -> Bool {
+fn Sheet.is_near_possible_line(self, line: Place, point: Point) -> Bool {
   line is :segment(measured)
     and rounding.may_pass_near(@layout, measured, point, @construction.draft.tolerance_mm)
 }
