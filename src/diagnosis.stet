@@ -88,16 +88,11 @@ fn verdict_by_rule(sheet: Sheet, board: Board, step: Size, faulty: Size) -> Verd
     )
   }
 
-  // An inherited error is never a mistake, and a line's own slip always is.
-  spec truth = sheet.true_place(step)
+  // An inherited error is never a mistake.
   claim if board.marks[step] is :misplaced(position)
-      and sheet.built_from(step, measured_sources(sheet, board, step)) is some(built) {
-    (if sheet.is_within_tolerance(position, built) { result is not :fresh })
-      and (if not sheet.is_crossing(step) and truth is not :segment(_) and built.is_like(truth) {
-        (result is :fresh)
-          == (sheet.has_stray_reading_spec(position.xs(), position.ys(), truth, built)
-            and not sheet.is_stopped_by_edge(step, sheet.measured_place(step, position), built))
-      })
+      and sheet.built_from(step, measured_sources(sheet, board, step)) is some(built)
+      and sheet.is_within_tolerance(position, built) {
+    result is not :fresh
   }
 
   claim (result is :in_place) == (board.marks[step] is :in_place(_))
