@@ -17,12 +17,6 @@ pub spec fn lists_erased(found: [Finding], before: Board, after: Board) -> Bool 
     .filter(step => before.is_on_canvas(step) and not after.is_on_canvas(step))
 }
 
-pub spec fn is_out_of_tolerance(sheet: Sheet, board: Board, step: Size) -> Bool {
-  step < board.marks.size
-    and board.marks[step] is :misplaced(position)
-    and not sheet.is_true_reading(step, position)
-}
-
 // Returns a finding for each step that a redraw of `faulty` covers. Tracing has to be complete.
 // `by_place` has the steps that were given by their true places instead of their rules.
 pub fn findings(sheet: Sheet, board: Board, by_place: Set<Size>, faulty: Size) -> List<Finding> {
@@ -35,7 +29,7 @@ pub fn findings(sheet: Sheet, board: Board, by_place: Set<Size>, faulty: Size) -
 
   claim every finding in result {
     if by_place.has(finding.step) {
-      (finding.verdict is :fresh) == is_out_of_tolerance(sheet, board, finding.step)
+      (finding.verdict is :fresh) == is_really_misplaced(sheet, board, finding.step)
     }
   }
 
@@ -56,65 +50,75 @@ pub fn findings(sheet: Sheet, board: Board, by_place: Set<Size>, faulty: Size) -
   found
 }
 
-// A line that was given by its true place wasn't built from its sources, so they excuse nothing.
 fn verdict(sheet: Sheet, board: Board, by_place: Set<Size>, step: Size, faulty: Size) -> Verdict {
-  claim if not by_place.has(step) { result == verdict_by_rule(sheet, board, step, faulty) }
-  claim if by_place.has(step) {
-    (result is :fresh) == is_out_of_tolerance(sheet, board, step)
-  }
-
-  claim (result is :in_place) == (board.marks[step] is :in_place(_))
-  claim (result is :unmeasured) == (board.marks[step].position() is none)
-
-  // An earlier release may have saved a good line as misplaced, for being read from its other end.
-  if by_place.has(step)
-      and board.marks[step] is :misplaced(_)
-      and not sheet.is_in_place(step, measured_place(sheet, board, step)) {
-    return :fresh
-  }
-
-  verdict_by_rule(sheet, board, step, faulty)
-}
-
-fn verdict_by_rule(sheet: Sheet, board: Board, step: Size, faulty: Size) -> Verdict {
-  claim (result is :fresh)
-    == (board.marks[step] is :misplaced(_) and has_own_error(sheet, board, step))
-
-  claim if board.marks[step] is :misplaced(position) {
-    (result is :fresh) == sheet.has_own_error(
-      step,
-      sheet.measured_place(step, position),
-      measured_sources(sheet, board, step),
-    )
-  }
-
-  // An inherited error is never a mistake.
-  claim if board.marks[step] is :misplaced(position)
-      and sheet.built_from(step, measured_sources(sheet, board, step)) is some(built)
-      and sheet.is_within_tolerance(position, built) {
-    result is not :fresh
-  }
-
   claim (result is :in_place) == (board.marks[step] is :in_place(_))
   claim (result is :unmeasured) == (board.marks[step].position() is none)
 
   // Only the first misplaced line can have drifted, and it has nothing to inherit.
   claim if step == faulty { result is not :inherited } else { result is not :drifted }
 
+  // A line that was given by its true place is a mistake just when it's out of tolerance.
+  claim if by_place.has(step) {
+    (result is :fresh) == is_really_misplaced(sheet, board, step)
+  }
+
+  // Any other, of whatever kind, is a mistake just when it's misplaced and has no excuse.
+  claim if not by_place.has(step) {
+    (result is :fresh)
+      == (board.marks[step] is :misplaced(position)
+        and sheet.has_own_error(
+          step,
+          sheet.measured_place(step, position),
+          measured_sources(sheet, board, step),
+        ))
+  }
+
+  // So an error that it inherited is never a mistake.
+  claim if not by_place.has(step)
+      and board.marks[step] is :misplaced(position)
+      and sheet.built_from(step, measured_sources(sheet, board, step)) is some(built)
+      and sheet.is_within_tolerance(position, built) {
+    result is not :fresh
+  }
+
   match board.marks[step] {
     :blank | :erased | :drawn => :unmeasured
     :in_place(_) => :in_place
-    :misplaced(_) if has_own_error(sheet, board, step) => :fresh
-    :misplaced(_) => if step == faulty { :drifted } else { :inherited }
+    :misplaced(_) if by_place.has(step) => verdict_by_place(sheet, board, step, faulty)
+    :misplaced(_) => verdict_by_rule(sheet, board, step, faulty)
   }
 }
 
-fn has_own_error(sheet: Sheet, board: Board, step: Size) -> Bool {
-  sheet.has_own_error(
-    step,
-    measured_place(sheet, board, step),
-    measured_sources(sheet, board, step),
-  )
+// For a misplaced line that was given by its rule.
+fn verdict_by_rule(sheet: Sheet, board: Board, step: Size, faulty: Size) -> Verdict {
+  (measured, sources) = (measured_place(sheet, board, step), measured_sources(sheet, board, step))
+  if sheet.has_own_error(step, measured, sources) { :fresh } else { no_mistake(step, faulty) }
+}
+
+// For a misplaced line that was given by its true place. It wasn't built from its sources, so they
+// excuse nothing.
+fn verdict_by_place(sheet: Sheet, board: Board, step: Size, faulty: Size) -> Verdict {
+  if is_good_line_from_earlier_release(sheet, board, step) { return no_mistake(step, faulty) }
+  :fresh
+}
+
+fn no_mistake(step: Size, faulty: Size) -> Verdict {
+  if step == faulty { :drifted } else { :inherited }
+}
+
+// An earlier release saved a good joining line as misplaced if it was read from its other end. Such
+// a mark stays until the line is measured again, and mustn't be blamed. `verdict_by_rule` needn't
+// ask, since `Sheet.has_own_error` never blames a line that's in place.
+fn is_good_line_from_earlier_release(sheet: Sheet, board: Board, step: Size) -> Bool {
+  sheet.is_in_place(step, measured_place(sheet, board, step))
+}
+
+// Whether the step is marked as misplaced, and its readings are out of tolerance. The second only
+// adds to the first for a mark that `is_good_line_from_earlier_release` finds.
+pub spec fn is_really_misplaced(sheet: Sheet, board: Board, step: Size) -> Bool {
+  step < board.marks.size
+    and board.marks[step] is :misplaced(position)
+    and not sheet.is_true_reading(step, position)
 }
 
 // Where the steps that this one was built from really are, going by their readings.

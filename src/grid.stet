@@ -131,7 +131,7 @@ pub fn Grid.redraw(edit self, sheet: Sheet, faulty: Size, now: Moment) -> Redraw
   claim if succeeds {
     every found in result.findings {
       if (old @drifted).has(found.step) {
-        (found.verdict is :fresh) == diagnosis.is_out_of_tolerance(sheet, old @board, found.step)
+        (found.verdict is :fresh) == diagnosis.is_really_misplaced(sheet, old @board, found.step)
       }
     }
   }
