@@ -30,8 +30,8 @@ pub fn Viewer.open<T: Copy + Owned>(self, stored: Private<T>) -> T {
   stored.read(private_rows.read_as(stored.owner)) else panic("a row can be read as its owner")
 }
 
-// Call this before changing a grid. A request that repeats an idempotency key skips the change and
-// gets its first reply, which would still show a grid that has since been discarded.
+// Call this before a change whose reply shows a grid that could later be discarded. A request that
+// repeats an idempotency key skips the change and gets its first reply, which would still show it.
 pub fn expect_grid(caller: http.SignedIn<Text>, id: Str) {
   _ = viewer_for(caller).open(error.found(database.state().grids.get(id)))
 }

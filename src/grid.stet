@@ -1,4 +1,5 @@
-// One apprentice's drawing of one construction. Each method's `sheet` has to be this grid's own.
+// One apprentice's drawing of one construction. Each method's `sheet` has to be this grid's own,
+// so a route gets it from `State.sheet_of`.
 import error
 import server/store
 import ./board { Board, Mark }

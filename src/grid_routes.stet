@@ -3,7 +3,6 @@ import error
 import json { Json }
 import server/http { Created, Request, Response, SignedIn, Staff }
 import server/private_rows { Private }
-import server/saved_state { Tx }
 import server/store
 import server/verbs { Verbs }
 import ./access { Viewer }
@@ -77,11 +76,12 @@ fn show(caller: SignedIn<Text>, request: Request, id: Str) -> views.Detail {
     viewer = access.viewer_for(caller)
     grid = viewer.open(error.found(state.grids.get(id)))
     last_redraw = state.last_redraw(id).map(stored => viewer.open(stored))
-    construction = state.construction(grid.construction_id)
-    views.detail(id, Sheet.on(construction, grid.canvas), grid, last_redraw)
+    views.detail(id, state.sheet_of(grid), grid, last_redraw)
   })
 }
 
+// This doesn't call `access.expect_grid`, so that a repeat gets its first reply, which shows
+// nothing.
 fn discard(caller: SignedIn<Text>, request: Request, id: Str) -> Response {
   database.write(request, caller, (state, tx) => {
     grid = access.own_grid(state, access.writer_for(tx), id)
@@ -103,9 +103,9 @@ fn draw(caller: SignedIn<Text>, request: Request, id: Str, done: OneStep) -> Res
   access.expect_grid(caller, id)
   database.write(request, caller, (state, tx) => {
     var grid = access.own_grid(state, access.writer_for(tx), id)
-    construction = state.construction(grid.construction_id)
-    grid.draw(construction.step_named(done.step))
-    save(edit state, tx, id, Sheet.on(construction, grid.canvas), grid)
+    sheet = state.sheet_of(grid)
+    grid.draw(sheet.construction.step_named(done.step))
+    save(edit state, id, tx.user_id, sheet, grid)
   })
 }
 
@@ -115,10 +115,9 @@ fn measure(caller: SignedIn<Text>, request: Request, id: Str, taken: Measurement
   access.expect_grid(caller, id)
   database.write(request, caller, (state, tx) => {
     var grid = access.own_grid(state, access.writer_for(tx), id)
-    construction = state.construction(grid.construction_id)
-    sheet = Sheet.on(construction, grid.canvas)
-    grid.measure(sheet, construction.step_named(taken.step), taken.position, tx.now)
-    save(edit state, tx, id, sheet, grid)
+    sheet = state.sheet_of(grid)
+    grid.measure(sheet, sheet.construction.step_named(taken.step), taken.position, tx.now)
+    save(edit state, id, tx.user_id, sheet, grid)
   })
 }
 
@@ -127,12 +126,11 @@ fn redraw(caller: SignedIn<Text>, request: Request, id: Str, faulty: OneStep) ->
   database.write(request, caller, (state, tx) => {
     viewer = access.writer_for(tx)
     var grid = access.own_grid(state, viewer, id)
-    construction = state.construction(grid.construction_id)
-    sheet = Sheet.on(construction, grid.canvas)
-    done = grid.redraw(sheet, construction.step_named(faulty.step), tx.now)
+    sheet = state.sheet_of(grid)
+    done = grid.redraw(sheet, sheet.construction.step_named(faulty.step), tx.now)
     count_mistakes(edit state.skills, viewer, grid, done)
     state.add_redraw(id, tx.user_id, done)
-    save(edit state, tx, id, sheet, grid)
+    save(edit state, id, tx.user_id, sheet, grid)
   })
 }
 
@@ -204,8 +202,7 @@ fn list_redraws(
   database.read(request, state => {
     viewer = access.viewer_for(caller)
     grid = viewer.open(error.found(state.grids.get(id)))
-    construction = state.construction(grid.construction_id)
-    sheet = Sheet.on(construction, grid.canvas)
+    sheet = state.sheet_of(grid)
     page = state.redraws.all().under(id).reversed().page(wanted.from, wanted.limit, (_, stored) => {
       views.past_redraw(sheet, viewer.open(stored))
     })
@@ -214,7 +211,9 @@ fn list_redraws(
   })
 }
 
-fn save(edit state: State, tx: Tx, id: Str, sheet: Sheet, grid: Grid) -> Response {
-  state.grids.put(id, grid_row(tx.user_id, grid))
+// Saves a changed grid, and replies with its next task. `owner` is whose grid it is, which in a
+// review isn't who is asking.
+pub fn save(edit state: State, id: Str, owner: Str, sheet: Sheet, grid: Grid) -> Response {
+  state.grids.put(id, grid_row(owner, grid))
   http.json_of(200, views.progress(id, sheet, grid))
 }

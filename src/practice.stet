@@ -48,9 +48,10 @@ pub fn Skill.add_mistake(edit self, canvas: Canvas) {
 }
 
 // The sheet for the next drill. Its scale changes each round, so that the last answer is no help.
-pub fn Skill.drill_sheet(self, construction: Construction) -> Sheet {
+pub fn Skill.drill_sheet(self, take construction: Construction) -> Sheet {
   full = Sheet.on(construction, @canvas)
-  Sheet { construction, layout: full.layout.shrunk(Fraction(10 - @round % 5, 10)) }
+  layout = full.layout.shrunk(Fraction(10 - @round % 5, 10))
+  Sheet { construction: take full.construction, layout }
 }
 
 // In a drill, the apprentice copies a step's sources onto scrap paper, builds the step from them

@@ -34,22 +34,22 @@ data Drill is Json {
   readings: List<Text>,
 }
 
-fn drill(construction_id: Str, construction: Construction, step: Size, skill: Skill) -> Drill {
-  (sheet, target) = (skill.drill_sheet(construction), construction.targets[step])
+fn drill(construction_id: Str, take construction: Construction, step: Size, skill: Skill) -> Drill {
+  sheet = skill.drill_sheet(construction)
   Drill {
     construction: construction_id,
-    title: construction.draft.title,
+    title: sheet.construction.draft.title,
     step: sheet.name(step),
     mistakes: skill.mistakes,
     drills_left: skill.drills_left(),
     round: skill.round,
     canvas: skill.canvas,
-    given: target.sources.map(source => Given {
+    given: sheet.construction.targets[step].sources.map(source => Given {
       step: sheet.name(source),
       position: sheet.should_be(source),
     }),
     instruction: instructions.for_step(sheet, step),
-    note: construction.draft.steps[step].note,
+    note: sheet.construction.draft.steps[step].note,
     readings: canvas.readings_for(sheet.true_place(step)),
   }
 }
@@ -97,12 +97,13 @@ fn attempt(caller: SignedIn<Text>, request: Request, tried: Attempt) -> Response
     is_accurate = skill.attempt(sheet, step, tried.round, tried.position)
     state.skills.put(key, skill_row(tx.user_id, skill))
 
+    should_be = sheet.should_be(step)
     next = if skill.is_weak() {
-      some(drill(tried.construction, construction, step, skill))
+      some(drill(tried.construction, take sheet.construction, step, skill))
     } else {
       none
     }
 
-    http.json_of(200, Outcome { is_accurate, should_be: sheet.should_be(step), next })
+    http.json_of(200, Outcome { is_accurate, should_be, next })
   })
 }

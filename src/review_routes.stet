@@ -5,10 +5,10 @@ import server/http { Request, Response, Staff }
 import server/verbs { Verbs }
 import ./access
 import ./construction { Note }
+import ./grid_routes
 import ./paging { Page, Wanted }
 import ./rule { Name }
-import ./sheet { Sheet }
-import ./state { database, grid_row }
+import ./state { database }
 import ./views
 
 pub fn add_routes(edit router: http.Router<Text>) {
@@ -31,14 +31,14 @@ fn list_waiting(teacher: Staff<Text>, request: Request, wanted: Wanted) -> Page<
   })
 }
 
+// This needn't call `access.expect_grid`, since a grid that's been approved is never discarded.
 fn approve(teacher: Staff<Text>, request: Request, id: Str) -> Response {
   database.write(request, teacher, (state, tx) => {
     stored = error.found(state.grids.get(id))
     var grid = access.grid_to_review(access.writer_for(tx), stored)
     grid.approve(tx.user_id, tx.now)
-    state.grids.put(id, grid_row(stored.owner, grid))
-    construction = state.construction(grid.construction_id)
-    http.json_of(200, views.progress(id, Sheet.on(construction, grid.canvas), grid))
+    sheet = state.sheet_of(grid)
+    grid_routes.save(edit state, id, stored.owner, sheet, grid)
   })
 }
 
@@ -49,11 +49,10 @@ fn send_back(teacher: Staff<Text>, request: Request, id: Str, objection: Objecti
   database.write(request, teacher, (state, tx) => {
     stored = error.found(state.grids.get(id))
     var grid = access.grid_to_review(access.writer_for(tx), stored)
-    construction = state.construction(grid.construction_id)
-    sheet = Sheet.on(construction, grid.canvas)
-    redraw = grid.send_back(sheet, construction.step_named(objection.step), objection.note, tx.now)
+    sheet = state.sheet_of(grid)
+    step = sheet.construction.step_named(objection.step)
+    redraw = grid.send_back(sheet, step, objection.note, tx.now)
     state.add_redraw(id, stored.owner, redraw)
-    state.grids.put(id, grid_row(stored.owner, grid))
-    http.json_of(200, views.progress(id, sheet, grid))
+    grid_routes.save(edit state, id, stored.owner, sheet, grid)
   })
 }

@@ -13,13 +13,14 @@ import ./rule { Side }
 
 part excuses
 
-pub data Sheet { construction: read Construction, layout: Layout }
+pub data Sheet { construction: Construction, layout: Layout }
 
-pub fn Sheet.on(construction: Construction, canvas: Canvas) -> Sheet {
-  claim identical(result.construction, construction)
-  claim result.layout == Layout(canvas, construction.frame.corner)
+pub fn Sheet.on(take construction: Construction, canvas: Canvas) -> Sheet {
+  claim identical(result.construction, old construction)
+  claim result.layout == Layout(canvas, result.construction.frame.corner)
 
-  Sheet { construction, layout: Layout(canvas, construction.frame.corner) }
+  layout = Layout(canvas, construction.frame.corner)
+  Sheet { construction, layout }
 }
 
 pub fn Sheet.name(self, step: Size) -> Str { @construction.draft.steps[step].name }

@@ -6,6 +6,7 @@ import ./canvas { Canvas }
 import ./construction { Construction }
 import ./grid { Grid, Redraw, Stage }
 import ./practice { Skill }
+import ./sheet { Sheet }
 
 // Apprentices have role 0.
 pub const teacher_role = 1
@@ -46,6 +47,11 @@ pub State is store.Tables
 // For an id that's stored in another row.
 pub fn State.construction(self, id: Str) -> Construction {
   @constructions.get(id) else panic("a construction is never removed")
+}
+
+// The grid's own construction on its own canvas, which is the sheet that its methods need.
+pub fn State.sheet_of(self, grid: Grid) -> Sheet {
+  Sheet.on(@construction(grid.construction_id), grid.canvas)
 }
 
 pub fn State.title(self, id: Str) -> Text {

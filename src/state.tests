@@ -1,7 +1,6 @@
 // These tests break each rule in `State.rules` on purpose. The routes never do, so nothing else
 // would notice if a rule were weakened or removed.
 import ./diagnosis { Finding, Verdict }
-import ./sheet { Sheet }
 import ./samples { face, face_canvas }
 
 // Returns whether the rules let `user_id` make this edit. The user called "guru" is a teacher.
