@@ -1,4 +1,4 @@
-import ./samples { face, face_json }
+import ./samples { face_construction, face_json }
 
 // Returns what the teacher is told about the sample, once `before` is replaced by `after`.
 fn refusal(before: Str, after: Str) -> Text {
@@ -9,7 +9,7 @@ fn refusal(before: Str, after: Str) -> Text {
 }
 
 test "each step is worked out exactly from earlier ones" {
-  targets = face().targets
+  targets = face_construction().targets
   expect targets[6] == Target { sources: [3, 4], place: :horizontal(Fraction(38, 3)) }
   expect targets[11].place == :point(Point { x: Fraction(16), y: Fraction(38, 3) })
 }

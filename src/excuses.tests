@@ -7,7 +7,7 @@ import ./samples { face, face_canvas, fan, side }
 type Judgment = in_place | own_error | explained
 
 fn judge(name: Str, position: Position, sources: [Position], both_ends: Bool = false) -> Judgment {
-  judge_in(Draft { ..face().draft, both_ends }, name, position, sources)
+  judge_in(samples.with_both_ends(face(), both_ends), name, position, sources)
 }
 
 // Judges a step, given where it and its sources were measured.
@@ -210,7 +210,7 @@ test "however short a line is, a crossing that's marked where it really leads is
 
   both_ends = each(false, true)
   brow = Position { y: marked.y, y2: if both_ends { marked.y } else { none } }
-  strictest = Draft { ..face().draft, tolerance_mm: 0.2, both_ends }
+  strictest = Draft { ..face(), tolerance_mm: 0.2, both_ends }
   expect judge_in(strictest, "eye corner", marked, [jaw, brow]) != :own_error
 }
 

@@ -1,6 +1,6 @@
 import ./fraction { Fraction }
 import ./geometry { Place }
-import ./samples { face, face_canvas }
+import ./samples { face_canvas, face_construction }
 
 type SampleStep = Int where 0 <= it < 13
 type Millimeters = Int where 3 <= it <= 5
@@ -11,7 +11,7 @@ data Slip { step: SampleStep, mm: Millimeters, is_back: Bool }
 // A painter who builds each step from what's really on the canvas, makes each slip once, and reads
 // the ruler to a tenth. Returns each redraw, along with the steps that then had a slip in them.
 fn paint(take slips: List<Slip>) -> List<(Redraw, Set<Int>)> {
-  sample = face()
+  sample = face_construction()
   sheet = Sheet.on(sample, face_canvas)
   var grid = Grid("face", sample, face_canvas), redraws = List<(Redraw, Set<Int>)>()
   var on_canvas = Map<Int, Place>(), slipped = Set<Int>()
@@ -81,7 +81,7 @@ test "a second slip on top of an inherited error is a mistake too" {
 }
 
 test "a good line that an earlier release saved as misplaced stays so, but is no mistake" {
-  sample = face()
+  sample = face_construction()
   (sheet, jaw) = (Sheet.on(sample, face_canvas), sample.step_named("jaw"))
   var board = Board(sample)
   for step in 0..=jaw {

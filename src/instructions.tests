@@ -1,9 +1,9 @@
 import ./canvas { Canvas }
 import ./construction { Construction, Draft, Step }
-import ./samples { face, face_canvas }
+import ./samples { face, face_canvas, face_construction }
 
 test "each step is put in words" {
-  sample = face()
+  sample = face_construction()
   sheet = Sheet.on(sample, face_canvas)
   expect List.filled_by(sample.targets.size, step => for_step(sheet, step)) == [
     "Rule a horizontal line 20.0 mm from the top of the canvas.",
@@ -23,7 +23,7 @@ test "each step is put in words" {
 }
 
 test "another canvas changes the millimeters, and not the proportions" {
-  sample = face()
+  sample = face_construction()
   sheet = Sheet.on(sample, Canvas { width_mm: 100, height_mm: 100 })
   expect for_step(sheet, 1) == "Rule a vertical line 10.0 mm from the left of the canvas."
   expect for_step(sheet, 3) == "Rule a horizontal line 8 1/2 angula (28.3 mm) below 'top'."
@@ -35,7 +35,7 @@ test "where both ends are read, the apprentice is told what they're judged by" {
     rule: :mirror(Mirror { of, across: "axis" }),
   })
 
-  draft = face().draft
+  draft = face()
   sample = Construction(Draft { ..draft, both_ends: true, steps: draft.steps + mirrors })
   sheet = Sheet.on(sample, face_canvas)
   (edges, parallel) =

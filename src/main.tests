@@ -7,9 +7,8 @@ import server/request_search
 import server/scenarios { Reply, TestClient, anonymous, as_user, kill, start, wait }
 import server/two_worlds
 import ./canvas { Canvas, Mm, Position }
-import ./construction { Draft, Step }
-import ./rule { Crossing }
-import ./samples { cheeks_json, face_canvas, face_json }
+import ./construction { Draft }
+import ./samples { face_canvas, face_json, with_both_ends, with_or_without_both_ends }
 
 fn with_server(scenario: fn()) {
   scenarios.run(main, settings: ["TEACHER_NAME=guru", "TEACHER_PASSWORD=guru password"], scenario)
@@ -55,7 +54,8 @@ test "every kind of name may have 60 characters and no more, in any script" with
     for letter in ["a", "ā", "क", "\u{11400}"] {
       for (name, status) in [(letter.repeat(60), 201), (letter.repeat(61), 400)] {
         for old_name in ["One line", "tala", "hairline"] {
-          expect guru.post("/constructions", one_line.replace(old_name, name)).status() == status
+          renamed = json.encode(samples.one_line()).replace(old_name, name)
+          expect guru.post("/constructions", renamed).status() == status
         }
 
         expect guru.post("/apprentices", credentials(name)).status() == status
@@ -88,7 +88,7 @@ test "an apprentice who has left is shut out, and their work is kept" with scena
   with_server(() => {
     guru = log_in("guru")
     pema = enroll(guru, "pema")
-    grid = begin_grid(pema, enter_face(guru))
+    grid = begin_grid(pema, enter(guru, samples.face()))
     id = guru.get("/apprentices").text_at("items.0.id")
     expect pema.delete("/apprentices/{id}").status() == 403
     expect guru.delete("/apprentices/{id}").status() == 204
@@ -98,8 +98,9 @@ test "an apprentice who has left is shut out, and their work is kept" with scena
   })
 }
 
-fn enter_face(teacher: TestClient) -> Text {
-  teacher.post("/constructions", face_json).text_at("id")
+// Enters a construction, and returns its id.
+fn enter(teacher: TestClient, draft: Draft) -> Text {
+  teacher.post("/constructions", json.encode(draft)).text_at("id")
 }
 
 test "proportions come only from the teacher, and are kept exactly" with scenarios {
@@ -108,13 +109,14 @@ test "proportions come only from the teacher, and are kept exactly" with scenari
     pema = enroll(guru, "pema")
     expect pema.get("/constructions").int_at("items.size") == 0
     expect pema.post("/constructions", face_json).status() == 403
-    face = enter_face(guru)
+    face = guru.post("/constructions", face_json).text_at("id")
 
     kill()
     start([])
     expect pema.get("/constructions").int_at("items.0.steps") == 13
     expect pema.get("/constructions/{face}").status() == 403
     entered = guru.get("/constructions/{face}")
+    expect entered.json_at("both_ends") == "false"  // The example leaves it out.
     expect entered.text_at("steps.6.rule.part") == "1/3"
     expect guru.post("/constructions", entered.body).status() == 201
 
@@ -135,7 +137,7 @@ test "a construction with a long decimal can be fetched and entered again" with 
 test "the teacher retires a construction" with scenarios {
   with_server(() => {
     guru = log_in("guru")
-    (pema, face) = (enroll(guru, "pema"), enter_face(guru))
+    (pema, face) = (enroll(guru, "pema"), enter(guru, samples.face()))
     expect pema.post("/constructions/{face}/retire", "").status() == 403
     expect guru.post("/constructions/unknown/retire", "").status() == 404
     expect guru.post("/constructions/{face}/retire", "").status() == 204
@@ -212,7 +214,7 @@ test "an apprentice is led through a grid one step at a time" with scenarios {
   with_server(() => {
     guru = log_in("guru")
     pema = enroll(guru, "pema")
-    grid = begin_grid(pema, enter_face(guru))
+    grid = begin_grid(pema, enter(guru, samples.face()))
     expect pema.get(grid).text_at("task.step") == "top" and not pema.get(grid).contains("axis")
     expect pema.post("{grid}/drawn", naming("left")).text_at("error") == "out_of_turn"
     expect pema.post("{grid}/drawn", naming("nose")).status() == 400
@@ -237,7 +239,7 @@ test "an apprentice is led through a grid one step at a time" with scenarios {
 test "another apprentice can't find a grid, and the teacher can't draw on it" with scenarios {
   with_server(() => {
     guru = log_in("guru")
-    grid = begin_grid(enroll(guru, "pema"), enter_face(guru))
+    grid = begin_grid(enroll(guru, "pema"), enter(guru, samples.face()))
     dawa = enroll(guru, "dawa")
     expect dawa.get(grid).status() == 404
       and dawa.post("{grid}/drawn", naming("top")).status() == 404
@@ -249,7 +251,7 @@ test "another apprentice can't find a grid, and the teacher can't draw on it" wi
 test "a retired construction's grids can be finished, and no more begun" with scenarios {
   with_server(() => {
     guru = log_in("guru")
-    (pema, face) = (enroll(guru, "pema"), enter_face(guru))
+    (pema, face) = (enroll(guru, "pema"), enter(guru, samples.face()))
     grid = begin_grid(pema, face)
     expect guru.post("/constructions/{face}/retire", "").status() == 204
     expect work(pema, grid).text_at("stage") == "with_teacher"
@@ -279,7 +281,7 @@ test "an error at the brow is traced to the hairline, and the cheek isn't redraw
   with_server(() => {
     guru = log_in("guru")
     pema = enroll(guru, "pema")
-    grid = begin_grid(pema, enter_face(guru))
+    grid = begin_grid(pema, enter(guru, samples.face()))
     traced = work(pema, grid, low_hairline())
     expect traced.text_at("task.action") == "redraw" and traced.text_at("task.step") == "hairline"
     expect verdicts(traced, "task.erase") == "hairline: fresh, chin: inherited, brow: inherited"
@@ -300,7 +302,7 @@ test "small errors that add up are redrawn as drift" with scenarios {
   with_server(() => {
     guru = log_in("guru")
     pema = enroll(guru, "pema")
-    grid = begin_grid(pema, enter_face(guru))
+    grid = begin_grid(pema, enter(guru, samples.face()))
     traced = work(pema, grid, [("left", Position { x: 20.9 }), ("axis", Position { x: 141.8 })])
     expect verdicts(traced, "task.erase") == "axis: drifted"
     expect pema.post("{grid}/redraws", naming("axis")).text_at("task.note")
@@ -315,10 +317,6 @@ fn drifted_cheek() -> List<(Str, Position)> {
 
 const other_cheek_by_place = "Rule a vertical line 200.0 mm from the left of the canvas."
 
-fn enter_cheeks(teacher: TestClient) -> Text {
-  teacher.post("/constructions", cheeks_json).text_at("id")
-}
-
 // Confirms a redraw, and returns the instruction that comes next.
 fn rub_out(apprentice: TestClient, grid: Str, step: Str) -> Text {
   apprentice.post("{grid}/redraws", naming(step)).text_at("task.instruction")
@@ -329,7 +327,7 @@ test "a drifted line is redrawn at its true place, and the grid reaches the teac
   with_server(() => {
     guru = log_in("guru")
     pema = enroll(guru, "pema")
-    grid = begin_grid(pema, enter_cheeks(guru))
+    grid = begin_grid(pema, enter(guru, samples.cheeks()))
     expect verdicts(work(pema, grid, drifted_cheek()), "task.erase") == "other cheek: drifted"
     expect rub_out(pema, grid, "other cheek") == other_cheek_by_place
 
@@ -356,7 +354,7 @@ test "a drifted line keeps its true place when the teacher sends back its source
   with_server(() => {
     guru = log_in("guru")
     pema = enroll(guru, "pema")
-    grid = begin_grid(pema, enter_cheeks(guru))
+    grid = begin_grid(pema, enter(guru, samples.cheeks()))
     redraw_drifted_cheek(pema, grid)
     _ = work(pema, grid)
     expect guru.post("{grid}/send-back", naming("cheek")).text_at("task.instruction")
@@ -369,7 +367,7 @@ test "a drifted line keeps its true place after a mistake, and other grids and d
     with scenarios {
   with_server(() => {
     guru = log_in("guru")
-    (pema, cheeks) = (enroll(guru, "pema"), enter_cheeks(guru))
+    (pema, cheeks) = (enroll(guru, "pema"), enter(guru, samples.cheeks()))
     (grid, other) = (begin_grid(pema, cheeks), begin_grid(pema, cheeks))
     slip: List<(Str, Position)> = [("other cheek", Position { x: 204 })]
     redraw_drifted_cheek(pema, grid)
@@ -411,7 +409,7 @@ test "a line that's given by its true place is a mistake whenever it's out of to
   with_server(() => {
     guru = log_in("guru")
     pema = enroll(guru, "pema")
-    grid = begin_grid(pema, enter_cheeks(guru))
+    grid = begin_grid(pema, enter(guru, samples.cheeks()))
     expect redraw_after(pema, grid, cheeks_at(80, 202)) == "other cheek: drifted"
     expect redraw_after(pema, grid, cheeks_at(80, 202.9)) == "other cheek: fresh"
     expect pema.get("/practice").int_at("items.size") == 0
@@ -441,7 +439,7 @@ test "a line that's given by its true place can't drift again, and its error is 
   with_server(() => {
     guru = log_in("guru")
     pema = enroll(guru, "pema")
-    grid = begin_grid(pema, enter_face(guru))
+    grid = begin_grid(pema, enter(guru, samples.face()))
     for verdict in ["drifted", "fresh"] {
       expect redraw_after(pema, grid, drifted_hairline())
         == "hairline: {verdict}, chin: inherited, brow: inherited"
@@ -453,7 +451,7 @@ test "a line that inherited a drift keeps its rule" with scenarios {
   with_server(() => {
     guru = log_in("guru")
     pema = enroll(guru, "pema")
-    grid = begin_grid(pema, enter_face(guru))
+    grid = begin_grid(pema, enter(guru, samples.face()))
     traced = work(pema, grid, drifted_hairline())
     expect verdicts(traced, "task.erase") == "hairline: drifted, chin: inherited, brow: inherited"
     expect rub_out(pema, grid, "hairline")
@@ -467,7 +465,7 @@ test "a drifted point is given by its true place" with scenarios {
   with_server(() => {
     guru = log_in("guru")
     pema = enroll(guru, "pema")
-    grid = begin_grid(pema, enter_face(guru))
+    grid = begin_grid(pema, enter(guru, samples.face()))
     traced =
       work(pema, grid, [("cheek", Position { x: 80.8 }), ("temple", Position { x: 81.4, y: 105 })])
     expect traced.text_at("task.erase.0.verdict") == "drifted"
@@ -480,7 +478,7 @@ test "a drifted joining line is given by the true places of its ends" with scena
   with_server(() => {
     guru = log_in("guru")
     pema = enroll(guru, "pema")
-    grid = begin_grid(pema, enter_face(guru))
+    grid = begin_grid(pema, enter(guru, samples.face()))
     traced = work(pema, grid, [
       ("axis", Position { x: 140.8 }),
       ("chin tip", Position { x: 140.8, y: 230 }),
@@ -499,16 +497,6 @@ test "a drifted joining line is given by the true places of its ends" with scena
   })
 }
 
-// The right border mirrors the left one, so any error in the axis is doubled toward the edge.
-const borders = """
-  \{"title": "Borders", "units": \{"tala": 1}, "width": \{"tala": 2}, "height": \{"tala": 2},
-   "tolerance_mm": 1, "steps": [
-    \{"name": "left", "rule": \{"kind": "edge", "side": "left"}},
-    \{"name": "axis",
-     "rule": \{"kind": "offset", "from": "left", "direction": "right", "distance": \{"tala": 1}}},
-    \{"name": "right", "rule": \{"kind": "mirror", "of": "left", "across": "axis"}}]}
-  """
-
 // The three lines belong at 1.2, 121.2 and 241.2, and the right one is ruled at the canvas's edge.
 fn rule_to_edge(apprentice: TestClient, construction: Str, left: Mm, axis: Mm) -> (Text, Reply) {
   on = Canvas { width_mm: 242.4, height_mm: 300, margin_mm: 1.2 }
@@ -522,8 +510,7 @@ fn rule_to_edge(apprentice: TestClient, construction: Str, left: Mm, axis: Mm) -
 test "a line that's led off the canvas, and is ruled at its edge, isn't a mistake" with scenarios {
   with_server(() => {
     guru = log_in("guru")
-    (pema, construction) =
-      (enroll(guru, "pema"), guru.post("/constructions", borders).text_at("id"))
+    (pema, construction) = (enroll(guru, "pema"), enter(guru, samples.borders()))
     for _ in 0..2 {
       (grid, traced) = rule_to_edge(pema, construction, left: 1.2, axis: 125)
       expect verdicts(traced, "task.erase") == "axis: fresh, right: inherited"
@@ -538,15 +525,6 @@ test "a line that's led off the canvas, and is ruled at its edge, isn't a mistak
     expect rub_out(pema, grid, "right")
       == "Rule a vertical line 241.2 mm from the left of the canvas."
   })
-}
-
-// The face as far as the other jaw, and then the point where that ends on the hairline.
-fn enter_temples(teacher: TestClient) -> Text {
-  face = samples.face().draft
-  crossing = Crossing { of: "other jaw", over: "hairline" }
-  last = Step { name: "other temple", rule: :crossing(crossing), check: true }
-  temples = Draft { ..face, title: "Temples", steps: face.steps[..11] + [last] }
-  teacher.post("/constructions", json.encode(temples)).text_at("id")
 }
 
 // The temple is 10 mm low, so both jaws stop short of the hairline.
@@ -564,7 +542,7 @@ test "an apprentice is told to extend a line with two ends, and it's a mistake n
   with_server(() => {
     guru = log_in("guru")
     pema = enroll(guru, "pema")
-    grid = begin_grid(pema, enter_temples(guru))
+    grid = begin_grid(pema, enter(guru, samples.temples()))
     for step in ["top", "left", "axis", "hairline", "chin", "cheek", "brow"] {
       _ = pema.post("{grid}/drawn", naming(step))
       if step is "axis" | "brow" {
@@ -598,7 +576,7 @@ test "a mistyped measurement can be corrected, and then nothing is redrawn" with
   with_server(() => {
     guru = log_in("guru")
     pema = enroll(guru, "pema")
-    grid = begin_grid(pema, enter_face(guru))
+    grid = begin_grid(pema, enter(guru, samples.face()))
     expect work(pema, grid, [("axis", Position { x: 14 })]).text_at("task.action") == "redraw"
     corrected = pema.post("{grid}/measurements", measuring("axis", Position { x: 140 }))
     expect corrected.text_at("task.step") == "hairline"
@@ -615,7 +593,7 @@ test "the teacher sees a failed reading that was corrected, until its line is ru
   with_server(() => {
     guru = log_in("guru")
     pema = enroll(guru, "pema")
-    grid = begin_grid(pema, enter_cheeks(guru))
+    grid = begin_grid(pema, enter(guru, samples.cheeks()))
     _ = work(pema, grid, [("other cheek", Position { x: 206 })])
     expect read_again(pema, grid, "other cheek", 206).status() == 200
     expect read_again(pema, grid, "other cheek", 999).status() == 400
@@ -642,7 +620,7 @@ test "a corrected reading outlasts another line's redraw, and approval" with sce
   with_server(() => {
     guru = log_in("guru")
     pema = enroll(guru, "pema")
-    grid = begin_grid(pema, enter_cheeks(guru))
+    grid = begin_grid(pema, enter(guru, samples.cheeks()))
     _ = work(pema, grid, [("other cheek", Position { x: 206 }), ("axis", Position { x: 143 })])
     expect read_again(pema, grid, "axis", 140).status() == 200
     expect read_again(pema, grid, "left", 20.4).status() == 200
@@ -666,7 +644,7 @@ test "of corrections that arrive at once, none hides the reading that failed fir
   with_server(() => {
     guru = log_in("guru")
     pema = enroll(guru, "pema")
-    grid = begin_grid(pema, enter_face(guru))
+    grid = begin_grid(pema, enter(guru, samples.face()))
     _ = work(pema, grid, [("axis", Position { x: 146 })])
     readings: List<Mm> = [140, 143, 146]
     statuses = simulate(
@@ -696,7 +674,7 @@ test "whatever is sent, the teacher sees each line's first failed reading that w
   with_server(() => {
     guru = log_in("guru")
     pema = enroll(guru, "pema")
-    grid = begin_grid(pema, enter_cheeks(guru))
+    grid = begin_grid(pema, enter(guru, samples.cheeks()))
     steps: List<(Text, Mm)> = [("left", 20), ("axis", 140), ("cheek", 80), ("other cheek", 200)]
     var rng = random.new(seed)
     var on_canvas = List<List<Mm>>()  // each line's readings, since it was drawn
@@ -724,11 +702,6 @@ test "whatever is sent, the teacher sees each line's first failed reading that w
   })
 }
 
-fn enter_with_both_ends(teacher: TestClient, construction_json: Str) -> Text {
-  asking = construction_json.replace(`"tolerance_mm": 1,`, `"tolerance_mm": 1, "both_ends": true,`)
-  teacher.post("/constructions", asking).text_at("id")
-}
-
 const at_both_edges = "Set it out at both edges of the canvas."
 
 fn upright(x: Mm, x2: Mm) -> Position { Position { x, x2 } }
@@ -738,8 +711,11 @@ test "a line is read at both ends where the teacher asks for that, and nowhere e
     with scenarios {
   with_server(() => {
     guru = log_in("guru")
-    (pema, face, plain) =
-      (enroll(guru, "pema"), enter_with_both_ends(guru, face_json), enter_face(guru))
+    (pema, face, plain) = (
+      enroll(guru, "pema"),
+      enter(guru, with_both_ends(samples.face())),
+      enter(guru, samples.face()),
+    )
     expect guru.get("/constructions/{face}").json_at("both_ends") == "true"
     expect guru.get("/constructions/{plain}").json_at("both_ends") == "false"
 
@@ -773,7 +749,7 @@ test "a tilt is inherited end by end" with scenarios {
   with_server(() => {
     guru = log_in("guru")
     pema = enroll(guru, "pema")
-    grid = begin_grid(pema, enter_with_both_ends(guru, face_json))
+    grid = begin_grid(pema, enter(guru, with_both_ends(samples.face())))
     expect redraw_after(pema, grid, [("left", upright(20, 24)), ("axis", upright(140, 144))])
       == "left: fresh, axis: inherited"
     expect pema.get(grid).json_at("last_redraw.erased.1.should_be") == `{"x":140.0,"x2":140.0}`
@@ -781,14 +757,6 @@ test "a tilt is inherited end by end" with scenarios {
     expect redraw_after(pema, grid, [("left", upright(20, 24)), ("axis", upright(144, 144))])
       == "left: fresh, axis: fresh"
   })
-}
-
-// The face with both ends, and with only its last line checked.
-fn enter_quiet(teacher: TestClient) -> Text {
-  face = samples.face().draft
-  steps = face.steps.map(step => Step { ..step, check: step.name == "eye line" })
-  teacher.post("/constructions", json.encode(Draft { ..face, both_ends: true, steps }))
-    .text_at("id")
 }
 
 fn tilted_axis(eye_line: Position) -> List<(Str, Position)> {
@@ -809,7 +777,7 @@ test "what's built from a tilted axis inherits its error, and a line through a p
   with_server(() => {
     guru = log_in("guru")
     pema = enroll(guru, "pema")
-    grid = begin_grid(pema, enter_quiet(guru))
+    grid = begin_grid(pema, enter(guru, with_both_ends(samples.quiet_face())))
     earlier = "axis: fresh, cheek: inherited, temple: inherited, chin tip: inherited,"
       + " jaw: inherited, other jaw: inherited, eye corner: inherited"
     expect redraw_after(pema, grid, tilted_axis(upright(182.9, 182.9)))
@@ -841,7 +809,7 @@ test "a crossing is judged by where a tilted line really runs" with scenarios {
   with_server(() => {
     guru = log_in("guru")
     pema = enroll(guru, "pema")
-    grid = begin_grid(pema, enter_quiet(guru))
+    grid = begin_grid(pema, enter(guru, with_both_ends(samples.quiet_face())))
     lines = "hairline: fresh, chin: inherited, brow: inherited"
     later = "chin tip: inherited, jaw: inherited, other jaw: inherited, eye corner: inherited"
     faithful = tilted_hairline(109, Position { x: 178.2, y: 155.6 }, upright(178.2, 178.2))
@@ -857,7 +825,7 @@ test "a line that drifts at one end is given by its true place, and both ends ar
   with_server(() => {
     guru = log_in("guru")
     pema = enroll(guru, "pema")
-    grid = begin_grid(pema, enter_with_both_ends(guru, cheeks_json))
+    grid = begin_grid(pema, enter(guru, with_both_ends(samples.cheeks())))
     tilted: List<(Str, Position)> = [
       ("axis", upright(140, 141)),
       ("other cheek", upright(200, 202)),
@@ -872,7 +840,7 @@ test "an end that's led off the canvas is no mistake at the nearest corner" with
   with_server(() => {
     guru = log_in("guru")
     pema = enroll(guru, "pema")
-    grid = begin_grid(pema, enter_with_both_ends(guru, cheeks_json))
+    grid = begin_grid(pema, enter(guru, with_both_ends(samples.cheeks())))
     tilted: List<(Str, Position)> = [
       ("axis", upright(140, 190)),
       ("other cheek", upright(200, 280)),
@@ -885,7 +853,7 @@ test "an end that's led off the canvas is no mistake at the nearest corner" with
 test "a drill gives both ends of a line, and asks for both" with scenarios {
   with_server(() => {
     guru = log_in("guru")
-    (pema, face) = (enroll(guru, "pema"), enter_with_both_ends(guru, face_json))
+    (pema, face) = (enroll(guru, "pema"), enter(guru, with_both_ends(samples.face())))
     grid = begin_grid(pema, face)
     for _ in 0..2 {
       expect redraw_after(pema, grid, [("axis", upright(140, 143))]) == "axis: fresh"
@@ -912,7 +880,7 @@ test "changing one end of a failed reading is a correction" with scenarios {
   with_server(() => {
     guru = log_in("guru")
     pema = enroll(guru, "pema")
-    grid = begin_grid(pema, enter_with_both_ends(guru, cheeks_json))
+    grid = begin_grid(pema, enter(guru, with_both_ends(samples.cheeks())))
     expect work(pema, grid, [("other cheek", upright(200, 206))]).text_at("task.action") == "redraw"
     corrected = pema.post("{grid}/measurements", measuring("other cheek", upright(200, 200)))
     expect corrected.text_at("stage") == "with_teacher"
@@ -927,7 +895,7 @@ test "changing one end of a failed reading is a correction" with scenarios {
 test "a finished grid goes to the teacher, who alone approves the figure" with scenarios {
   with_server(() => {
     guru = log_in("guru")
-    (pema, dawa, face) = (enroll(guru, "pema"), enroll(guru, "dawa"), enter_face(guru))
+    (pema, dawa, face) = (enroll(guru, "pema"), enroll(guru, "dawa"), enter(guru, samples.face()))
     (grid, other) = (begin_grid(pema, face), begin_grid(dawa, face))
     expect guru.post("{grid}/approve", "").text_at("error") == "not_waiting"
     expect guru.get("/reviews").int_at("items.size") == 0
@@ -952,7 +920,7 @@ test "a line that the teacher sends back is redrawn with what was built from it"
   with_server(() => {
     guru = log_in("guru")
     pema = enroll(guru, "pema")
-    grid = begin_grid(pema, enter_face(guru))
+    grid = begin_grid(pema, enter(guru, samples.face()))
     _ = work(pema, grid)
     expect guru.post("{grid}/send-back", `{"step":"brow","note":"It sags."}`).text_at("stage")
       == "drawing"
@@ -974,7 +942,7 @@ test "when a grid is approved and sent back at once, only one of those happens" 
   with_server(() => {
     guru = log_in("guru")
     pema = enroll(guru, "pema")
-    grid = begin_grid(pema, enter_face(guru))
+    grid = begin_grid(pema, enter(guru, samples.face()))
     _ = work(pema, grid)
     statuses = simulate(only: [], () => tasks.map_index(2, at => {
       reply = if at == 0 {
@@ -1010,7 +978,7 @@ test "practice is set on a step with two mistakes, and not on those that inherit
     with scenarios {
   with_server(() => {
     guru = log_in("guru")
-    (pema, dawa, face) = (enroll(guru, "pema"), enroll(guru, "dawa"), enter_face(guru))
+    (pema, dawa, face) = (enroll(guru, "pema"), enroll(guru, "dawa"), enter(guru, samples.face()))
     misplace_hairline(pema, begin_grid(pema, face))
     misplace_hairline(dawa, begin_grid(dawa, face))
     expect pema.get("/practice").int_at("items.size") == 0
@@ -1046,21 +1014,12 @@ fn either_way(line: Position) -> List<Position> {
   [line, Position { x: line.x2, y: line.y2, x2: line.x, y2: line.y }]
 }
 
-fn enter(teacher: TestClient, draft: Draft) -> Text {
-  teacher.post("/constructions", json.encode(draft)).text_at("id")
-}
-
-// The test is run both ways.
-fn enter_with_or_without_both_ends(teacher: TestClient, draft: Draft) -> Text {
-  enter(teacher, Draft { ..draft, both_ends: each(false, true) })
-}
-
 test "a joining line that's read from its other end is in place, and is shown as it was sent"
     with scenarios {
   with_server(() => {
     guru = log_in("guru")
     pema = enroll(guru, "pema")
-    grid = begin_grid(pema, enter_with_or_without_both_ends(guru, samples.face().draft))
+    grid = begin_grid(pema, enter(guru, with_or_without_both_ends(samples.face())))
     (jaw, other_jaw) = (ends(140, 230, 80, 105), ends(140, 230, 200, 105))
     expect work(pema, grid, [("jaw", jaw), ("other jaw", other_jaw)]).text_at("stage")
       == "with_teacher"
@@ -1074,8 +1033,7 @@ test "a joining line that's read from its other end is in place, and is shown as
 test "a slip is a mistake from either end, and a drill may be read from either" with scenarios {
   with_server(() => {
     guru = log_in("guru")
-    (pema, face) =
-      (enroll(guru, "pema"), enter_with_or_without_both_ends(guru, samples.face().draft))
+    (pema, face) = (enroll(guru, "pema"), enter(guru, with_or_without_both_ends(samples.face())))
     grid = begin_grid(pema, face)
     for _ in 0..2 {
       expect redraw_after(pema, grid, [("jaw", ends(140, 230, 80, 110))])
@@ -1091,7 +1049,7 @@ test "an error is inherited through joining lines, whichever way round they're r
     with scenarios {
   with_server(() => {
     guru = log_in("guru")
-    (pema, face) = (enroll(guru, "pema"), enter_face(guru))
+    (pema, face) = (enroll(guru, "pema"), enter(guru, samples.face()))
     for jaw in either_way(ends(140, 230, 80, 115)) {
       for other_jaw in either_way(ends(200, 115, 140, 230)) {
         readings: List<(Str, Position)> = [
@@ -1113,7 +1071,7 @@ test "a line that's copied instead of mirrored is a mistake, whichever way round
     with scenarios {
   with_server(() => {
     guru = log_in("guru")
-    (pema, face) = (enroll(guru, "pema"), enter_face(guru))
+    (pema, face) = (enroll(guru, "pema"), enter(guru, samples.face()))
     for jaw in either_way(true_position("jaw")) {
       for copied in either_way(ends(140, 105, 200, 230)) {
         expect redraw_after(pema, begin_grid(pema, face), [("jaw", jaw), ("other jaw", copied)])
@@ -1140,7 +1098,7 @@ test "a crossing whose lines meet far off the canvas, or never, is no mistake an
     with scenarios {
   with_server(() => {
     guru = log_in("guru")
-    (pema, fan) = (enroll(guru, "pema"), enter_with_or_without_both_ends(guru, samples.fan()))
+    (pema, fan) = (enroll(guru, "pema"), enter(guru, with_or_without_both_ends(samples.fan())))
     (d_x, meet_y) = each<(Mm, Mm)>((264.5, 331.2), (264.5, 280), (280, 280))
     grid = begin_grid(pema, fan)
     for _ in 0..2 {
@@ -1156,7 +1114,7 @@ test "a crossing whose lines meet far off the canvas, or never, is no mistake an
 test "a crossing is still judged if its lines meet within tolerance of the canvas" with scenarios {
   with_server(() => {
     guru = log_in("guru")
-    (pema, fan) = (enroll(guru, "pema"), enter_with_or_without_both_ends(guru, samples.fan()))
+    (pema, fan) = (enroll(guru, "pema"), enter(guru, with_or_without_both_ends(samples.fan())))
     expect redraw_after(pema, begin_grid(pema, fan), fan_readings(261.6, point(200, 100)))
       == "d: fresh, two: inherited, meet: fresh"
     expect redraw_after(pema, begin_grid(pema, fan), fan_readings(261.7, point(200, 100)))
@@ -1187,7 +1145,7 @@ test "a crossing that's marked exactly where a short line is extended to is no m
 test "a short line may be extended to a tilted one" with scenarios {
   with_server(() => {
     guru = log_in("guru")
-    (pema, eye) = (enroll(guru, "pema"), enter(guru, Draft { ..samples.eye(), both_ends: true }))
+    (pema, eye) = (enroll(guru, "pema"), enter(guru, with_both_ends(samples.eye())))
     readings = sloping_lid() + [
       ("lower", level(101.5, 101.5)),
       ("level", level(100.6, 124.6)),
@@ -1229,7 +1187,7 @@ test "an image that's led to within 0.2 mm of an edge may be ruled until it runs
   with_server(() => {
     guru = log_in("guru")
     both_ends = each(false, true)
-    (pema, side) = (enroll(guru, "pema"), enter(guru, Draft { ..samples.side(), both_ends }))
+    (pema, side) = (enroll(guru, "pema"), enter(guru, with_both_ends(samples.side(), both_ends)))
     new = json.object().put("construction", side).put("canvas", samples.bare_canvas).finish()
     for (axis, image, verdict) in [
       (Mm(120), ends(230.1, 0, 240, 238.1), "drifted"),
@@ -1260,7 +1218,7 @@ test "a redraw that's sent twice at once counts one mistake" with scenarios {
   with_server(() => {
     guru = log_in("guru")
     pema = enroll(guru, "pema")
-    grid = begin_grid(pema, enter_face(guru))
+    grid = begin_grid(pema, enter(guru, samples.face()))
     _ = work(pema, grid, low_hairline())
     statuses = simulate(
       only: [],
@@ -1274,7 +1232,7 @@ test "a redraw that's sent twice at once counts one mistake" with scenarios {
 test "an apprentice's grids are listed for them and the teacher, latest first" with scenarios {
   with_server(() => {
     guru = log_in("guru")
-    (pema, dawa, face) = (enroll(guru, "pema"), enroll(guru, "dawa"), enter_face(guru))
+    (pema, dawa, face) = (enroll(guru, "pema"), enroll(guru, "dawa"), enter(guru, samples.face()))
     (first, second) = (begin_grid(pema, face), begin_grid(pema, face))
     page = pema.get("/grids?limit=1")
     expect page.int_at("items.size") == 1 and second.ends_with(page.text_at("items.0.id"))
@@ -1311,7 +1269,7 @@ fn replies_about(client: TestClient, grid: Str) -> List<(Int, Text)> {
 test "a discarded grid is as one that was never begun, and the others are kept" with scenarios {
   with_server(() => {
     guru = log_in("guru")
-    (pema, face) = (enroll(guru, "pema"), enter_face(guru))
+    (pema, face) = (enroll(guru, "pema"), enter(guru, samples.face()))
     (a, b, c) = (begin_grid(pema, face), begin_grid(pema, face), begin_grid(pema, face))
     expect pema.delete(b).status() == 204
     for _ in 0..2 {
@@ -1332,7 +1290,7 @@ test "a discarded grid is as one that was never begun, and the others are kept" 
 test "a page's next still works once its grid is discarded" with scenarios {
   with_server(() => {
     guru = log_in("guru")
-    (pema, face) = (enroll(guru, "pema"), enter_face(guru))
+    (pema, face) = (enroll(guru, "pema"), enter(guru, samples.face()))
     (a, b, c) = (begin_grid(pema, face), begin_grid(pema, face), begin_grid(pema, face))
     page = pema.get("/grids?limit=1")
     expect listed(page) == [c]
@@ -1346,7 +1304,7 @@ test "a page's next still works once its grid is discarded" with scenarios {
 test "a finished grid that's discarded leaves the reviews" with scenarios {
   with_server(() => {
     guru = log_in("guru")
-    (pema, dawa, face) = (enroll(guru, "pema"), enroll(guru, "dawa"), enter_face(guru))
+    (pema, dawa, face) = (enroll(guru, "pema"), enroll(guru, "dawa"), enter(guru, samples.face()))
     (grid, other) = (begin_grid(pema, face), begin_grid(dawa, face))
     _ = work(pema, grid)
     _ = work(dawa, other)
@@ -1365,7 +1323,7 @@ test "an approved grid can't be discarded, since an approval is never lost" with
   with_server(() => {
     guru = log_in("guru")
     (pema, dawa) = (enroll(guru, "pema"), enroll(guru, "dawa"))
-    grid = begin_grid(pema, enter_face(guru))
+    grid = begin_grid(pema, enter(guru, samples.face()))
     _ = work(pema, grid)
     expect guru.post("{grid}/approve", "").status() == 200
     approved = pema.get(grid).body
@@ -1381,7 +1339,7 @@ fn wide_axis() -> List<(Str, Position)> { [("axis", Position { x: 144 })] }
 test "a drill carries on when the grid that set it is discarded" with scenarios {
   with_server(() => {
     guru = log_in("guru")
-    (pema, face) = (enroll(guru, "pema"), enter_face(guru))
+    (pema, face) = (enroll(guru, "pema"), enter(guru, samples.face()))
     grid = begin_grid(pema, face)
     for _ in 0..2 {
       expect redraw_after(pema, grid, wide_axis()) == "axis: fresh"
@@ -1402,7 +1360,7 @@ test "a drill carries on when the grid that set it is discarded" with scenarios 
 test "a discarded grid's mistakes stay counted, and an unconfirmed error isn't one" with scenarios {
   with_server(() => {
     guru = log_in("guru")
-    (pema, face) = (enroll(guru, "pema"), enter_face(guru))
+    (pema, face) = (enroll(guru, "pema"), enter(guru, samples.face()))
     grid = begin_grid(pema, face)
     expect redraw_after(pema, grid, wide_axis()) == "axis: fresh"
     expect verdicts(work(pema, grid, wide_axis()), "task.erase") == "axis: fresh"
@@ -1418,7 +1376,7 @@ test "a discarded grid's mistakes stay counted, and an unconfirmed error isn't o
 test "only whoever began a grid discards it, even if its construction is retired" with scenarios {
   with_server(() => {
     guru = log_in("guru")
-    (pema, dawa, face) = (enroll(guru, "pema"), enroll(guru, "dawa"), enter_face(guru))
+    (pema, dawa, face) = (enroll(guru, "pema"), enroll(guru, "dawa"), enter(guru, samples.face()))
     grid = begin_grid(pema, face)
     _ = draw_step(pema, grid, "top")
     before = pema.get(grid).body
@@ -1437,7 +1395,7 @@ test "a discarded grid makes room for one more" with scenarios {
   set_time_limit(120s)
   with_server(() => {
     guru = log_in("guru")
-    (pema, face) = (enroll(guru, "pema"), enter_face(guru))
+    (pema, face) = (enroll(guru, "pema"), enter(guru, samples.face()))
     grids = List.filled_by(2_000, _ => begin_grid(pema, face))
     expect pema.post("/grids", new_grid(face)).status() == 409
     expect pema.delete(grids[0]).status() == 204
@@ -1453,7 +1411,7 @@ test "when a grid is approved and discarded at once, only one of those happens" 
   with_server(() => {
     guru = log_in("guru")
     pema = enroll(guru, "pema")
-    grid = begin_grid(pema, guru.post("/constructions", one_line).text_at("id"))
+    grid = begin_grid(pema, enter(guru, samples.one_line()))
     draw_one_line(pema, grid, 50)
     statuses = simulate(only: [], () => tasks.map_index(2, at => {
       reply = if at == 0 { guru.post("{grid}/approve", "") } else { pema.delete(grid) }
@@ -1472,7 +1430,7 @@ test "a redraw that arrives with two discards is counted just if it's confirmed"
   with_server(() => {
     guru = log_in("guru")
     pema = enroll(guru, "pema")
-    grid = begin_grid(pema, enter_face(guru))
+    grid = begin_grid(pema, enter(guru, samples.face()))
     _ = redraw_after(pema, grid, wide_axis())
     _ = work(pema, grid, wide_axis())
     statuses = simulate(only: [], () => tasks.map_index(3, at => {
@@ -1489,8 +1447,7 @@ test "a redraw that arrives with two discards is counted just if it's confirmed"
 test "whatever fails, a grid is discarded or kept whole, and nothing else changes" with scenarios {
   with_server(() => {
     guru = log_in("guru")
-    (pema, construction) =
-      (enroll(guru, "pema"), guru.post("/constructions", one_line).text_at("id"))
+    (pema, construction) = (enroll(guru, "pema"), enter(guru, samples.one_line()))
     (grid, other) = (work_on_one_line(pema, construction), begin_grid(pema, construction))
     draw_one_line(pema, other, 60)
     _ = rub_out(pema, other, "hairline")
@@ -1514,8 +1471,7 @@ test "whatever fails, a grid is discarded or kept whole, and nothing else change
 test "a request that's repeated with its key doesn't show a discarded grid" with scenarios {
   with_server(() => {
     guru = log_in("guru")
-    (pema, construction) =
-      (enroll(guru, "pema"), guru.post("/constructions", one_line).text_at("id"))
+    (pema, construction) = (enroll(guru, "pema"), enter(guru, samples.one_line()))
     (grid, other) = (begin_grid(pema, construction), begin_grid(pema, construction))
     step = naming("hairline")
     calls = [
@@ -1555,7 +1511,7 @@ test "whatever fails, an approval that was acknowledged is kept, and a retried r
     with scenarios {
   with_server(() => {
     guru = log_in("guru")
-    (pema, face) = (enroll(guru, "pema"), enter_face(guru))
+    (pema, face) = (enroll(guru, "pema"), enter(guru, samples.face()))
     (finished, faulty) = (begin_grid(pema, face), begin_grid(pema, face))
     _ = work(pema, finished)
     misplace_hairline(pema, faulty)
@@ -1573,12 +1529,6 @@ test "whatever fails, an approval that was acknowledged is kept, and a retried r
     expect pema.get("/practice").int_at("items.0.mistakes") == 2
   })
 }
-
-// A construction of one line, so that a few requests take a grid through every stage.
-const one_line = """
-  \{"title": "One line", "units": \{"tala": 1}, "width": \{"tala": 2}, "height": \{"tala": 2},
-   "tolerance_mm": 1, "steps": [\{"name": "hairline", "rule": \{"kind": "edge", "side": "top"}}]}
-  """
 
 fn draw_one_line(apprentice: TestClient, grid: Str, y: Mm) {
   expect apprentice.post("{grid}/drawn", naming("hairline")).status() == 200
@@ -1605,8 +1555,7 @@ test "setting a removed apprentice's password lets them back in, with all their 
     with scenarios {
   with_server(() => {
     guru = log_in("guru")
-    (pema, construction) =
-      (enroll(guru, "pema"), guru.post("/constructions", one_line).text_at("id"))
+    (pema, construction) = (enroll(guru, "pema"), enter(guru, samples.one_line()))
     (id, grid) = (id_of("pema"), work_on_one_line(pema, construction))
     expect guru.post("{grid}/approve", "").status() == 200
     (approved, drills) = (pema.get(grid).body, pema.get("/practice").body)
@@ -1695,7 +1644,7 @@ test "when an apprentice is removed and let back in at once, the roll says wheth
 test "a correction and a redraw that arrive at once don't both happen" with scenarios {
   with_server(() => {
     guru = log_in("guru")
-    grid = begin_grid(guru, guru.post("/constructions", one_line).text_at("id"))
+    grid = begin_grid(guru, enter(guru, samples.one_line()))
     draw_one_line(guru, grid, 60)
     calls = [
       ("measurements", measuring("hairline", Position { y: 50 })),
@@ -1729,7 +1678,7 @@ fn work_on_one_line(apprentice: TestClient, construction: Str) -> Text {
 fn set_up_customer(name: Str) -> Customer {
   guru = log_in("guru")
   (apprentice, spare) = (enroll(guru, name), log_in(name))
-  construction = guru.post("/constructions", one_line).text_at("id")
+  construction = enter(guru, samples.one_line())
   grid = work_on_one_line(apprentice, construction)
   objection = json.object().put("step", "hairline").put("note", "Again, {name}.").finish()
   expect guru.post("{grid}/send-back", objection).status() == 200
@@ -1769,7 +1718,7 @@ test "an apprentice can't tell whether another has done any work" with scenarios
   two_worlds.run(with_server, worlds => {
     guru = log_in("guru")
     (pema, dawa) = (enroll(guru, "pema"), enroll(guru, "dawa"))
-    construction = guru.post("/constructions", one_line).text_at("id")
+    construction = enter(guru, samples.one_line())
     draw_one_line(dawa, begin_grid(dawa, construction), 60)
     _ = worlds.secretly(owner: pema, outsiders: [dawa, anonymous()], () => {
       expect guru.post("{work_on_one_line(pema, construction)}/approve", "").status() == 200
@@ -1787,7 +1736,7 @@ test "an apprentice can't tell how another's grid went" with scenarios {
   two_worlds.run(with_server, worlds => {
     guru = log_in("guru")
     (pema, dawa) = (enroll(guru, "pema"), enroll(guru, "dawa"))
-    construction = guru.post("/constructions", one_line).text_at("id")
+    construction = enter(guru, samples.one_line())
     grid = begin_grid(pema, construction)
     _ = worlds.secretly_either(
       owner: pema,

@@ -1,7 +1,7 @@
 import json
 import ./canvas { Mm }
 import ./construction { Draft }
-import ./samples { face, face_canvas }
+import ./samples { face_canvas, face_construction }
 
 const chin = 4
 
@@ -13,7 +13,7 @@ fn weak_skill() -> Skill {
 
 // Does the next drill on the chin, and lands `error_mm` below where it belongs.
 fn drill(edit skill: Skill, error_mm: Mm) -> Bool {
-  sample = face()
+  sample = face_construction()
   sheet = skill.drill_sheet(sample)
   y = sheet.should_be(chin).y else panic("the chin is a horizontal line")
   skill.attempt(sheet, chin, skill.round, Position { y: y + error_mm })
@@ -48,7 +48,7 @@ test "a mistake on a grid starts the drills again" {
 }
 
 test "each round has another answer" {
-  sample = face()
+  sample = face_construction()
   var skill = weak_skill(), answers = List<Position>()
   for _ in 0..5 {
     answers.push_unique(skill.drill_sheet(sample).should_be(chin))
@@ -71,7 +71,7 @@ test "at a shallow crossing, a point that's far out passes a drill if it's on bo
 
 // Whether a step's fifth drill, which is at the canvas's full scale, passes with these readings.
 fn passes_drill(draft: Draft, on: Canvas, name: Str, position: Position) -> Bool {
-  made = Construction(Draft { ..draft, both_ends: each(false, true) })
+  made = Construction(samples.with_or_without_both_ends(draft))
   var skill = Skill { canvas: on, round: 5, recent_mistakes: 2 }
   skill.attempt(skill.drill_sheet(made), made.step_named(name), 5, position)
 }

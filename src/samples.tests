@@ -5,26 +5,14 @@ import ./canvas { Canvas }
 import ./construction { Construction, Draft, Step }
 import ./fraction { Fraction }
 import ./geometry { Point }
-import ./rule { Between, Crossing, Direction, Join, Mirror, Offset, Rule }
-
-pub const face_json: Str = embed "../examples/face.json"
-
-pub fn face() -> Construction { Construction(json.decode<Draft>(face_json)) }
-
-// The face's frame, with a line that mirrors another.
-pub const cheeks_json = """
-  \{"title": "Cheeks", "units": \{"tala": 12, "angula": 1, "yava": "1/8"}, "tolerance_mm": 1,
-   "width": \{"tala": 2}, "height": \{"tala": 2, "angula": 6}, "steps": [
-    \{"name": "left", "rule": \{"kind": "edge", "side": "left"}},
-    \{"name": "axis",
-     "rule": \{"kind": "offset", "from": "left", "direction": "right", "distance": \{"tala": 1}}},
-    \{"name": "cheek",
-     "rule": \{"kind": "offset", "from": "axis", "direction": "left", "distance": \{"angula": 6}}},
-    \{"name": "other cheek", "check": true,
-     "rule": \{"kind": "mirror", "of": "cheek", "across": "axis"}}]}
-  """
+import ./rule {
+  Amount, Between, Crossing, Direction, Edge, Join, Length, Mirror, Name, Offset, Rule,
+}
 
 pub const face_canvas = Canvas { width_mm: 280, height_mm: 340, margin_mm: 20 }
+
+// The frame fills this one, so an angula is still 10 mm.
+pub const bare_canvas = Canvas { width_mm: 240, height_mm: 300 }
 
 // A point in a construction's own units.
 pub fn in_units(x: Int, y: Int) -> Point { Point { x: Fraction(x), y: Fraction(y) } }
@@ -33,14 +21,53 @@ pub fn offset(from: Str, direction: Direction, count: Int, unit: Str = "angula")
   :offset(Offset { from, direction, distance: Map.of_pairs([(Text(unit), Fraction(count))]) })
 }
 
-// The face's frame and its two edges, and then these steps, of which only the last is checked.
-fn from_edges(rules: [(Str, Rule)]) -> Draft {
-  draft = face().draft
-  steps = List.filled_by(rules.size, at => {
-    Step { name: rules[at].0, rule: rules[at].1, check: at == rules.size - 1 }
-  })
+pub fn with_both_ends(draft: Draft, both_ends: Bool = true) -> Draft {
+  Draft { ..draft, both_ends }
+}
 
-  Draft { ..draft, steps: draft.steps[..2] + steps }
+// The test is run both ways.
+pub fn with_or_without_both_ends(draft: Draft) -> Draft { with_both_ends(draft, each(false, true)) }
+
+pub const face_json: Str = embed "../examples/face.json"
+
+pub fn face() -> Draft { json.decode<Draft>(face_json) }
+pub fn face_construction() -> Construction { Construction(face()) }
+
+// The face, with only its last line checked.
+pub fn quiet_face() -> Draft {
+  draft = face()
+  Draft { ..draft, steps: draft.steps.map(step => Step { ..step, check: step.name == "eye line" }) }
+}
+
+// The face as far as the other jaw, and then the point where that ends on the hairline.
+pub fn temples() -> Draft {
+  (draft, crossing) = (face(), Crossing { of: "other jaw", over: "hairline" })
+  last = Step { name: "other temple", rule: :crossing(crossing), check: true }
+  Draft { ..draft, title: "Temples", steps: draft.steps[..11] + [last] }
+}
+
+// The face's frame, with a line that mirrors another.
+pub fn cheeks() -> Draft {
+  in_face_frame([
+    ("left", :edge(Edge { side: :left })),
+    ("axis", offset("left", :right, 1, "tala")),
+    ("cheek", offset("axis", :left, 6)),
+    ("other cheek", :mirror(Mirror { of: "cheek", across: "axis" })),
+  ])
+}
+
+// The right border mirrors the left one, so any error in the axis is doubled toward the edge.
+pub fn borders() -> Draft {
+  in_square("Borders", [
+    Step { name: "left", rule: :edge(Edge { side: :left }) },
+    Step { name: "axis", rule: offset("left", :right, 1, "tala") },
+    Step { name: "right", rule: :mirror(Mirror { of: "left", across: "axis" }) },
+  ])
+}
+
+// A few requests take a grid of this through every stage. On `face_canvas`, its line belongs at 50.
+pub fn one_line() -> Draft {
+  in_square("One line", [Step { name: "hairline", rule: :edge(Edge { side: :top }) }])
 }
 
 // Two long lines that cross at 4 degrees.
@@ -84,5 +111,24 @@ pub fn side() -> Draft {
   ])
 }
 
-// The frame fills this one, so an angula is still 10 mm.
-pub const bare_canvas = Canvas { width_mm: 240, height_mm: 300 }
+// The face's frame with these steps, of which only the last is checked.
+fn in_face_frame(rules: [(Str, Rule)]) -> Draft {
+  steps = List.filled_by(rules.size, at => {
+    Step { name: rules[at].0, rule: rules[at].1, check: at == rules.size - 1 }
+  })
+
+  Draft { ..face(), steps }
+}
+
+// The same, after the face's two edges.
+fn from_edges(rules: [(Str, Rule)]) -> Draft {
+  draft = in_face_frame(rules)
+  Draft { ..draft, steps: face().steps[..2] + draft.steps }
+}
+
+// A frame of 2 by 2 tala.
+fn in_square(title: Str, steps: [Step]) -> Draft {
+  length: Length = Map.of_pairs([("tala", Fraction(2))])
+  units: Map<Name, Amount> = Map.of_pairs([("tala", Fraction(1))])
+  Draft { title, units, width: length, height: length, tolerance_mm: 1, steps }
+}

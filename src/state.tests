@@ -1,7 +1,7 @@
 // These tests break each rule in `State.rules` on purpose. The routes never do, so nothing else
 // would notice if a rule were weakened or removed.
 import ./diagnosis { Finding, Verdict }
-import ./samples { face, face_canvas }
+import ./samples { face, face_canvas, face_construction }
 
 // Returns whether the rules let `user_id` make this edit. The user called "guru" is a teacher.
 fn is_allowed(before: State, user_id: Str, make_edit: fn(edit State)) -> Bool {
@@ -20,25 +20,25 @@ test "only a teacher enrolls apprentices" {
 
 fn with_face() -> State {
   var state = State {}
-  state.constructions.put("face", face())
+  state.constructions.put("face", face_construction())
   state
 }
 
 test "only a teacher enters or retires a construction" {
   user = each("guru", "pema", "")
-  expect is_allowed(State {}, user, state => state.constructions.put("face", face()))
+  expect is_allowed(State {}, user, state => state.constructions.put("face", face_construction()))
     == (user == "guru")
   expect is_allowed(with_face(), user, state => state.retired.put("face", Moment.epoch()))
     == (user == "guru")
 }
 
 test "a construction never changes" {
-  looser = Construction(construction.Draft { ..face().draft, tolerance_mm: 5 })
+  looser = Construction(construction.Draft { ..face(), tolerance_mm: 5 })
   expect not is_allowed(with_face(), "guru", state => state.constructions.put("face", looser))
   expect not is_allowed(with_face(), "guru", state => state.constructions.remove("face"))
 }
 
-fn new_grid() -> Grid { Grid("face", face(), face_canvas) }
+fn new_grid() -> Grid { Grid("face", face_construction(), face_canvas) }
 
 fn with_grid(grid: Grid) -> State {
   var state = with_face()
@@ -65,8 +65,8 @@ test "only its apprentice draws on a grid" {
 
 test "a grid keeps its construction and its canvas" {
   wider = Canvas { ..face_canvas, width_mm: 300 }
-  expect not may_change("pema", new_grid(), Grid("face", face(), wider))
-  expect not may_change("pema", new_grid(), Grid("another face", face(), face_canvas))
+  expect not may_change("pema", new_grid(), Grid("face", face_construction(), wider))
+  expect not may_change("pema", new_grid(), Grid("another face", face_construction(), face_canvas))
 }
 
 test "a redraw belongs to its grid's apprentice, and never changes" {
@@ -79,7 +79,7 @@ test "a redraw belongs to its grid's apprentice, and never changes" {
 }
 
 fn finished_grid() -> Grid {
-  sample = face()
+  sample = face_construction()
   sheet = Sheet.on(sample, face_canvas)
   var grid = new_grid()
   for step in 0..sample.targets.size {

@@ -7,7 +7,7 @@ import ./geometry { Place, Point, Segment }
 import ./rule {
   Between, Crossing, Direction, Edge, Frame, Join, Length, Mirror, Offset, Rule, Side, Through,
 }
-import ./samples
+import ./samples { with_or_without_both_ends }
 
 // A rule on any of the first `steps`, which may not suit it.
 fn random_rule(edit rng: Rng, steps: Size) -> Rule {
@@ -32,7 +32,7 @@ fn random_rule(edit rng: Rng, steps: Size) -> Rule {
 
 fn random_construction(edit rng: Rng, tolerance_mm: Mm) -> Construction {
   edges = List.filled_by(4, at => Step { name: "s{at}", rule: :edge(Edge { side: Side.all[at] }) })
-  var made = Construction(Draft { ..samples.face().draft, tolerance_mm, steps: edges })
+  var made = Construction(Draft { ..samples.face(), tolerance_mm, steps: edges })
   while made.targets.size < 40 {
     rule = random_rule(edit rng, made.targets.size)
     sources = rule.sources().map(name => made.targets[made.step_named(name)].place)
@@ -45,11 +45,6 @@ fn random_construction(edit rng: Rng, tolerance_mm: Mm) -> Construction {
   }
 
   made
-}
-
-// The test is run both ways.
-fn with_or_without_both_ends(made: Construction) -> Construction {
-  Construction(Draft { ..made.draft, both_ends: each(false, true) })
 }
 
 fn random_canvas(edit rng: Rng) -> Canvas {
@@ -316,7 +311,8 @@ test "whatever has been drawn, following each instruction exactly takes a grid t
   set_time_limit(120s)
   var rng = random.new(seed)
   tolerance_mm: Mm = [Mm(0.2), 0.5, 1, 3][rng.below(4)]
-  made = with_or_without_both_ends(random_construction(edit rng, tolerance_mm))
+  drafted = random_construction(edit rng, tolerance_mm).draft
+  made = Construction(with_or_without_both_ends(drafted))
   on = random_canvas(edit rng)
   sheet = Sheet.on(made, on)
   var painter = Painter { grid: Grid("made up", made, on), backward: random_steps(edit rng, made) }
@@ -487,7 +483,8 @@ test "on any construction, an error is traced to its first line, and only slips 
   set_time_limit(120s)
   var rng = random.new(seed)
   tolerance_mm: Mm = [Mm(0.2), 0.5, 1, 3][rng.below(4)]
-  made = with_or_without_both_ends(random_construction(edit rng, tolerance_mm))
+  drafted = random_construction(edit rng, tolerance_mm).draft
+  made = Construction(with_or_without_both_ends(drafted))
   on = random_canvas(edit rng)
   check_painting(edit rng, made, on)
 }
@@ -514,14 +511,15 @@ fn corner_to_corner(edit rng: Rng, tolerance_mm: Mm) -> Construction {
   ]
 
   steps = List.filled_by(rules.size, at => Step { name: "s{at}", rule: rules[at] })
-  Construction(Draft { ..samples.face().draft, tolerance_mm, steps })
+  Construction(Draft { ..samples.face(), tolerance_mm, steps })
 }
 
 test "whatever is led off the canvas, only slips are mistakes" (seed: u64) {
   set_time_limit(120s)
   var rng = random.new(seed)
   tolerance_mm: Mm = [Mm(0.2), 0.5, 1, 3][rng.below(4)]
-  made = with_or_without_both_ends(corner_to_corner(edit rng, tolerance_mm))
+  drafted = corner_to_corner(edit rng, tolerance_mm).draft
+  made = Construction(with_or_without_both_ends(drafted))
   check_painting(edit rng, made, samples.bare_canvas)
 }
 
@@ -548,5 +546,5 @@ test "whichever line falls short, a crossing's instruction can be followed witho
   var rng = random.new(seed)
   tolerance_mm: Mm = [Mm(0.2), 0.5, 1, 3][rng.below(4)]
   made = with_crossings_at_ends(corner_to_corner(edit rng, tolerance_mm))
-  check_painting(edit rng, with_or_without_both_ends(made), samples.face_canvas)
+  check_painting(edit rng, Construction(with_or_without_both_ends(made.draft)), samples.face_canvas)
 }
