@@ -1,6 +1,7 @@
 import random { Rng }
 import ./canvas { Mm, Tenths }
 import ./construction { Draft, Step }
+import ./positions { either_way, ends, level, point, upright }
 import ./rule { Mirror, Side }
 import ./samples { face, face_canvas, fan, side }
 
@@ -23,9 +24,6 @@ fn judge_in(draft: Draft, name: Str, position: Position, sources: [Position]) ->
   if sheet.has_own_error(step, measured, places) { return :own_error }
   if sheet.is_in_place(step, measured) { :in_place } else { :explained }
 }
-
-fn level(y: Mm) -> Position { Position { y } }
-fn point(x: Mm, y: Mm) -> Position { Position { x, y } }
 
 test "the tolerance includes its limit, and is measured from the exact place" {
   expect judge("hairline", level(each(104, 106)), [level(20)]) == :in_place
@@ -55,8 +53,8 @@ test "errors that are each within tolerance aren't blamed on the line where they
 
 test "each reading is explained by itself" {
   points = [point(85, 110), point(140, 230)]
-  expect judge("jaw", Position { x: 80, y: 110, x2: 140, y2: 230 }, points) == :explained
-  expect judge("jaw", Position { x: 85, y: 110, x2: 143, y2: 230 }, points) == :own_error
+  expect judge("jaw", ends(80, 110, 140, 230), points) == :explained
+  expect judge("jaw", ends(85, 110, 143, 230), points) == :own_error
 }
 
 test "a line that's led off the canvas belongs at its edge, and a slip from there is its own" {
@@ -68,36 +66,36 @@ test "a line that's led off the canvas belongs at its edge, and a slip from ther
 
 test "each end of a line is judged by itself, even if one is led off the canvas" {
   // The chin belongs at 230, and this hairline leads it to 235 on the left and 350 on the right.
-  hairline = Position { y: 110, y2: 225 }
+  hairline = level(110, 225)
   left = each<Mm>(228.9, 229, 231, 232.5, 234, 236, 236.1, 340)
   right = each<Mm>(228.9, 229, 231, 235, 338.9, 339, 340)
   is_explained = [Mm(229), 231, 234, 236].has(left) and [Mm(229), 231, 339, 340].has(right)
-  judgment = judge("chin", Position { y: left, y2: right }, [hairline], both_ends: true)
+  judgment = judge("chin", level(left, right), [hairline], both_ends: true)
   expect (judgment == :own_error) == not is_explained
 }
 
 test "a crossing is judged by its tilted lines, unless they're tilted until they're parallel" {
   // At the hairline, this cheek is at 90.5.
-  lines = [Position { x: 80, x2: 114 }, Position { y: 105, y2: 105 }]
+  lines = [upright(80, 114), level(105, 105)]
   expect judge("temple", point(each(89.5, 91.5), 105), lines, both_ends: true) == :explained
   expect judge("temple", point(each(89.4, 97, 114), 105), lines, both_ends: true) == :own_error
 
-  diagonals = [Position { x: 0, x2: 280 }, Position { y: 0, y2: 340 }]
+  diagonals = [upright(0, 280), level(0, 340)]
   expect judge("temple", point(140, each(170, 175)), diagonals, both_ends: true) == :explained
 }
 
 test "a mirror image at right angles to a tilted line isn't allowed for" {
   // This axis is at 150.5 by the jaw's start, and at 163 by its end.
-  sources = [Position { x: 80, y: 105, x2: 140, y2: 230 }, Position { x: 140, x2: 174 }]
-  level_with_it = Position { x: 221, y: 105, x2: 186, y2: 230 }
-  at_right_angles = Position { x: 219.6, y: 91, x2: 185.5, y2: 225.4 }
+  sources = [ends(80, 105, 140, 230), upright(140, 174)]
+  level_with_it = ends(221, 105, 186, 230)
+  at_right_angles = ends(219.6, 91, 185.5, 225.4)
   expect judge("other jaw", level_with_it, sources, both_ends: true) == :explained
   expect judge("other jaw", at_right_angles, sources, both_ends: true) == :own_error
 }
 
 test "a slanting line that's led off the canvas may end at the nearest place, or where it runs off" {
   // It's led from (292, 105) to (232, 230), and so leaves the canvas at (280, 130).
-  sources = [Position { x: 80, y: 105, x2: 140, y2: 230 }, Position { x: 186 }]
+  sources = [ends(80, 105, 140, 230), upright(186)]
   (x, y, judgment) = each<(Mm, Mm, Judgment)>(
     (280, 105, :explained),
     (280, 130, :explained),
@@ -110,14 +108,14 @@ test "a slanting line that's led off the canvas may end at the nearest place, or
 }
 
 test "a crossing has to be on both lines" {
-  lines = [Position { x: 85 }, level(110)]
+  lines = [upright(85), level(110)]
   expect judge("temple", each(point(85, 110), point(80, 110)), lines) == :explained
   expect judge("temple", each(point(85, 113), point(88, 110)), lines) == :own_error
 }
 
 test "work on a slanting crossing that's within tolerance isn't blamed for an inherited error" {
   // Each reading is 0.9 mm past where the lines meet, which is 1.2 mm from the slanting one.
-  jaw = Position { x: 200, y: 105, x2: 140, y2: 230 }
+  jaw = ends(200, 105, 140, 230)
   expect judge("eye corner", point(180.9, 147.5), [jaw, level(146.7)]) == :in_place
 
   // With the brow 10 mm low, they meet at about (175.2, 156.7).
@@ -127,12 +125,12 @@ test "work on a slanting crossing that's within tolerance isn't blamed for an in
 
 test "a crossing is judged alike where its lines meet in the margin, or just past an end" {
   // The frame ends at 260, and this jaw crosses the brow at (265, 155).
-  in_margin = Position { x: 275, y: 145, x2: 215, y2: 205 }
+  in_margin = ends(275, 145, 215, 205)
   expect judge("eye corner", point(265.9, 155.9), [in_margin, level(155)]) == :explained
   expect judge("eye corner", point(266.1, 155.9), [in_margin, level(155)]) == :own_error
 
   // This one stops a tenth short of the brow, which it would cross at (200.1, 154.9).
-  short = Position { x: 200, y: 155, x2: 140, y2: 215 }
+  short = ends(200, 155, 140, 215)
   expect judge("eye corner", point(201, 155.8), [short, level(154.9)]) == :explained
 }
 
@@ -240,9 +238,9 @@ fn point_beside(edge: Side, place: (Int, Int)) -> Position {
   }
 }
 
-fn line_beside(edge: Side, ends: [(Int, Int)]) -> Position {
-  end = point_beside(edge, ends[1])
-  Position { ..point_beside(edge, ends[0]), x2: end.x, y2: end.y }
+fn line_beside(edge: Side, places: [(Int, Int)]) -> Position {
+  end = point_beside(edge, places[1])
+  Position { ..point_beside(edge, places[0]), x2: end.x, y2: end.y }
 }
 
 test "however little an image really runs off the canvas, it may stop at the edge" (seed: u64) {
@@ -267,17 +265,14 @@ test "an image may stop short if it's led to within 0.2 mm of an edge, and stops
 }
 
 test "a joining line has to reach its points, even if they're on an edge" {
-  short = Position { x: 270, y: 0, x2: 279.9, y2: 237.6 }
+  short = ends(270, 0, 279.9, 237.6)
   expect judge("jaw", short, [point(270, 0), point(280, 240)]) == :own_error
 }
 
 // README.md gives this case under Limits.
 test "rounding can blame a crossing whose lines really meet further off the canvas than they read" {
   // The second line really ends at (261.64, 259.96), so they meet at about (282, 282).
-  lines = [
-    Position { x: 20, y: 20, x2: 260, y2: 260 },
-    Position { x: 40, y: 20, x2: 261.6, y2: 260 },
-  ]
+  lines = [ends(20, 20, 260, 260), ends(40, 20, 261.6, 260)]
   expect judge_in(fan(), "meet", point(280, 282), lines) == :own_error
   expect judge_in(fan(), "meet", point(280, 280), lines) == :explained
 }
@@ -293,20 +288,11 @@ test "an original is taken the way round that's nearer its true direction, or on
   // that. One end of each image is true, and the other is the image of the original's (100, 150).
   (y2, is_start, is_end) =
     each<(Mm, Bool, Bool)>((138.1, true, false), (138, true, true), (137.9, false, true))
-  for jaw in from_either_end(Position { x: 100, y: 150, x2: 125, y2 }) {
-    sources = [jaw, Position { x: 140 }]
-    expect (judge("other jaw", Position { x: 180, y: 150, x2: 140, y2: 230 }, sources)
-        == :explained)
-      == is_start
-    expect (judge("other jaw", Position { x: 200, y: 105, x2: 180, y2: 150 }, sources)
-        == :explained)
-      == is_end
+  for jaw in either_way(Position { x: 100, y: 150, x2: 125, y2 }) {
+    sources = [jaw, upright(140)]
+    expect (judge("other jaw", ends(180, 150, 140, 230), sources) == :explained) == is_start
+    expect (judge("other jaw", ends(200, 105, 180, 150), sources) == :explained) == is_end
   }
-}
-
-fn from_either_end(position: Position) -> List<Position> {
-  if position.x2 is none or position.y2 is none { return [position] }
-  [position, Position { x: position.x2, y: position.y2, x2: position.x, y2: position.y }]
 }
 
 // There are few places, so that lines are often true, of no length, or square to their direction.
@@ -329,7 +315,7 @@ test "which end of a joining line or its image is read first changes no judgment
   ][rng.below(3)]
 
   judgment = judge(name, position, [first, second])
-  for read in from_either_end(position) {
-    for source in from_either_end(first) { expect judge(name, read, [source, second]) == judgment }
+  for read in either_way(position) {
+    for source in either_way(first) { expect judge(name, read, [source, second]) == judgment }
   }
 }

@@ -8,6 +8,7 @@ import server/scenarios { Reply, TestClient, anonymous, as_user, kill, start, wa
 import server/two_worlds
 import ./canvas { Canvas, Mm, Position }
 import ./construction { Draft }
+import ./positions { either_way, ends, level, point, upright }
 import ./samples { face_canvas, face_json, with_both_ends, with_or_without_both_ends }
 
 fn with_server(scenario: fn()) {
@@ -162,24 +163,24 @@ fn measuring(step: Str, position: Position) -> Text {
 
 // Where each step of the samples belongs on their canvas, worked out by hand.
 table true_position(step: Str) -> Position {
-  "top"          => Position { y: 20 }
-  "left"         => Position { x: 20 }
-  "axis"         => Position { x: 140 }
-  "hairline"     => Position { y: 105 }
-  "chin"         => Position { y: 230 }
-  "cheek"        => Position { x: 80 }
-  "other cheek"  => Position { x: 200 }
-  "brow"         => Position { y: 146.7 }
-  "temple"       => Position { x: 80, y: 105 }
-  "chin tip"     => Position { x: 140, y: 230 }
-  "jaw"          => Position { x: 80, y: 105, x2: 140, y2: 230 }
-  "other jaw"    => Position { x: 200, y: 105, x2: 140, y2: 230 }
-  "other temple" => Position { x: 200, y: 105 }
-  "eye corner"   => Position { x: 180, y: 146.7 }
-  "eye line"     => Position { x: 180 }
-  "upper"        => Position { y: 100 }
-  "inner"        => Position { x: 100 }
-  "outer"        => Position { x: 110 }
+  "top"          => level(20)
+  "left"         => upright(20)
+  "axis"         => upright(140)
+  "hairline"     => level(105)
+  "chin"         => level(230)
+  "cheek"        => upright(80)
+  "other cheek"  => upright(200)
+  "brow"         => level(146.7)
+  "temple"       => point(80, 105)
+  "chin tip"     => point(140, 230)
+  "jaw"          => ends(80, 105, 140, 230)
+  "other jaw"    => ends(200, 105, 140, 230)
+  "other temple" => point(200, 105)
+  "eye corner"   => point(180, 146.7)
+  "eye line"     => upright(180)
+  "upper"        => level(100)
+  "inner"        => upright(100)
+  "outer"        => upright(110)
   else           => panic("the samples have no such step")
 }
 
@@ -218,20 +219,20 @@ test "an apprentice is led through a grid one step at a time" with scenarios {
     expect pema.get(grid).text_at("task.step") == "top" and not pema.get(grid).contains("axis")
     expect pema.post("{grid}/drawn", naming("left")).text_at("error") == "out_of_turn"
     expect pema.post("{grid}/drawn", naming("nose")).status() == 400
-    expect pema.post("{grid}/measurements", measuring("top", Position { y: 20 })).status() == 409
+    expect pema.post("{grid}/measurements", measuring("top", level(20))).status() == 409
     expect pema.post("{grid}/drawn", naming("top")).text_at("task.step") == "left"
     expect pema.post("{grid}/drawn", naming("left")).text_at("task.note")
       == "Snap this line with the chalk string."
     expect pema.post("{grid}/drawn", naming("axis")).json_at("task")
       == `{"action":"measure","step":"axis","readings":["x"],"reason":"check"}`
-    expect pema.post("{grid}/measurements", measuring("axis", Position { y: 140 })).status() == 400
-    expect pema.post("{grid}/measurements", measuring("axis", Position { x: 281 })).status() == 400
+    expect pema.post("{grid}/measurements", measuring("axis", level(140))).status() == 400
+    expect pema.post("{grid}/measurements", measuring("axis", upright(281))).status() == 400
 
     kill()
     start([])
     expect work(pema, grid).text_at("stage") == "with_teacher"
     expect guru.get(grid).int_at("lines.size") == 13
-    expect pema.post("{grid}/measurements", measuring("top", Position { y: 25 })).text_at("error")
+    expect pema.post("{grid}/measurements", measuring("top", level(25))).text_at("error")
       == "finished"
   })
 }
@@ -261,11 +262,7 @@ test "a retired construction's grids can be finished, and no more begun" with sc
 
 // The hairline is 5 mm low, and the chin and the brow are built faithfully from it.
 fn low_hairline() -> List<(Str, Position)> {
-  [
-    ("hairline", Position { y: 110 }),
-    ("chin", Position { y: 235 }),
-    ("brow", Position { y: 151.7 }),
-  ]
+  [("hairline", level(110)), ("chin", level(235)), ("brow", level(151.7))]
 }
 
 // The steps and verdicts of a reply's list, as in "chin: fresh, brow: inherited".
@@ -303,7 +300,7 @@ test "small errors that add up are redrawn as drift" with scenarios {
     guru = log_in("guru")
     pema = enroll(guru, "pema")
     grid = begin_grid(pema, enter(guru, samples.face()))
-    traced = work(pema, grid, [("left", Position { x: 20.9 }), ("axis", Position { x: 141.8 })])
+    traced = work(pema, grid, [("left", upright(20.9)), ("axis", upright(141.8))])
     expect verdicts(traced, "task.erase") == "axis: drifted"
     expect pema.post("{grid}/redraws", naming("axis")).text_at("task.note")
       == "Snap this line with the chalk string."
@@ -312,7 +309,7 @@ test "small errors that add up are redrawn as drift" with scenarios {
 
 // The axis is within tolerance, and the mirror doubles its error.
 fn drifted_cheek() -> List<(Str, Position)> {
-  [("axis", Position { x: 140.6 }), ("other cheek", Position { x: 201.2 })]
+  [("axis", upright(140.6)), ("other cheek", upright(201.2))]
 }
 
 const other_cheek_by_place = "Rule a vertical line 200.0 mm from the left of the canvas."
@@ -369,7 +366,7 @@ test "a drifted line keeps its true place after a mistake, and other grids and d
     guru = log_in("guru")
     (pema, cheeks) = (enroll(guru, "pema"), enter(guru, samples.cheeks()))
     (grid, other) = (begin_grid(pema, cheeks), begin_grid(pema, cheeks))
-    slip: List<(Str, Position)> = [("other cheek", Position { x: 204 })]
+    slip: List<(Str, Position)> = [("other cheek", upright(204))]
     redraw_drifted_cheek(pema, grid)
     expect verdicts(work(pema, grid, slip), "task.erase") == "other cheek: fresh"
     expect rub_out(pema, grid, "other cheek") == other_cheek_by_place
@@ -397,11 +394,7 @@ fn redraw_after(apprentice: TestClient, grid: Str, wrong: [(Str, Position)]) -> 
 
 // The axis is at the limit of its tolerance.
 fn cheeks_at(cheek: Mm, other_cheek: Mm) -> List<(Str, Position)> {
-  [
-    ("axis", Position { x: 141 }),
-    ("cheek", Position { x: cheek }),
-    ("other cheek", Position { x: other_cheek }),
-  ]
+  [("axis", upright(141)), ("cheek", upright(cheek)), ("other cheek", upright(other_cheek))]
 }
 
 test "a line that's given by its true place is a mistake whenever it's out of tolerance"
@@ -426,12 +419,7 @@ test "a line that's given by its true place is a mistake whenever it's out of to
 }
 
 fn drifted_hairline() -> List<(Str, Position)> {
-  [
-    ("top", Position { y: 20.8 }),
-    ("hairline", Position { y: 106.4 }),
-    ("chin", Position { y: 231.4 }),
-    ("brow", Position { y: 148.1 }),
-  ]
+  [("top", level(20.8)), ("hairline", level(106.4)), ("chin", level(231.4)), ("brow", level(148.1))]
 }
 
 test "a line that's given by its true place can't drift again, and its error is still inherited"
@@ -466,8 +454,7 @@ test "a drifted point is given by its true place" with scenarios {
     guru = log_in("guru")
     pema = enroll(guru, "pema")
     grid = begin_grid(pema, enter(guru, samples.face()))
-    traced =
-      work(pema, grid, [("cheek", Position { x: 80.8 }), ("temple", Position { x: 81.4, y: 105 })])
+    traced = work(pema, grid, [("cheek", upright(80.8)), ("temple", point(81.4, 105))])
     expect traced.text_at("task.erase.0.verdict") == "drifted"
     expect rub_out(pema, grid, "temple")
       == "Mark a point 80.0 mm from the left and 105.0 mm from the top of the canvas."
@@ -480,12 +467,12 @@ test "a drifted joining line is given by the true places of its ends" with scena
     pema = enroll(guru, "pema")
     grid = begin_grid(pema, enter(guru, samples.face()))
     traced = work(pema, grid, [
-      ("axis", Position { x: 140.8 }),
-      ("chin tip", Position { x: 140.8, y: 230 }),
-      ("jaw", Position { x: 80, y: 105, x2: 140.8, y2: 230 }),
-      ("other jaw", Position { x: 201.6, y: 105, x2: 140.8, y2: 230 }),
-      ("eye corner", Position { x: 181.3, y: 146.7 }),
-      ("eye line", Position { x: 181.3 }),
+      ("axis", upright(140.8)),
+      ("chin tip", point(140.8, 230)),
+      ("jaw", ends(80, 105, 140.8, 230)),
+      ("other jaw", ends(201.6, 105, 140.8, 230)),
+      ("eye corner", point(181.3, 146.7)),
+      ("eye line", upright(181.3)),
     ])
     expect verdicts(traced, "task.erase")
       == "other jaw: drifted, eye corner: inherited, eye line: inherited"
@@ -503,8 +490,8 @@ fn rule_to_edge(apprentice: TestClient, construction: Str, left: Mm, axis: Mm) -
   new = json.object().put("construction", construction).put("canvas", on).finish()
   grid = "/grids/{apprentice.post("/grids", new).text_at("id")}"
   for step in ["left", "axis", "right"] { _ = apprentice.post("{grid}/drawn", naming(step)) }
-  _ = apprentice.post("{grid}/measurements", measuring("right", Position { x: 242.4 }))
-  (grid, work(apprentice, grid, [("left", Position { x: left }), ("axis", Position { x: axis })]))
+  _ = apprentice.post("{grid}/measurements", measuring("right", upright(242.4)))
+  (grid, work(apprentice, grid, [("left", upright(left)), ("axis", upright(axis))]))
 }
 
 test "a line that's led off the canvas, and is ruled at its edge, isn't a mistake" with scenarios {
@@ -530,9 +517,9 @@ test "a line that's led off the canvas, and is ruled at its edge, isn't a mistak
 // The temple is 10 mm low, so both jaws stop short of the hairline.
 fn low_temple(other_temple: Position) -> List<(Str, Position)> {
   [
-    ("temple", Position { x: 80, y: 115 }),
-    ("jaw", Position { x: 80, y: 115, x2: 140, y2: 230 }),
-    ("other jaw", Position { x: 200, y: 115, x2: 140, y2: 230 }),
+    ("temple", point(80, 115)),
+    ("jaw", ends(80, 115, 140, 230)),
+    ("other jaw", ends(200, 115, 140, 230)),
     ("other temple", other_temple),
   ]
 }
@@ -557,11 +544,11 @@ test "an apprentice is told to extend a line with two ends, and it's a mistake n
     expect draw_step(pema, grid, "other jaw") == told
 
     sources = "temple: fresh, jaw: inherited, other jaw: inherited"
-    extended = work(pema, grid, low_temple(Position { x: 205.2, y: 105 }))
+    extended = work(pema, grid, low_temple(point(205.2, 105)))
     expect verdicts(extended, "task.erase") == "{sources}, other temple: inherited"
     _ = rub_out(pema, grid, "temple")
     for _ in 0..2 {
-      at_its_end = work(pema, grid, low_temple(Position { x: 200, y: 115 }))
+      at_its_end = work(pema, grid, low_temple(point(200, 115)))
       expect verdicts(at_its_end, "task.erase") == "{sources}, other temple: fresh"
       _ = rub_out(pema, grid, "temple")
     }
@@ -577,8 +564,8 @@ test "a mistyped measurement can be corrected, and then nothing is redrawn" with
     guru = log_in("guru")
     pema = enroll(guru, "pema")
     grid = begin_grid(pema, enter(guru, samples.face()))
-    expect work(pema, grid, [("axis", Position { x: 14 })]).text_at("task.action") == "redraw"
-    corrected = pema.post("{grid}/measurements", measuring("axis", Position { x: 140 }))
+    expect work(pema, grid, [("axis", upright(14))]).text_at("task.action") == "redraw"
+    corrected = pema.post("{grid}/measurements", measuring("axis", upright(140)))
     expect corrected.text_at("task.step") == "hairline"
     expect pema.get("{grid}/redraws").int_at("items.size") == 0
   })
@@ -594,7 +581,7 @@ test "the teacher sees a failed reading that was corrected, until its line is ru
     guru = log_in("guru")
     pema = enroll(guru, "pema")
     grid = begin_grid(pema, enter(guru, samples.cheeks()))
-    _ = work(pema, grid, [("other cheek", Position { x: 206 })])
+    _ = work(pema, grid, [("other cheek", upright(206))])
     expect read_again(pema, grid, "other cheek", 206).status() == 200
     expect read_again(pema, grid, "other cheek", 999).status() == 400
     uncorrected = pema.get("/grids")
@@ -621,7 +608,7 @@ test "a corrected reading outlasts another line's redraw, and approval" with sce
     guru = log_in("guru")
     pema = enroll(guru, "pema")
     grid = begin_grid(pema, enter(guru, samples.cheeks()))
-    _ = work(pema, grid, [("other cheek", Position { x: 206 }), ("axis", Position { x: 143 })])
+    _ = work(pema, grid, [("other cheek", upright(206)), ("axis", upright(143))])
     expect read_again(pema, grid, "axis", 140).status() == 200
     expect read_again(pema, grid, "left", 20.4).status() == 200
     expect redraw_after(pema, grid, []) == "other cheek: fresh"
@@ -645,7 +632,7 @@ test "of corrections that arrive at once, none hides the reading that failed fir
     guru = log_in("guru")
     pema = enroll(guru, "pema")
     grid = begin_grid(pema, enter(guru, samples.face()))
-    _ = work(pema, grid, [("axis", Position { x: 146 })])
+    _ = work(pema, grid, [("axis", upright(146))])
     readings: List<Mm> = [140, 143, 146]
     statuses = simulate(
       only: [],
@@ -704,9 +691,6 @@ test "whatever is sent, the teacher sees each line's first failed reading that w
 
 const at_both_edges = "Set it out at both edges of the canvas."
 
-fn upright(x: Mm, x2: Mm) -> Position { Position { x, x2 } }
-fn level(y: Mm, y2: Mm) -> Position { Position { y, y2 } }
-
 test "a line is read at both ends where the teacher asks for that, and nowhere else"
     with scenarios {
   with_server(() => {
@@ -729,7 +713,7 @@ test "a line is read at both ends where the teacher asks for that, and nowhere e
 
     expect pema.get(grid).json_at("task.readings") == `["x","x2"]`
     for (path, position, code) in [
-      (grid, Position { x: 140 }, "wrong_readings"),
+      (grid, upright(140), "wrong_readings"),
       (grid, Position { x2: 140 }, "wrong_readings"),
       (grid, upright(140, 280.1), "off_canvas"),
       (other, upright(140, 140), "wrong_readings"),
@@ -763,11 +747,11 @@ fn tilted_axis(eye_line: Position) -> List<(Str, Position)> {
   [
     ("axis", upright(140, 146.8)),
     ("cheek", upright(80, 86.8)),
-    ("temple", Position { x: 82.1, y: 105 }),
-    ("chin tip", Position { x: 144.6, y: 230 }),
-    ("jaw", Position { x: 82.1, y: 105, x2: 144.6, y2: 230 }),
-    ("other jaw", Position { x: 202.1, y: 105, x2: 144.6, y2: 230 }),
-    ("eye corner", Position { x: 182.9, y: 146.7 }),
+    ("temple", point(82.1, 105)),
+    ("chin tip", point(144.6, 230)),
+    ("jaw", ends(82.1, 105, 144.6, 230)),
+    ("other jaw", ends(202.1, 105, 144.6, 230)),
+    ("eye corner", point(182.9, 146.7)),
     ("eye line", eye_line),
   ]
 }
@@ -796,10 +780,10 @@ fn tilted_hairline(
     ("hairline", level(105, 119)),
     ("chin", level(230, 244)),
     ("brow", level(146.7, 160.7)),
-    ("temple", Position { x: 80, y: temple_y }),
-    ("chin tip", Position { x: 140, y: 237 }),
-    ("jaw", Position { x: 80, y: temple_y, x2: 140, y2: 237 }),
-    ("other jaw", Position { x: 200, y: temple_y, x2: 140, y2: 237 }),
+    ("temple", point(80, temple_y)),
+    ("chin tip", point(140, 237)),
+    ("jaw", ends(80, temple_y, 140, 237)),
+    ("other jaw", ends(200, temple_y, 140, 237)),
     ("eye corner", eye_corner),
     ("eye line", eye_line),
   ]
@@ -812,10 +796,10 @@ test "a crossing is judged by where a tilted line really runs" with scenarios {
     grid = begin_grid(pema, enter(guru, with_both_ends(samples.quiet_face())))
     lines = "hairline: fresh, chin: inherited, brow: inherited"
     later = "chin tip: inherited, jaw: inherited, other jaw: inherited, eye corner: inherited"
-    faithful = tilted_hairline(109, Position { x: 178.2, y: 155.6 }, upright(178.2, 178.2))
+    faithful = tilted_hairline(109, point(178.2, 155.6), upright(178.2, 178.2))
     expect redraw_after(pema, grid, faithful)
       == "{lines}, temple: inherited, {later}, eye line: inherited"
-    slipped = tilted_hairline(112, Position { x: 179, y: 155.7 }, upright(177, 179))
+    slipped = tilted_hairline(112, point(179, 155.7), upright(177, 179))
     expect redraw_after(pema, grid, slipped) == "{lines}, temple: fresh, {later}, eye line: fresh"
   })
 }
@@ -868,7 +852,7 @@ test "a drill gives both ends of a line, and asks for both" with scenarios {
     missed = pema.post("/practice", drilling(face, 1, upright(128, 129.1), "axis"))
     expect missed.json_at("is_accurate") == "false"
     expect missed.json_at("should_be") == `{"x":128.0,"x2":128.0}`
-    expect pema.post("/practice", drilling(face, 2, Position { x: 116 }, "axis")).status() == 400
+    expect pema.post("/practice", drilling(face, 2, upright(116), "axis")).status() == 400
     expect pema.get("/practice").json_at("items.0") == missed.json_at("next")
     expect pema.post("/practice", drilling(face, 2, upright(115, 117), "axis"))
         .json_at("is_accurate")
@@ -912,7 +896,7 @@ test "a finished grid goes to the teacher, who alone approves the figure" with s
     expect pema.get(grid).text_at("task.action") == "begin_figure"
     expect guru.get("/reviews").int_at("items.size") == 1
     expect guru.post("{grid}/send-back", naming("top")).status() == 409
-    expect pema.post("{grid}/measurements", measuring("top", Position { y: 25 })).status() == 409
+    expect pema.post("{grid}/measurements", measuring("top", level(25))).status() == 409
   })
 }
 
@@ -994,24 +978,14 @@ test "practice is set on a step with two mistakes, and not on those that inherit
     expect guru.get("/apprentices/{pema_id}/practice").body == set.body
 
     // The rounds are at nine, eight, seven and six tenths of the canvas's scale.
-    missed = pema.post("/practice", drilling(face, 1, Position { y: 105 }))
+    missed = pema.post("/practice", drilling(face, 1, level(105)))
     expect missed.json_at("is_accurate") == "false" and missed.json_at("should_be") == `{"y":96.5}`
-    expect pema.post("/practice", drilling(face, 1, Position { y: 96.5 })).status() == 409
-    expect pema.post("/practice", drilling(face, 2, Position { y: 88 })).int_at("next.drills_left")
-      == 2
-    expect pema.post("/practice", drilling(face, 3, Position { y: 79.5 }))
-        .int_at("next.drills_left")
-      == 1
-    expect not pema.post("/practice", drilling(face, 4, Position { y: 71 })).contains("drills_left")
+    expect pema.post("/practice", drilling(face, 1, level(96.5))).status() == 409
+    expect pema.post("/practice", drilling(face, 2, level(88))).int_at("next.drills_left") == 2
+    expect pema.post("/practice", drilling(face, 3, level(79.5))).int_at("next.drills_left") == 1
+    expect not pema.post("/practice", drilling(face, 4, level(71))).contains("drills_left")
     expect pema.get("/practice").int_at("items.size") == 0
   })
-}
-
-fn point(x: Mm, y: Mm) -> Position { Position { x, y } }
-fn ends(x: Mm, y: Mm, x2: Mm, y2: Mm) -> Position { Position { x, y, x2, y2 } }
-
-fn either_way(line: Position) -> List<Position> {
-  [line, Position { x: line.x2, y: line.y2, x2: line.x, y2: line.y }]
 }
 
 test "a joining line that's read from its other end is in place, and is shown as it was sent"
@@ -1057,7 +1031,7 @@ test "an error is inherited through joining lines, whichever way round they're r
           ("jaw", jaw),
           ("other jaw", other_jaw),
           ("eye corner", point(183.5, 146.7)),
-          ("eye line", Position { x: 183.5 }),
+          ("eye line", upright(183.5)),
         ]
         expect redraw_after(pema, begin_grid(pema, face), readings)
           == "temple: fresh, jaw: inherited, other jaw: inherited, eye corner: inherited,"
@@ -1133,11 +1107,8 @@ test "a crossing that's marked exactly where a short line is extended to is no m
     guru = log_in("guru")
     (pema, eye) = (enroll(guru, "pema"), enter(guru, samples.eye()))
     (x, verdict) = each<(Mm, Text)>((244.8, "inherited"), (222, "inherited"), (221, "fresh"))
-    readings = sloping_lid() + [
-      ("lower", Position { y: 101.5 }),
-      ("level", Position { y: 120.6 }),
-      ("pupil", point(x, 120.6)),
-    ]
+    readings =
+      sloping_lid() + [("lower", level(101.5)), ("level", level(120.6)), ("pupil", point(x, 120.6))]
     expect redraw_after(pema, begin_grid(pema, eye), readings) == "level: fresh, pupil: {verdict}"
   })
 }
@@ -1158,12 +1129,12 @@ test "a short line may be extended to a tilted one" with scenarios {
 // The lid really runs from 100.26 to 100.34, and no line is out of tolerance.
 fn flat_lid(pupil: Position) -> List<(Str, Position)> {
   [
-    ("upper", Position { y: 100.3 }),
-    ("lower", Position { y: 100.3 }),
+    ("upper", level(100.3)),
+    ("lower", level(100.3)),
     ("a", point(100, 100.3)),
     ("b", point(110, 100.3)),
     ("lid", ends(100, 100.3, 110, 100.3)),
-    ("level", Position { y: 101.6 }),
+    ("level", level(101.6)),
     ("pupil", pupil),
   ]
 }
@@ -1196,9 +1167,9 @@ test "an image that's led to within 0.2 mm of an edge may be ruled until it runs
     ] {
       grid = "/grids/{pema.post("/grids", new).text_at("id")}"
       readings: List<(Str, Position)> = [
-        ("top", if both_ends { level(0, 0) } else { Position { y: 0 } }),
-        ("left", if both_ends { upright(0, 0) } else { Position { x: 0 } }),
-        ("axis", if both_ends { upright(axis, axis) } else { Position { x: axis } }),
+        ("top", if both_ends { level(0, 0) } else { level(0) }),
+        ("left", if both_ends { upright(0, 0) } else { upright(0) }),
+        ("axis", if both_ends { upright(axis, axis) } else { upright(axis) }),
         ("a", point(0, 0)),
         ("b", point(10, 0)),
         ("foot", point(0, 240)),
@@ -1257,7 +1228,7 @@ fn replies_about(client: TestClient, grid: Str) -> List<(Int, Text)> {
     client.get(grid),
     client.get("{grid}/redraws"),
     client.post("{grid}/drawn", naming("top")),
-    client.post("{grid}/measurements", measuring("top", Position { y: 20 })),
+    client.post("{grid}/measurements", measuring("top", level(20))),
     client.post("{grid}/redraws", naming("top")),
     client.delete(grid),
     client.post("{grid}/approve", ""),
@@ -1334,7 +1305,7 @@ test "an approved grid can't be discarded, since an approval is never lost" with
   })
 }
 
-fn wide_axis() -> List<(Str, Position)> { [("axis", Position { x: 144 })] }
+fn wide_axis() -> List<(Str, Position)> { [("axis", upright(144))] }
 
 test "a drill carries on when the grid that set it is discarded" with scenarios {
   with_server(() => {
@@ -1352,7 +1323,7 @@ test "a drill carries on when the grid that set it is discarded" with scenarios 
     expect pema.delete(grid).status() == 204
     expect pema.get("/practice").body == set.body
     expect guru.get("/apprentices/{id_of("pema")}/practice").body == set.body
-    tried = pema.post("/practice", drilling(face, 1, Position { x: 128 }, "axis"))
+    tried = pema.post("/practice", drilling(face, 1, upright(128), "axis"))
     expect tried.json_at("is_accurate") == "true" and tried.int_at("next.drills_left") == 2
   })
 }
@@ -1476,10 +1447,10 @@ test "a request that's repeated with its key doesn't show a discarded grid" with
     step = naming("hairline")
     calls = [
       (pema, "{grid}/drawn", step),
-      (pema, "{grid}/measurements", measuring("hairline", Position { y: 60 })),
+      (pema, "{grid}/measurements", measuring("hairline", level(60))),
       (pema, "{grid}/redraws", step),
       (pema, "{grid}/drawn", step),
-      (pema, "{grid}/measurements", measuring("hairline", Position { y: 50 })),
+      (pema, "{grid}/measurements", measuring("hairline", level(50))),
       (guru, "{grid}/send-back", step),
       (pema, "{other}/drawn", step),
     ]
@@ -1646,10 +1617,7 @@ test "a correction and a redraw that arrive at once don't both happen" with scen
     guru = log_in("guru")
     grid = begin_grid(guru, enter(guru, samples.one_line()))
     draw_one_line(guru, grid, 60)
-    calls = [
-      ("measurements", measuring("hairline", Position { y: 50 })),
-      ("redraws", naming("hairline")),
-    ]
+    calls = [("measurements", measuring("hairline", level(50))), ("redraws", naming("hairline"))]
     statuses = simulate(
       only: [],
       () => tasks.map_index(2, at => guru.post("{grid}/{calls[at].0}", calls[at].1).status()),
@@ -1668,7 +1636,7 @@ fn work_on_one_line(apprentice: TestClient, construction: Str) -> Text {
     expect apprentice.post("{grid}/redraws", naming("hairline")).status() == 200
   }
 
-  expect apprentice.post("/practice", drilling(construction, 1, Position { y: 50 })).status() == 200
+  expect apprentice.post("/practice", drilling(construction, 1, level(50))).status() == 200
   draw_one_line(apprentice, grid, 50)
   grid
 }
@@ -1756,7 +1724,7 @@ test "an apprentice can't tell how another's grid went" with scenarios {
       _ = dawa.post("{grid}/{action}", naming("hairline"))
     }
 
-    _ = dawa.post("{grid}/measurements", measuring("hairline", Position { y: 50 }))
+    _ = dawa.post("{grid}/measurements", measuring("hairline", level(50)))
     _ = dawa.delete(grid)
   })
 }
