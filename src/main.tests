@@ -15,13 +15,17 @@ fn with_server(scenario: fn()) {
   scenarios.run(main, settings: ["TEACHER_NAME=guru", "TEACHER_PASSWORD=guru password"], scenario)
 }
 
-fn credentials(name: Str) -> Text {
-  json.object().put("name", name).put("password", "{name} password").finish()
+// Someone's first password is their name and " password".
+fn credentials(name: Str, password: Str? = none) -> Text {
+  first = "{name} password"
+  json.object().put("name", name).put("password", password else first).finish()
 }
 
-fn log_in(name: Str) -> TestClient {
-  as_user(name).with_login(anonymous().post("/login", credentials(name)))
+fn try_login(name: Str, password: Str? = none) -> Reply {
+  anonymous().post("/login", credentials(name, password))
 }
+
+fn log_in(name: Str) -> TestClient { as_user(name).with_login(try_login(name)) }
 
 fn enroll(teacher: TestClient, name: Str) -> TestClient {
   expect teacher.post("/apprentices", credentials(name)).status() == 201
@@ -38,7 +42,7 @@ test "only the teacher enrolls apprentices, and they outlast a crash" with scena
 
     kill()
     start([])
-    expect anonymous().post("/login", credentials("pema")).status() == 200
+    expect try_login("pema").status() == 200
   })
 }
 
@@ -60,8 +64,7 @@ test "every kind of name may have 60 characters and no more, in any script" with
         }
 
         expect guru.post("/apprentices", credentials(name)).status() == status
-        expect anonymous().post("/login", credentials(name)).status()
-          == if status == 201 { 200 } else { 401 }
+        expect try_login(name).status() == if status == 201 { 200 } else { 401 }
       }
     }
   })
@@ -77,11 +80,11 @@ test "an apprentice changes their password, and the teacher resets a forgotten o
     expect pema.post("/password", `{"password":"pema password","new_password":"lapis lazuli"}`)
         .status()
       == 200
-    expect anonymous().post("/login", credentials("pema")).status() == 401
+    expect try_login("pema").status() == 401
 
     id = guru.get("/apprentices").text_at("items.0.id")
-    expect guru.post("/apprentices/{id}/password", `{"password":"pema password"}`).status() == 204
-    expect anonymous().post("/login", credentials("pema")).status() == 200
+    expect set_password(guru, id, "pema password") == 204
+    expect try_login("pema").status() == 200
   })
 }
 
@@ -94,7 +97,7 @@ test "an apprentice who has left is shut out, and their work is kept" with scena
     expect pema.delete("/apprentices/{id}").status() == 403
     expect guru.delete("/apprentices/{id}").status() == 204
     expect pema.get(grid).status() == 401 and guru.get(grid).status() == 200
-    expect anonymous().post("/login", credentials("pema")).status() == 403
+    expect try_login("pema").status() == 403
     expect guru.get("/apprentices").json_at("items.0.has_left") == "true"
   })
 }
@@ -146,13 +149,13 @@ test "the teacher retires a construction" with scenarios {
   })
 }
 
-fn new_grid(construction: Str) -> Text {
-  json.object().put("construction", construction).put("canvas", face_canvas).finish()
+fn new_grid(construction: Str, on: Canvas = face_canvas) -> Text {
+  json.object().put("construction", construction).put("canvas", on).finish()
 }
 
-// Begins a grid on the sample's canvas, and returns its path.
-fn begin_grid(apprentice: TestClient, construction: Str) -> Text {
-  "/grids/{apprentice.post("/grids", new_grid(construction)).text_at("id")}"
+// Begins a grid, and returns its path.
+fn begin_grid(apprentice: TestClient, construction: Str, on: Canvas = face_canvas) -> Text {
+  "/grids/{apprentice.post("/grids", new_grid(construction, on)).text_at("id")}"
 }
 
 fn naming(step: Str) -> Text { json.object().put("step", step).finish() }
@@ -160,6 +163,13 @@ fn naming(step: Str) -> Text { json.object().put("step", step).finish() }
 fn measuring(step: Str, position: Position) -> Text {
   json.object().put("step", step).put("position", position).finish()
 }
+
+fn measure(apprentice: TestClient, grid: Str, step: Str, position: Position) -> Reply {
+  apprentice.post("{grid}/measurements", measuring(step, position))
+}
+
+// What some steps read, by name.
+type Readings = List<(Str, Position)>
 
 // Where each step of the samples belongs on their canvas, worked out by hand.
 table true_position(step: Str) -> Position {
@@ -204,7 +214,7 @@ fn work(apprentice: TestClient, grid: Str, wrong: [(Str, Position)] = []) -> Rep
       apprentice.post("{grid}/drawn", naming(step))
     } else {
       position = wrong.first_where(pair => pair.0 == step)?.1 else true_reading(reply)
-      apprentice.post("{grid}/measurements", measuring(step, position))
+      measure(apprentice, grid, step, position)
     }
   }
 
@@ -219,21 +229,20 @@ test "an apprentice is led through a grid one step at a time" with scenarios {
     expect pema.get(grid).text_at("task.step") == "top" and not pema.get(grid).contains("axis")
     expect pema.post("{grid}/drawn", naming("left")).text_at("error") == "out_of_turn"
     expect pema.post("{grid}/drawn", naming("nose")).status() == 400
-    expect pema.post("{grid}/measurements", measuring("top", level(20))).status() == 409
+    expect measure(pema, grid, "top", level(20)).status() == 409
     expect pema.post("{grid}/drawn", naming("top")).text_at("task.step") == "left"
     expect pema.post("{grid}/drawn", naming("left")).text_at("task.note")
       == "Snap this line with the chalk string."
     expect pema.post("{grid}/drawn", naming("axis")).json_at("task")
       == `{"action":"measure","step":"axis","readings":["x"],"reason":"check"}`
-    expect pema.post("{grid}/measurements", measuring("axis", level(140))).status() == 400
-    expect pema.post("{grid}/measurements", measuring("axis", upright(281))).status() == 400
+    expect measure(pema, grid, "axis", level(140)).status() == 400
+    expect measure(pema, grid, "axis", upright(281)).status() == 400
 
     kill()
     start([])
     expect work(pema, grid).text_at("stage") == "with_teacher"
     expect guru.get(grid).int_at("lines.size") == 13
-    expect pema.post("{grid}/measurements", measuring("top", level(25))).text_at("error")
-      == "finished"
+    expect measure(pema, grid, "top", level(25)).text_at("error") == "finished"
   })
 }
 
@@ -261,7 +270,7 @@ test "a retired construction's grids can be finished, and no more begun" with sc
 }
 
 // The hairline is 5 mm low, and the chin and the brow are built faithfully from it.
-fn low_hairline() -> List<(Str, Position)> {
+fn low_hairline() -> Readings {
   [("hairline", level(110)), ("chin", level(235)), ("brow", level(151.7))]
 }
 
@@ -308,9 +317,7 @@ test "small errors that add up are redrawn as drift" with scenarios {
 }
 
 // The axis is within tolerance, and the mirror doubles its error.
-fn drifted_cheek() -> List<(Str, Position)> {
-  [("axis", upright(140.6)), ("other cheek", upright(201.2))]
-}
+fn drifted_cheek() -> Readings { [("axis", upright(140.6)), ("other cheek", upright(201.2))] }
 
 const other_cheek_by_place = "Rule a vertical line 200.0 mm from the left of the canvas."
 
@@ -366,7 +373,7 @@ test "a drifted line keeps its true place after a mistake, and other grids and d
     guru = log_in("guru")
     (pema, cheeks) = (enroll(guru, "pema"), enter(guru, samples.cheeks()))
     (grid, other) = (begin_grid(pema, cheeks), begin_grid(pema, cheeks))
-    slip: List<(Str, Position)> = [("other cheek", upright(204))]
+    slip: Readings = [("other cheek", upright(204))]
     redraw_drifted_cheek(pema, grid)
     expect verdicts(work(pema, grid, slip), "task.erase") == "other cheek: fresh"
     expect rub_out(pema, grid, "other cheek") == other_cheek_by_place
@@ -393,7 +400,7 @@ fn redraw_after(apprentice: TestClient, grid: Str, wrong: [(Str, Position)]) -> 
 }
 
 // The axis is at the limit of its tolerance.
-fn cheeks_at(cheek: Mm, other_cheek: Mm) -> List<(Str, Position)> {
+fn cheeks_at(cheek: Mm, other_cheek: Mm) -> Readings {
   [("axis", upright(141)), ("cheek", upright(cheek)), ("other cheek", upright(other_cheek))]
 }
 
@@ -418,7 +425,7 @@ test "a line that's given by its true place is a mistake whenever it's out of to
   })
 }
 
-fn drifted_hairline() -> List<(Str, Position)> {
+fn drifted_hairline() -> Readings {
   [("top", level(20.8)), ("hairline", level(106.4)), ("chin", level(231.4)), ("brow", level(148.1))]
 }
 
@@ -487,10 +494,9 @@ test "a drifted joining line is given by the true places of its ends" with scena
 // The three lines belong at 1.2, 121.2 and 241.2, and the right one is ruled at the canvas's edge.
 fn rule_to_edge(apprentice: TestClient, construction: Str, left: Mm, axis: Mm) -> (Text, Reply) {
   on = Canvas { width_mm: 242.4, height_mm: 300, margin_mm: 1.2 }
-  new = json.object().put("construction", construction).put("canvas", on).finish()
-  grid = "/grids/{apprentice.post("/grids", new).text_at("id")}"
+  grid = begin_grid(apprentice, construction, on)
   for step in ["left", "axis", "right"] { _ = apprentice.post("{grid}/drawn", naming(step)) }
-  _ = apprentice.post("{grid}/measurements", measuring("right", upright(242.4)))
+  _ = measure(apprentice, grid, "right", upright(242.4))
   (grid, work(apprentice, grid, [("left", upright(left)), ("axis", upright(axis))]))
 }
 
@@ -515,7 +521,7 @@ test "a line that's led off the canvas, and is ruled at its edge, isn't a mistak
 }
 
 // The temple is 10 mm low, so both jaws stop short of the hairline.
-fn low_temple(other_temple: Position) -> List<(Str, Position)> {
+fn low_temple(other_temple: Position) -> Readings {
   [
     ("temple", point(80, 115)),
     ("jaw", ends(80, 115, 140, 230)),
@@ -532,9 +538,7 @@ test "an apprentice is told to extend a line with two ends, and it's a mistake n
     grid = begin_grid(pema, enter(guru, samples.temples()))
     for step in ["top", "left", "axis", "hairline", "chin", "cheek", "brow"] {
       _ = pema.post("{grid}/drawn", naming(step))
-      if step is "axis" | "brow" {
-        _ = pema.post("{grid}/measurements", measuring(step, true_position(step)))
-      }
+      if step is "axis" | "brow" { _ = measure(pema, grid, step, true_position(step)) }
     }
 
     expect pema.get(grid).text_at("task.instruction")
@@ -565,14 +569,10 @@ test "a mistyped measurement can be corrected, and then nothing is redrawn" with
     pema = enroll(guru, "pema")
     grid = begin_grid(pema, enter(guru, samples.face()))
     expect work(pema, grid, [("axis", upright(14))]).text_at("task.action") == "redraw"
-    corrected = pema.post("{grid}/measurements", measuring("axis", upright(140)))
+    corrected = measure(pema, grid, "axis", upright(140))
     expect corrected.text_at("task.step") == "hairline"
     expect pema.get("{grid}/redraws").int_at("items.size") == 0
   })
-}
-
-fn read_again(apprentice: TestClient, grid: Str, step: Str, x: Mm) -> Reply {
-  apprentice.post("{grid}/measurements", measuring(step, Position { x }))
 }
 
 test "the teacher sees a failed reading that was corrected, until its line is rubbed out"
@@ -582,11 +582,11 @@ test "the teacher sees a failed reading that was corrected, until its line is ru
     pema = enroll(guru, "pema")
     grid = begin_grid(pema, enter(guru, samples.cheeks()))
     _ = work(pema, grid, [("other cheek", upright(206))])
-    expect read_again(pema, grid, "other cheek", 206).status() == 200
-    expect read_again(pema, grid, "other cheek", 999).status() == 400
+    expect measure(pema, grid, "other cheek", upright(206)).status() == 200
+    expect measure(pema, grid, "other cheek", upright(999)).status() == 400
     uncorrected = pema.get("/grids")
-    expect read_again(pema, grid, "other cheek", 203).text_at("task.action") == "redraw"
-    expect read_again(pema, grid, "other cheek", 200).text_at("stage") == "with_teacher"
+    expect measure(pema, grid, "other cheek", upright(203)).text_at("task.action") == "redraw"
+    expect measure(pema, grid, "other cheek", upright(200)).text_at("stage") == "with_teacher"
 
     kill()
     start([])
@@ -609,8 +609,8 @@ test "a corrected reading outlasts another line's redraw, and approval" with sce
     pema = enroll(guru, "pema")
     grid = begin_grid(pema, enter(guru, samples.cheeks()))
     _ = work(pema, grid, [("other cheek", upright(206)), ("axis", upright(143))])
-    expect read_again(pema, grid, "axis", 140).status() == 200
-    expect read_again(pema, grid, "left", 20.4).status() == 200
+    expect measure(pema, grid, "axis", upright(140)).status() == 200
+    expect measure(pema, grid, "left", upright(20.4)).status() == 200
     expect redraw_after(pema, grid, []) == "other cheek: fresh"
     _ = work(pema, grid)
     expect guru.post("{grid}/approve", "").text_at("stage") == "approved"
@@ -636,7 +636,7 @@ test "of corrections that arrive at once, none hides the reading that failed fir
     readings: List<Mm> = [140, 143, 146]
     statuses = simulate(
       only: [],
-      () => tasks.map_index(3, at => read_again(pema, grid, "axis", readings[at]).status()),
+      () => tasks.map_index(3, at => measure(pema, grid, "axis", upright(readings[at])).status()),
     )
     expect statuses == [200, 200, 200]
     expect guru.get(grid).json_at("lines.2.replaced") == `{"x":146.0}`
@@ -676,7 +676,7 @@ test "whatever is sent, the teacher sees each line's first failed reading that w
         }
         else => {
           x: Mm = [truth, truth, truth + 1, truth + 1.1, truth - 6, 999][rng.below(6)]
-          if read_again(pema, grid, step, x).status() == 200 { on_canvas[at].push(x) }
+          if measure(pema, grid, step, upright(x)).status() == 200 { on_canvas[at].push(x) }
         }
       }
 
@@ -718,7 +718,7 @@ test "a line is read at both ends where the teacher asks for that, and nowhere e
       (grid, upright(140, 280.1), "off_canvas"),
       (other, upright(140, 140), "wrong_readings"),
     ] {
-      refused = pema.post("{path}/measurements", measuring("axis", position))
+      refused = measure(pema, path, "axis", position)
       expect refused.status() == 400 and refused.text_at("error") == code
     }
 
@@ -743,7 +743,7 @@ test "a tilt is inherited end by end" with scenarios {
   })
 }
 
-fn tilted_axis(eye_line: Position) -> List<(Str, Position)> {
+fn tilted_axis(eye_line: Position) -> Readings {
   [
     ("axis", upright(140, 146.8)),
     ("cheek", upright(80, 86.8)),
@@ -771,11 +771,7 @@ test "what's built from a tilted axis inherits its error, and a line through a p
   })
 }
 
-fn tilted_hairline(
-  temple_y: Mm,
-  eye_corner: Position,
-  eye_line: Position,
-) -> List<(Str, Position)> {
+fn tilted_hairline(temple_y: Mm, eye_corner: Position, eye_line: Position) -> Readings {
   [
     ("hairline", level(105, 119)),
     ("chin", level(230, 244)),
@@ -810,10 +806,7 @@ test "a line that drifts at one end is given by its true place, and both ends ar
     guru = log_in("guru")
     pema = enroll(guru, "pema")
     grid = begin_grid(pema, enter(guru, with_both_ends(samples.cheeks())))
-    tilted: List<(Str, Position)> = [
-      ("axis", upright(140, 141)),
-      ("other cheek", upright(200, 202)),
-    ]
+    tilted: Readings = [("axis", upright(140, 141)), ("other cheek", upright(200, 202))]
     expect redraw_after(pema, grid, tilted) == "other cheek: drifted"
     expect pema.get(grid).text_at("task.instruction") == "{other_cheek_by_place} {at_both_edges}"
     expect redraw_after(pema, grid, tilted) == "other cheek: fresh"
@@ -825,10 +818,7 @@ test "an end that's led off the canvas is no mistake at the nearest corner" with
     guru = log_in("guru")
     pema = enroll(guru, "pema")
     grid = begin_grid(pema, enter(guru, with_both_ends(samples.cheeks())))
-    tilted: List<(Str, Position)> = [
-      ("axis", upright(140, 190)),
-      ("other cheek", upright(200, 280)),
-    ]
+    tilted: Readings = [("axis", upright(140, 190)), ("other cheek", upright(200, 280))]
     expect redraw_after(pema, grid, tilted)
       == "axis: fresh, cheek: in_place, other cheek: inherited"
   })
@@ -849,14 +839,12 @@ test "a drill gives both ends of a line, and asks for both" with scenarios {
     expect set.text_at("items.0.instruction")
       == "Rule a vertical line 1 tala (108.0 mm) right of 'left'. {at_both_edges}"
 
-    missed = pema.post("/practice", drilling(face, 1, upright(128, 129.1), "axis"))
+    missed = try_drill(pema, face, "axis", 1, upright(128, 129.1))
     expect missed.json_at("is_accurate") == "false"
     expect missed.json_at("should_be") == `{"x":128.0,"x2":128.0}`
-    expect pema.post("/practice", drilling(face, 2, upright(116), "axis")).status() == 400
+    expect try_drill(pema, face, "axis", 2, upright(116)).status() == 400
     expect pema.get("/practice").json_at("items.0") == missed.json_at("next")
-    expect pema.post("/practice", drilling(face, 2, upright(115, 117), "axis"))
-        .json_at("is_accurate")
-      == "true"
+    expect try_drill(pema, face, "axis", 2, upright(115, 117)).json_at("is_accurate") == "true"
   })
 }
 
@@ -866,7 +854,7 @@ test "changing one end of a failed reading is a correction" with scenarios {
     pema = enroll(guru, "pema")
     grid = begin_grid(pema, enter(guru, with_both_ends(samples.cheeks())))
     expect work(pema, grid, [("other cheek", upright(200, 206))]).text_at("task.action") == "redraw"
-    corrected = pema.post("{grid}/measurements", measuring("other cheek", upright(200, 200)))
+    corrected = measure(pema, grid, "other cheek", upright(200, 200))
     expect corrected.text_at("stage") == "with_teacher"
 
     kill()
@@ -896,7 +884,7 @@ test "a finished grid goes to the teacher, who alone approves the figure" with s
     expect pema.get(grid).text_at("task.action") == "begin_figure"
     expect guru.get("/reviews").int_at("items.size") == 1
     expect guru.post("{grid}/send-back", naming("top")).status() == 409
-    expect pema.post("{grid}/measurements", measuring("top", level(25))).status() == 409
+    expect measure(pema, grid, "top", level(25)).status() == 409
   })
 }
 
@@ -944,18 +932,19 @@ test "when a grid is approved and sent back at once, only one of those happens" 
   })
 }
 
-fn misplace_hairline(apprentice: TestClient, grid: Str) {
-  _ = work(apprentice, grid, low_hairline())
-  expect apprentice.post("{grid}/redraws", naming("hairline")).status() == 200
-}
-
-fn drilling(construction: Str, round: Int, position: Position, step: Str = "hairline") -> Text {
-  json.object()
+fn try_drill(
+  apprentice: TestClient,
+  construction: Str,
+  step: Str,
+  round: Int,
+  position: Position,
+) -> Reply {
+  attempt = json.object()
     .put("construction", construction)
     .put("step", step)
     .put("round", round)
     .put("position", position)
-    .finish()
+  apprentice.post("/practice", attempt.finish())
 }
 
 test "practice is set on a step with two mistakes, and not on those that inherited them"
@@ -963,27 +952,26 @@ test "practice is set on a step with two mistakes, and not on those that inherit
   with_server(() => {
     guru = log_in("guru")
     (pema, dawa, face) = (enroll(guru, "pema"), enroll(guru, "dawa"), enter(guru, samples.face()))
-    misplace_hairline(pema, begin_grid(pema, face))
-    misplace_hairline(dawa, begin_grid(dawa, face))
+    _ = redraw_after(pema, begin_grid(pema, face), low_hairline())
+    _ = redraw_after(dawa, begin_grid(dawa, face), low_hairline())
     expect pema.get("/practice").int_at("items.size") == 0
 
-    misplace_hairline(pema, begin_grid(pema, face))
+    _ = redraw_after(pema, begin_grid(pema, face), low_hairline())
     set = pema.get("/practice")
     expect set.int_at("items.size") == 1 and set.int_at("items.0.mistakes") == 2
     expect set.json_at("items.0.given") == `[{"step":"top","position":{"y":20.0}}]`
     expect set.text_at("items.0.instruction")
       == "Rule a horizontal line 8 1/2 angula (76.5 mm) below 'top'."
     expect dawa.get("/practice").int_at("items.size") == 0
-    pema_id = anonymous().post("/login", credentials("pema")).text_at("id")
-    expect guru.get("/apprentices/{pema_id}/practice").body == set.body
+    expect guru.get("/apprentices/{id_of("pema")}/practice").body == set.body
 
     // The rounds are at nine, eight, seven and six tenths of the canvas's scale.
-    missed = pema.post("/practice", drilling(face, 1, level(105)))
+    missed = try_drill(pema, face, "hairline", 1, level(105))
     expect missed.json_at("is_accurate") == "false" and missed.json_at("should_be") == `{"y":96.5}`
-    expect pema.post("/practice", drilling(face, 1, level(96.5))).status() == 409
-    expect pema.post("/practice", drilling(face, 2, level(88))).int_at("next.drills_left") == 2
-    expect pema.post("/practice", drilling(face, 3, level(79.5))).int_at("next.drills_left") == 1
-    expect not pema.post("/practice", drilling(face, 4, level(71))).contains("drills_left")
+    expect try_drill(pema, face, "hairline", 1, level(96.5)).status() == 409
+    expect try_drill(pema, face, "hairline", 2, level(88)).int_at("next.drills_left") == 2
+    expect try_drill(pema, face, "hairline", 3, level(79.5)).int_at("next.drills_left") == 1
+    expect not try_drill(pema, face, "hairline", 4, level(71)).contains("drills_left")
     expect pema.get("/practice").int_at("items.size") == 0
   })
 }
@@ -1014,7 +1002,7 @@ test "a slip is a mistake from either end, and a drill may be read from either" 
         == "jaw: fresh, other jaw: unmeasured, eye corner: unmeasured, eye line: in_place"
     }
 
-    tried = pema.post("/practice", drilling(face, 1, ends(128, 209, 74, 96.5), "jaw"))
+    tried = try_drill(pema, face, "jaw", 1, ends(128, 209, 74, 96.5))
     expect tried.json_at("is_accurate") == "true"
   })
 }
@@ -1026,7 +1014,7 @@ test "an error is inherited through joining lines, whichever way round they're r
     (pema, face) = (enroll(guru, "pema"), enter(guru, samples.face()))
     for jaw in either_way(ends(140, 230, 80, 115)) {
       for other_jaw in either_way(ends(200, 115, 140, 230)) {
-        readings: List<(Str, Position)> = [
+        readings: Readings = [
           ("temple", point(80, 115)),
           ("jaw", jaw),
           ("other jaw", other_jaw),
@@ -1055,7 +1043,7 @@ test "a line that's copied instead of mirrored is a mistake, whichever way round
   })
 }
 
-fn fan_readings(d_x: Mm, meet: Position) -> List<(Str, Position)> {
+fn fan_readings(d_x: Mm, meet: Position) -> Readings {
   [
     ("a", point(20, 20)),
     ("b", point(40, 20)),
@@ -1097,7 +1085,7 @@ test "a crossing is still judged if its lines meet within tolerance of the canva
 }
 
 // The lid really runs from (100, 100.04) to (110, 101.46).
-fn sloping_lid() -> List<(Str, Position)> {
+fn sloping_lid() -> Readings {
   [("a", point(100, 100)), ("b", point(110, 101.5)), ("lid", ends(100, 100, 110, 101.5))]
 }
 
@@ -1127,7 +1115,7 @@ test "a short line may be extended to a tilted one" with scenarios {
 }
 
 // The lid really runs from 100.26 to 100.34, and no line is out of tolerance.
-fn flat_lid(pupil: Position) -> List<(Str, Position)> {
+fn flat_lid(pupil: Position) -> Readings {
   [
     ("upper", level(100.3)),
     ("lower", level(100.3)),
@@ -1159,14 +1147,13 @@ test "an image that's led to within 0.2 mm of an edge may be ruled until it runs
     guru = log_in("guru")
     both_ends = each(false, true)
     (pema, side) = (enroll(guru, "pema"), enter(guru, with_both_ends(samples.side(), both_ends)))
-    new = json.object().put("construction", side).put("canvas", samples.bare_canvas).finish()
     for (axis, image, verdict) in [
       (Mm(120), ends(230.1, 0, 240, 238.1), "drifted"),
       (Mm(119.9), ends(229.8, 0, 239.7, 238.1), "drifted"),
       (Mm(119.8), ends(229.6, 0, 239.5, 238.1), "fresh"),
     ] {
-      grid = "/grids/{pema.post("/grids", new).text_at("id")}"
-      readings: List<(Str, Position)> = [
+      grid = begin_grid(pema, side, samples.bare_canvas)
+      readings: Readings = [
         ("top", if both_ends { level(0, 0) } else { level(0) }),
         ("left", if both_ends { upright(0, 0) } else { upright(0) }),
         ("axis", if both_ends { upright(axis, axis) } else { upright(axis) }),
@@ -1220,7 +1207,7 @@ fn listed(page: Reply) -> List<Text> {
   List.filled_by(page.int_at("items.size"), at => "/grids/{page.text_at("items.{at}.id")}")
 }
 
-fn id_of(name: Str) -> Text { anonymous().post("/login", credentials(name)).text_at("id") }
+fn id_of(name: Str) -> Text { try_login(name).text_at("id") }
 
 // The status and body of every kind of request about a grid.
 fn replies_about(client: TestClient, grid: Str) -> List<(Int, Text)> {
@@ -1228,7 +1215,7 @@ fn replies_about(client: TestClient, grid: Str) -> List<(Int, Text)> {
     client.get(grid),
     client.get("{grid}/redraws"),
     client.post("{grid}/drawn", naming("top")),
-    client.post("{grid}/measurements", measuring("top", level(20))),
+    measure(client, grid, "top", level(20)),
     client.post("{grid}/redraws", naming("top")),
     client.delete(grid),
     client.post("{grid}/approve", ""),
@@ -1305,7 +1292,7 @@ test "an approved grid can't be discarded, since an approval is never lost" with
   })
 }
 
-fn wide_axis() -> List<(Str, Position)> { [("axis", upright(144))] }
+fn wide_axis() -> Readings { [("axis", upright(144))] }
 
 test "a drill carries on when the grid that set it is discarded" with scenarios {
   with_server(() => {
@@ -1323,7 +1310,7 @@ test "a drill carries on when the grid that set it is discarded" with scenarios 
     expect pema.delete(grid).status() == 204
     expect pema.get("/practice").body == set.body
     expect guru.get("/apprentices/{id_of("pema")}/practice").body == set.body
-    tried = pema.post("/practice", drilling(face, 1, upright(128), "axis"))
+    tried = try_drill(pema, face, "axis", 1, upright(128))
     expect tried.json_at("is_accurate") == "true" and tried.int_at("next.drills_left") == 2
   })
 }
@@ -1485,7 +1472,7 @@ test "whatever fails, an approval that was acknowledged is kept, and a retried r
     (pema, face) = (enroll(guru, "pema"), enter(guru, samples.face()))
     (finished, faulty) = (begin_grid(pema, face), begin_grid(pema, face))
     _ = work(pema, finished)
-    misplace_hairline(pema, faulty)
+    _ = redraw_after(pema, faulty, low_hairline())
     _ = work(pema, faulty, low_hairline())
 
     retrying = pema.with_header("idempotency-key", "redraw")
@@ -1503,8 +1490,7 @@ test "whatever fails, an approval that was acknowledged is kept, and a retried r
 
 fn draw_one_line(apprentice: TestClient, grid: Str, y: Mm) {
   expect apprentice.post("{grid}/drawn", naming("hairline")).status() == 200
-  expect apprentice.post("{grid}/measurements", measuring("hairline", Position { y })).status()
-    == 200
+  expect measure(apprentice, grid, "hairline", level(y)).status() == 200
 }
 
 data OnRoll is json.Json { has_left: Bool }
@@ -1518,10 +1504,6 @@ fn set_password(teacher: TestClient, id: Str, password: Str) -> Int {
     .status()
 }
 
-fn try_password(password: Str) -> Reply {
-  anonymous().post("/login", json.object().put("name", "pema").put("password", password).finish())
-}
-
 test "setting a removed apprentice's password lets them back in, with all their work"
     with scenarios {
   with_server(() => {
@@ -1532,22 +1514,22 @@ test "setting a removed apprentice's password lets them back in, with all their 
     (approved, drills) = (pema.get(grid).body, pema.get("/practice").body)
     expect guru.delete("/apprentices/{id}").status() == 204
     expect set_password(guru, id, "a") == 400
-    expect has_left(guru) and try_password("pema password").status() == 403
+    expect has_left(guru) and try_login("pema").status() == 403
 
     expect set_password(guru, id, "lapis lazuli") == 204
     for _ in 0..2 {
-      expect try_password("lapis lazuli").status() == 200 and not has_left(guru)
-      back = as_user("pema").with_login(try_password("lapis lazuli"))
+      expect try_login("pema", "lapis lazuli").status() == 200 and not has_left(guru)
+      back = as_user("pema").with_login(try_login("pema", "lapis lazuli"))
       expect back.get(grid).body == approved and back.get("/practice").body == drills
       expect back.post("/grids", new_grid(construction)).status() == 201
-      expect try_password("pema password").status() == 401 and pema.get(grid).status() == 401
+      expect try_login("pema").status() == 401 and pema.get(grid).status() == 401
 
       kill()
       start([])
     }
 
     expect guru.delete("/apprentices/{id}").status() == 204
-    expect has_left(guru) and try_password("lapis lazuli").status() == 403
+    expect has_left(guru) and try_login("pema", "lapis lazuli").status() == 403
   })
 }
 
@@ -1570,7 +1552,7 @@ test "whatever the teacher does, just the latest password works, and only if the
         }
         :set_password => {
           expect set_password(guru, id, "password number {at}") == 204
-          expect try_password(password).status() == 401
+          expect try_login("pema", password).status() == 401
           password = "password number {at}"
           is_removed = false
         }
@@ -1585,7 +1567,7 @@ test "whatever the teacher does, just the latest password works, and only if the
         expect clients.all(client => client.get("/grids").status() == 401)
       }
 
-      login = try_password(password)
+      login = try_login("pema", password)
       expect login.status() == if is_removed { 403 } else { 200 }
       expect has_left(guru) == is_removed
       if not is_removed { clients.push(as_user("pema").with_login(login)) }
@@ -1608,7 +1590,7 @@ test "when an apprentice is removed and let back in at once, the roll says wheth
     }))
 
     expect statuses == [204, 204] and pema.get("/grids").status() == 401
-    expect try_password("lapis lazuli").status() == if has_left(guru) { 403 } else { 200 }
+    expect try_login("pema", "lapis lazuli").status() == if has_left(guru) { 403 } else { 200 }
   })
 }
 
@@ -1636,7 +1618,7 @@ fn work_on_one_line(apprentice: TestClient, construction: Str) -> Text {
     expect apprentice.post("{grid}/redraws", naming("hairline")).status() == 200
   }
 
-  expect apprentice.post("/practice", drilling(construction, 1, level(50))).status() == 200
+  expect try_drill(apprentice, construction, "hairline", 1, level(50)).status() == 200
   draw_one_line(apprentice, grid, 50)
   grid
 }
@@ -1724,7 +1706,7 @@ test "an apprentice can't tell how another's grid went" with scenarios {
       _ = dawa.post("{grid}/{action}", naming("hairline"))
     }
 
-    _ = dawa.post("{grid}/measurements", measuring("hairline", level(50)))
+    _ = measure(dawa, grid, "hairline", level(50))
     _ = dawa.delete(grid)
   })
 }
