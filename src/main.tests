@@ -7,29 +7,19 @@ import server/request_search
 import server/scenarios { Reply, TestClient, anonymous, as_user, kill, start, wait }
 import server/two_worlds
 import ./canvas { Canvas, Mm, Position }
-import ./construction { Draft }
 import ./positions { either_way, ends, level, point, upright }
-import ./samples { face_canvas, face_json, with_both_ends, with_or_without_both_ends }
+import ./samples {
+  Readings, face_json, low_hairline, true_position, wide_axis, with_both_ends,
+  with_or_without_both_ends,
+}
+import ./scenes/school {
+  at_both_edges, begin_grid, credentials, draw_one_line, draw_step, enroll, enter, id_of, listed,
+  log_in, measure, measuring, naming, new_grid, redraw_after, rub_out, try_drill, try_login,
+  verdicts, work, work_on_one_line,
+}
 
-fn with_server(scenario: fn()) {
+pub fn with_server(scenario: fn()) {
   scenarios.run(main, settings: ["TEACHER_NAME=guru", "TEACHER_PASSWORD=guru password"], scenario)
-}
-
-// Someone's first password is their name and " password".
-fn credentials(name: Str, password: Str? = none) -> Text {
-  first = "{name} password"
-  json.object().put("name", name).put("password", password else first).finish()
-}
-
-fn try_login(name: Str, password: Str? = none) -> Reply {
-  anonymous().post("/login", credentials(name, password))
-}
-
-fn log_in(name: Str) -> TestClient { as_user(name).with_login(try_login(name)) }
-
-fn enroll(teacher: TestClient, name: Str) -> TestClient {
-  expect teacher.post("/apprentices", credentials(name)).status() == 201
-  log_in(name)
 }
 
 test "only the teacher enrolls apprentices, and they outlast a crash" with scenarios {
@@ -102,11 +92,6 @@ test "an apprentice who has left is shut out, and their work is kept" with scena
   })
 }
 
-// Enters a construction, and returns its id.
-fn enter(teacher: TestClient, draft: Draft) -> Text {
-  teacher.post("/constructions", json.encode(draft)).text_at("id")
-}
-
 test "proportions come only from the teacher, and are kept exactly" with scenarios {
   with_server(() => {
     guru = log_in("guru")
@@ -147,78 +132,6 @@ test "the teacher retires a construction" with scenarios {
     expect guru.post("/constructions/{face}/retire", "").status() == 204
     expect pema.get("/constructions").json_at("items.0.is_retired") == "true"
   })
-}
-
-fn new_grid(construction: Str, on: Canvas = face_canvas) -> Text {
-  json.object().put("construction", construction).put("canvas", on).finish()
-}
-
-// Begins a grid, and returns its path.
-fn begin_grid(apprentice: TestClient, construction: Str, on: Canvas = face_canvas) -> Text {
-  "/grids/{apprentice.post("/grids", new_grid(construction, on)).text_at("id")}"
-}
-
-fn naming(step: Str) -> Text { json.object().put("step", step).finish() }
-
-fn measuring(step: Str, position: Position) -> Text {
-  json.object().put("step", step).put("position", position).finish()
-}
-
-fn measure(apprentice: TestClient, grid: Str, step: Str, position: Position) -> Reply {
-  apprentice.post("{grid}/measurements", measuring(step, position))
-}
-
-// What some steps read, by name.
-type Readings = List<(Str, Position)>
-
-// Where each step of the samples belongs on their canvas, worked out by hand.
-table true_position(step: Str) -> Position {
-  "top"          => level(20)
-  "left"         => upright(20)
-  "axis"         => upright(140)
-  "hairline"     => level(105)
-  "chin"         => level(230)
-  "cheek"        => upright(80)
-  "other cheek"  => upright(200)
-  "brow"         => level(146.7)
-  "temple"       => point(80, 105)
-  "chin tip"     => point(140, 230)
-  "jaw"          => ends(80, 105, 140, 230)
-  "other jaw"    => ends(200, 105, 140, 230)
-  "other temple" => point(200, 105)
-  "eye corner"   => point(180, 146.7)
-  "eye line"     => upright(180)
-  "upper"        => level(100)
-  "inner"        => upright(100)
-  "outer"        => upright(110)
-  else           => panic("the samples have no such step")
-}
-
-// The true position, with a line's reading given twice if the task asks for both of its ends.
-fn true_reading(task: Reply) -> Position {
-  truth = true_position(task.text_at("task.step"))
-  match task.json_at("task.readings") {
-    `["x","x2"]` => Position { ..truth, x2: truth.x }
-    `["y","y2"]` => Position { ..truth, y2: truth.y }
-    else => truth
-  }
-}
-
-// Draws and measures until there's some other task, and returns the reply that has it. The steps in
-// `wrong` measure as given there, and the others are true.
-fn work(apprentice: TestClient, grid: Str, wrong: [(Str, Position)] = []) -> Reply {
-  var reply = apprentice.get(grid)
-  while reply.text_at("task.action") is "draw" | "measure" {
-    step = reply.text_at("task.step")
-    reply = if reply.text_at("task.action") == "draw" {
-      apprentice.post("{grid}/drawn", naming(step))
-    } else {
-      position = wrong.first_where(pair => pair.0 == step)?.1 else true_reading(reply)
-      measure(apprentice, grid, step, position)
-    }
-  }
-
-  reply
 }
 
 test "an apprentice is led through a grid one step at a time" with scenarios {
@@ -269,20 +182,6 @@ test "a retired construction's grids can be finished, and no more begun" with sc
   })
 }
 
-// The hairline is 5 mm low, and the chin and the brow are built faithfully from it.
-fn low_hairline() -> Readings {
-  [("hairline", level(110)), ("chin", level(235)), ("brow", level(151.7))]
-}
-
-// The steps and verdicts of a reply's list, as in "chin: fresh, brow: inherited".
-fn verdicts(reply: Reply, list: Str) -> Text {
-  List
-    .filled_by(reply.int_at("{list}.size"), at => {
-      "{reply.text_at("{list}.{at}.step")}: {reply.text_at("{list}.{at}.verdict")}"
-    })
-    .join(", ")
-}
-
 test "an error at the brow is traced to the hairline, and the cheek isn't redrawn" with scenarios {
   with_server(() => {
     guru = log_in("guru")
@@ -321,11 +220,6 @@ fn drifted_cheek() -> Readings { [("axis", upright(140.6)), ("other cheek", upri
 
 const other_cheek_by_place = "Rule a vertical line 200.0 mm from the left of the canvas."
 
-// Confirms a redraw, and returns the instruction that comes next.
-fn rub_out(apprentice: TestClient, grid: Str, step: Str) -> Text {
-  apprentice.post("{grid}/redraws", naming(step)).text_at("task.instruction")
-}
-
 test "a drifted line is redrawn at its true place, and the grid reaches the teacher"
     with scenarios {
   with_server(() => {
@@ -347,11 +241,6 @@ test "a drifted line is redrawn at its true place, and the grid reaches the teac
 fn redraw_drifted_cheek(apprentice: TestClient, grid: Str) {
   _ = work(apprentice, grid, drifted_cheek())
   expect rub_out(apprentice, grid, "other cheek") == other_cheek_by_place
-}
-
-// Draws a step, and returns the instruction that comes next.
-fn draw_step(apprentice: TestClient, grid: Str, step: Str) -> Text {
-  apprentice.post("{grid}/drawn", naming(step)).text_at("task.instruction")
 }
 
 test "a drifted line keeps its true place when the teacher sends back its source" with scenarios {
@@ -388,15 +277,6 @@ test "a drifted line keeps its true place after a mistake, and other grids and d
     expect drills.int_at("items.0.mistakes") == 2
       and drills.text_at("items.0.instruction") == by_rule
   })
-}
-
-// Works until there's a redraw, confirms it, and returns the verdicts that were recorded.
-fn redraw_after(apprentice: TestClient, grid: Str, wrong: [(Str, Position)]) -> Text {
-  traced = work(apprentice, grid, wrong)
-  _ = rub_out(apprentice, grid, traced.text_at("task.step"))
-  recorded = verdicts(apprentice.get(grid), "last_redraw.erased")
-  expect recorded == verdicts(traced, "task.erase")
-  recorded
 }
 
 // The axis is at the limit of its tolerance.
@@ -689,8 +569,6 @@ test "whatever is sent, the teacher sees each line's first failed reading that w
   })
 }
 
-const at_both_edges = "Set it out at both edges of the canvas."
-
 test "a line is read at both ends where the teacher asks for that, and nowhere else"
     with scenarios {
   with_server(() => {
@@ -930,21 +808,6 @@ test "when a grid is approved and sent back at once, only one of those happens" 
     expect pema.get(grid).text_at("stage")
       == if statuses[0] == 200 { "approved" } else { "drawing" }
   })
-}
-
-fn try_drill(
-  apprentice: TestClient,
-  construction: Str,
-  step: Str,
-  round: Int,
-  position: Position,
-) -> Reply {
-  attempt = json.object()
-    .put("construction", construction)
-    .put("step", step)
-    .put("round", round)
-    .put("position", position)
-  apprentice.post("/practice", attempt.finish())
 }
 
 test "practice is set on a step with two mistakes, and not on those that inherited them"
@@ -1202,13 +1065,6 @@ test "an apprentice's grids are listed for them and the teacher, latest first" w
   })
 }
 
-// The paths of the grids in a list.
-fn listed(page: Reply) -> List<Text> {
-  List.filled_by(page.int_at("items.size"), at => "/grids/{page.text_at("items.{at}.id")}")
-}
-
-fn id_of(name: Str) -> Text { try_login(name).text_at("id") }
-
 // The status and body of every kind of request about a grid.
 fn replies_about(client: TestClient, grid: Str) -> List<(Int, Text)> {
   replies = [
@@ -1291,8 +1147,6 @@ test "an approved grid can't be discarded, since an approval is never lost" with
     expect pema.get(grid).body == approved and listed(pema.get("/grids")) == [grid]
   })
 }
-
-fn wide_axis() -> Readings { [("axis", upright(144))] }
 
 test "a drill carries on when the grid that set it is discarded" with scenarios {
   with_server(() => {
@@ -1488,11 +1342,6 @@ test "whatever fails, an approval that was acknowledged is kept, and a retried r
   })
 }
 
-fn draw_one_line(apprentice: TestClient, grid: Str, y: Mm) {
-  expect apprentice.post("{grid}/drawn", naming("hairline")).status() == 200
-  expect measure(apprentice, grid, "hairline", level(y)).status() == 200
-}
-
 data OnRoll is json.Json { has_left: Bool }
 
 fn has_left(teacher: TestClient) -> Bool {
@@ -1608,19 +1457,6 @@ test "a correction and a redraw that arrive at once don't both happen" with scen
     expect guru.get(grid).text_at("stage")
       == if statuses[0] == 200 { "with_teacher" } else { "drawing" }
   })
-}
-
-// Gives the apprentice a weak step and a drill on it, and a grid that's with the teacher.
-fn work_on_one_line(apprentice: TestClient, construction: Str) -> Text {
-  grid = begin_grid(apprentice, construction)
-  for _ in 0..2 {
-    draw_one_line(apprentice, grid, 60)
-    expect apprentice.post("{grid}/redraws", naming("hairline")).status() == 200
-  }
-
-  expect try_drill(apprentice, construction, "hairline", 1, level(50)).status() == 200
-  draw_one_line(apprentice, grid, 50)
-  grid
 }
 
 // Each apprentice is a customer, and the teacher serves them all. They end with a weak step, an

@@ -1,10 +1,11 @@
 // Made-up constructions for tests. On `face_canvas`, an angula is 10 mm and the frame begins 20 mm
 // from the left and the top.
 import json
-import ./canvas { Canvas }
+import ./canvas { Canvas, Position }
 import ./construction { Construction, Draft, Step }
 import ./fraction { Fraction }
 import ./geometry { Point }
+import ./positions { ends, level, point, upright }
 import ./rule {
   Amount, Between, Crossing, Direction, Edge, Join, Length, Mirror, Name, Offset, Rule,
 }
@@ -132,3 +133,36 @@ fn in_square(title: Str, steps: [Step]) -> Draft {
   units: Map<Name, Amount> = Map.of_pairs([("tala", Fraction(1))])
   Draft { title, units, width: length, height: length, tolerance_mm: 1, steps }
 }
+
+// What some steps read, by name.
+pub type Readings = List<(Str, Position)>
+
+// Where each step of the samples belongs on their canvas, worked out by hand.
+pub table true_position(step: Str) -> Position {
+  "top"          => level(20)
+  "left"         => upright(20)
+  "axis"         => upright(140)
+  "hairline"     => level(105)
+  "chin"         => level(230)
+  "cheek"        => upright(80)
+  "other cheek"  => upright(200)
+  "brow"         => level(146.7)
+  "temple"       => point(80, 105)
+  "chin tip"     => point(140, 230)
+  "jaw"          => ends(80, 105, 140, 230)
+  "other jaw"    => ends(200, 105, 140, 230)
+  "other temple" => point(200, 105)
+  "eye corner"   => point(180, 146.7)
+  "eye line"     => upright(180)
+  "upper"        => level(100)
+  "inner"        => upright(100)
+  "outer"        => upright(110)
+  else           => panic("the samples have no such step")
+}
+
+// The hairline is 5 mm low, and the chin and the brow are built faithfully from it.
+pub fn low_hairline() -> Readings {
+  [("hairline", level(110)), ("chin", level(235)), ("brow", level(151.7))]
+}
+
+pub fn wide_axis() -> Readings { [("axis", upright(144))] }
