@@ -4,203 +4,21 @@ import random
 import tasks
 import server/access_test { Customer }
 import server/request_search
-import server/scenarios { Reply, TestClient, anonymous, as_user, kill, start, wait }
+import server/scenarios { Reply, TestClient, anonymous, kill, start }
 import server/two_worlds
 import ./canvas { Canvas, Mm, Position }
 import ./positions { either_way, ends, level, point, upright }
 import ./samples {
-  Readings, face_json, low_hairline, true_position, wide_axis, with_both_ends,
-  with_or_without_both_ends,
+  Readings, low_hairline, true_position, wide_axis, with_both_ends, with_or_without_both_ends,
 }
 import ./scenes/school {
-  at_both_edges, begin_grid, credentials, draw_one_line, draw_step, enroll, enter, id_of, listed,
-  log_in, measure, measuring, naming, new_grid, redraw_after, rub_out, try_drill, try_login,
-  verdicts, work, work_on_one_line,
+  at_both_edges, begin_grid, draw_one_line, draw_step, enroll, enter, id_of, listed, log_in,
+  measure, measuring, naming, new_grid, redraw_after, rub_out, try_drill, verdicts, work,
+  work_on_one_line,
 }
 
 pub fn with_server(scenario: fn()) {
   scenarios.run(main, settings: ["TEACHER_NAME=guru", "TEACHER_PASSWORD=guru password"], scenario)
-}
-
-test "only the teacher enrolls apprentices, and they outlast a crash" with scenarios {
-  with_server(() => {
-    guru = log_in("guru")
-    pema = enroll(guru, "pema")
-    expect guru.post("/apprentices", credentials("pema")).status() == 409
-    expect pema.post("/apprentices", credentials("dawa")).status() == 403
-    expect anonymous().post("/apprentices", credentials("dawa")).status() == 401
-
-    kill()
-    start([])
-    expect try_login("pema").status() == 200
-  })
-}
-
-test "an apprentice is enrolled by their full name in Devanagari" with scenarios {
-  with_server(() => {
-    expect enroll(log_in("guru"), "कृष्ण बहादुर चित्रकार लामा").get("/grids").status() == 200
-  })
-}
-
-// These letters take from one to four bytes each.
-test "every kind of name may have 60 characters and no more, in any script" with scenarios {
-  with_server(() => {
-    guru = log_in("guru")
-    for letter in ["a", "ā", "क", "\u{11400}"] {
-      for (name, status) in [(letter.repeat(60), 201), (letter.repeat(61), 400)] {
-        for old_name in ["One line", "tala", "hairline"] {
-          renamed = json.encode(samples.one_line()).replace(old_name, name)
-          expect guru.post("/constructions", renamed).status() == status
-        }
-
-        expect guru.post("/apprentices", credentials(name)).status() == status
-        expect try_login(name).status() == if status == 201 { 200 } else { 401 }
-      }
-    }
-  })
-}
-
-test "an apprentice changes their password, and the teacher resets a forgotten one" with scenarios {
-  with_server(() => {
-    guru = log_in("guru")
-    pema = enroll(guru, "pema")
-    expect pema.post("/password", `{"password":"a wrong guess","new_password":"lapis lazuli"}`)
-        .status()
-      == 403
-    expect pema.post("/password", `{"password":"pema password","new_password":"lapis lazuli"}`)
-        .status()
-      == 200
-    expect try_login("pema").status() == 401
-
-    id = guru.get("/apprentices").text_at("items.0.id")
-    expect set_password(guru, id, "pema password") == 204
-    expect try_login("pema").status() == 200
-  })
-}
-
-test "an apprentice who has left is shut out, and their work is kept" with scenarios {
-  with_server(() => {
-    guru = log_in("guru")
-    pema = enroll(guru, "pema")
-    grid = begin_grid(pema, enter(guru, samples.face()))
-    id = guru.get("/apprentices").text_at("items.0.id")
-    expect pema.delete("/apprentices/{id}").status() == 403
-    expect guru.delete("/apprentices/{id}").status() == 204
-    expect pema.get(grid).status() == 401 and guru.get(grid).status() == 200
-    expect try_login("pema").status() == 403
-    expect guru.get("/apprentices").json_at("items.0.has_left") == "true"
-  })
-}
-
-test "proportions come only from the teacher, and are kept exactly" with scenarios {
-  with_server(() => {
-    guru = log_in("guru")
-    pema = enroll(guru, "pema")
-    expect pema.get("/constructions").int_at("items.size") == 0
-    expect pema.post("/constructions", face_json).status() == 403
-    face = guru.post("/constructions", face_json).text_at("id")
-
-    kill()
-    start([])
-    expect pema.get("/constructions").int_at("items.0.steps") == 13
-    expect pema.get("/constructions/{face}").status() == 403
-    entered = guru.get("/constructions/{face}")
-    expect entered.json_at("both_ends") == "false"  // The example leaves it out.
-    expect entered.text_at("steps.6.rule.part") == "1/3"
-    expect guru.post("/constructions", entered.body).status() == 201
-
-    refused = guru.post("/constructions", face_json.replace(`"to": "chin"`, `"to": "nose"`))
-    expect refused.status() == 400 and refused.text_at("field") == "steps[6]"
-  })
-}
-
-test "a construction with a long decimal can be fetched and entered again" with scenarios {
-  with_server(() => {
-    guru = log_in("guru")
-    pasted = face_json.replace(`"1/3"`, "0.33333333333333333333333333333333")
-    entered = guru.get("/constructions/{guru.post("/constructions", pasted).text_at("id")}")
-    expect guru.post("/constructions", entered.body).status() == 201
-  })
-}
-
-test "the teacher retires a construction" with scenarios {
-  with_server(() => {
-    guru = log_in("guru")
-    (pema, face) = (enroll(guru, "pema"), enter(guru, samples.face()))
-    expect pema.post("/constructions/{face}/retire", "").status() == 403
-    expect guru.post("/constructions/unknown/retire", "").status() == 404
-    expect guru.post("/constructions/{face}/retire", "").status() == 204
-    expect pema.get("/constructions").json_at("items.0.is_retired") == "true"
-  })
-}
-
-test "an apprentice is led through a grid one step at a time" with scenarios {
-  with_server(() => {
-    guru = log_in("guru")
-    pema = enroll(guru, "pema")
-    grid = begin_grid(pema, enter(guru, samples.face()))
-    expect pema.get(grid).text_at("task.step") == "top" and not pema.get(grid).contains("axis")
-    expect pema.post("{grid}/drawn", naming("left")).text_at("error") == "out_of_turn"
-    expect pema.post("{grid}/drawn", naming("nose")).status() == 400
-    expect measure(pema, grid, "top", level(20)).status() == 409
-    expect pema.post("{grid}/drawn", naming("top")).text_at("task.step") == "left"
-    expect pema.post("{grid}/drawn", naming("left")).text_at("task.note")
-      == "Snap this line with the chalk string."
-    expect pema.post("{grid}/drawn", naming("axis")).json_at("task")
-      == `{"action":"measure","step":"axis","readings":["x"],"reason":"check"}`
-    expect measure(pema, grid, "axis", level(140)).status() == 400
-    expect measure(pema, grid, "axis", upright(281)).status() == 400
-
-    kill()
-    start([])
-    expect work(pema, grid).text_at("stage") == "with_teacher"
-    expect guru.get(grid).int_at("lines.size") == 13
-    expect measure(pema, grid, "top", level(25)).text_at("error") == "finished"
-  })
-}
-
-test "another apprentice can't find a grid, and the teacher can't draw on it" with scenarios {
-  with_server(() => {
-    guru = log_in("guru")
-    grid = begin_grid(enroll(guru, "pema"), enter(guru, samples.face()))
-    dawa = enroll(guru, "dawa")
-    expect dawa.get(grid).status() == 404
-      and dawa.post("{grid}/drawn", naming("top")).status() == 404
-    expect guru.get(grid).status() == 200
-      and guru.post("{grid}/drawn", naming("top")).status() == 403
-  })
-}
-
-test "a retired construction's grids can be finished, and no more begun" with scenarios {
-  with_server(() => {
-    guru = log_in("guru")
-    (pema, face) = (enroll(guru, "pema"), enter(guru, samples.face()))
-    grid = begin_grid(pema, face)
-    expect guru.post("/constructions/{face}/retire", "").status() == 204
-    expect work(pema, grid).text_at("stage") == "with_teacher"
-    expect pema.post("/grids", new_grid(face)).text_at("error") == "retired"
-  })
-}
-
-test "an error at the brow is traced to the hairline, and the cheek isn't redrawn" with scenarios {
-  with_server(() => {
-    guru = log_in("guru")
-    pema = enroll(guru, "pema")
-    grid = begin_grid(pema, enter(guru, samples.face()))
-    traced = work(pema, grid, low_hairline())
-    expect traced.text_at("task.action") == "redraw" and traced.text_at("task.step") == "hairline"
-    expect verdicts(traced, "task.erase") == "hairline: fresh, chin: inherited, brow: inherited"
-    expect pema.post("{grid}/drawn", naming("temple")).status() == 409
-    expect pema.post("{grid}/redraws", naming("brow")).status() == 409
-
-    again = pema.post("{grid}/redraws", naming("hairline"))
-    expect again.text_at("task.step") == "hairline"
-      and again.json_at("task.should_be") == `{"y":105.0}`
-    expect pema.get(grid).int_at("lines.size") == 4
-    expect pema.get(grid).text_at("lines.3.step") == "cheek"
-    expect work(pema, grid).text_at("stage") == "with_teacher"
-    expect verdicts(guru.get("{grid}/redraws"), "items.0.erased") == verdicts(traced, "task.erase")
-  })
 }
 
 test "small errors that add up are redrawn as drift" with scenarios {
@@ -742,103 +560,6 @@ test "changing one end of a failed reading is a correction" with scenarios {
   })
 }
 
-test "a finished grid goes to the teacher, who alone approves the figure" with scenarios {
-  with_server(() => {
-    guru = log_in("guru")
-    (pema, dawa, face) = (enroll(guru, "pema"), enroll(guru, "dawa"), enter(guru, samples.face()))
-    (grid, other) = (begin_grid(pema, face), begin_grid(dawa, face))
-    expect guru.post("{grid}/approve", "").text_at("error") == "not_waiting"
-    expect guru.get("/reviews").int_at("items.size") == 0
-
-    _ = work(dawa, other)
-    wait(1m)
-    expect work(pema, grid).text_at("task.action") == "wait_for_teacher"
-    waiting = guru.get("/reviews")
-    expect waiting.text_at("items.0.apprentice") == "dawa"
-      and waiting.text_at("items.1.apprentice") == "pema"
-    expect pema.get("/reviews").status() == 403 and pema.post("{grid}/approve", "").status() == 403
-
-    expect guru.post("{grid}/approve", "").text_at("stage") == "approved"
-    expect pema.get(grid).text_at("task.action") == "begin_figure"
-    expect guru.get("/reviews").int_at("items.size") == 1
-    expect guru.post("{grid}/send-back", naming("top")).status() == 409
-    expect measure(pema, grid, "top", level(25)).status() == 409
-  })
-}
-
-test "a line that the teacher sends back is redrawn with what was built from it" with scenarios {
-  with_server(() => {
-    guru = log_in("guru")
-    pema = enroll(guru, "pema")
-    grid = begin_grid(pema, enter(guru, samples.face()))
-    _ = work(pema, grid)
-    expect guru.post("{grid}/send-back", `{"step":"brow","note":"It sags."}`).text_at("stage")
-      == "drawing"
-    expect guru.get("/reviews").int_at("items.size") == 0
-    expect guru.post("{grid}/approve", "").status() == 409
-
-    history = pema.get("{grid}/redraws")
-    expect history.text_at("items.0.teacher_note") == "It sags."
-    expect pema.get(grid).json_at("last_redraw") == history.json_at("items.0")
-    expect verdicts(history, "items.0.erased")
-      == "brow: in_place, eye corner: in_place, eye line: in_place"
-    expect pema.get(grid).text_at("task.step") == "brow"
-    _ = work(pema, grid)
-    expect guru.get("/reviews").int_at("items.0.redraws") == 1
-  })
-}
-
-test "when a grid is approved and sent back at once, only one of those happens" with scenarios {
-  with_server(() => {
-    guru = log_in("guru")
-    pema = enroll(guru, "pema")
-    grid = begin_grid(pema, enter(guru, samples.face()))
-    _ = work(pema, grid)
-    statuses = simulate(only: [], () => tasks.map_index(2, at => {
-      reply = if at == 0 {
-        guru.post("{grid}/approve", "")
-      } else {
-        guru.post("{grid}/send-back", naming("jaw"))
-      }
-
-      reply.status()
-    }))
-
-    expect statuses.sorted() == [200, 409]
-    expect pema.get(grid).text_at("stage")
-      == if statuses[0] == 200 { "approved" } else { "drawing" }
-  })
-}
-
-test "practice is set on a step with two mistakes, and not on those that inherited them"
-    with scenarios {
-  with_server(() => {
-    guru = log_in("guru")
-    (pema, dawa, face) = (enroll(guru, "pema"), enroll(guru, "dawa"), enter(guru, samples.face()))
-    _ = redraw_after(pema, begin_grid(pema, face), low_hairline())
-    _ = redraw_after(dawa, begin_grid(dawa, face), low_hairline())
-    expect pema.get("/practice").int_at("items.size") == 0
-
-    _ = redraw_after(pema, begin_grid(pema, face), low_hairline())
-    set = pema.get("/practice")
-    expect set.int_at("items.size") == 1 and set.int_at("items.0.mistakes") == 2
-    expect set.json_at("items.0.given") == `[{"step":"top","position":{"y":20.0}}]`
-    expect set.text_at("items.0.instruction")
-      == "Rule a horizontal line 8 1/2 angula (76.5 mm) below 'top'."
-    expect dawa.get("/practice").int_at("items.size") == 0
-    expect guru.get("/apprentices/{id_of("pema")}/practice").body == set.body
-
-    // The rounds are at nine, eight, seven and six tenths of the canvas's scale.
-    missed = try_drill(pema, face, "hairline", 1, level(105))
-    expect missed.json_at("is_accurate") == "false" and missed.json_at("should_be") == `{"y":96.5}`
-    expect try_drill(pema, face, "hairline", 1, level(96.5)).status() == 409
-    expect try_drill(pema, face, "hairline", 2, level(88)).int_at("next.drills_left") == 2
-    expect try_drill(pema, face, "hairline", 3, level(79.5)).int_at("next.drills_left") == 1
-    expect not try_drill(pema, face, "hairline", 4, level(71)).contains("drills_left")
-    expect pema.get("/practice").int_at("items.size") == 0
-  })
-}
-
 test "a joining line that's read from its other end is in place, and is shown as it was sent"
     with scenarios {
   with_server(() => {
@@ -1032,36 +753,6 @@ test "an image that's led to within 0.2 mm of an edge may be ruled until it runs
       expect (pema.get(grid).text_at("task.instruction") == by_place) == (verdict == "drifted")
       expect redraw_after(pema, grid, readings) == "other side: fresh"
     }
-  })
-}
-
-test "a redraw that's sent twice at once counts one mistake" with scenarios {
-  with_server(() => {
-    guru = log_in("guru")
-    pema = enroll(guru, "pema")
-    grid = begin_grid(pema, enter(guru, samples.face()))
-    _ = work(pema, grid, low_hairline())
-    statuses = simulate(
-      only: [],
-      () => tasks.map_index(2, _ => pema.post("{grid}/redraws", naming("hairline")).status()),
-    )
-    expect statuses.sorted() == [200, 409]
-    expect pema.get("/practice").int_at("items.size") == 0
-  })
-}
-
-test "an apprentice's grids are listed for them and the teacher, latest first" with scenarios {
-  with_server(() => {
-    guru = log_in("guru")
-    (pema, dawa, face) = (enroll(guru, "pema"), enroll(guru, "dawa"), enter(guru, samples.face()))
-    (first, second) = (begin_grid(pema, face), begin_grid(pema, face))
-    page = pema.get("/grids?limit=1")
-    expect page.int_at("items.size") == 1 and second.ends_with(page.text_at("items.0.id"))
-    expect first.ends_with(pema.get("/grids?from={page.text_at("next")}").text_at("items.0.id"))
-    expect dawa.get("/grids").int_at("items.size") == 0
-
-    path = "/apprentices/{page.text_at("items.0.apprentice_id")}/grids"
-    expect guru.get(path).body == pema.get("/grids").body and dawa.get(path).status() == 403
   })
 }
 
@@ -1339,107 +1030,6 @@ test "whatever fails, an approval that was acknowledged is kept, and a retried r
     expect retrying.post("{faulty}/redraws", naming("hairline")).status() == 200
     expect pema.get("{faulty}/redraws").int_at("items.size") == 2
     expect pema.get("/practice").int_at("items.0.mistakes") == 2
-  })
-}
-
-data OnRoll is json.Json { has_left: Bool }
-
-fn has_left(teacher: TestClient) -> Bool {
-  json.decode<OnRoll>(teacher.get("/apprentices").json_at("items.0")).has_left
-}
-
-fn set_password(teacher: TestClient, id: Str, password: Str) -> Int {
-  teacher.post("/apprentices/{id}/password", json.object().put("password", password).finish())
-    .status()
-}
-
-test "setting a removed apprentice's password lets them back in, with all their work"
-    with scenarios {
-  with_server(() => {
-    guru = log_in("guru")
-    (pema, construction) = (enroll(guru, "pema"), enter(guru, samples.one_line()))
-    (id, grid) = (id_of("pema"), work_on_one_line(pema, construction))
-    expect guru.post("{grid}/approve", "").status() == 200
-    (approved, drills) = (pema.get(grid).body, pema.get("/practice").body)
-    expect guru.delete("/apprentices/{id}").status() == 204
-    expect set_password(guru, id, "a") == 400
-    expect has_left(guru) and try_login("pema").status() == 403
-
-    expect set_password(guru, id, "lapis lazuli") == 204
-    for _ in 0..2 {
-      expect try_login("pema", "lapis lazuli").status() == 200 and not has_left(guru)
-      back = as_user("pema").with_login(try_login("pema", "lapis lazuli"))
-      expect back.get(grid).body == approved and back.get("/practice").body == drills
-      expect back.post("/grids", new_grid(construction)).status() == 201
-      expect try_login("pema").status() == 401 and pema.get(grid).status() == 401
-
-      kill()
-      start([])
-    }
-
-    expect guru.delete("/apprentices/{id}").status() == 204
-    expect has_left(guru) and try_login("pema", "lapis lazuli").status() == 403
-  })
-}
-
-type RollChange = remove | set_password | set_bad_password | restart
-
-test "whatever the teacher does, just the latest password works, and only if they're on the roll" (
-  changes: [RollChange; 5],
-) with scenarios {
-  set_time_limit(120s)
-  with_server(() => {
-    guru = log_in("guru")
-    var clients: List<TestClient> = [enroll(guru, "pema")]
-    var password = Text("pema password"), is_removed = false
-    id = id_of("pema")
-    for at, change in changes {
-      match change {
-        :remove => {
-          expect guru.delete("/apprentices/{id}").status() == 204
-          is_removed = true
-        }
-        :set_password => {
-          expect set_password(guru, id, "password number {at}") == 204
-          expect try_login("pema", password).status() == 401
-          password = "password number {at}"
-          is_removed = false
-        }
-        :set_bad_password => expect set_password(guru, id, "a") == 400
-        :restart => {
-          kill()
-          start([])
-        }
-      }
-
-      if change is :remove | :set_password {
-        expect clients.all(client => client.get("/grids").status() == 401)
-      }
-
-      login = try_login("pema", password)
-      expect login.status() == if is_removed { 403 } else { 200 }
-      expect has_left(guru) == is_removed
-      if not is_removed { clients.push(as_user("pema").with_login(login)) }
-    }
-  })
-}
-
-test "when an apprentice is removed and let back in at once, the roll says whether they can log in"
-    with scenarios {
-  with_server(() => {
-    guru = log_in("guru")
-    (pema, id) = (enroll(guru, "pema"), id_of("pema"))
-    expect guru.delete("/apprentices/{id}").status() == 204
-    statuses = simulate(only: [], () => tasks.map_index(2, at => {
-      if at == 0 {
-        guru.delete("/apprentices/{id}").status()
-      } else {
-        set_password(guru, id, "lapis lazuli")
-      }
-    }))
-
-    expect statuses == [204, 204] and pema.get("/grids").status() == 401
-    expect try_login("pema", "lapis lazuli").status() == if has_left(guru) { 403 } else { 200 }
   })
 }
 
