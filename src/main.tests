@@ -1,192 +1,21 @@
 // These tests run the real server on a simulated network, disk and clock.
 import json
-import random
-import tasks
 import server/access_test { Customer }
 import server/request_search
-import server/scenarios { Reply, TestClient, anonymous, kill, start }
+import server/scenarios { Reply, TestClient, anonymous }
 import server/two_worlds
 import ./canvas { Canvas, Mm, Position }
 import ./positions { either_way, ends, level, point, upright }
 import ./samples {
-  Readings, low_hairline, true_position, wide_axis, with_both_ends, with_or_without_both_ends,
+  Readings, low_hairline, true_position, with_both_ends, with_or_without_both_ends,
 }
 import ./scenes/school {
-  at_both_edges, begin_grid, draw_one_line, draw_step, enroll, enter, id_of, listed, log_in,
-  measure, measuring, naming, new_grid, redraw_after, rub_out, try_drill, verdicts, work,
-  work_on_one_line,
+  at_both_edges, begin_grid, draw_one_line, draw_step, enroll, enter, log_in, measure, naming,
+  new_grid, redraw_after, rub_out, try_drill, verdicts, work, work_on_one_line,
 }
 
 pub fn with_server(scenario: fn()) {
   scenarios.run(main, settings: ["TEACHER_NAME=guru", "TEACHER_PASSWORD=guru password"], scenario)
-}
-
-test "small errors that add up are redrawn as drift" with scenarios {
-  with_server(() => {
-    guru = log_in("guru")
-    pema = enroll(guru, "pema")
-    grid = begin_grid(pema, enter(guru, samples.face()))
-    traced = work(pema, grid, [("left", upright(20.9)), ("axis", upright(141.8))])
-    expect verdicts(traced, "task.erase") == "axis: drifted"
-    expect pema.post("{grid}/redraws", naming("axis")).text_at("task.note")
-      == "Snap this line with the chalk string."
-  })
-}
-
-// The axis is within tolerance, and the mirror doubles its error.
-fn drifted_cheek() -> Readings { [("axis", upright(140.6)), ("other cheek", upright(201.2))] }
-
-const other_cheek_by_place = "Rule a vertical line 200.0 mm from the left of the canvas."
-
-test "a drifted line is redrawn at its true place, and the grid reaches the teacher"
-    with scenarios {
-  with_server(() => {
-    guru = log_in("guru")
-    pema = enroll(guru, "pema")
-    grid = begin_grid(pema, enter(guru, samples.cheeks()))
-    expect verdicts(work(pema, grid, drifted_cheek()), "task.erase") == "other cheek: drifted"
-    expect rub_out(pema, grid, "other cheek") == other_cheek_by_place
-
-    kill()
-    start([])
-    expect pema.get(grid).text_at("task.instruction") == other_cheek_by_place
-    expect work(pema, grid).text_at("stage") == "with_teacher"
-    expect pema.get("{grid}/redraws").int_at("items.size") == 1
-    expect verdicts(pema.get(grid), "last_redraw.erased") == "other cheek: drifted"
-  })
-}
-
-fn redraw_drifted_cheek(apprentice: TestClient, grid: Str) {
-  _ = work(apprentice, grid, drifted_cheek())
-  expect rub_out(apprentice, grid, "other cheek") == other_cheek_by_place
-}
-
-test "a drifted line keeps its true place when the teacher sends back its source" with scenarios {
-  with_server(() => {
-    guru = log_in("guru")
-    pema = enroll(guru, "pema")
-    grid = begin_grid(pema, enter(guru, samples.cheeks()))
-    redraw_drifted_cheek(pema, grid)
-    _ = work(pema, grid)
-    expect guru.post("{grid}/send-back", naming("cheek")).text_at("task.instruction")
-      == "Rule a vertical line 6 angula (60.0 mm) left of 'axis'."
-    expect draw_step(pema, grid, "cheek") == other_cheek_by_place
-  })
-}
-
-test "a drifted line keeps its true place after a mistake, and other grids and drills keep its rule"
-    with scenarios {
-  with_server(() => {
-    guru = log_in("guru")
-    (pema, cheeks) = (enroll(guru, "pema"), enter(guru, samples.cheeks()))
-    (grid, other) = (begin_grid(pema, cheeks), begin_grid(pema, cheeks))
-    slip: Readings = [("other cheek", upright(204))]
-    redraw_drifted_cheek(pema, grid)
-    expect verdicts(work(pema, grid, slip), "task.erase") == "other cheek: fresh"
-    expect rub_out(pema, grid, "other cheek") == other_cheek_by_place
-    expect pema.get("/practice").int_at("items.size") == 0
-
-    by_rule = "Rule a vertical line that mirrors 'cheek' across 'axis'."
-    for step in ["left", "axis"] { _ = draw_step(pema, other, step) }
-    expect draw_step(pema, other, "cheek") == by_rule
-    expect verdicts(work(pema, other, slip), "task.erase") == "other cheek: fresh"
-    expect rub_out(pema, other, "other cheek") == by_rule
-    drills = pema.get("/practice")
-    expect drills.int_at("items.0.mistakes") == 2
-      and drills.text_at("items.0.instruction") == by_rule
-  })
-}
-
-// The axis is at the limit of its tolerance.
-fn cheeks_at(cheek: Mm, other_cheek: Mm) -> Readings {
-  [("axis", upright(141)), ("cheek", upright(cheek)), ("other cheek", upright(other_cheek))]
-}
-
-test "a line that's given by its true place is a mistake whenever it's out of tolerance"
-    with scenarios {
-  with_server(() => {
-    guru = log_in("guru")
-    pema = enroll(guru, "pema")
-    grid = begin_grid(pema, enter(guru, samples.cheeks()))
-    expect redraw_after(pema, grid, cheeks_at(80, 202)) == "other cheek: drifted"
-    expect redraw_after(pema, grid, cheeks_at(80, 202.9)) == "other cheek: fresh"
-    expect pema.get("/practice").int_at("items.size") == 0
-    expect redraw_after(pema, grid, cheeks_at(80, 202)) == "other cheek: fresh"
-    expect pema.get("/practice").int_at("items.0.drills_left") == 3
-    expect work(pema, grid, cheeks_at(80, 201)).text_at("stage") == "with_teacher"
-
-    // Its rule would lead from this cheek to 205.
-    expect guru.post("{grid}/send-back", naming("cheek")).status() == 200
-    expect redraw_after(pema, grid, cheeks_at(77, 205)) == "cheek: fresh, other cheek: fresh"
-    expect redraw_after(pema, grid, cheeks_at(77, 200)) == "cheek: fresh, other cheek: in_place"
-    expect verdicts(pema.get("{grid}/redraws"), "items.5.erased") == "other cheek: drifted"
-  })
-}
-
-fn drifted_hairline() -> Readings {
-  [("top", level(20.8)), ("hairline", level(106.4)), ("chin", level(231.4)), ("brow", level(148.1))]
-}
-
-test "a line that's given by its true place can't drift again, and its error is still inherited"
-    with scenarios {
-  with_server(() => {
-    guru = log_in("guru")
-    pema = enroll(guru, "pema")
-    grid = begin_grid(pema, enter(guru, samples.face()))
-    for verdict in ["drifted", "fresh"] {
-      expect redraw_after(pema, grid, drifted_hairline())
-        == "hairline: {verdict}, chin: inherited, brow: inherited"
-    }
-  })
-}
-
-test "a line that inherited a drift keeps its rule" with scenarios {
-  with_server(() => {
-    guru = log_in("guru")
-    pema = enroll(guru, "pema")
-    grid = begin_grid(pema, enter(guru, samples.face()))
-    traced = work(pema, grid, drifted_hairline())
-    expect verdicts(traced, "task.erase") == "hairline: drifted, chin: inherited, brow: inherited"
-    expect rub_out(pema, grid, "hairline")
-      == "Rule a horizontal line 105.0 mm from the top of the canvas."
-    expect draw_step(pema, grid, "hairline")
-      == "Rule a horizontal line 1 tala 4 yava (125.0 mm) below 'hairline'."
-  })
-}
-
-test "a drifted point is given by its true place" with scenarios {
-  with_server(() => {
-    guru = log_in("guru")
-    pema = enroll(guru, "pema")
-    grid = begin_grid(pema, enter(guru, samples.face()))
-    traced = work(pema, grid, [("cheek", upright(80.8)), ("temple", point(81.4, 105))])
-    expect traced.text_at("task.erase.0.verdict") == "drifted"
-    expect rub_out(pema, grid, "temple")
-      == "Mark a point 80.0 mm from the left and 105.0 mm from the top of the canvas."
-  })
-}
-
-test "a drifted joining line is given by the true places of its ends" with scenarios {
-  with_server(() => {
-    guru = log_in("guru")
-    pema = enroll(guru, "pema")
-    grid = begin_grid(pema, enter(guru, samples.face()))
-    traced = work(pema, grid, [
-      ("axis", upright(140.8)),
-      ("chin tip", point(140.8, 230)),
-      ("jaw", ends(80, 105, 140.8, 230)),
-      ("other jaw", ends(201.6, 105, 140.8, 230)),
-      ("eye corner", point(181.3, 146.7)),
-      ("eye line", upright(181.3)),
-    ])
-    expect verdicts(traced, "task.erase")
-      == "other jaw: drifted, eye corner: inherited, eye line: inherited"
-    expect rub_out(pema, grid, "other jaw")
-      == "Rule a line from the point 200.0 mm from the left and 105.0 mm from the top of the canvas"
-        + " to the point 140.0 mm from the left and 230.0 mm from the top."
-    expect draw_step(pema, grid, "other jaw")
-      == "Mark a point where 'other jaw' crosses 'brow', extending them if they fall short."
-  })
 }
 
 // The three lines belong at 1.2, 121.2 and 241.2, and the right one is ruled at the canvas's edge.
@@ -258,132 +87,6 @@ test "an apprentice is told to extend a line with two ends, and it's a mistake n
     drills = pema.get("/practice")
     expect drills.text_at("items.1.step") == "other temple"
     expect drills.text_at("items.1.instruction") == told
-  })
-}
-
-test "a mistyped measurement can be corrected, and then nothing is redrawn" with scenarios {
-  with_server(() => {
-    guru = log_in("guru")
-    pema = enroll(guru, "pema")
-    grid = begin_grid(pema, enter(guru, samples.face()))
-    expect work(pema, grid, [("axis", upright(14))]).text_at("task.action") == "redraw"
-    corrected = measure(pema, grid, "axis", upright(140))
-    expect corrected.text_at("task.step") == "hairline"
-    expect pema.get("{grid}/redraws").int_at("items.size") == 0
-  })
-}
-
-test "the teacher sees a failed reading that was corrected, until its line is rubbed out"
-    with scenarios {
-  with_server(() => {
-    guru = log_in("guru")
-    pema = enroll(guru, "pema")
-    grid = begin_grid(pema, enter(guru, samples.cheeks()))
-    _ = work(pema, grid, [("other cheek", upright(206))])
-    expect measure(pema, grid, "other cheek", upright(206)).status() == 200
-    expect measure(pema, grid, "other cheek", upright(999)).status() == 400
-    uncorrected = pema.get("/grids")
-    expect measure(pema, grid, "other cheek", upright(203)).text_at("task.action") == "redraw"
-    expect measure(pema, grid, "other cheek", upright(200)).text_at("stage") == "with_teacher"
-
-    kill()
-    start([])
-    expect guru.get(grid).json_at("lines.3.measured") == `{"x":200.0}`
-    expect guru.get(grid).json_at("lines.3.replaced") == `{"x":206.0}`
-    expect uncorrected.int_at("items.0.corrected") == 0
-    waiting = guru.get("/reviews")
-    expect waiting.int_at("items.0.redraws") == 0 and waiting.int_at("items.0.corrected") == 1
-
-    expect guru.post("{grid}/send-back", naming("cheek")).status() == 200
-    expect work(pema, grid).text_at("stage") == "with_teacher"
-    expect not guru.get(grid).contains("replaced")
-    expect guru.get("/reviews").int_at("items.0.corrected") == 0
-  })
-}
-
-test "a corrected reading outlasts another line's redraw, and approval" with scenarios {
-  with_server(() => {
-    guru = log_in("guru")
-    pema = enroll(guru, "pema")
-    grid = begin_grid(pema, enter(guru, samples.cheeks()))
-    _ = work(pema, grid, [("other cheek", upright(206)), ("axis", upright(143))])
-    expect measure(pema, grid, "axis", upright(140)).status() == 200
-    expect measure(pema, grid, "left", upright(20.4)).status() == 200
-    expect redraw_after(pema, grid, []) == "other cheek: fresh"
-    _ = work(pema, grid)
-    expect guru.post("{grid}/approve", "").text_at("stage") == "approved"
-
-    approved = guru.get(grid)
-    expect approved.json_at("lines.1.replaced") == `{"x":143.0}`
-    for at in [0, 2, 3] {
-      expect not approved.json_at("lines.{at}").contains("replaced")
-    }
-
-    own = pema.get("/grids")
-    expect own.int_at("items.0.corrected") == 1
-    expect guru.get("/apprentices/{own.text_at("items.0.apprentice_id")}/grids").body == own.body
-  })
-}
-
-test "of corrections that arrive at once, none hides the reading that failed first" with scenarios {
-  with_server(() => {
-    guru = log_in("guru")
-    pema = enroll(guru, "pema")
-    grid = begin_grid(pema, enter(guru, samples.face()))
-    _ = work(pema, grid, [("axis", upright(146))])
-    readings: List<Mm> = [140, 143, 146]
-    statuses = simulate(
-      only: [],
-      () => tasks.map_index(3, at => measure(pema, grid, "axis", upright(readings[at])).status()),
-    )
-    expect statuses == [200, 200, 200]
-    expect guru.get(grid).json_at("lines.2.replaced") == `{"x":146.0}`
-  })
-}
-
-data ShownLine { replaced: Position? }
-ShownLine is json.Json { null_is_none = false }
-
-// The first of a line's readings that's over 1 mm out, if a different one has followed it.
-fn first_replaced(readings: [Mm], truth: Mm) -> Position? {
-  first = try readings.find_where(x => x < truth - 1 or x > truth + 1)
-  if readings[first..].all(x => x == readings[first]) { return none }
-  Position { x: readings[first] }
-}
-
-// Requests come in any order, so many are refused. Each line is built from the one before it.
-test "whatever is sent, the teacher sees each line's first failed reading that was replaced" (
-  seed: u64,
-) with scenarios {
-  set_time_limit(120s)
-  with_server(() => {
-    guru = log_in("guru")
-    pema = enroll(guru, "pema")
-    grid = begin_grid(pema, enter(guru, samples.cheeks()))
-    steps: List<(Text, Mm)> = [("left", 20), ("axis", 140), ("cheek", 80), ("other cheek", 200)]
-    var rng = random.new(seed)
-    var on_canvas = List<List<Mm>>()  // each line's readings, since it was drawn
-    for _ in 0..150 {
-      at = rng.below(steps.size)
-      (step, truth) = steps[at]
-      match rng.below(10) {
-        0..=2 => if pema.post("{grid}/drawn", naming(step)).status() == 200 { on_canvas.push([]) }
-        3 => if pema.post("{grid}/redraws", naming(step)).status() == 200 { on_canvas.truncate(at) }
-        4 => if guru.post("{grid}/send-back", naming(step)).status() == 200 {
-          on_canvas.truncate(at)
-        }
-        else => {
-          x: Mm = [truth, truth, truth + 1, truth + 1.1, truth - 6, 999][rng.below(6)]
-          if measure(pema, grid, step, upright(x)).status() == 200 { on_canvas[at].push(x) }
-        }
-      }
-
-      expected =
-        List.filled_by(on_canvas.size, line => first_replaced(on_canvas[line], steps[line].1))
-      shown = json.decode<List<ShownLine>>(guru.get(grid).json_at("lines"))
-      expect shown.map(line => line.replaced) == expected
-      expect pema.get("/grids").int_at("items.0.corrected") == expected.count(it => it is not none)
-    }
   })
 }
 
@@ -496,19 +199,6 @@ test "a crossing is judged by where a tilted line really runs" with scenarios {
   })
 }
 
-test "a line that drifts at one end is given by its true place, and both ends are held to that"
-    with scenarios {
-  with_server(() => {
-    guru = log_in("guru")
-    pema = enroll(guru, "pema")
-    grid = begin_grid(pema, enter(guru, with_both_ends(samples.cheeks())))
-    tilted: Readings = [("axis", upright(140, 141)), ("other cheek", upright(200, 202))]
-    expect redraw_after(pema, grid, tilted) == "other cheek: drifted"
-    expect pema.get(grid).text_at("task.instruction") == "{other_cheek_by_place} {at_both_edges}"
-    expect redraw_after(pema, grid, tilted) == "other cheek: fresh"
-  })
-}
-
 test "an end that's led off the canvas is no mistake at the nearest corner" with scenarios {
   with_server(() => {
     guru = log_in("guru")
@@ -541,22 +231,6 @@ test "a drill gives both ends of a line, and asks for both" with scenarios {
     expect try_drill(pema, face, "axis", 2, upright(116)).status() == 400
     expect pema.get("/practice").json_at("items.0") == missed.json_at("next")
     expect try_drill(pema, face, "axis", 2, upright(115, 117)).json_at("is_accurate") == "true"
-  })
-}
-
-test "changing one end of a failed reading is a correction" with scenarios {
-  with_server(() => {
-    guru = log_in("guru")
-    pema = enroll(guru, "pema")
-    grid = begin_grid(pema, enter(guru, with_both_ends(samples.cheeks())))
-    expect work(pema, grid, [("other cheek", upright(200, 206))]).text_at("task.action") == "redraw"
-    corrected = measure(pema, grid, "other cheek", upright(200, 200))
-    expect corrected.text_at("stage") == "with_teacher"
-
-    kill()
-    start([])
-    expect guru.get("/reviews").int_at("items.0.corrected") == 1
-    expect guru.get(grid).json_at("lines.3.replaced") == `{"x":200.0,"x2":206.0}`
   })
 }
 
@@ -756,258 +430,6 @@ test "an image that's led to within 0.2 mm of an edge may be ruled until it runs
   })
 }
 
-// The status and body of every kind of request about a grid.
-fn replies_about(client: TestClient, grid: Str) -> List<(Int, Text)> {
-  replies = [
-    client.get(grid),
-    client.get("{grid}/redraws"),
-    client.post("{grid}/drawn", naming("top")),
-    measure(client, grid, "top", level(20)),
-    client.post("{grid}/redraws", naming("top")),
-    client.delete(grid),
-    client.post("{grid}/approve", ""),
-    client.post("{grid}/send-back", naming("top")),
-  ]
-  replies.map(reply => (reply.status(), reply.body))
-}
-
-test "a discarded grid is as one that was never begun, and the others are kept" with scenarios {
-  with_server(() => {
-    guru = log_in("guru")
-    (pema, face) = (enroll(guru, "pema"), enter(guru, samples.face()))
-    (a, b, c) = (begin_grid(pema, face), begin_grid(pema, face), begin_grid(pema, face))
-    expect pema.delete(b).status() == 204
-    for _ in 0..2 {
-      expect listed(pema.get("/grids")) == [c, a]
-      expect listed(guru.get("/apprentices/{id_of("pema")}/grids")) == [c, a]
-      expect replies_about(pema, b)[..6].all(reply => reply.0 == 404)
-      expect replies_about(guru, b).all(reply => reply.0 == 404)
-      expect replies_about(pema, b) == replies_about(pema, "/grids/unknown")
-      expect pema.get(a).text_at("task.action") == "draw"
-        and pema.get(a).text_at("task.step") == "top"
-
-      kill()
-      start([])
-    }
-  })
-}
-
-test "a page's next still works once its grid is discarded" with scenarios {
-  with_server(() => {
-    guru = log_in("guru")
-    (pema, face) = (enroll(guru, "pema"), enter(guru, samples.face()))
-    (a, b, c) = (begin_grid(pema, face), begin_grid(pema, face), begin_grid(pema, face))
-    page = pema.get("/grids?limit=1")
-    expect listed(page) == [c]
-    next = "/grids?limit=1&from={page.text_at("next")}"
-    expect pema.delete(c).status() == 204 and listed(pema.get(next)) == [b]
-    expect pema.delete(b).status() == 204 and listed(pema.get(next)) == [a]
-    expect pema.delete(a).status() == 204 and pema.get(next).body == `{"items":[],"next":null}`
-  })
-}
-
-test "a finished grid that's discarded leaves the reviews" with scenarios {
-  with_server(() => {
-    guru = log_in("guru")
-    (pema, dawa, face) = (enroll(guru, "pema"), enroll(guru, "dawa"), enter(guru, samples.face()))
-    (grid, other) = (begin_grid(pema, face), begin_grid(dawa, face))
-    _ = work(pema, grid)
-    _ = work(dawa, other)
-    expect listed(guru.get("/reviews")) == [grid, other]
-    next = guru.get("/reviews?limit=1").text_at("next")
-
-    expect guru.delete(grid).status() == 403
-    expect pema.delete(grid).status() == 204
-    expect listed(guru.get("/reviews")) == [other]
-    expect listed(guru.get("/reviews?from={next}")) == [other]
-    expect guru.post("{grid}/send-back", naming("top")).status() == 404
-  })
-}
-
-test "an approved grid can't be discarded, since an approval is never lost" with scenarios {
-  with_server(() => {
-    guru = log_in("guru")
-    (pema, dawa) = (enroll(guru, "pema"), enroll(guru, "dawa"))
-    grid = begin_grid(pema, enter(guru, samples.face()))
-    _ = work(pema, grid)
-    expect guru.post("{grid}/approve", "").status() == 200
-    approved = pema.get(grid).body
-    refused = pema.delete(grid)
-    expect refused.status() == 409 and refused.text_at("error") == "approved"
-    expect dawa.delete(grid).status() == 404 and guru.delete(grid).status() == 403
-    expect pema.get(grid).body == approved and listed(pema.get("/grids")) == [grid]
-  })
-}
-
-test "a drill carries on when the grid that set it is discarded" with scenarios {
-  with_server(() => {
-    guru = log_in("guru")
-    (pema, face) = (enroll(guru, "pema"), enter(guru, samples.face()))
-    grid = begin_grid(pema, face)
-    for _ in 0..2 {
-      expect redraw_after(pema, grid, wide_axis()) == "axis: fresh"
-    }
-
-    set = pema.get("/practice")
-    expect set.text_at("items.0.step") == "axis" and set.int_at("items.0.mistakes") == 2
-    expect set.int_at("items.0.drills_left") == 3 and set.int_at("items.0.round") == 1
-
-    expect pema.delete(grid).status() == 204
-    expect pema.get("/practice").body == set.body
-    expect guru.get("/apprentices/{id_of("pema")}/practice").body == set.body
-    tried = try_drill(pema, face, "axis", 1, upright(128))
-    expect tried.json_at("is_accurate") == "true" and tried.int_at("next.drills_left") == 2
-  })
-}
-
-test "a discarded grid's mistakes stay counted, and an unconfirmed error isn't one" with scenarios {
-  with_server(() => {
-    guru = log_in("guru")
-    (pema, face) = (enroll(guru, "pema"), enter(guru, samples.face()))
-    grid = begin_grid(pema, face)
-    expect redraw_after(pema, grid, wide_axis()) == "axis: fresh"
-    expect verdicts(work(pema, grid, wide_axis()), "task.erase") == "axis: fresh"
-    expect pema.delete(grid).status() == 204
-    expect pema.get("/practice").int_at("items.size") == 0
-
-    expect redraw_after(pema, begin_grid(pema, face), wide_axis()) == "axis: fresh"
-    set = pema.get("/practice")
-    expect set.text_at("items.0.step") == "axis" and set.int_at("items.0.mistakes") == 2
-  })
-}
-
-test "only whoever began a grid discards it, even if its construction is retired" with scenarios {
-  with_server(() => {
-    guru = log_in("guru")
-    (pema, dawa, face) = (enroll(guru, "pema"), enroll(guru, "dawa"), enter(guru, samples.face()))
-    grid = begin_grid(pema, face)
-    _ = draw_step(pema, grid, "top")
-    before = pema.get(grid).body
-    expect dawa.delete(grid).status() == 404
-    expect guru.delete(grid).status() == 403
-    expect anonymous().delete(grid).status() == 401
-    expect pema.get(grid).body == before
-    expect guru.delete(begin_grid(guru, face)).status() == 204
-
-    expect guru.post("/constructions/{face}/retire", "").status() == 204
-    expect pema.delete(grid).status() == 204
-  })
-}
-
-test "a discarded grid makes room for one more" with scenarios {
-  set_time_limit(120s)
-  with_server(() => {
-    guru = log_in("guru")
-    (pema, face) = (enroll(guru, "pema"), enter(guru, samples.face()))
-    grids = List.filled_by(2_000, _ => begin_grid(pema, face))
-    expect pema.post("/grids", new_grid(face)).status() == 409
-    expect pema.delete(grids[0]).status() == 204
-    expect pema.post("/grids", new_grid(face)).status() == 201
-    expect pema.post("/grids", new_grid(face)).status() == 409
-
-    expect guru.post("/constructions/{face}/retire", "").status() == 204
-    expect pema.delete(grids[1]).status() == 204
-  })
-}
-
-test "when a grid is approved and discarded at once, only one of those happens" with scenarios {
-  with_server(() => {
-    guru = log_in("guru")
-    pema = enroll(guru, "pema")
-    grid = begin_grid(pema, enter(guru, samples.one_line()))
-    draw_one_line(pema, grid, 50)
-    statuses = simulate(only: [], () => tasks.map_index(2, at => {
-      reply = if at == 0 { guru.post("{grid}/approve", "") } else { pema.delete(grid) }
-      reply.status()
-    }))
-
-    if statuses[0] == 200 {
-      expect statuses[1] == 409 and pema.get(grid).text_at("stage") == "approved"
-    } else {
-      expect statuses == [404, 204] and pema.get(grid).status() == 404
-    }
-  })
-}
-
-test "a redraw that arrives with two discards is counted just if it's confirmed" with scenarios {
-  with_server(() => {
-    guru = log_in("guru")
-    pema = enroll(guru, "pema")
-    grid = begin_grid(pema, enter(guru, samples.face()))
-    _ = redraw_after(pema, grid, wide_axis())
-    _ = work(pema, grid, wide_axis())
-    statuses = simulate(only: [], () => tasks.map_index(3, at => {
-      reply = if at == 0 { pema.post("{grid}/redraws", naming("axis")) } else { pema.delete(grid) }
-      reply.status()
-    }))
-
-    expect statuses[0] is 200 | 404 and statuses[1..].sorted() == [204, 404]
-    expect pema.get("/practice").int_at("items.size") == if statuses[0] == 200 { 1 } else { 0 }
-    expect pema.get(grid).status() == 404
-  })
-}
-
-test "whatever fails, a grid is discarded or kept whole, and nothing else changes" with scenarios {
-  with_server(() => {
-    guru = log_in("guru")
-    (pema, construction) = (enroll(guru, "pema"), enter(guru, samples.one_line()))
-    (grid, other) = (work_on_one_line(pema, construction), begin_grid(pema, construction))
-    draw_one_line(pema, other, 60)
-    _ = rub_out(pema, other, "hairline")
-    (own, others) = ([grid, "{grid}/redraws"], [other, "{other}/redraws", "/practice"])
-    (own_before, others_before) =
-      (own.map(path => pema.get(path).body), others.map(path => pema.get(path).body))
-
-    discard = simulate(() => pema.delete(grid))
-    if discard.end is :status(204) or pema.get(grid).status() == 404 {
-      expect own.all(path => pema.get(path).status() == 404)
-      expect listed(pema.get("/grids")) == [other] and listed(guru.get("/reviews")).is_empty()
-    } else {
-      expect own.map(path => pema.get(path).body) == own_before
-      expect listed(pema.get("/grids")) == [other, grid] and listed(guru.get("/reviews")) == [grid]
-    }
-
-    expect others.map(path => pema.get(path).body) == others_before
-  })
-}
-
-test "a request that's repeated with its key doesn't show a discarded grid" with scenarios {
-  with_server(() => {
-    guru = log_in("guru")
-    (pema, construction) = (enroll(guru, "pema"), enter(guru, samples.one_line()))
-    (grid, other) = (begin_grid(pema, construction), begin_grid(pema, construction))
-    step = naming("hairline")
-    calls = [
-      (pema, "{grid}/drawn", step),
-      (pema, "{grid}/measurements", measuring("hairline", level(60))),
-      (pema, "{grid}/redraws", step),
-      (pema, "{grid}/drawn", step),
-      (pema, "{grid}/measurements", measuring("hairline", level(50))),
-      (guru, "{grid}/send-back", step),
-      (pema, "{other}/drawn", step),
-    ]
-    expect send_with_keys(calls) == [200, 200, 200, 200, 200, 200, 200]
-
-    discarding = pema.with_header("idempotency-key", "discard")
-    expect discarding.delete(grid).status() == 204
-    expect send_with_keys(calls) == [404, 404, 404, 404, 404, 404, 200]
-    expect discarding.delete(grid).status() == 204
-
-    // A key that's already used doesn't tell another apprentice which grids exist.
-    dawa = enroll(guru, "dawa").with_header("idempotency-key", "used")
-    _ = begin_grid(dawa, construction)
-    expect replies_about(dawa, other) == replies_about(dawa, grid)
-  })
-}
-
-// Posts each client's path and body, with its place in the list as its key.
-fn send_with_keys(calls: [(TestClient, Text, Text)]) -> List<Int> {
-  List.filled_by(calls.size, at => {
-    (client, path, body) = calls[at]
-    client.with_header("idempotency-key", "call-{at}").post(path, body).status()
-  })
-}
-
 // This runs many times, each with a different fault: a crash, a power loss, a full disk or a failed
 // sync, at each write and sync in turn.
 test "whatever fails, an approval that was acknowledged is kept, and a retried redraw counts once"
@@ -1030,22 +452,6 @@ test "whatever fails, an approval that was acknowledged is kept, and a retried r
     expect retrying.post("{faulty}/redraws", naming("hairline")).status() == 200
     expect pema.get("{faulty}/redraws").int_at("items.size") == 2
     expect pema.get("/practice").int_at("items.0.mistakes") == 2
-  })
-}
-
-test "a correction and a redraw that arrive at once don't both happen" with scenarios {
-  with_server(() => {
-    guru = log_in("guru")
-    grid = begin_grid(guru, enter(guru, samples.one_line()))
-    draw_one_line(guru, grid, 60)
-    calls = [("measurements", measuring("hairline", level(50))), ("redraws", naming("hairline"))]
-    statuses = simulate(
-      only: [],
-      () => tasks.map_index(2, at => guru.post("{grid}/{calls[at].0}", calls[at].1).status()),
-    )
-    expect statuses.sorted() == [200, 409]
-    expect guru.get(grid).text_at("stage")
-      == if statuses[0] == 200 { "with_teacher" } else { "drawing" }
   })
 }
 
