@@ -1,5 +1,6 @@
 // Entering and retiring constructions.
-import server/scenarios { kill, start }
+import json
+import server/scenarios { Reply, TestClient, kill, start }
 import ../main { with_server }
 import ../samples { face_json }
 import ./school { begin_grid, enroll, enter, log_in, new_grid, work }
@@ -54,5 +55,38 @@ test "a retired construction's grids can be finished, and no more begun" with sc
     expect guru.post("/constructions/{face}/retire", "").status() == 204
     expect work(pema, grid).text_at("stage") == "with_teacher"
     expect pema.post("/grids", new_grid(face)).text_at("error") == "retired"
+  })
+}
+
+// Posts the face, with its tolerance, its number of units and its first step's note as given.
+fn post_face(
+  teacher: TestClient,
+  tolerance_mm: Str = "1",
+  units: Int = 3,
+  note: Str = "",
+) -> Reply {
+  more_units = List.filled_by(units - 3, at => "\"unit {at}\": 1, ").join("")
+  edited = face_json
+    .replace(`"tolerance_mm": 1`, "\"tolerance_mm\": {tolerance_mm}")
+    .replace(`"tala": 12, `, `"tala": 12, ` + more_units)
+    .replace(`"name": "top", `, "\"name\": \"top\", \"note\": {json.quote(note)}, ")
+  teacher.post("/constructions", edited)
+}
+
+test "a construction may reach the limits on its tolerance, units and notes, and not pass them"
+    with scenarios {
+  with_server(() => {
+    guru = log_in("guru")
+    expect post_face(guru, tolerance_mm: "0.2").status() == 201
+    expect post_face(guru, units: 20).status() == 201
+    expect post_face(guru, note: "क".repeat(500)).status() == 201
+    for (refused, field) in [
+      (post_face(guru, tolerance_mm: "0.1"), "tolerance_mm"),
+      (post_face(guru, tolerance_mm: "0.25"), "tolerance_mm"),
+      (post_face(guru, units: 21), "units"),
+      (post_face(guru, note: "क".repeat(501)), "steps[0].note"),
+    ] {
+      expect refused.status() == 400 and refused.text_at("field") == field
+    }
   })
 }

@@ -149,3 +149,20 @@ test "a crossing that a short line leads far out has drifted, and the grid reach
     expect work(pema, grid, flat_lid(point(105, 100.6))).text_at("stage") == "with_teacher"
   })
 }
+
+test "a crossing may be marked anywhere if one of its lines reads the same at both ends"
+    with scenarios {
+  with_server(() => {
+    guru = log_in("guru")
+    (pema, eye) = (enroll(guru, "pema"), enter(guru, samples.eye()))
+    readings: Readings = [
+      ("lower", level(101.3)),
+      ("a", point(100, 100)),
+      ("b", point(110, 101.3)),
+      ("lid", ends(100, 100, 100, 100)),
+      ("level", level(100.6)),
+      ("pupil", point(10, 300)),
+    ]
+    expect redraw_after(pema, begin_grid(pema, eye), readings) == "lid: fresh, pupil: inherited"
+  })
+}

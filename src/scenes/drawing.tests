@@ -4,7 +4,7 @@ import server/scenarios { kill, start }
 import ../main { with_server }
 import ../positions { level, upright }
 import ../samples { low_hairline }
-import ./school { begin_grid, enroll, enter, log_in, measure, naming, verdicts, work }
+import ./school { begin_grid, enroll, enter, listed, log_in, measure, naming, verdicts, work }
 
 test "an apprentice is led through a grid one step at a time" with scenarios {
   with_server(() => {
@@ -28,6 +28,20 @@ test "an apprentice is led through a grid one step at a time" with scenarios {
     expect work(pema, grid).text_at("stage") == "with_teacher"
     expect guru.get(grid).int_at("lines.size") == 13
     expect measure(pema, grid, "top", level(25)).text_at("error") == "finished"
+  })
+}
+
+test "a reading that's finer than a tenth is refused, and not rounded" with scenarios {
+  with_server(() => {
+    guru = log_in("guru")
+    pema = enroll(guru, "pema")
+    grid = begin_grid(pema, enter(guru, samples.face()))
+    for step in ["top", "left", "axis"] {
+      expect pema.post("{grid}/drawn", naming(step)).status() == 200
+    }
+
+    refused = pema.post("{grid}/measurements", `{"step":"axis","position":{"x":140.05}}`)
+    expect refused.status() == 400 and refused.text_at("field") == "position.x"
   })
 }
 
@@ -91,5 +105,20 @@ test "an apprentice's grids are listed for them and the teacher, latest first" w
 
     path = "/apprentices/{page.text_at("items.0.apprentice_id")}/grids"
     expect guru.get(path).body == pema.get("/grids").body and dawa.get(path).status() == 403
+  })
+}
+
+test "a page has 50 grids, or as many as are asked for up to 200" with scenarios {
+  with_server(() => {
+    guru = log_in("guru")
+    (pema, face) = (enroll(guru, "pema"), enter(guru, samples.face()))
+    latest_first = List.filled_by(51, _ => begin_grid(pema, face)).reversed()
+    first = pema.get("/grids")
+    expect listed(first) == latest_first[..50]
+    last = pema.get("/grids?from={first.text_at("next")}")
+    expect listed(last) == latest_first[50..] and last.body.ends_with(`"next":null}`)
+
+    expect listed(pema.get("/grids?limit=200")) == latest_first
+    for limit in [0, 201] { expect pema.get("/grids?limit={limit}").status() == 400 }
   })
 }

@@ -4,7 +4,9 @@ import server/scenarios
 import ../main { with_server }
 import ../positions { either_way, ends, point, upright }
 import ../samples { Readings, true_position, with_or_without_both_ends }
-import ./school { begin_grid, enroll, enter, log_in, redraw_after, try_drill, work }
+import ./school {
+  begin_grid, enroll, enter, log_in, measure, redraw_after, try_drill, verdicts, work,
+}
 
 test "a joining line that's read from its other end is in place, and is shown as it was sent"
     with scenarios {
@@ -70,5 +72,24 @@ test "a line that's copied instead of mirrored is a mistake, whichever way round
           == "other jaw: fresh, eye corner: unmeasured, eye line: in_place"
       }
     }
+  })
+}
+
+test "a failed reading that's sent again from its other end is a correction, and still a mistake"
+    with scenarios {
+  with_server(() => {
+    guru = log_in("guru")
+    pema = enroll(guru, "pema")
+    grid = begin_grid(pema, enter(guru, samples.face()))
+    (first, second) = (ends(80, 110, 140, 230), ends(140, 230, 80, 110))
+    judged = "jaw: fresh, other jaw: unmeasured, eye corner: unmeasured, eye line: in_place"
+    expect verdicts(work(pema, grid, [("jaw", first)]), "task.erase") == judged
+    expect verdicts(measure(pema, grid, "jaw", second), "task.erase") == judged
+
+    shown = pema.get(grid)
+    expect shown.text_at("lines.9.step") == "jaw" and shown.text_at("lines.9.state") == "misplaced"
+    expect shown.json_at("lines.9.measured") == json.encode(second)
+    expect shown.json_at("lines.9.replaced") == json.encode(first)
+    expect pema.get("/grids").int_at("items.0.corrected") == 1
   })
 }

@@ -4,7 +4,9 @@ import server/scenarios { wait }
 import ../main { with_server }
 import ../positions { level }
 import ../samples
-import ./school { begin_grid, enroll, enter, log_in, measure, naming, verdicts, work }
+import ./school {
+  begin_grid, enroll, enter, id_of, listed, log_in, measure, naming, set_password, verdicts, work,
+}
 
 test "a finished grid goes to the teacher, who alone approves the figure" with scenarios {
   with_server(() => {
@@ -71,5 +73,22 @@ test "when a grid is approved and sent back at once, only one of those happens" 
     expect statuses.sorted() == [200, 409]
     expect pema.get(grid).text_at("stage")
       == if statuses[0] == 200 { "approved" } else { "drawing" }
+  })
+}
+
+test "a teacher's own grid is reviewed like any other, and doesn't put them on the roll"
+    with scenarios {
+  with_server(() => {
+    guru = log_in("guru")
+    grid = begin_grid(guru, enter(guru, samples.face()))
+    expect work(guru, grid).text_at("stage") == "with_teacher"
+    waiting = guru.get("/reviews")
+    id = waiting.text_at("items.0.apprentice_id")
+    expect listed(waiting) == [grid] and id == id_of("guru")
+    expect not waiting.body.contains(`"apprentice":`)
+    expect guru.post("{grid}/approve", "").text_at("stage") == "approved"
+
+    expect guru.delete("/apprentices/{id}").status() == 404
+    expect set_password(guru, id, "lapis lazuli") == 404
   })
 }

@@ -5,7 +5,8 @@ import server/scenarios { TestClient, anonymous, as_user, kill, start }
 import ../main { with_server }
 import ../samples
 import ./school {
-  begin_grid, credentials, enroll, enter, id_of, log_in, new_grid, try_login, work_on_one_line,
+  begin_grid, credentials, enroll, enter, id_of, log_in, new_grid, set_password, try_login,
+  work_on_one_line,
 }
 
 test "only the teacher enrolls apprentices, and they outlast a crash" with scenarios {
@@ -52,11 +53,6 @@ fn has_left(teacher: TestClient) -> Bool {
   json.decode<OnRoll>(teacher.get("/apprentices").json_at("items.0")).has_left
 }
 
-fn set_password(teacher: TestClient, id: Str, password: Str) -> Int {
-  teacher.post("/apprentices/{id}/password", json.object().put("password", password).finish())
-    .status()
-}
-
 test "an apprentice changes their password, and the teacher resets a forgotten one" with scenarios {
   with_server(() => {
     guru = log_in("guru")
@@ -72,6 +68,18 @@ test "an apprentice changes their password, and the teacher resets a forgotten o
     id = guru.get("/apprentices").text_at("items.0.id")
     expect set_password(guru, id, "pema password") == 204
     expect try_login("pema").status() == 200
+  })
+}
+
+test "logging out ends one session, and changing a password ends them all" with scenarios {
+  with_server(() => {
+    (first, second, third) = (enroll(log_in("guru"), "pema"), log_in("pema"), log_in("pema"))
+    expect first.post("/logout", "").status() == 204
+    expect [first, second, third].map(client => client.get("/grids").status()) == [401, 200, 200]
+
+    changed = second.post("/password", `{"password":"pema password","new_password":"lapis lazuli"}`)
+    renewed = as_user("pema").with_login(changed)
+    expect [second, third, renewed].map(client => client.get("/grids").status()) == [401, 401, 200]
   })
 }
 

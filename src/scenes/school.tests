@@ -26,6 +26,12 @@ pub fn enroll(teacher: TestClient, name: Str) -> TestClient {
 
 pub fn id_of(name: Str) -> Text { try_login(name).text_at("id") }
 
+// Returns the status.
+pub fn set_password(teacher: TestClient, id: Str, password: Str) -> Int {
+  teacher.post("/apprentices/{id}/password", json.object().put("password", password).finish())
+    .status()
+}
+
 // Enters a construction, and returns its id.
 pub fn enter(teacher: TestClient, draft: Draft) -> Text {
   teacher.post("/constructions", json.encode(draft)).text_at("id")
