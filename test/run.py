@@ -6,47 +6,24 @@ line is misplaced, and nothing is checked until the end, so that nearly all of i
 A second construction is as long, and nearly every step of it drifts. A third asks for both ends,
 and nearly all of it is built from two tilted lines.
 """
-import http.client
-import json
 import math
-import os
 import random
-import subprocess
-import time
 from fractions import Fraction
 
-PORT = int(os.environ["PORT"])
-MAX_STEPS = 500
+from served import MAX_STEPS, TEACHER, Server
+
 SIZE = 120  # the frame's width and height, in angula
 CANVAS = {"width_mm": 99_999.7, "height_mm": 70_001.3, "margin_mm": 1000.1}
 SCALE = (Fraction("70001.3") - 2 * Fraction("1000.1")) / SIZE
 ORIGIN = {"x": (Fraction("99999.7") - SIZE * SCALE) / 2, "y": Fraction("1000.1")}
-slowest = {}
-
-
-def start():
-    teacher = {"TEACHER_NAME": "guru", "TEACHER_PASSWORD": "a long password"}
-    server = subprocess.Popen(
-        [os.environ["PROGRAM"]], env={**os.environ, **teacher}, stdout=subprocess.PIPE, stderr=open("log", "a")
-    )
-    assert server.stdout.readline(), "the server didn't start"
-    return server
-
-
-def call(token, method, path, body=None, status=200):
-    headers = {"Content-Type": "application/json"}
-    if token:
-        headers["Authorization"] = f"Bearer {token}"
-    began = time.monotonic()
-    connection = http.client.HTTPConnection("127.0.0.1", PORT, timeout=60)
-    connection.request(method, path, None if body is None else json.dumps(body), headers)
-    response = connection.getresponse()
-    text = response.read()
-    connection.close()
-    route = method + " " + "/".join(path.split("?")[0].split("/")[1::2])
-    slowest[route] = max(slowest.get(route, 0), time.monotonic() - began)
-    assert response.status == status, (method, path, response.status, text[:500])
-    return json.loads(text)
+FRAME = {
+    "title": "The largest",
+    "units": {"tala": 12, "angula": 1},
+    "width": {"tala": 10},
+    "height": {"tala": 10},
+    "tolerance_mm": 0.2,
+}
+SLIP = Fraction(1, 10)  # in angula, which is some 6 cm
 
 
 def sources(rule):
@@ -71,6 +48,18 @@ def build(rule, places):
     slope_a, slope_b = ((line["y2"] - line["y"]) / (line["x2"] - line["x"]) for line in given)
     x = (b["y"] - a["y"] + slope_a * a["x"] - slope_b * b["x"]) / (slope_a - slope_b)
     return {"x": x, "y": a["y"] + slope_a * (x - a["x"])}
+
+
+def true_places(rules, build_step=build):
+    """Where each step belongs."""
+    truth = {}
+    for step, rule in rules.items():
+        truth[step] = build_step(rule, truth)
+    return truth
+
+
+def draft_of(rules, **step_fields):
+    return {**FRAME, "steps": [{"name": name, "rule": rule, **step_fields} for name, rule in rules.items()]}
 
 
 def largest_rules():
@@ -104,40 +93,90 @@ def ruler(place):
     }
 
 
-def work(token, grid, drawn, slips, draw=lambda step, drawn: build(RULES[step], drawn)):
+def work(pema, grid, rules, drawn, slips, draw=build):
     """Builds each step from what's really on the canvas, until there's some other task."""
-    task = call(token, "GET", grid)["task"]
+    task = pema.call("GET", grid)["task"]
     while task["action"] in ("draw", "measure"):
         step = task["step"]
         if task["action"] == "draw":
-            drawn[step] = {axis: value + slips.get(step, 0) for axis, value in draw(step, drawn).items()}
-            task = call(token, "POST", f"{grid}/drawn", {"step": step})["task"]
+            drawn[step] = {axis: value + slips.get(step, 0) for axis, value in draw(rules[step], drawn).items()}
+            task = pema.call("POST", f"{grid}/drawn", {"step": step})["task"]
         else:
-            task = call(token, "POST", f"{grid}/measurements", {"step": step, "position": ruler(drawn[step])})["task"]
+            task = pema.call("POST", f"{grid}/measurements", {"step": step, "position": ruler(drawn[step])})["task"]
     return task
 
 
-def measure_all(token, grid, drawn):
+def measure_all(pema, grid, drawn):
     for step, place in drawn.items():
-        task = call(token, "POST", f"{grid}/measurements", {"step": step, "position": ruler(place)})["task"]
+        task = pema.call("POST", f"{grid}/measurements", {"step": step, "position": ruler(place)})["task"]
     return task
 
 
-def correct_every_line(guru, pema, construction):
+def enter_largest(guru, rules):
+    """Its fractions are nearly the longest, and one more step is refused. Returns its id."""
+    bits = max(value.numerator.bit_length() for place in true_places(rules).values() for value in place.values())
+    assert len(rules) == MAX_STEPS and 110 < bits <= 128, bits
+    draft = draft_of(rules, note="\U0001f58c" * 500)
+    one_more = {"name": "one more", "rule": rules["top"]}
+    guru.call("POST", "/constructions", {**draft, "steps": draft["steps"] + [one_more]}, 400)
+    construction = guru.enter(draft)
+    assert len(guru.call("GET", f"/constructions/{construction}")["steps"]) == MAX_STEPS
+    return construction
+
+
+def misplace_the_first_line(server, guru, pema, construction, rules):
+    """Every step but "left" is built from "top", and is redrawn. The grid then goes on to approval."""
+    grid, truth, drawn = pema.begin_grid(construction, CANVAS), true_places(rules), {}
+    work(pema, grid, rules, drawn, {"top": SLIP})
+    task = measure_all(pema, grid, drawn)  # So each has to be judged.
+    assert task["action"] == "redraw" and task["step"] == "top", task["action"]
+    expected = [
+        {"step": step, "verdict": "fresh" if step == "top" else "inherited",
+         "measured": ruler(drawn[step]), "should_be": ruler(truth[step])}
+        for step in rules if step != "left"
+    ]
+    assert task["erase"] == expected
+    pema.call("POST", f"{grid}/redraws", {"step": "top"})
+
+    server.crash_and_restart()
+    assert pema.call("GET", f"{grid}/redraws")["items"][0]["erased"] == expected
+    assert work(pema, grid, rules, drawn, {})["action"] == "wait_for_teacher"
+    lines = guru.call("GET", grid)["lines"]
+    assert [line["should_be"] for line in lines] == [ruler(place) for place in truth.values()]
+    assert guru.call("GET", "/reviews")["items"][0]["apprentice"] == "pema"
+    assert guru.call("POST", f"{grid}/approve")["task"]["action"] == "begin_figure"
+
+
+def slip_at_every_step(pema, construction, rules):
+    """Doing that on two grids makes the longest list of practice."""
+    for _ in range(2):
+        grid, drawn = pema.begin_grid(construction, CANVAS), {}
+        work(pema, grid, rules, drawn, dict.fromkeys(rules, SLIP))
+        assert {line["verdict"] for line in measure_all(pema, grid, drawn)["erase"]} == {"fresh"}
+        pema.call("POST", f"{grid}/redraws", {"step": "top"})
+    weak, cursor = [], ""
+    while cursor is not None:
+        page = pema.call("GET", f"/practice?limit=200&from={cursor}")
+        weak += [drill["step"] for drill in page["items"]]
+        cursor = page["next"]
+    assert weak == [step for step in rules if step != "left"]
+
+
+def correct_every_line(guru, pema, construction, rules):
     """Every line is misread and then corrected, and the teacher sees each first reading."""
-    grid = "/grids/" + call(pema, "POST", "/grids", {"construction": construction, "canvas": CANVAS}, 201)["id"]
+    grid = pema.begin_grid(construction, CANVAS)
     misread = {}
-    work(pema, grid, misread, dict.fromkeys(RULES, Fraction(1, 10)))
+    work(pema, grid, rules, misread, dict.fromkeys(rules, SLIP))
     measure_all(pema, grid, misread)
-    assert measure_all(pema, grid, truth)["action"] == "wait_for_teacher"
-    assert [line["replaced"] for line in call(guru, "GET", grid)["lines"]] == [ruler(misread[step]) for step in RULES]
-    [waiting] = call(guru, "GET", "/reviews")["items"]
+    assert measure_all(pema, grid, true_places(rules))["action"] == "wait_for_teacher"
+    assert [line["replaced"] for line in guru.call("GET", grid)["lines"]] == [ruler(misread[step]) for step in rules]
+    [waiting] = guru.call("GET", "/reviews")["items"]
     assert (waiting["redraws"], waiting["corrected"]) == (0, MAX_STEPS)
-    call(guru, "POST", f"{grid}/send-back", {"step": "top"})
-    assert call(pema, "GET", "/grids")["items"][0]["corrected"] == 1  # Only "left" isn't rubbed out.
+    guru.call("POST", f"{grid}/send-back", {"step": "top"})
+    assert pema.call("GET", "/grids")["items"][0]["corrected"] == 1  # Only "left" isn't rubbed out.
 
 
-def drift_every_mirror(guru, pema, draft):
+def drift_every_mirror(guru, pema):
     """The axis is 0.2 mm out, which is within tolerance, and every mirror image doubles that."""
     rules = {
         "left": {"kind": "edge", "side": "left"},
@@ -145,10 +184,7 @@ def drift_every_mirror(guru, pema, draft):
     }
     mirrors = [f"mirror {n}" for n in range(len(rules), MAX_STEPS)]
     rules.update(dict.fromkeys(mirrors, {"kind": "mirror", "of": "left", "across": "axis"}))
-    steps = [{"name": name, "rule": rule} for name, rule in rules.items()]
-    construction = call(guru, "POST", "/constructions", {**draft, "steps": steps}, 201)["id"]
-    new = {"construction": construction, "canvas": {"width_mm": 120, "height_mm": 120}}
-    grid = "/grids/" + call(pema, "POST", "/grids", new, 201)["id"]
+    grid = pema.begin_grid(guru.enter(draft_of(rules)), {"width_mm": 120, "height_mm": 120})
     leads_to = {
         "Rule a vertical line 0.0 mm from the left of the canvas.": 0,
         "Rule a vertical line 30 angula (30.0 mm) right of 'left'.": 30.2,
@@ -156,17 +192,17 @@ def drift_every_mirror(guru, pema, draft):
         "Rule a vertical line 60.0 mm from the left of the canvas.": 60,
     }
 
-    drawn, task = {}, call(pema, "GET", grid)["task"]
+    drawn, task = {}, pema.call("GET", grid)["task"]
     while task["action"] != "wait_for_teacher":
         step = task["step"]
         if task["action"] == "draw":
             drawn[step] = {"x": leads_to[task["instruction"]]}
-            task = call(pema, "POST", f"{grid}/drawn", {"step": step})["task"]
+            task = pema.call("POST", f"{grid}/drawn", {"step": step})["task"]
         elif task["action"] == "measure":
-            task = call(pema, "POST", f"{grid}/measurements", {"step": step, "position": drawn[step]})["task"]
+            task = pema.call("POST", f"{grid}/measurements", {"step": step, "position": drawn[step]})["task"]
         else:
             assert [(line["step"], line["verdict"]) for line in task["erase"]] == [(mirrors.pop(0), "drifted")]
-            task = call(pema, "POST", f"{grid}/redraws", {"step": step})["task"]
+            task = pema.call("POST", f"{grid}/redraws", {"step": step})["task"]
     assert not mirrors
 
 
@@ -226,21 +262,19 @@ def build_tilted(rule, places):
     return {**a, **{moved + n: 2 * (b[moved] + slope * (a[kept + n] - b[kept])) - a[moved + n] for n in ("", "2")}}
 
 
-def tilt_every_line(guru, pema, draft):
+def tilt_every_line(guru, pema):
     """The two edges are each 6 cm out at one end, and all the rest is built faithfully."""
-    rules, belongs = tilted_rules(), {}
-    for step, rule in rules.items():
-        belongs[step] = build_tilted(rule, belongs)
-    steps = [{"name": name, "rule": rule} for name, rule in rules.items()]
-    construction = call(guru, "POST", "/constructions", {**draft, "both_ends": True, "steps": steps}, 201)["id"]
-    grid = "/grids/" + call(pema, "POST", "/grids", {"construction": construction, "canvas": CANVAS}, 201)["id"]
-    tilted = {"top": {"y": 0, "y2": Fraction(1, 10)}, "left": {"x": Fraction(-1, 10), "x2": 0}}
+    rules = tilted_rules()
+    belongs = true_places(rules, build_tilted)
+    grid = pema.begin_grid(guru.enter({**draft_of(rules), "both_ends": True}), CANVAS)
+    tilted = {"top": {"y": 0, "y2": SLIP}, "left": {"x": -SLIP, "x2": 0}}
 
-    def draw(step, drawn):
-        return tilted.pop(step, None) or build_tilted(rules[step], drawn)
+    def draw(rule, drawn):
+        """Each edge is tilted the first time that it's drawn."""
+        return tilted.pop(rule.get("side"), None) or build_tilted(rule, drawn)
 
     drawn = {}
-    work(pema, grid, drawn, {}, draw)
+    work(pema, grid, rules, drawn, {}, draw)
     task = measure_all(pema, grid, dict(reversed(drawn.items())))  # So they're judged only once.
     erased = ["top"]
     for step, rule in rules.items():
@@ -251,82 +285,30 @@ def tilt_every_line(guru, pema, draft):
          "measured": ruler(drawn[step]), "should_be": ruler(belongs[step])}
         for step in erased
     ]
-    call(pema, "POST", f"{grid}/redraws", {"step": "top"})
-    assert [line["step"] for line in call(pema, "GET", grid)["lines"]] == [step for step in rules if step not in erased]
-    call(pema, "POST", f"{grid}/redraws", {"step": "left"})
-    assert work(pema, grid, drawn, {}, draw)["action"] == "wait_for_teacher"
-    assert [line["measured"] for line in call(guru, "GET", grid)["lines"]] == [ruler(place) for place in belongs.values()]
+    pema.call("POST", f"{grid}/redraws", {"step": "top"})
+    assert [line["step"] for line in pema.call("GET", grid)["lines"]] == [step for step in rules if step not in erased]
+    pema.call("POST", f"{grid}/redraws", {"step": "left"})
+    assert work(pema, grid, rules, drawn, {}, draw)["action"] == "wait_for_teacher"
+    assert [line["measured"] for line in guru.call("GET", grid)["lines"]] == [ruler(place) for place in belongs.values()]
 
 
-RULES = largest_rules()
-truth = {}
-for name, rule in RULES.items():
-    truth[name] = build(rule, truth)
-bits = max(value.numerator.bit_length() for place in truth.values() for value in place.values())
-assert len(RULES) == MAX_STEPS and 110 < bits <= 128, bits
+def main():
+    with Server() as server:
+        guru = server.log_in(TEACHER)
+        apprentice = {"name": "pema", "password": "another password"}
+        guru.call("POST", "/apprentices", apprentice, 201)
+        pema = server.log_in(apprentice)
 
-server = start()
-try:
-    guru = call(None, "POST", "/login", {"name": "guru", "password": "a long password"})["token"]
-    call(guru, "POST", "/apprentices", {"name": "pema", "password": "another password"}, 201)
-    pema = call(None, "POST", "/login", {"name": "pema", "password": "another password"})["token"]
-    draft = {
-        "title": "The largest",
-        "units": {"tala": 12, "angula": 1},
-        "width": {"tala": 10},
-        "height": {"tala": 10},
-        "tolerance_mm": 0.2,
-        "steps": [{"name": name, "rule": rule, "note": "\U0001f58c" * 500} for name, rule in RULES.items()],
-    }
-    one_more = {"name": "one more", "rule": RULES["top"]}
-    call(guru, "POST", "/constructions", {**draft, "steps": draft["steps"] + [one_more]}, 400)
-    construction = call(guru, "POST", "/constructions", draft, 201)["id"]
-    assert len(call(guru, "GET", f"/constructions/{construction}")["steps"]) == MAX_STEPS
-    grid = "/grids/" + call(pema, "POST", "/grids", {"construction": construction, "canvas": CANVAS}, 201)["id"]
-
-    # Every step but "left" is built from "top". All are measured, so each has to be judged.
-    drawn = {}
-    work(pema, grid, drawn, {"top": Fraction(1, 10)})
-    task = measure_all(pema, grid, drawn)
-    assert task["action"] == "redraw" and task["step"] == "top", task["action"]
-    expected = [
-        {"step": step, "verdict": "fresh" if step == "top" else "inherited",
-         "measured": ruler(drawn[step]), "should_be": ruler(truth[step])}
-        for step in RULES if step != "left"
-    ]
-    assert task["erase"] == expected
-    call(pema, "POST", f"{grid}/redraws", {"step": "top"})
-
-    server.kill()
-    server.wait()
-    server = start()
-    assert call(pema, "GET", f"{grid}/redraws")["items"][0]["erased"] == expected
-    assert work(pema, grid, drawn, {})["action"] == "wait_for_teacher"
-    lines = call(guru, "GET", grid)["lines"]
-    assert [line["should_be"] for line in lines] == [ruler(place) for place in truth.values()]
-    assert call(guru, "GET", "/reviews")["items"][0]["apprentice"] == "pema"
-    assert call(guru, "POST", f"{grid}/approve")["task"]["action"] == "begin_figure"
-
-    # Two more grids, with a slip at every step, make the longest list of practice.
-    for _ in range(2):
-        grid = "/grids/" + call(pema, "POST", "/grids", {"construction": construction, "canvas": CANVAS}, 201)["id"]
-        work(pema, grid, drawn, dict.fromkeys(RULES, Fraction(1, 10)))
-        assert {line["verdict"] for line in measure_all(pema, grid, drawn)["erase"]} == {"fresh"}
-        call(pema, "POST", f"{grid}/redraws", {"step": "top"})
-    weak, cursor = [], ""
-    while cursor is not None:
-        page = call(pema, "GET", f"/practice?limit=200&from={cursor}")
-        weak += [drill["step"] for drill in page["items"]]
-        cursor = page["next"]
-    assert weak == [step for step in RULES if step != "left"]
-
-    correct_every_line(guru, pema, construction)
-    drift_every_mirror(guru, pema, draft)
-    tilt_every_line(guru, pema, draft)
-
-    server.terminate()
-    assert server.wait(30) == 0
-    for route, seconds in slowest.items():
+        rules = largest_rules()
+        construction = enter_largest(guru, rules)
+        misplace_the_first_line(server, guru, pema, construction, rules)
+        slip_at_every_step(pema, construction, rules)
+        correct_every_line(guru, pema, construction, rules)
+        drift_every_mirror(guru, pema)
+        tilt_every_line(guru, pema)
+    for route, seconds in server.slowest.items():
         print(f"{route}: at most {seconds * 1000:.0f} ms")
-finally:
-    server.kill()
+
+
+if __name__ == "__main__":
+    main()
